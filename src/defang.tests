@@ -1,0 +1,29 @@
+fn shown(text: Str) -> Text { inert(text).text() }
+
+test "addresses are broken up" {
+  expect shown("https://evil.com/a.php") == "https[:]//evil[.]com/a[.]php"
+  expect shown("www.evil.com.") == "www[.]evil[.]com."
+  expect shown("mailto:ama@evil.com") == "mailto[:]ama[@]evil[.]com"
+  expect shown("tel:0244000000") == "tel[:]0244000000"
+  expect shown("evil。com evil.рф") == "evil[。]com evil[.]рф"
+  expect shown("1@2") == "1[@]2"
+}
+
+test "an IP address is broken up, whatever its numbers" (a: u8, b: u8, c: u8, d: u8) {
+  expect shown("{a}.{b}.{c}.{d}:80/") == "{a}[.]{b}[.]{c}[.]{d}[:]80/"
+}
+
+test "sentences, amounts and times stay readable" {
+  text = "Note: pay GH₵1,250.00 by 10:30. “Medaase.” Wait... Ɛyɛ (2.5%).\nTotal: 3.50."
+  expect shown(text) == text
+}
+
+test "control characters are spelled out" {
+  expect shown("\u{1b}[2J\r\u{9b}\u{202e}a\u{200b}")
+    == "<U+001B>[2J<U+000D><U+009B><U+202E>a<U+200B>"
+}
+
+test "only brackets are added to printable text" (bytes: List<u8>) {
+  text = Text.from_latin1(bytes.filter(b => ' ' <= b <= '~' and b != '[' and b != ']'))
+  expect shown(text).replace("[", "").replace("]", "") == text
+}
