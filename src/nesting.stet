@@ -3,7 +3,7 @@
 import html { Tag }
 import ./tags
 
-pub data Element { tag: Tag, line: Int }
+pub data Element { tag: Tag, line: Int, is_in_template: Bool }
 
 // Each `open` or `resume` has a matching `close` or `pause`. A block is paused and resumed when an
 // element around it ends early, as the b does in <b><p>one</b>two</p>.
@@ -208,7 +208,8 @@ fn Parser.unfinished_copies(self, element: Size) -> Int {
 
 fn Parser.open_new(edit self, take tag: Tag) {
   element = @document.elements.size
-  @document.elements.push(Element { tag, line: @line })
+  is_in_template = @open_counts.get("template") is some(count) and count > 0
+  @document.elements.push(Element { tag, line: @line, is_in_template })
   @push(element, :open(element))
 }
 

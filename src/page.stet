@@ -1,0 +1,57 @@
+// The text that a reader sees, with its spaces collapsed, and the stretches of it that are links.
+
+pub data Span { start: Size, end: Size, link: Size }
+
+// The spans are in order, and don't overlap.
+pub type Page {
+  pub readonly text: Text = "",
+  pub readonly spans: List<Span> = [],
+  wants_space: Bool = false,
+  wanted_breaks: Int = 0,
+}
+
+pub fn Page.new() -> Page { Page {} }
+
+pub fn Page.add(edit self, text: Str, link: Size? = none) {
+  for c in text.chars {
+    // A blank Braille pattern isn't a space to Unicode, but is used as one.
+    if c.is_space() or c == '\u{2800}' { @add_space() } else { @add_char(c, link) }
+  }
+}
+
+pub fn Page.add_space(edit self) { @wants_space = true }
+
+// Starts a new line, unless one has just been started.
+pub fn Page.end_line(edit self) { @wanted_breaks = max(@wanted_breaks, 1) }
+
+pub fn Page.end_paragraph(edit self) { @wanted_breaks = 2 }
+
+// Starts a new line, but never leaves more than one blank.
+pub fn Page.add_break(edit self) { @wanted_breaks = min(@wanted_breaks + 1, 2) }
+
+// Returns the link that the next character would touch, if there is one.
+pub fn Page.touching_link(self) -> Size? {
+  last = try @spans.last()
+  if last.end == @text.size and not @wants_space and @wanted_breaks == 0 { last.link } else { none }
+}
+
+fn Page.add_char(edit self, c: Char, link: Size?) {
+  previous_end = @text.size
+  if previous_end > 0 and @wanted_breaks > 0 {
+    @text.add("\n".repeat(@wanted_breaks))
+  } else if previous_end > 0 and @wants_space {
+    @text.push(' ')
+  }
+
+  @wants_space = false
+  @wanted_breaks = 0
+  start = @text.size
+  @text.push_char(c)
+
+  id = link else return
+  if edit @spans.last() is some(last) and last.link == id and last.end == previous_end {
+    last.end = @text.size
+  } else {
+    @spans.push(Span { start, end: @text.size, link: id })
+  }
+}
