@@ -1,0 +1,69 @@
+// Decides what's wrong with a message.
+import ./address { Destination }
+import ./domains { Domains }
+import ./host { Host }
+import ./message { Link, Message }
+import ./reasons { Reason }
+
+// All that's wrong with one link, or with no link, one thing that's wrong with the whole message.
+pub data Warning { link: Size?, reasons: List<Reason> }
+
+// Returns the warnings in the order that a reader meets their links, with unseen links last.
+pub fn find(message: Message, domains: Domains) -> List<Warning> {
+  // No link leaves the company without a warning.
+  claim every id, link in message.links {
+    stays_with_company(link.destination, domains) or any warning in result { warning.link == id }
+  }
+
+  var found = List<Warning>()
+  for id, link in message.links {
+    reasons = link_reasons(link, domains)
+    if not reasons.is_empty() { found.push(Warning { link: id, reasons }) }
+  }
+
+  var positions = Map<Size?, Int>()
+  for span in reverse message.page.spans { positions[span.link] = span.start }
+  found.sort_by_int(warning => positions.get(warning.link) else message.page.text.size)
+  found
+}
+
+spec fn stays_with_company(destination: Destination, domains: Domains) -> Bool {
+  match destination {
+    :web(web) => domains.trusts(web.host)
+    :mail(hosts) => every host in hosts { domains.trusts(host) }
+    :same_message => true
+    :phone(_) | :code | :app(_) | :incomplete | :malformed => false
+  }
+}
+
+fn link_reasons(link: Link, domains: Domains) -> List<Reason> {
+  claim if result.is_empty() { stays_with_company(link.destination, domains) }
+
+  destination_reasons(link.destination, domains) + disguises(link, domains)
+}
+
+fn destination_reasons(destination: Destination, domains: Domains) -> List<Reason> {
+  claim result.is_empty() == stays_with_company(destination, domains)
+
+  match destination {
+    :web(web) => if domains.trusts(web.host) { [] } else { [:outside(web.host)] }
+    :mail(hosts) => hosts.filter(host => not domains.trusts(host)).map(host => :mails_outside(host))
+    :same_message => []
+    :phone(number) => [if number.has('*') or number.has('#') { :dials_code } else { :dials_number }]
+    :code => [:runs_code]
+    :app(scheme) => [:opens_app(scheme)]
+    :incomplete => [:incomplete]
+    :malformed => [:malformed]
+  }
+}
+
+// Returns the ways in which a link seems to go somewhere that it doesn't.
+fn disguises(link: Link, domains: Domains) -> List<Reason> {
+  var found = List<Reason>()
+  if link.destination is :web(web) {
+    if web.user is some(user) and not user.is_empty() { found.push(:decoy_before_at(user)) }
+    if link.depends_on_base and not domains.trusts(web.host) { found.push(:redirected_by_base) }
+  }
+
+  found
+}
