@@ -1,0 +1,96 @@
+// Reads CSS declarations and the values in them.
+import html/css_syntax
+
+pub data Declaration { property: Text, value: Text, is_important: Bool = false }
+
+// Reads a style attribute, or the inside of a rule's braces. The result is in lowercase.
+pub fn declarations(css: Str) -> List<Declaration> {
+  css_syntax.split_outside(css_syntax.strip_comments(css), ";").filter_map(written => {
+    (property, some(rest)) = css_syntax.cut_outside(written, ":") else return none
+    (value, flag) = css_syntax.cut_outside(rest, "!")
+    if flag is some(word) and plain(word) != "important" { return none }
+    Declaration { property: plain(property), value: plain(value), is_important: flag is not none }
+  })
+}
+
+fn plain(written: Str) -> Text { unescape(written.trim()).lower_ascii() }
+
+// Decodes the escapes that can hide a word from a filter, as in d\69splay.
+pub fn unescape(written: Str) -> Text {
+  var text = "", rest = written
+  while rest.cut('\\') is (before, some(escape)) {
+    text.add(before)
+    rest = escape
+    size = min(escape.skip(0, hex_digits), 6)
+    if escape[..size].parse_digits(16) is some(code) {
+      text.push_char(Char.of(u32(code)) else '\u{fffd}')
+      rest = escape[size..].trim_prefix(" ")
+    } else if rest.next_char() is some(c) {
+      text.push_char(c)
+    }
+  }
+
+  text + rest
+}
+
+const hex_digits = ascii_set("0123456789abcdefABCDEF")
+const unit_bytes = ascii_set("abcdefghijklmnopqrstuvwxyz%")
+
+// Messages are judged as they'd look on a phone of this size, in CSS pixels.
+pub const screen_width = 390.0
+const screen_height = 800.0
+pub const default_font_size = 16.0
+
+// Returns a length in pixels. `whole` is what 100% stands for. A bare number counts as pixels, as
+// it does in mail with no doctype.
+pub fn length(value: Str, font_size: F64, whole: F64) -> F64? {
+  digits = value.trim_end_chars(unit_bytes)
+  number = try digits.to_float()
+  unit = match value[digits.size..] {
+    "" | "px" => 1.0
+    "%" => whole / 100.0
+    "em" => font_size
+    "ex" | "ch" => font_size / 2.0
+    "rem" => default_font_size
+    "vw" | "vmin" => screen_width / 100.0
+    "vh" | "vmax" => screen_height / 100.0
+    "pt" => 96.0 / 72.0
+    "pc" => 16.0
+    "in" => 96.0
+    "cm" => 96.0 / 2.54
+    "mm" => 96.0 / 25.4
+    else => return none
+  }
+
+  number * unit
+}
+
+// Returns the arguments of the first call of one of `names`, as in scale(1, 0).
+pub fn arguments(value: Str, names: [Str]) -> List<Str>? {
+  for call in css_syntax.split_at_spaces(value) {
+    if call.cut('(') is (name, some(inside)) and names.has(name) {
+      return inside.trim_suffix(")").split_in(argument_gaps).filter(part => not part.is_empty())
+    }
+  }
+
+  none
+}
+
+const argument_gaps = ascii_set(", \t\n\r")
+
+test "declarations are read through comments, escapes and capitals" {
+  expect declarations(`D\69 splay /**/: N\one ! IMPORTANT; junk; a: url(b;c); d: e !f`) == [
+    Declaration { property: "display", value: "none", is_important: true },
+    Declaration { property: "a", value: "url(b;c)" },
+  ]
+}
+
+test "lengths" {
+  expect length(each("12", "12px", "9pt", "1.2em", "6%", "1.2e1px"), 10.0, 200.0) == 12.0
+  expect length(each("", "auto", "12 px", "12kg", "calc(1px)"), 10.0, 200.0) is none
+}
+
+test "a function's arguments" {
+  expect arguments("rotate(9deg) scale(1, 0)", ["scale"]) == ["1", "0"]
+  expect arguments("rotate(9deg)", ["scale"]) is none
+}

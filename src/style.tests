@@ -1,0 +1,65 @@
+// Returns what hides the text in the innermost of some nested blocks.
+fn hidden_by(nested: [Str]) -> Concealment? {
+  var style = Style {}
+  for attribute in nested {
+    style = style.child(css.declarations("display:block;{attribute}"))
+  }
+
+  style.concealment()
+}
+
+test "each way of hiding text" {
+  expect hidden_by([each("display:none", "display:none;display:junk")]) == :not_displayed
+  expect hidden_by(["visibility:hidden"]) == :invisible
+  expect hidden_by([each("opacity:0", "opacity:5%", "color:transparent", "color:rgba(0,0,0,.01)")])
+    == :transparent
+  expect hidden_by([
+    each("font-size:0", "font-size:1pt", "font:700 0/0 a", "font-size:.1em", "transform:scale(0)"),
+  ]) == :tiny
+  expect hidden_by([
+    each("color:#fefefe", "background:#010101", "color:red;background:currentColor"),
+  ]) == :blended
+  expect hidden_by([
+    each(
+      "max-height:0;overflow:hidden",
+      "position:absolute;clip:rect(1px,1px,1px,1px)",
+      "clip-path:inset(100%)",
+    ),
+  ]) == :clipped
+  expect hidden_by([
+    each("position:absolute;left:-9999px", "text-indent:-100em", "margin-left:-200%"),
+  ]) == :off_screen
+}
+
+test "styles that only look like hiding" {
+  attribute = each(
+    "",
+    "display:none;display:block",
+    "height:0",
+    "overflow:hidden",
+    "left:-9999px",
+    "color:#999",
+    "font:700 12px a",
+    "font-size:-1px",
+    "color:white;background:#036",
+    "color:white;background:url(a.png)",
+    "height:0;overflow:hidden;display:inline",
+    "margin-top:-20px",
+  )
+  expect hidden_by([attribute]) is none
+}
+
+test "a child can undo some kinds of hiding, but not others" {
+  expect hidden_by(["font-size:0", "font-size:14px"]) is none
+  expect hidden_by(["visibility:hidden", "visibility:visible"]) is none
+  expect hidden_by(["color:white", "background:black"]) is none
+  expect hidden_by(["display:none", "display:block"]) == :not_displayed
+  expect hidden_by(["opacity:0", "opacity:1"]) == :transparent
+  expect hidden_by(["font-size:0", "font-size:2em"]) == :tiny
+}
+
+test "small steps add up" {
+  expect hidden_by(["opacity:.3", "opacity:.3"]) == :transparent
+  expect hidden_by(["font-size:40%", "font-size:40%"]) == :tiny
+  expect hidden_by(["background:navy", "background:transparent", "color:navy"]) == :blended
+}
