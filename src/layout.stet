@@ -48,7 +48,7 @@ fn wrap(text: Str, room: Int) -> List<Text> {
         lines.push(replace(edit line, ""))
 
         // Once it's cut from its number, it gets brackets.
-        used = if c is '.' | ':' { 2 } else { 0 }
+        used = if c is '.' | ':' { 2 } else { 0 }  // for brackets, once it's cut from its number
       }
 
       line.push_char(c)

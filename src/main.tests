@@ -95,3 +95,17 @@ test "a long address is cut short, but its host isn't" {
   expect text.contains("more)") and text.size < 2000
   expect text.replace("\n", "").replace(" ", "").contains("evil[.]comAddress:")
 }
+
+test "hidden text has its own section" {
+  expect report_on("Pay\n<b style=color:white>see evil.com</b>").ends_with("""
+      | Pay
+
+    WARNINGS
+      [1] Hidden: the message conceals 1 passage of text, shown below.
+
+    HIDDEN TEXT
+      Colored like its background, on line 2:
+      | see evil[.]com
+
+    """)
+}

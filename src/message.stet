@@ -2,9 +2,13 @@
 import html { Tag }
 import html/appearance
 import ./address { Destination, Web }
+import ./cascade
 import ./nesting { Document, Element }
 import ./page { Page }
+import ./style { Concealment, Style }
 import ./tags
+
+const unnamed_image = "(image)"
 
 pub table Role | title: Str {
   link         | "Link"
@@ -19,21 +23,28 @@ pub data Link {
   depends_on_base: Bool = false,
   label: Text = "",
   label_pieces: Int = 0,  // how many runs of text, with tags between them, make up the label
+  has_hidden_text: Bool = false,
 }
 
-pub data Message { page: Page = Page.new(), links: List<Link> = [] }
+pub data Passage { concealment: Concealment, line: Int, content: Page = Page.new() }
+
+pub data Message { page: Page = Page.new(), links: List<Link> = [], hidden: List<Passage> = [] }
 
 type Gap = nothing | space | line | paragraph
 
-// What an open element passes on to its contents.
-data Frame { link: Size? = none, gap: Gap = :nothing, is_code: Bool = false }
+// An open element, and what it passes on to its contents.
+data Frame { name: Text = "", style: Style = Style {}, link: Size? = none, gap: Gap = :nothing }
 
-data Reader { base: Web?, message: Message = Message {} }
+data Reader {
+  base: Web?,
+  message: Message = Message {},
+  is_in_passage: Bool = false,  // Nothing has been shown since the last hidden text.
+}
 
 pub fn read(markup: Str) -> Message {
   document = nesting.parse(markup)
   var reader = Reader { base: find_base(document) }
-  reader.walk(document)
+  reader.walk(document, Frame {})
   reader.fill_labels()
   take reader.message
 }
@@ -48,32 +59,56 @@ fn find_base(document: Document) -> Web? {
   if address.resolve(try first.tag.get("href")) is :web(base) { base } else { none }
 }
 
-fn Reader.walk(edit self, document: Document) {
-  var frames: List<Frame> = [Frame {}]
+fn Reader.walk(edit self, document: Document, outside: Frame) {
+  var frames: List<Frame> = [outside]
   var link_of = Map<Size, Size>()  // An element that's reopened is still the same link.
   for event in document.events {
-    parent = frames[frames.size - 1]
+    current = frames[frames.size - 1]
     match event {
       :open(id) | :resume(id) => {
         element = document.elements[id]
         if not link_of.has(id) and @add_link(element) is some(link) { link_of[id] = link }
-        frame = Frame {
-          link: link_of.get(id) else parent.link,
-          gap: gap_around(element.tag.name),
-          is_code: element.tag.name is "script" | "style" | "title",
-        }
-
-        if event is :open(_) { @begin(element.tag, frame) }
+        frame = parent_of(element.tag.name, frames).child(element.tag, link_of.get(id))
+        if event is :open(_) { @begin(element, frame) }
         frames.push(frame)
       }
       :close | :pause => {
-        if event is :close { @add_gap(parent.gap) }
+        if event is :close { @add_gap(current) }
         _ = frames.pop()
       }
-      :text(text, _) => if not parent.is_code { @add_text(text, parent) }
-      :comment(_, _) => {}
+      :text(text, line) => if current.name is not ("script" | "style") {
+        @add_text(text, line, parent_of("", frames))
+      }
+      :comment(text, line) => @add_comment(text, line, current)
     }
   }
+}
+
+// What's in a table but in none of its cells is moved out of it, and so escapes the table's style.
+fn parent_of(name: Str, frames: [Frame]) -> read Frame {
+  var at = frames.size - 1
+  if tags.table_depth(name) is none {
+    while tags.is_table_frame(frames[at].name) { at -= 1 }
+  }
+
+  frames[at]
+}
+
+fn Frame.child(self, tag: Tag, own_link: Size?) -> Frame {
+  var look = @style.child(cascade.declarations_for(tag))
+  if tag.name == "title" and @style.removal is none { look.removal = :title }
+
+  gap: Gap = match look.display {
+    some(:block) => if tags.is_heading(tag.name) or tag.name is "p" | "blockquote" | "hr" {
+      :paragraph
+    } else {
+      :line
+    }
+    some(:inline_block) if tag.name is "td" | "th" | "button" | "option" => :space
+    else => :nothing
+  }
+
+  Frame { name: tag.name, style: look, link: own_link else @link, gap }
 }
 
 // Returns the link that the element's contents belong to, if it starts one.
@@ -106,16 +141,19 @@ fn Reader.add_link(edit self, element: Element) -> Size? {
   id
 }
 
-fn gap_around(name: Str) -> Gap {
-  if tags.is_heading(name) or name is "p" | "blockquote" | "hr" { return :paragraph }
-  if tags.is_block(name) or name is "table" | "tr" | "caption" { return :line }
-  if name is "td" | "th" | "option" | "button" { :space } else { :nothing }
-}
+fn Reader.begin(edit self, element: Element, frame: Frame) {
+  @add_gap(frame)
+  if element.tag.name == "br" {
+    if frame.style.removal is none { @message.page.add_break() } else { @add_hidden_space() }
+  }
 
-fn Reader.begin(edit self, tag: Tag, frame: Frame) {
-  @add_gap(frame.gap)
-  if tag.name == "br" { @message.page.add_break() }
-  if stand_in(tag, is_in_link: frame.link is not none) is some(text) { @add_text(text, frame) }
+  text = stand_in(element.tag, is_in_link: frame.link is not none) else return
+  match frame.style.box_concealment() {
+    none => @show(text, frame)
+    some(concealment) => if text != unnamed_image {
+      @hide(text, concealment, element.line, frame.link)
+    }
+  }
 }
 
 // Returns words for an element that shows something other than text.
@@ -124,11 +162,13 @@ fn stand_in(tag: Tag, is_in_link: Bool) -> Text? {
   if tag.get("alt") is some(alt) and not alt.is_blank() { return "(image: {alt.trim()})" }
 
   is_speck = ["width", "height"].any(side => appearance.is_single_pixel(tag.get(side) else ""))
-  if is_in_link or not is_speck { "(image)" } else { none }
+  if is_in_link or not is_speck { unnamed_image } else { none }
 }
 
-fn Reader.add_gap(edit self, gap: Gap) {
-  match gap {
+fn Reader.add_gap(edit self, frame: Frame) {
+  if frame.gap is not :nothing { @add_hidden_space() }
+  if frame.style.removal is not none { return }
+  match frame.gap {
     :nothing => {}
     :space => @message.page.add_space()
     :line => @message.page.end_line()
@@ -136,9 +176,59 @@ fn Reader.add_gap(edit self, gap: Gap) {
   }
 }
 
-fn Reader.add_text(edit self, text: Str, frame: Frame) {
-  @message.page.add(text, frame.link)
-  if frame.link is some(id) and not text.is_blank() { @message.links[id].label_pieces += 1 }
+fn Reader.add_text(edit self, text: Str, line: Int, frame: Frame) {
+  concealment = frame.style.concealment() else return @show(text, frame)
+  @hide(text, concealment, line, frame.link)
+
+  takes_room = concealment is :invisible | :transparent | :blended
+  if takes_room and text.char_list().any(c => c.is_space()) { @message.page.add_space() }
+}
+
+fn Reader.show(edit self, text: Str, frame: Frame) {
+  size_before = @message.page.text.size
+  for at, line in text.split('\n').list() {
+    if at > 0 and frame.style.keeps_line_breaks {
+      @message.page.add_break()
+    } else if at > 0 {
+      @message.page.add_space()
+    }
+
+    @message.page.add(line, frame.link)
+  }
+
+  if @message.page.text.size == size_before { return @add_hidden_space() }
+  @is_in_passage = false
+  if frame.link is some(id) { @message.links[id].label_pieces += 1 }
+}
+
+fn Reader.hide(edit self, text: Str, concealment: Concealment, line: Int, link: Size?) {
+  if page.is_blank(text) { return @add_hidden_space() }
+  if not (@is_in_passage and @message.hidden.last()?.concealment == concealment) {
+    @message.hidden.push(Passage { concealment, line })
+  }
+
+  @is_in_passage = true
+  @message.hidden[@message.hidden.size - 1].content.add(text)
+  if link is some(id) and not concealment.is_routine { @message.links[id].has_hidden_text = true }
+}
+
+fn Reader.add_hidden_space(edit self) {
+  if edit @message.hidden.last() is some(passage) { passage.content.add_space() }
+}
+
+// Outlook shows the markup inside <!--[if mso]> … <![endif]-->, so its links are real.
+fn Reader.add_comment(edit self, text: Str, line: Int, parent: Frame) {
+  if text.trim() is "[endif]" | "<![endif]" { return }
+
+  is_nested = parent.style.removal == :outlook_only
+  if not is_nested
+      and text.trim().first_bytes(3).equals_no_case_ascii("[if")
+      and text.cut_text("]>") is (_, some(markup)) {
+    @walk(nesting.parse(markup, line), Frame { style: Style { removal: :outlook_only } })
+  } else {
+    @add_hidden_space()
+    @hide(text, :comment, line, none)
+  }
 }
 
 fn Reader.fill_labels(edit self) {

@@ -53,3 +53,79 @@ test "the first live base counts, wherever it is" {
   expect links(markup) == ["x -> http://e.com/a/login"]
   expect read(markup).links.any(link => link.depends_on_base)
 }
+
+fn hidden(markup: Str) -> List<Text> {
+  read(markup).hidden.map(passage => "{passage.concealment}: {passage.content.text}")
+}
+
+test "hidden text is kept apart" {
+  markup =
+    "<title>T</title>Si<i style=font-size:0>x <b>y</b></i>ka<div hidden><p>1<p>2</div>Pay<!-- c -->"
+  expect shown(markup) == "SikaPay"
+  expect hidden(markup) == ["title: T", "tiny: x y", "not_displayed: 1 2", "comment: c"]
+}
+
+test "a label is what's left when its hidden text is taken out" {
+  markup = "<a href=//e.com>bank<span style='display:none'>-of-evil</span>.com</a>"
+  expect links(markup) == ["bank.com -> https://e.com/"] and read(markup).links[0].has_hidden_text
+}
+
+test "old-fashioned attributes count, and a style overrides them" {
+  expect hidden("<body bgcolor=102030><font color=#102030>x</font>") == ["blended: x"]
+  expect shown("<table><td bgcolor=navy><font color=white>x") == "x"
+  expect shown("<p hidden style=display:block>x") == "x"
+  expect shown("<p style='display:none!important;display:block'>x") == ""
+}
+
+test "a picture shows whatever the font, and spaces whatever their color" {
+  expect shown("<div style=font-size:0><img alt=Logo></div>") == "(image: Logo)"
+  expect shown("<p style=color:white><a href=a>1</a> <a href=b>2</a>") == "1 2"
+  expect hidden("<p hidden>&nbsp; <img src=a>") == []
+}
+
+test "text outside a table's cells escapes the table's style" {
+  markup = "<table hidden>a<b>b</b><tr><td>c</table>"
+  expect shown(markup) == "ab" and hidden(markup) == ["not_displayed: c"]
+}
+
+test "plain text keeps its lines" { expect shown("<pre>a\n  b</pre>c\nd") == "a\nb\nc d" }
+
+test "links that only Outlook shows are found" {
+  markup = "<!--[if mso]><a href=//e.com>a</a><![endif]--><!--[if !mso]><!-->b<!--<![endif]-->"
+  expect links(markup) == [" -> https://e.com/"]
+  expect shown(markup) == "b" and hidden(markup) == ["outlook_only: a"]
+}
+
+table Wrapper | markup: Str               | removes: Bool {
+  span        | "span"                    | false
+  div         | "div"                     | false
+  gone        | "span style=display:none" | true
+  clear       | "div style=opacity:0"     | true
+}
+
+type Step = open(Wrapper) | close | word
+
+test "each word is either shown or listed as hidden, as its wrappers say" (steps: List<Step>) {
+  var markup = "", wrappers = List<Wrapper>(), seen = "", unseen = ""
+  for at, step in steps {
+    match step {
+      :open(wrapper) => {
+        markup.add("<{wrapper.markup}>")
+        wrappers.push(wrapper)
+      }
+      :close => if wrappers.pop() is some(wrapper) { markup.add("</{wrapper.markup.cut(' ').0}>") }
+      :word => {
+        markup.add("w{at}")
+        if wrappers.any(wrapper => wrapper.removes) {
+          unseen.add("w{at}")
+        } else {
+          seen.add("w{at}")
+        }
+      }
+    }
+  }
+
+  email = read(markup)
+  expect email.page.text.replace("\n", "") == seen
+  expect email.hidden.map(passage => passage.content.text.replace(" ", "")).join("") == unseen
+}

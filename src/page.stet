@@ -14,10 +14,14 @@ pub fn Page.new() -> Page { Page {} }
 
 pub fn Page.add(edit self, text: Str, link: Size? = none) {
   for c in text.chars {
-    // A blank Braille pattern isn't a space to Unicode, but is used as one.
-    if c.is_space() or c == '\u{2800}' { @add_space() } else { @add_char(c, link) }
+    if is_space(c) { @add_space() } else { @add_char(c, link) }
   }
 }
+
+pub fn is_blank(text: Str) -> Bool { text.char_list().all(c => is_space(c)) }
+
+// A blank Braille pattern isn't a space to Unicode, but is used as one.
+fn is_space(c: Char) -> Bool { c.is_space() or c == '\u{2800}' }
 
 pub fn Page.add_space(edit self) { @wants_space = true }
 

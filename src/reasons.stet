@@ -12,6 +12,8 @@ pub type Reason =
   | malformed
   | decoy_before_at(Text)
   | redirected_by_base
+  | hidden_in_label
+  | hidden_text(passages: Int)
 
 pub fn Reason.explanation(self) -> Text {
   match self {
@@ -30,5 +32,7 @@ pub fn Reason.explanation(self) -> Text {
     :decoy_before_at(user) => "Disguised: the address begins with \"{user}\", but what comes before an at sign is not the host."
     :redirected_by_base =>
       "Disguised: the link gets its destination from the message's base address."
+    :hidden_in_label => "Hidden: all or part of its label can't be seen."
+    :hidden_text(passages) => "Hidden: the message conceals {passages.with_noun("passage", "passages")} of text, shown below."
   }
 }

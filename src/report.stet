@@ -1,7 +1,7 @@
 // Writes the report for support staff.
 import ./defang { Inert }
 import ./layout { Sheet }
-import ./message { Link, Message }
+import ./message { Link, Message, Passage }
 import ./page { Page }
 import ./warnings { Warning }
 
@@ -28,7 +28,17 @@ pub fn write(message: Message, warnings: [Warning]) -> Inert {
     add_warning(edit sheet, at + 1, warning, message)
   }
 
+  add_passages(
+    edit sheet,
+    "HIDDEN TEXT",
+    message.hidden.filter(passage => not passage.concealment.is_routine),
+  )
   add_accepted_links(edit sheet, message.links, numbers)
+  add_passages(
+    edit sheet,
+    "OTHER TEXT IN THE MARKUP (usual in honest mail too)",
+    message.hidden.filter(passage => passage.concealment.is_routine),
+  )
   sheet.finish()
 }
 
@@ -75,6 +85,14 @@ fn add_warning(edit sheet: Sheet, number: Int, warning: Warning, message: Messag
   add_link(edit sheet, lead, message.links[id])
   for reason in warning.reasons {
     sheet.add(" ".repeat(lead.size) + "- ", reason.explanation())
+  }
+}
+
+fn add_passages(edit sheet: Sheet, heading: Str, passages: [Passage]) {
+  if not passages.is_empty() { add_heading(edit sheet, heading) }
+  for passage in passages {
+    sheet.add("  ", "{passage.concealment.description}, on line {passage.line}:")
+    sheet.quote(without_marks(passage.content.text))
   }
 }
 

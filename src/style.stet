@@ -10,14 +10,18 @@ const faint_contrast = 1.2
 const far_before_pixels = -500.0
 const far_after_pixels = 2000.0
 
-pub table Concealment | description: Str {
-  not_displayed       | "set not to be displayed"
-  invisible           | "set to be invisible"
-  transparent         | "made transparent"
-  tiny                | "too small to read"
-  blended             | "colored like its background"
-  clipped             | "squeezed into a box with no room"
-  off_screen          | "moved off the screen"
+// Honest mail is full of the routine kinds, so they're listed without a warning.
+pub table Concealment | is_routine: Bool | description: Str {
+  not_displayed       | false            | "Set not to be displayed"
+  invisible           | false            | "Set to be invisible"
+  transparent         | false            | "Made transparent"
+  tiny                | false            | "Too small to read"
+  blended             | false            | "Colored like its background"
+  clipped             | false            | "Squeezed into a box with no room"
+  off_screen          | false            | "Moved off the screen"
+  title               | true             | "The page's title"
+  comment             | true             | "A comment"
+  outlook_only        | true             | "Shown only by Outlook"
 }
 
 pub type Display = inline | inline_block | block
@@ -34,9 +38,16 @@ pub data Style {
   display: Display? = none,  // This one isn't inherited. It's none if the tag decides.
 }
 
-pub fn Style.concealment(self) -> Concealment? {
+// Returns what hides even a picture or a button, whose color and font don't matter.
+pub fn Style.box_concealment(self) -> Concealment? {
   if @removal is some(removal) { return removal }
   if @is_invisible { return :invisible }
+  if @opacity <= faint_opacity { :transparent } else { none }
+}
+
+// Returns what hides text.
+pub fn Style.concealment(self) -> Concealment? {
+  if @box_concealment() is some(concealment) { return concealment }
   if @opacity * F64(@color.alpha()) / 255.0 <= faint_opacity { return :transparent }
   if @font_size <= tiny_pixels { return :tiny }
   if contrast(@color, try @background) <= faint_contrast { :blended } else { none }

@@ -24,6 +24,12 @@ pub fn holds_raw_text(name: Str) -> Bool {
   name is "iframe" | "noembed" | "noframes" | "script" | "style" | "textarea" | "title" | "xmp"
 }
 
+// A mail app doesn't show the text inside these.
+pub fn is_never_shown(name: Str) -> Bool {
+  name is "audio" | "datalist" | "desc" | "iframe" | "metadata" | "noembed" | "noframes" | "rp"
+    or name is "script" | "style" | "template" | "title" | "video"
+}
+
 // Formatting that was left open doesn't carry into or out of these.
 pub fn contains_formatting(name: Str) -> Bool {
   name is "applet" | "caption" | "marquee" | "object" | "td" | "template" | "th"

@@ -24,6 +24,13 @@ pub fn find(message: Message, domains: Domains) -> List<Warning> {
   var positions = Map<Size?, Int>()
   for span in reverse message.page.spans { positions[span.link] = span.start }
   found.sort_by_int(warning => positions.get(warning.link) else message.page.text.size)
+  found + message_reasons(message).map(reason => Warning { link: none, reasons: [reason] })
+}
+
+fn message_reasons(message: Message) -> List<Reason> {
+  var found = List<Reason>()
+  passages = message.hidden.count(passage => not passage.concealment.is_routine)
+  if passages > 0 { found.push(:hidden_text(passages)) }
   found
 }
 
@@ -64,6 +71,8 @@ fn disguises(link: Link, domains: Domains) -> List<Reason> {
     if web.user is some(user) and not user.is_empty() { found.push(:decoy_before_at(user)) }
     if link.depends_on_base and not domains.trusts(web.host) { found.push(:redirected_by_base) }
   }
+
+  if link.has_hidden_text { found.push(:hidden_in_label) }
 
   found
 }

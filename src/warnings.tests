@@ -46,3 +46,10 @@ test "links that can be seen come first" {
   found = warnings_for("<a href=//a.com></a><a href=//b.com>b</a> <a href=//c.com>c</a>")
   expect found.map(warning => warning.link) == [1, 2, 0]
 }
+
+test "hidden text is a warning, but a comment or a title isn't" {
+  expect reasons_for("<p hidden>a</p>b<p hidden>c</p>") == [:hidden_text(2)]
+  expect reasons_for("<title>Receipt</title><!-- header -->Hello") == []
+  expect reasons_for("<a hidden href=//evil.com>a</a>")
+    == [outside("evil.com"), :hidden_in_label, :hidden_text(1)]
+}
