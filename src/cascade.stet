@@ -1,11 +1,16 @@
 // Gathers the declarations that apply to an element, from the weakest to the strongest.
 import html { Tag }
 import ./css { Declaration }
+import ./nesting { Element }
+import ./stylesheet { StyleSheet }
 import ./tags
 
-pub fn declarations_for(tag: Tag) -> List<Declaration> {
+// `path` has the positions in `elements` of the element's ancestors, and then of the element.
+pub fn declarations_for(elements: [Element], path: [Size], sheet: StyleSheet) -> List<Declaration> {
+  tag = elements[path[path.size - 1]].tag
   inline = css.declarations(tag.get("style") else "")
-  (built_in(tag) + inline).sorted_by(declaration => declaration.is_important)
+  all = built_in(tag) + sheet.declarations_for(elements, path) + inline
+  all.sorted_by(declaration => declaration.is_important)
 }
 
 // Returns a browser's own style for a tag, and what its old-fashioned attributes stand for.

@@ -3,9 +3,12 @@ import html { Tag }
 import html/appearance
 import ./address { Destination, Web }
 import ./cascade
+import ./css { Declaration }
 import ./nesting { Document, Element }
 import ./page { Page }
+import ./reasons { Oddity }
 import ./style { Concealment, Style }
+import ./stylesheet { StyleSheet }
 import ./tags
 
 const unnamed_image = "(image)"
@@ -28,7 +31,12 @@ pub data Link {
 
 pub data Passage { concealment: Concealment, line: Int, content: Page = Page.new() }
 
-pub data Message { page: Page = Page.new(), links: List<Link> = [], hidden: List<Passage> = [] }
+pub data Message {
+  page: Page = Page.new(),
+  links: List<Link> = [],
+  hidden: List<Passage> = [],
+  oddities: List<Oddity> = [],
+}
 
 type Gap = nothing | space | line | paragraph
 
@@ -37,13 +45,15 @@ data Frame { name: Text = "", style: Style = Style {}, link: Size? = none, gap: 
 
 data Reader {
   base: Web?,
+  sheet: StyleSheet,
   message: Message = Message {},
   is_in_passage: Bool = false,  // Nothing has been shown since the last hidden text.
 }
 
 pub fn read(markup: Str) -> Message {
   document = nesting.parse(markup)
-  var reader = Reader { base: find_base(document) }
+  var reader = Reader { base: find_base(document), sheet: StyleSheet.of(document) }
+  if reader.sheet.is_unclear { reader.note(:unclear_style) }
   reader.walk(document, Frame {})
   reader.fill_labels()
   take reader.message
@@ -61,6 +71,7 @@ fn find_base(document: Document) -> Web? {
 
 fn Reader.walk(edit self, document: Document, outside: Frame) {
   var frames: List<Frame> = [outside]
+  var path = List<Size>()          // the open elements
   var link_of = Map<Size, Size>()  // An element that's reopened is still the same link.
   for event in document.events {
     current = frames[frames.size - 1]
@@ -68,13 +79,19 @@ fn Reader.walk(edit self, document: Document, outside: Frame) {
       :open(id) | :resume(id) => {
         element = document.elements[id]
         if not link_of.has(id) and @add_link(element) is some(link) { link_of[id] = link }
-        frame = parent_of(element.tag.name, frames).child(element.tag, link_of.get(id))
+
+        path.push(id)
+        declarations = cascade.declarations_for(document.elements, path, @sheet)
+        if style.is_computed(declarations) { @note(:unclear_style) }
+        frame =
+          parent_of(element.tag.name, frames).child(element.tag, declarations, link_of.get(id))
         if event is :open(_) { @begin(element, frame) }
         frames.push(frame)
       }
       :close | :pause => {
         if event is :close { @add_gap(current) }
         _ = frames.pop()
+        _ = path.pop()
       }
       :text(text, line) => if current.name is not ("script" | "style") {
         @add_text(text, line, parent_of("", frames))
@@ -83,6 +100,8 @@ fn Reader.walk(edit self, document: Document, outside: Frame) {
     }
   }
 }
+
+fn Reader.note(edit self, oddity: Oddity) { @message.oddities.push_unique(oddity) }
 
 // What's in a table but in none of its cells is moved out of it, and so escapes the table's style.
 fn parent_of(name: Str, frames: [Frame]) -> read Frame {
@@ -94,8 +113,8 @@ fn parent_of(name: Str, frames: [Frame]) -> read Frame {
   frames[at]
 }
 
-fn Frame.child(self, tag: Tag, own_link: Size?) -> Frame {
-  var look = @style.child(cascade.declarations_for(tag))
+fn Frame.child(self, tag: Tag, declarations: [Declaration], own_link: Size?) -> Frame {
+  var look = @style.child(declarations)
   if tag.name == "title" and @style.removal is none { look.removal = :title }
 
   gap: Gap = match look.display {

@@ -1,6 +1,9 @@
 // The reasons for a warning, and the words that explain them to support staff.
 import ./host { Host }
 
+// Something about the whole message that's noticed while its markup is read.
+pub type Oddity = unclear_style
+
 pub type Reason =
   | outside(Host)
   | mails_outside(Host)
@@ -14,6 +17,7 @@ pub type Reason =
   | redirected_by_base
   | hidden_in_label
   | hidden_text(passages: Int)
+  | odd(Oddity)
 
 pub fn Reason.explanation(self) -> Text {
   match self {
@@ -34,5 +38,6 @@ pub fn Reason.explanation(self) -> Text {
       "Disguised: the link gets its destination from the message's base address."
     :hidden_in_label => "Hidden: all or part of its label can't be seen."
     :hidden_text(passages) => "Hidden: the message conceals {passages.with_noun("passage", "passages")} of text, shown below."
+    :odd(:unclear_style) => "Unclear: a style that this tool can't follow may hide or add text, so the customer may have seen something else."
   }
 }

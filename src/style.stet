@@ -100,6 +100,26 @@ pub fn Style.child(self, declarations: [Declaration]) -> Style {
   style
 }
 
+// Whether a rule with these declarations could hide text, or add some that isn't in the markup.
+pub fn may_change_text(declarations: [Declaration]) -> Bool {
+  in_a_block = [Declaration { property: "display", value: "block" }] + declarations
+  adds_text =
+    keyword(declarations, ["content"]).trim_chars(empty_content) is not ("" | "none" | "normal")
+  adds_text or is_computed(declarations) or Style {}.child(in_a_block).concealment() is not none
+}
+
+const empty_content = ascii_set("\"' ")
+
+// Whether a value that can hide text comes from a variable or a sum, which aren't worked out here.
+pub fn is_computed(declarations: [Declaration]) -> Bool {
+  declarations.any(declaration => {
+    declaration.property is "display" | "visibility" | "opacity" | "font-size" | "color"
+      and ["var(", "calc(", "min(", "max(", "clamp(", "mix("].any(
+        call => declaration.value.contains(call)
+      )
+  })
+}
+
 // Returns the strongest value for any of `properties`. As in a browser, one that can't be read
 // doesn't count, so display:none;display:junk is still hidden.
 fn winner<T>(declarations: [Declaration], properties: [Str], read: fn(Str) -> T?) -> T? {

@@ -31,6 +31,7 @@ fn message_reasons(message: Message) -> List<Reason> {
   var found = List<Reason>()
   passages = message.hidden.count(passage => not passage.concealment.is_routine)
   if passages > 0 { found.push(:hidden_text(passages)) }
+  for oddity in message.oddities { found.push(:odd(oddity)) }
   found
 }
 
