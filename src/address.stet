@@ -19,6 +19,14 @@ pub type Destination =
   | incomplete        // relative, with no base to complete it
   | malformed
 
+pub fn Destination.hosts(self) -> List<Host> {
+  match self {
+    :web(web) => [web.host]
+    :mail(hosts) => copy hosts
+    :phone(_) | :code | :app(_) | :same_message | :incomplete | :malformed => []
+  }
+}
+
 pub data Web {
   scheme: Text,
   user: Text?,  // whatever came before the at sign

@@ -1,5 +1,7 @@
 // The reasons for a warning, and the words that explain them to support staff.
+import unicode
 import ./host { Host }
+import ./lookalike { Imitation }
 
 // Something about the whole message that's noticed while its markup is read.
 pub type Oddity = unclear_style
@@ -15,6 +17,9 @@ pub type Reason =
   | malformed
   | decoy_before_at(Text)
   | redirected_by_base
+  | imitates(Imitation)
+  | foreign_letters(displayed: Text)
+  | counterfeit_name(Text)
   | hidden_in_label
   | hidden_text(passages: Int)
   | odd(Oddity)
@@ -38,6 +43,33 @@ pub fn Reason.explanation(self) -> Text {
       "Disguised: the link gets its destination from the message's base address."
     :hidden_in_label => "Hidden: all or part of its label can't be seen."
     :hidden_text(passages) => "Hidden: the message conceals {passages.with_noun("passage", "passages")} of text, shown below."
+    :imitates(imitation) => "Lookalike: {describe(imitation)}."
+    :foreign_letters(displayed) =>
+      "Lookalike: the host can be displayed as {displayed}{odd_letters(displayed)}."
+    :counterfeit_name(word) => "Lookalike: \"{word}\" passes for the company's name, but is spelled differently{odd_letters(word)}."
     :odd(:unclear_style) => "Unclear: a style that this tool can't follow may hide or add text, so the customer may have seen something else."
   }
+}
+
+fn describe(imitation: Imitation) -> Text {
+  real = imitation.domain
+  match imitation.trick {
+    :real_domain_in_front => "the host contains {real}, but only the end of a host says who owns it"
+    :borrowed_name => "the host borrows its name from {real}"
+    :similar_letters => "the host imitates {real} with characters that look alike"
+    :misspelling => "the host's name is one letter away from that of {real}"
+  }
+}
+
+// Returns a clause that points out the characters that aren't ASCII, or "" if there are none.
+fn odd_letters(name: Str) -> Text {
+  odd = Set.of(name.char_list().filter(c => Int(c) >= 128)).keys()
+  if odd.is_empty() { return "" }
+  notes = odd.map(c => "{c} ({script_name(c)} U+{Int(c).hex(4).upper_ascii()})")
+  ", with {notes.join(", ")}"
+}
+
+fn script_name(c: Char) -> Text {
+  name = unicode.script(c).name
+  name[..1].upper_ascii() + name[1..]
 }

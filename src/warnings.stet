@@ -2,6 +2,7 @@
 import ./address { Destination }
 import ./domains { Domains }
 import ./host { Host }
+import ./lookalike
 import ./message { Link, Message }
 import ./reasons { Reason }
 
@@ -24,11 +25,15 @@ pub fn find(message: Message, domains: Domains) -> List<Warning> {
   var positions = Map<Size?, Int>()
   for span in reverse message.page.spans { positions[span.link] = span.start }
   found.sort_by_int(warning => positions.get(warning.link) else message.page.text.size)
-  found + message_reasons(message).map(reason => Warning { link: none, reasons: [reason] })
+  found + message_reasons(message, domains).map(reason => Warning { link: none, reasons: [reason] })
 }
 
-fn message_reasons(message: Message) -> List<Reason> {
+fn message_reasons(message: Message, domains: Domains) -> List<Reason> {
   var found = List<Reason>()
+  for word in lookalike.counterfeit_words(message.page.text, domains) {
+    found.push(:counterfeit_name(word))
+  }
+
   passages = message.hidden.count(passage => not passage.concealment.is_routine)
   if passages > 0 { found.push(:hidden_text(passages)) }
   for oddity in message.oddities { found.push(:odd(oddity)) }
@@ -71,6 +76,16 @@ fn disguises(link: Link, domains: Domains) -> List<Reason> {
   if link.destination is :web(web) {
     if web.user is some(user) and not user.is_empty() { found.push(:decoy_before_at(user)) }
     if link.depends_on_base and not domains.trusts(web.host) { found.push(:redirected_by_base) }
+  }
+
+  for host in link.destination.hosts() {
+    if lookalike.imitation(host, domains) is some(imitation) {
+      found.push_unique(:imitates(imitation))
+    }
+
+    if host.unicode_name() != host.name and not domains.trusts(host) {
+      found.push(:foreign_letters(host.unicode_name()))
+    }
   }
 
   if link.has_hidden_text { found.push(:hidden_in_label) }

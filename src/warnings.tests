@@ -1,3 +1,4 @@
+import ./lookalike { Imitation }
 import ./message as messages
 
 fn warnings_for(markup: Str) -> List<Warning> {
@@ -52,4 +53,16 @@ test "hidden text is a warning, but a comment or a title isn't" {
   expect reasons_for("<title>Receipt</title><!-- header -->Hello") == []
   expect reasons_for("<a hidden href=//evil.com>a</a>")
     == [outside("evil.com"), :hidden_in_label, :hidden_text(1)]
+}
+
+test "a lookalike host is explained, however it's written" {
+  imitation = Imitation { domain: "sikapay.com.gh", trick: :similar_letters }
+  found = link_to(each("//s&#x456;kapay.net", "//s%D1%96kapay.net", "//xn--skapay-pvf.net"))
+  expect found
+    == [outside("xn--skapay-pvf.net"), :imitates(imitation), :foreign_letters("s\u{456}kapay.net")]
+  expect found[2].explanation().ends_with("with \u{456} (Cyrillic U+0456).")
+}
+
+test "a lookalike name in the text is a warning, even if it's split among tags" {
+  expect reasons_for("Dear S<b>&#x456;</b>kaPay user") == [:counterfeit_name("S\u{456}kaPay")]
 }
