@@ -4,8 +4,10 @@ import html/appearance
 import ./address { Destination, Web }
 import ./cascade
 import ./css { Declaration }
+import ./host { Host }
+import ./mentions
 import ./nesting { Document, Element }
-import ./page { Page }
+import ./page { Page, Span }
 import ./reasons { Oddity }
 import ./style { Concealment, Style }
 import ./stylesheet { StyleSheet }
@@ -16,16 +18,19 @@ const unnamed_image = "(image)"
 pub table Role | title: Str {
   link         | "Link"
   base         | "Base address"
+  spelled_out  | "Address in the text"
 }
 
 pub data Link {
   role: Role,
-  line: Int,
+  line: Int?,  // in the markup
   written: Text,
   destination: Destination,
   depends_on_base: Bool = false,
   label: Text = "",
   label_pieces: Int = 0,  // how many runs of text, with tags between them, make up the label
+  // those that the label spells out, alone or with the text it touches
+  label_hosts: List<Host> = [],
   has_hidden_text: Bool = false,
 }
 
@@ -55,6 +60,7 @@ pub fn read(markup: Str) -> Message {
   var reader = Reader { base: find_base(document), sheet: StyleSheet.of(document) }
   if reader.sheet.is_unclear { reader.note(:unclear_style) }
   reader.walk(document, Frame {})
+  reader.add_mentions()
   reader.fill_labels()
   take reader.message
 }
@@ -248,6 +254,34 @@ fn Reader.add_comment(edit self, text: Str, line: Int, parent: Frame) {
     @add_hidden_space()
     @hide(text, :comment, line, none)
   }
+}
+
+// An address in the text belongs to the label of each link that it overlaps, or else is a link.
+fn Reader.add_mentions(edit self) {
+  var added = List<Span>()
+  spans = @message.page.spans
+  for mention in mentions.find(@message.page.text) {
+    first = spans.partition_point(span => span.end <= mention.start)
+    after_last = spans.partition_point(span => span.start < mention.end)
+    for span in spans[first..after_last] {
+      for host in mention.destination.hosts() {
+        @message.links[span.link].label_hosts.push_unique(host)
+      }
+    }
+
+    if first == after_last {
+      added.push(Span { start: mention.start, end: mention.end, link: @message.links.size })
+      written = @message.page.text[mention.start..mention.end]
+      @message.links.push(Link {
+        role: :spelled_out,
+        line: none,
+        written,
+        destination: mention.destination,
+      })
+    }
+  }
+
+  @message.page.add_spans(added)
 }
 
 fn Reader.fill_labels(edit self) {

@@ -39,6 +39,12 @@ pub fn Page.touching_link(self) -> Size? {
   if last.end == @text.size and not @wants_space and @wanted_breaks == 0 { last.link } else { none }
 }
 
+// Marks more of the text as links. The new spans mustn't overlap the old.
+pub fn Page.add_spans(edit self, spans: [Span]) {
+  @spans.extend(spans)
+  @spans.sort_by_int(span => span.start)
+}
+
 fn Page.add_char(edit self, c: Char, link: Size?) {
   previous_end = @text.size
   if previous_end > 0 and @wanted_breaks > 0 {

@@ -17,6 +17,9 @@ pub type Reason =
   | malformed
   | decoy_before_at(Text)
   | redirected_by_base
+  | label_shows(Host)
+  | label_names_company
+  | split_label(pieces: Int)
   | imitates(Imitation)
   | foreign_letters(displayed: Text)
   | counterfeit_name(Text)
@@ -47,6 +50,12 @@ pub fn Reason.explanation(self) -> Text {
     :foreign_letters(displayed) =>
       "Lookalike: the host can be displayed as {displayed}{odd_letters(displayed)}."
     :counterfeit_name(word) => "Lookalike: \"{word}\" passes for the company's name, but is spelled differently{odd_letters(word)}."
+    :label_shows(host) =>
+      "Disguised: the label shows {host.unicode_name()}, but the link goes somewhere else."
+    :label_names_company =>
+      "Disguised: the label uses the company's name for a link that leaves it."
+    :split_label(pieces) =>
+      "Disguised: the label is split into {pieces} pieces, which can keep filters from reading it."
     :odd(:unclear_style) => "Unclear: a style that this tool can't follow may hide or add text, so the customer may have seen something else."
   }
 }

@@ -108,8 +108,9 @@ fn add_accepted_links(edit sheet: Sheet, links: [Link], numbers: Map<Size, Int>)
 
 fn add_link(edit sheet: Sheet, lead: Str, link: Link) {
   margin = " ".repeat(lead.size)
-  sheet.add(lead, "{link.role.title}, on line {link.line} of the markup")
-  if link.role is :link {
+  place = if link.line is some(line) { ", on line {line} of the markup" } else { "" }
+  sheet.add(lead, "{link.role.title}{place}")
+  if link.role is :link or link.role is :spelled_out {
     sheet.add(
       "{margin}Label:     ",
       if link.label.is_empty() { "(nothing visible)" } else { shortened(link.label) },

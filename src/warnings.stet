@@ -1,6 +1,6 @@
 // Decides what's wrong with a message.
 import ./address { Destination }
-import ./domains { Domains }
+import ./domains { Domains, is_within }
 import ./host { Host }
 import ./lookalike
 import ./message { Link, Message }
@@ -52,7 +52,9 @@ spec fn stays_with_company(destination: Destination, domains: Domains) -> Bool {
 fn link_reasons(link: Link, domains: Domains) -> List<Reason> {
   claim if result.is_empty() { stays_with_company(link.destination, domains) }
 
-  destination_reasons(link.destination, domains) + disguises(link, domains)
+  destination_reasons(link.destination, domains)
+    + label_tricks(link, domains)
+    + address_tricks(link, domains)
 }
 
 fn destination_reasons(destination: Destination, domains: Domains) -> List<Reason> {
@@ -70,8 +72,39 @@ fn destination_reasons(destination: Destination, domains: Domains) -> List<Reaso
   }
 }
 
-// Returns the ways in which a link seems to go somewhere that it doesn't.
-fn disguises(link: Link, domains: Domains) -> List<Reason> {
+// Returns the ways in which a link's label misleads.
+fn label_tricks(link: Link, domains: Domains) -> List<Reason> {
+  var found: List<Reason> = link.label_hosts
+    .filter(shown => not goes_to(link, shown, domains))
+    .map(shown => :label_shows(shown))
+
+  is_outside = link.destination.hosts().any(host => not domains.trusts(host))
+  if link.role is :link
+      and link.label_hosts.is_empty()
+      and is_outside
+      and lookalike.names_company(link.label, domains) {
+    found.push(:label_names_company)
+  }
+
+  if not found.is_empty() and link.label_pieces > 1 { found.push(:split_label(link.label_pieces)) }
+  if link.has_hidden_text { found.push(:hidden_in_label) }
+  found
+}
+
+// Whether the link keeps the promise of a label that shows this host.
+fn goes_to(link: Link, shown: Host, domains: Domains) -> Bool {
+  if link.destination is :incomplete { return link.written.lower_ascii().contains(shown.name) }
+
+  hosts = link.destination.hosts()
+  if domains.trusts(shown) {
+    return not hosts.is_empty() and hosts.all(host => domains.trusts(host))
+  }
+
+  hosts.any(host => is_within(host.name, shown.name.trim_prefix("www.")))
+}
+
+// Returns the ways in which a link's address misleads.
+fn address_tricks(link: Link, domains: Domains) -> List<Reason> {
   var found = List<Reason>()
   if link.destination is :web(web) {
     if web.user is some(user) and not user.is_empty() { found.push(:decoy_before_at(user)) }
@@ -87,8 +120,6 @@ fn disguises(link: Link, domains: Domains) -> List<Reason> {
       found.push(:foreign_letters(host.unicode_name()))
     }
   }
-
-  if link.has_hidden_text { found.push(:hidden_in_label) }
 
   found
 }

@@ -66,3 +66,33 @@ test "a lookalike host is explained, however it's written" {
 test "a lookalike name in the text is a warning, even if it's split among tags" {
   expect reasons_for("Dear S<b>&#x456;</b>kaPay user") == [:counterfeit_name("S\u{456}kaPay")]
 }
+
+test "a label that shows another host is exposed" {
+  shown: Reason = :label_shows(host_of("sikapay.com"))
+  expect link_to("//evil.com", each("sikapay.com", "Go to https://SikaPay.com/a."))
+    == [outside("evil.com"), shown]
+  expect link_to("mailto:a@evil.com", "help@sikapay.com").has(shown)
+  expect link_to("tel:100", "sikapay.com") == [:dials_number, shown]
+  expect link_to("//sikapay.com", "evil.com") == [:label_shows(host_of("evil.com"))]
+  expect link_to("//evil.com", "Open SikaPay") == [outside("evil.com"), :label_names_company]
+}
+
+test "an honest label isn't called a disguise" {
+  expect link_to("https://app.sikapay.com.gh/", each("www.sikapay.com", "SikaPay")) == []
+  expect link_to("https://m.news.com/", "www.news.com") == [outside("m.news.com")]
+  expect link_to("www.news.com", "www.news.com") == [:incomplete]
+}
+
+test "a label is read across tags, hidden text and the ends of the link" {
+  shown: Reason = :label_shows(host_of("sikapay.com"))
+  expect link_to("//evil.com", "sika<b>pay</b>.com")
+    == [outside("evil.com"), shown, :split_label(3)]
+  expect link_to("//evil.com", "sika<i hidden>.net/</i>pay.com").has(shown)
+  expect reasons_for("<a href=//sikapay.com>sika</a><a href=//evil.com>pay</a>.com")
+    == [outside("evil.com"), shown]
+}
+
+test "an address that's only written out is checked too" {
+  expect reasons_for("Type evil.com/win into your browser") == [outside("evil.com")]
+  expect reasons_for("See sikapay.com.gh, or write to help@sikapay.com.") == []
+}

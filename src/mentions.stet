@@ -1,0 +1,115 @@
+// Finds the addresses that are spelled out in visible text. In a link, one is a promise about where
+// it goes. Elsewhere, a mail app makes it a link or the customer types it in.
+import unicode
+import ./address { Destination }
+import ./lookalike
+
+// With no scheme, only its ending tells evil.com from invoice.pdf or Mr.Mensah.
+const common_endings: Set<Text> = Set.of(
+  """
+    africa app bank biz buzz cam cash cfd click cloud club com company cyou dev digital edu email
+    finance gh gov help icu info life link live loan mobi money net network online org page pro rest
+    sbs services shop site space store support tech today top vip website win work world xyz
+    """.words()
+    .map(ending => lookalike.skeleton(ending))
+)
+
+const host_ends = ascii_set("/\\?#")
+
+pub data Mention { start: Size, end: Size, destination: Destination }
+
+// The mentions are in order, and don't overlap.
+pub fn find(text: Str) -> List<Mention> {
+  var found = List<Mention>(), start = 0
+  while start < text.size {
+    word = unicode.split_prefix_where(text[start..], c => not ends_word(c)).0
+    end = start + word.size - unicode.split_suffix_where(word, c => is_trailing(c)).1.size
+    find_in_word(text[..end], start, edit found)
+    start += word.size
+    start += unicode.split_prefix_where(text[start..], c => ends_word(c)).0.size
+  }
+
+  found
+}
+
+fn ends_word(c: Char) -> Bool { c.is_space() or c is '<' | '>' | '"' | '“' | '”' | '«' | '»' }
+
+fn is_trailing(c: Char) -> Bool { c != '/' and unicode.is_punctuation_or_symbol(c) }
+
+// The word runs from `word_start` to the end of `text`.
+fn find_in_word(text: Str, word_start: Int, edit found: List<Mention>) {
+  var start = word_start
+  while start < text.size {
+    start += unicode.split_prefix_where(
+      text[start..],
+      c => unicode.is_punctuation_or_symbol(c),
+    ).0.size
+    front = text[start..].cut_in(host_ends).0
+    front_end = start + front.size
+
+    if front.ends_with(":") and text[front_end..].starts_with("//") {
+      scheme = unicode.split_suffix_where(front.trim_suffix(":"), c => c is 'a'..='z' | 'A'..='Z').1
+      scheme_start = front_end - scheme.size - 1
+      find_names(text[..scheme_start], start, scheme_start, edit found)
+      found.push(Mention {
+        start: scheme_start,
+        end: text.size,
+        destination: address.resolve(text[scheme_start..]),
+      })
+
+      return
+    }
+
+    if front.cut_last('@') is (_, some(server)) {
+      if is_likely_host(server) {
+        destination = address.resolve("mailto:{front.trim_prefix("mailto:")}")
+        found.push(Mention { start, end: front_end, destination })
+      }
+    } else {
+      find_names(text, start, front_end, edit found)
+      if found.last()?.end == text.size { return }
+    }
+
+    start = front_end
+  }
+}
+
+// Finds the bare hosts from `from` to `to`. One that reaches `to` has the rest of the text as its
+// path.
+fn find_names(text: Str, from: Int, to: Int, edit found: List<Mention>) {
+  var start = from
+  while start < to {
+    start += unicode.split_prefix_where(
+      text[start..to],
+      c => not is_name_char(c) or c == '.',
+    ).0.size
+    run = unicode.split_prefix_where(text[start..to], c => is_name_char(c)).0
+    name = run.cut_text("..").0
+    if is_likely_host(name.trim_suffix(".")) {
+      end = if start + name.size == to { text.size } else { start + name.size }
+      found.push(Mention { start, end, destination: address.resolve("http://{text[start..end]}") })
+    }
+
+    start += name.size
+  }
+}
+
+fn is_name_char(c: Char) -> Bool {
+  c is '.' | '-' | '_' | '。' | '．' | '｡' or not unicode.is_punctuation_or_symbol(c)
+}
+
+fn is_likely_host(name: Str) -> Bool {
+  labels = unicode.split_where(name, c => c is '.' | '。' | '．' | '｡')
+  if labels.size < 2 or labels.any(label => label.is_empty()) { return false }
+  if labels.all(label => label.parse_digits(10) is not none) {
+    return labels.size == 4
+      and labels.all(
+        label => label.parse_digits(10) is some(0..=255) and (label == "0" or label[0] != '0')
+      )
+  }
+
+  ending = labels[labels.size - 1]
+  is_country = ending.char_count() == 2 and ending.char_list().all(c => unicode.is_lower(c))
+  has_telltale = labels.any(label => label.lower_ascii() is "www" | "com")
+  is_country or has_telltale or common_endings.has(lookalike.skeleton(ending))
+}

@@ -1,0 +1,50 @@
+// Lists each mention as its text, and then its hosts.
+fn found_in(text: Str) -> List<Text> {
+  find(text).map(mention => {
+    "{text[mention.start..mention.end]} {mention.destination.hosts().map(host => copy host.name).join("+")}"
+  })
+}
+
+test "addresses are found without the punctuation around them" {
+  expect found_in("Go (https://a.com/x?y=1), or “B.COM”.")
+    == ["https://a.com/x?y=1 a.com", "B.COM b.com"]
+  expect found_in("Visit:www.a.zone/x, 10.0.0.1 or...b.ru!")
+    == ["www.a.zone/x www.a.zone", "10.0.0.1 10.0.0.1", "b.ru b.ru"]
+  expect found_in("Write to <ama@a.com>.") == ["ama@a.com a.com"]
+  expect found_in("and/a.c\u{43e}m a。com") == ["a.c\u{43e}m a.xn--cm-fmc", "a。com a.com"]
+}
+
+test "a real domain in another's address isn't taken for the host" {
+  expect found_in("https://a.com,x@evil.com/") == ["https://a.com,x@evil.com/ evil.com"]
+  expect found_in("a.com:x@evil.com") == ["a.com:x@evil.com evil.com"]
+  expect found_in("evil.com/?https://a.com") == ["evil.com/?https://a.com evil.com"]
+  expect found_in("evil.com|https://a.com") == ["evil.com evil.com", "https://a.com a.com"]
+}
+
+test "ordinary writing has none" {
+  expect found_in(
+    "Mr.Mensah, e.g. P.O.Box 5: GHS1.50 at 9 a.m. Call 024.400.00.00, see bill.pdf @ama. Ok.We"
+  ) == []
+}
+
+table Piece | text: Str {
+  name      | "a"
+  ending    | ".com"
+  dot       | "."
+  scheme    | "http://"
+  colon     | ":"
+  slash     | "/"
+  at        | "@"
+  comma     | ","
+  space     | " "
+  wide      | "。"
+  accent    | "é"
+}
+
+test "mentions are in order, and none is empty" (pieces: List<Piece>) {
+  var done = 0
+  for mention in find(pieces.map(piece => piece.text).join("")) {
+    expect done <= mention.start < mention.end
+    done = mention.end
+  }
+}
