@@ -42,6 +42,14 @@ pub fn Web.text(self) -> Text {
   "{@scheme}://{@host.name}{port}{@path}{@query}"
 }
 
+// Returns the hosts of the addresses in the query, as in /go?to=https://evil.com.
+pub fn Web.carried_hosts(self) -> List<Host> {
+  url.parse_query(@query.trim_prefix("?").replace("#", "&")).filter_map(field => {
+    carried = if field.value.is_empty() { field.name } else { field.value }
+    if resolve(carried) is :web(web) { web.host } else { none }
+  })
+}
+
 pub fn resolve(written: Str, base: Web? = none) -> Destination {
   address = written.trim_chars(edge_bytes).replace("\t", "").replace("\n", "").replace("\r", "")
   (scheme, rest) = split_scheme(address) else return resolve_relative(address, base)

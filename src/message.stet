@@ -1,6 +1,5 @@
 // Reads an email's markup into what it appears to say, and where it leads.
 import html { Tag }
-import html/appearance
 import ./address { Destination, Web }
 import ./cascade
 import ./css { Declaration }
@@ -12,14 +11,7 @@ import ./reasons { Oddity }
 import ./style { Concealment, Style }
 import ./stylesheet { StyleSheet }
 import ./tags
-
-const unnamed_image = "(image)"
-
-pub table Role | title: Str {
-  link         | "Link"
-  base         | "Base address"
-  spelled_out  | "Address in the text"
-}
+import ./targets { Role }
 
 pub data Link {
   role: Role,
@@ -46,7 +38,13 @@ pub data Message {
 type Gap = nothing | space | line | paragraph
 
 // An open element, and what it passes on to its contents.
-data Frame { name: Text = "", style: Style = Style {}, link: Size? = none, gap: Gap = :nothing }
+data Frame {
+  name: Text = "",
+  style: Style = Style {},
+  link: Size? = none,
+  form: Size? = none,
+  gap: Gap = :nothing,
+}
 
 data Reader {
   base: Web?,
@@ -133,61 +131,58 @@ fn Frame.child(self, tag: Tag, declarations: [Declaration], own_link: Size?) -> 
     else => :nothing
   }
 
-  Frame { name: tag.name, style: look, link: own_link else @link, gap }
+  // A form's label is its buttons, and not all that's in it.
+  (link, form) = if tag.name == "form" {
+    (@link, own_link)
+  } else if targets.is_button(tag) {
+    (own_link else @form else @link, @form)
+  } else {
+    (own_link else @link, @form)
+  }
+
+  Frame { name: tag.name, style: look, link, form, gap }
 }
 
-// Returns the link that the element's contents belong to, if it starts one.
+// Returns the position of the element's link, if it has one.
 fn Reader.add_link(edit self, element: Element) -> Size? {
-  tag = element.tag
-  if tag.name is not ("a" | "area" | "base") { return none }
-  written = try (tag.get("href") else tag.get("xlink:href"))
-  if tag.name == "base" {
-    destination = address.resolve(written)
-    @message.links.push(Link { role: :base, line: element.line, written, destination })
-    return none
-  }
+  (role, written) = try targets.target_of(element.tag)
 
   // Links that touch and share an address are one link to the reader.
-  if @message.page.touching_link() is some(last) and @message.links[last].written == written {
-    return last
+  if role is :link and @message.page.touching_link() is some(last) {
+    if @message.links[last].role is :link and @message.links[last].written == written {
+      return last
+    }
   }
 
+  alone = address.resolve(written)
+  destination = if role is :base { alone } else { address.resolve(written, @base) }
   id = @message.links.size
-  destination = address.resolve(written, @base)
-  depends_on_base = destination != address.resolve(written)
   @message.links.push(Link {
-    role: :link,
+    role,
     line: element.line,
     written,
     destination,
-    depends_on_base,
+    depends_on_base: destination != alone,
   })
 
   id
 }
 
 fn Reader.begin(edit self, element: Element, frame: Frame) {
+  if targets.runs_code(element.tag) { @note(:script) }
+
   @add_gap(frame)
   if element.tag.name == "br" {
     if frame.style.removal is none { @message.page.add_break() } else { @add_hidden_space() }
   }
 
-  text = stand_in(element.tag, is_in_link: frame.link is not none) else return
+  text = targets.stand_in(element.tag, is_in_link: frame.link is not none) else return
   match frame.style.box_concealment() {
     none => @show(text, frame)
-    some(concealment) => if text != unnamed_image {
+    some(concealment) => if text != targets.unnamed_image {
       @hide(text, concealment, element.line, frame.link)
     }
   }
-}
-
-// Returns words for an element that shows something other than text.
-fn stand_in(tag: Tag, is_in_link: Bool) -> Text? {
-  if tag.name is not ("img" | "area") { return none }
-  if tag.get("alt") is some(alt) and not alt.is_blank() { return "(image: {alt.trim()})" }
-
-  is_speck = ["width", "height"].any(side => appearance.is_single_pixel(tag.get(side) else ""))
-  if is_in_link or not is_speck { unnamed_image } else { none }
 }
 
 fn Reader.add_gap(edit self, frame: Frame) {

@@ -129,3 +129,12 @@ test "each word is either shown or listed as hidden, as its wrappers say" (steps
   expect email.page.text.replace("\n", "") == seen
   expect email.hidden.map(passage => passage.content.text.replace(" ", "")).join("") == unseen
 }
+
+test "a form's label is its button" {
+  markup = """
+    <form action=//e.com>PIN <input type=password> <input type=hidden value=1>
+    <input type=submit value=Send> <button formaction=//f.com>Other</button></form>
+    """
+  expect shown(markup) == "PIN (password box) (button: Send) Other"
+  expect links(markup) == ["(button: Send) -> https://e.com/", "Other -> https://f.com/"]
+}

@@ -4,7 +4,7 @@ import ./host { Host }
 import ./lookalike { Imitation }
 
 // Something about the whole message that's noticed while its markup is read.
-pub type Oddity = unclear_style
+pub type Oddity = unclear_style | script
 
 pub type Reason =
   | outside(Host)
@@ -15,6 +15,8 @@ pub type Reason =
   | opens_app(scheme: Text)
   | incomplete
   | malformed
+  | collects_answers
+  | forwards_to(Host)
   | decoy_before_at(Text)
   | redirected_by_base
   | label_shows(Host)
@@ -56,6 +58,10 @@ pub fn Reason.explanation(self) -> Text {
       "Disguised: the label uses the company's name for a link that leaves it."
     :split_label(pieces) =>
       "Disguised: the label is split into {pieces} pieces, which can keep filters from reading it."
+    :collects_answers => "Form: it sends on whatever the customer types in, such as a PIN."
+    :forwards_to(host) => "Forwarding: the address carries another, at {host.name}, where the customer may be sent next."
+    :odd(:script) =>
+      "Code: the message has a script, which could change its text or its links. It was not run."
     :odd(:unclear_style) => "Unclear: a style that this tool can't follow may hide or add text, so the customer may have seen something else."
   }
 }

@@ -110,7 +110,7 @@ fn add_link(edit sheet: Sheet, lead: Str, link: Link) {
   margin = " ".repeat(lead.size)
   place = if link.line is some(line) { ", on line {line} of the markup" } else { "" }
   sheet.add(lead, "{link.role.title}{place}")
-  if link.role is :link or link.role is :spelled_out {
+  if link.role.has_label {
     sheet.add(
       "{margin}Label:     ",
       if link.label.is_empty() { "(nothing visible)" } else { shortened(link.label) },

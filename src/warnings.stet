@@ -103,12 +103,16 @@ fn goes_to(link: Link, shown: Host, domains: Domains) -> Bool {
   hosts.any(host => is_within(host.name, shown.name.trim_prefix("www.")))
 }
 
-// Returns the ways in which a link's address misleads.
+// Returns what else is wrong with a link's address.
 fn address_tricks(link: Link, domains: Domains) -> List<Reason> {
   var found = List<Reason>()
+  if link.role is :form { found.push(:collects_answers) }
   if link.destination is :web(web) {
     if web.user is some(user) and not user.is_empty() { found.push(:decoy_before_at(user)) }
     if link.depends_on_base and not domains.trusts(web.host) { found.push(:redirected_by_base) }
+    for host in web.carried_hosts() {
+      if not domains.trusts(host) { found.push_unique(:forwards_to(host)) }
+    }
   }
 
   for host in link.destination.hosts() {

@@ -96,3 +96,34 @@ test "an address that's only written out is checked too" {
   expect reasons_for("Type evil.com/win into your browser") == [outside("evil.com")]
   expect reasons_for("See sikapay.com.gh, or write to help@sikapay.com.") == []
 }
+
+test "every tag that leads somewhere is checked" {
+  markup = each(
+    "<map><area href=//evil.com></map>",
+    "<svg><a xlink:href=//evil.com>",
+    "<iframe src=//evil.com></iframe>",
+    "<embed src=//evil.com>",
+    "<object data=//evil.com>",
+    "<frameset><frame src=//evil.com>",
+    `<meta http-equiv=Refresh content="0; URL = '//evil.com'x">`,
+    "<meta http-equiv=refresh content=1,//evil.com>",
+    "<!--[if mso]><v:roundrect href=//evil.com>Go</v:roundrect><![endif]-->",
+  )
+  expect reasons_for(markup) == [outside("evil.com")]
+}
+
+test "a form is a warning, wherever it goes" {
+  expect reasons_for(each("<form action=//sikapay.com>", "<form>")) == [:collects_answers]
+}
+
+test "a script is a warning" {
+  expect reasons_for(each("<script>go()</script>", "<a href=//sikapay.com onclick=go()>a</a>"))
+    == [:odd(:script)]
+}
+
+test "a real address that carries an outside one is a warning" {
+  expect link_to(
+    "https://sikapay.com/go?{each("a=1&to=https%3A%2F%2F", "to=//", "https://")}evil.com"
+  ) == [:forwards_to(host_of("evil.com"))]
+  expect link_to("https://sikapay.com/go?to=https://sikapay.com.gh/&next=/home") == []
+}
