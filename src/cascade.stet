@@ -23,6 +23,9 @@ fn built_in(tag: Tag) -> List<Declaration> {
 
   if tag.name == "a" and tag.get("href") is not none { found.push(declare("color", "blue")) }
 
+  if tag.name == "bdo" { found.push(declare("unicode-bidi", "bidi-override")) }
+  if tag.get("dir") is some(direction) { found.push(declare("direction", direction.lower_ascii())) }
+
   if tag.name == "font" {
     if tag.get("color") is some(color) { found.push(declare("color", legacy_color(color))) }
 

@@ -4,6 +4,7 @@ import ./address { Destination, Web }
 import ./cascade
 import ./css { Declaration }
 import ./host { Host }
+import ./invisible
 import ./mentions
 import ./nesting { Document, Element }
 import ./page { Page, Span }
@@ -178,7 +179,7 @@ fn Reader.begin(edit self, element: Element, frame: Frame) {
 
   text = targets.stand_in(element.tag, is_in_link: frame.link is not none) else return
   match frame.style.box_concealment() {
-    none => @show(text, frame)
+    none => @show(text, element.line, frame)
     some(concealment) => if text != targets.unnamed_image {
       @hide(text, concealment, element.line, frame.link)
     }
@@ -197,14 +198,25 @@ fn Reader.add_gap(edit self, frame: Frame) {
 }
 
 fn Reader.add_text(edit self, text: Str, line: Int, frame: Frame) {
-  concealment = frame.style.concealment() else return @show(text, frame)
+  concealment = frame.style.concealment() else return @show(text, line, frame)
   @hide(text, concealment, line, frame.link)
 
   takes_room = concealment is :invisible | :transparent | :blended
   if takes_room and text.char_list().any(c => c.is_space()) { @message.page.add_space() }
 }
 
-fn Reader.show(edit self, text: Str, frame: Frame) {
+fn Reader.show(edit self, written: Str, line: Int, frame: Frame) {
+  drawn = invisible.drawn(
+    if frame.style.is_backwards() { "{invisible.backwards}{written}" } else { copy written }
+  )
+  if drawn.has_broken_word { @note(:broken_words) }
+  if drawn.has_reversal { @note(:backwards_text) }
+
+  @add_to_page(drawn.text, frame)
+  if not drawn.smuggled.is_empty() { @hide(drawn.smuggled, :invisible_letters, line, frame.link) }
+}
+
+fn Reader.add_to_page(edit self, text: Str, frame: Frame) {
   size_before = @message.page.text.size
   for at, line in text.split('\n').list() {
     if at > 0 and frame.style.keeps_line_breaks {
@@ -221,7 +233,9 @@ fn Reader.show(edit self, text: Str, frame: Frame) {
   if frame.link is some(id) { @message.links[id].label_pieces += 1 }
 }
 
-fn Reader.hide(edit self, text: Str, concealment: Concealment, line: Int, link: Size?) {
+fn Reader.hide(edit self, written: Str, concealment: Concealment, line: Int, link: Size?) {
+  drawn = invisible.drawn(written)
+  text = drawn.text + drawn.smuggled
   if page.is_blank(text) { return @add_hidden_space() }
   if not (@is_in_passage and @message.hidden.last()?.concealment == concealment) {
     @message.hidden.push(Passage { concealment, line })

@@ -138,3 +138,21 @@ test "a form's label is its button" {
   expect shown(markup) == "PIN (password box) (button: Send) Other"
   expect links(markup) == ["(button: Send) -> https://e.com/", "Other -> https://f.com/"]
 }
+
+test "a label is read as it's drawn" {
+  label = each(
+    "&#x202e;moc.knab",
+    "<bdo dir=RTL>moc.knab</bdo>",
+    "<i style=direction:rtl;unicode-bidi:bidi-override>moc.knab</i>",
+  )
+  expect links("<a href=//e.com>{label}</a>") == ["bank.com -> https://e.com/"]
+  expect read(label).oddities == [:backwards_text]
+  expect shown("<p dir=rtl>bank") == "bank"
+}
+
+test "invisible characters" {
+  expect shown("P&ZeroWidthSpace;I&shy;N") == "PIN"
+    and read("P&zwnj;IN").oddities == [:broken_words]
+  expect hidden("a&#xe0068;&#xe0069;") == ["invisible_letters: hi"]
+  expect hidden("<p hidden>&zwnj;&nbsp;&#847;&#x2800;") == []
+}

@@ -4,7 +4,7 @@ import ./host { Host }
 import ./lookalike { Imitation }
 
 // Something about the whole message that's noticed while its markup is read.
-pub type Oddity = unclear_style | script
+pub type Oddity = unclear_style | script | broken_words | backwards_text
 
 pub type Reason =
   | outside(Host)
@@ -62,6 +62,9 @@ pub fn Reason.explanation(self) -> Text {
     :forwards_to(host) => "Forwarding: the address carries another, at {host.name}, where the customer may be sent next."
     :odd(:script) =>
       "Code: the message has a script, which could change its text or its links. It was not run."
+    :odd(:broken_words) => "Hidden: words are broken up by invisible characters, which can keep filters from reading them."
+    :odd(:backwards_text) =>
+      "Disguised: some text is stored backwards, and turned around when it is shown."
     :odd(:unclear_style) => "Unclear: a style that this tool can't follow may hide or add text, so the customer may have seen something else."
   }
 }

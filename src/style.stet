@@ -19,6 +19,7 @@ pub table Concealment | is_routine: Bool | description: Str {
   blended             | false            | "Colored like its background"
   clipped             | false            | "Squeezed into a box with no room"
   off_screen          | false            | "Moved off the screen"
+  invisible_letters   | false            | "Written in invisible characters"
   title               | true             | "The page's title"
   comment             | true             | "A comment"
   outlook_only        | true             | "Shown only by Outlook"
@@ -35,8 +36,12 @@ pub data Style {
   color: Color = colors.rgb(0, 0, 0),
   background: Color? = colors.rgb(255, 255, 255),  // none over a picture
   keeps_line_breaks: Bool = false,
-  display: Display? = none,  // This one isn't inherited. It's none if the tag decides.
+  is_right_to_left: Bool = false,
+  forces_direction: Bool = false,  // Even Latin letters follow the direction.
+  display: Display? = none,        // This one isn't inherited. It's none if the tag decides.
 }
+
+pub fn Style.is_backwards(self) -> Bool { @is_right_to_left and @forces_direction }
 
 // Returns what hides even a picture or a button, whose color and font don't matter.
 pub fn Style.box_concealment(self) -> Concealment? {
@@ -81,6 +86,10 @@ pub fn Style.child(self, declarations: [Declaration]) -> Style {
     ["white-space"],
     value => some(value.starts_with("pre")),
   ) else @keeps_line_breaks
+
+  style.is_right_to_left =
+    winner(declarations, ["direction"], value => some(value == "rtl")) else @is_right_to_left
+  if keyword(declarations, ["unicode-bidi"]).ends_with("override") { style.forces_direction = true }
 
   fill = winner(
     declarations,
