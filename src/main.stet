@@ -6,6 +6,7 @@ import io
 import system
 import ./defang { Inert }
 import ./domains { Domains }
+import ./encoding
 import ./message
 import ./report
 import ./warnings
@@ -43,7 +44,7 @@ fn main() -> u8 {
   claim never uses Stdout except [print, cli.read, cli.report]
 
   options = cli.read<Options>("explain-links") catch e { return cli.report(e) }
-  trusted = Domains.parse(io.read(options.domains.path()).utf8_lossy()) catch e {
+  trusted = Domains.parse(encoding.decode(io.read(options.domains.path()))) catch e {
     return stop(exit_bad_input, "can't use the list of domains: {e}")
   }
 
@@ -51,7 +52,7 @@ fn main() -> u8 {
     return stop(exit_bad_input, "can't read the email: {e}")
   }
 
-  markup = input.utf8_lossy()
+  markup = encoding.decode(input)
   if markup.is_blank() { return stop(exit_bad_input, "the email is empty") }
 
   explanation = explain(markup, trusted)

@@ -3,6 +3,7 @@ import html { Tag }
 import ./address { Destination, Web }
 import ./cascade
 import ./css { Declaration }
+import ./encoding
 import ./host { Host }
 import ./invisible
 import ./mentions
@@ -57,6 +58,7 @@ data Reader {
 pub fn read(markup: Str) -> Message {
   document = nesting.parse(markup)
   var reader = Reader { base: find_base(document), sheet: StyleSheet.of(document) }
+  if encoding.is_packed_mail(markup) { reader.note(:packed_mail) }
   if reader.sheet.is_unclear { reader.note(:unclear_style) }
   reader.walk(document, Frame {})
   reader.add_mentions()

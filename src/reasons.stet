@@ -4,7 +4,7 @@ import ./host { Host }
 import ./lookalike { Imitation }
 
 // Something about the whole message that's noticed while its markup is read.
-pub type Oddity = unclear_style | script | broken_words | backwards_text
+pub type Oddity = packed_mail | unclear_style | script | broken_words | backwards_text
 
 pub type Reason =
   | outside(Host)
@@ -65,6 +65,7 @@ pub fn Reason.explanation(self) -> Text {
     :odd(:broken_words) => "Hidden: words are broken up by invisible characters, which can keep filters from reading them."
     :odd(:backwards_text) =>
       "Disguised: some text is stored backwards, and turned around when it is shown."
+    :odd(:packed_mail) => "Not checked: this looks like a whole mail file, whose parts are still encoded. Save the message as HTML, and check that."
     :odd(:unclear_style) => "Unclear: a style that this tool can't follow may hide or add text, so the customer may have seen something else."
   }
 }

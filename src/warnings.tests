@@ -127,3 +127,8 @@ test "a real address that carries an outside one is a warning" {
   ) == [:forwards_to(host_of("evil.com"))]
   expect link_to("https://sikapay.com/go?to=https://sikapay.com.gh/&next=/home") == []
 }
+
+test "a mail file that's still encoded isn't passed as clear" {
+  expect reasons_for("Subject: Hi\r\nContent-Transfer-Encoding: BASE64\r\n\r\nPGE+")
+    == [:odd(:packed_mail)]
+}
