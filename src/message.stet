@@ -20,7 +20,7 @@ pub data Link {
   line: Int?,  // in the markup
   written: Text,
   destination: Destination,
-  depends_on_base: Bool = false,
+  without_base: Destination? = none,  // where it would go with no base, if that's different
   label: Text = "",
   label_pieces: Int = 0,  // how many runs of text, with tags between them, make up the label
   // those that the label spells out, alone or with the text it touches
@@ -165,7 +165,7 @@ fn Reader.add_link(edit self, element: Element) -> Size? {
     line: element.line,
     written,
     destination,
-    depends_on_base: destination != alone,
+    without_base: if alone == destination { none } else { some(alone) },
   })
 
   id

@@ -51,7 +51,7 @@ test "the first live base counts, wherever it is" {
   )
   markup = "{decoy}<a href=login>x</a><base href=http://e.com/a/><base href=//bank.com>"
   expect links(markup) == ["x -> http://e.com/a/login"]
-  expect read(markup).links.any(link => link.depends_on_base)
+  expect read(markup).links.any(link => link.without_base == :incomplete)
 }
 
 fn hidden(markup: Str) -> List<Text> {

@@ -19,6 +19,7 @@ pub type Reason =
   | forwards_to(Host)
   | decoy_before_at(Text)
   | redirected_by_base
+  | outside_without_base(Host)
   | label_shows(Host)
   | label_names_company
   | split_label(pieces: Int)
@@ -46,6 +47,8 @@ pub fn Reason.explanation(self) -> Text {
     :decoy_before_at(user) => "Disguised: the address begins with \"{user}\", but what comes before an at sign is not the host."
     :redirected_by_base =>
       "Disguised: the link gets its destination from the message's base address."
+    :outside_without_base(host) =>
+      "Disguised: in a mail app that ignores the base address, the link goes to {host.name}."
     :hidden_in_label => "Hidden: all or part of its label can't be seen."
     :hidden_text(passages) => "Hidden: the message conceals {passages.with_noun("passage", "passages")} of text, shown below."
     :imitates(imitation) => "Lookalike: {describe(imitation)}."

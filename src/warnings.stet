@@ -109,7 +109,16 @@ fn address_tricks(link: Link, domains: Domains) -> List<Reason> {
   if link.role is :form { found.push(:collects_answers) }
   if link.destination is :web(web) {
     if web.user is some(user) and not user.is_empty() { found.push(:decoy_before_at(user)) }
-    if link.depends_on_base and not domains.trusts(web.host) { found.push(:redirected_by_base) }
+    if link.without_base is not none and not domains.trusts(web.host) {
+      found.push(:redirected_by_base)
+    }
+
+    if link.without_base is some(:web(other))
+        and other.host != web.host
+        and not domains.trusts(other.host) {
+      found.push(:outside_without_base(other.host))
+    }
+
     for host in web.carried_hosts() {
       if not domains.trusts(host) { found.push_unique(:forwards_to(host)) }
     }

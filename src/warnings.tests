@@ -132,3 +132,8 @@ test "a mail file that's still encoded isn't passed as clear" {
   expect reasons_for("Subject: Hi\r\nContent-Transfer-Encoding: BASE64\r\n\r\nPGE+")
     == [:odd(:packed_mail)]
 }
+
+test "a real base doesn't vouch for a link that can also be read without it" {
+  expect reasons_for("<base href=https://sikapay.com><a href=https:evil.com>Go</a>")
+    == [:outside_without_base(host_of("evil.com"))]
+}
