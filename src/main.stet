@@ -4,6 +4,7 @@
 import cli
 import io
 import system
+import tasks
 import ./defang { Inert }
 import ./domains { Domains }
 import ./encoding
@@ -15,6 +16,11 @@ const exit_clear = 0
 const exit_warnings = 1
 const exit_bad_input = 2
 const exit_output_lost = 3
+
+// A sender can tangle markup so that following it would take hours. An honest email of 25 MB, the
+// most that mail services commonly carry, needs about a tenth of this time and a third of this
+// memory.
+const work_limits = tasks.Limits { cpu: :total(60s), memory: 2 << 30 }
 
 // Shows what an email's HTML appears to say, where its links really go, and what it hides. It reads
 // standard input if no EMAIL is named. Exits with 0 if there are no warnings, and 1 if there are.
@@ -31,6 +37,10 @@ fn explain(markup: Str, domains: Domains) -> Explanation {
   email = message.read(markup)
   found = warnings.find(email, domains)
   Explanation { report: report.write(email, found), has_warnings: not found.is_empty() }
+}
+
+fn explain_within(limits: tasks.Limits, markup: Str, domains: Domains) -> Explanation {
+  tasks.isolated(limits: limits, () => explain(markup, domains))
 }
 
 // This takes an Inert and not a Text, so that nothing clickable can be printed by mistake.
@@ -55,7 +65,13 @@ fn main() -> u8 {
   markup = encoding.decode(input)
   if markup.is_blank() { return stop(exit_bad_input, "the email is empty") }
 
-  explanation = explain(markup, trusted)
+  explanation = explain_within(work_limits, markup, trusted) catch tasks.StopReport(stopped) {
+    return stop(
+      exit_bad_input,
+      "the email couldn't be checked, so treat it as suspicious: {stopped}",
+    )
+  }
+
   print(explanation.report) catch e {
     return stop(exit_output_lost, "the report is incomplete: {e}")
   }

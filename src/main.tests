@@ -1,4 +1,5 @@
 // These tests run the real main on a simulated machine.
+import sim
 import server/scenarios { CommandResult, run_command, start_command }
 
 fn with_tool(scene: fn()) {
@@ -108,4 +109,71 @@ test "hidden text has its own section" {
       | see evil[.]com
 
     """)
+}
+
+test "markup that's tangled on purpose is stopped" {
+  sim.allow_panics(1)  // A test fails at any stop without this, and here the stop is the point.
+  markup = "<p><button>" + "<span>".repeat(100_000) + "<div>".repeat(100_000)
+  limits = tasks.Limits { ..work_limits, cpu: :total(100ms) }
+  expect explain_within(limits, markup, Domains.parse("a.com")) fails tasks.StopReport {
+    reason: :cpu,
+    ..,
+  }
+}
+
+const fragments: List<Text> = [
+  "<a href='",
+  "<a href=https://evil.com>",
+  "</a>",
+  "'>",
+  "https://",
+  "evil.com",
+  "sikapay.com.gh",
+  "@",
+  "/",
+  "mailto:",
+  "<base href=//evil.com>",
+  "<p hidden>",
+  "<p>",
+  "<br>",
+  "<table>",
+  "<td>",
+  "</table>",
+  "<form>",
+  "<button>",
+  "<img alt='",
+  "<!--",
+  "<!--[if mso]>",
+  "-->",
+  "<style>",
+  "</style>",
+  "@media all\{",
+  "a\{",
+  "}",
+  "color:",
+  "<b style='",
+  "\\",
+  "&#x202e;",
+  "&#27;",
+  "«",
+  "é",
+  "xn--",
+  " ",
+  "\n",
+  "WARNINGS",
+]
+
+test "no markup gets a live address or a line of its own into the report" (
+  picks: List<u8>,
+  noise: Text,
+) {
+  markup = picks.map(pick => copy fragments[Int(pick) % fragments.size]).join("") + noise
+  text = report_on(markup)
+  expect not ["://", "evil.com", "sikapay.com", "mailto:e", "\u{1b}", "\u{202e}"].any(
+    live => text.contains(live)
+  )
+
+  headings = text.lines().filter(line => not line.is_empty() and not line.starts_with("  "))
+  expect Set.of(headings).size == headings.size and headings.size <= 6
+  expect headings.has("WARNINGS") == text.starts_with("SUSPICIOUS")
 }
