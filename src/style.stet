@@ -77,8 +77,11 @@ pub fn Style.child(self, declarations: [Declaration]) -> Style {
     ["font-size", "font"],
     value => font_size(value, @font_size),
   ) else @font_size
-  style.color = winner(declarations, ["color"], value => text_color(value, @color)) else @color
+  style.color = winner(declarations, ["-webkit-text-fill-color"], value => colors.parse(value))
+    else winner(declarations, ["color"], value => text_color(value, @color))
+    else @color
   style.opacity *= winner(declarations, ["opacity"], value => opacity(value)) else 1.0
+  style.opacity *= winner(declarations, ["filter"], value => filter_opacity(value)) else 1.0
   style.is_invisible =
     winner(declarations, ["visibility"], value => is_hidden(value)) else @is_invisible
   style.keeps_line_breaks = winner(
@@ -164,6 +167,10 @@ table is_hidden(visibility: Str) -> Bool? {
 
 fn opacity(value: Str) -> F64? { (try css.length(value, 0.0, 1.0)).clamp(0.0, 1.0) }
 
+fn filter_opacity(value: Str) -> F64? {
+  opacity(try (try css.arguments(value, ["opacity"])).first())
+}
+
 // Reads font-size, or finds the size in the font shorthand, as in bold 12px/1.5 Arial.
 fn font_size(value: Str, inherited: F64) -> F64? {
   words = css_syntax.split_at_spaces(value)
@@ -233,6 +240,7 @@ fn box_removal(declarations: [Declaration], style: Style) -> Concealment? {
     return :clipped
   }
 
+  if has_box and keyword(declarations, ["content-visibility"]) == "hidden" { return :invisible }
   if is_placed and is_empty_rectangle(keyword(declarations, ["clip"])) { return :clipped }
   if keyword(declarations, ["clip-path"]) is "inset(50%)" | "inset(100%)" | "circle(0)" {
     return :clipped
@@ -248,7 +256,15 @@ fn box_removal(declarations: [Declaration], style: Style) -> Concealment? {
   is_indented = has_box and has_length(declarations, ["text-indent"], style, is_far)
   is_moved = (is_placed or position == "relative")
     and has_length(declarations, ["left", "right", "top", "bottom"], style, is_far)
-  if is_pulled or is_indented or is_moved { :off_screen } else { none }
+  shifts = css.arguments(keyword(declarations, ["transform"]), [
+    "translate", "translatex", "translatey",
+  ]) else []
+  is_shifted = has_box
+    and shifts.any(
+      shift => css.length(shift, style.font_size, css.screen_width) is some(pixels)
+        and is_far(pixels)
+    )
+  if is_pulled or is_indented or is_moved or is_shifted { :off_screen } else { none }
 }
 
 fn is_far(pixels: F64) -> Bool { pixels <= far_before_pixels or pixels >= far_after_pixels }

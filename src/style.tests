@@ -63,3 +63,12 @@ test "small steps add up" {
   expect hidden_by(["font-size:40%", "font-size:40%"]) == :tiny
   expect hidden_by(["background:navy", "background:transparent", "color:navy"]) == :blended
 }
+
+test "newer ways of hiding text" {
+  expect hidden_by([
+    each("filter:blur(0) opacity(0)", "-webkit-text-fill-color:transparent;color:red"),
+  ]) == :transparent
+  expect hidden_by(["content-visibility:hidden"]) == :invisible
+  expect hidden_by(["transform:translate(0,-9999px)"]) == :off_screen
+  expect hidden_by(["transform:translate(-50%,-50%);filter:opacity(.9)"]) is none
+}
