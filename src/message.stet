@@ -22,9 +22,8 @@ pub data Link {
   destination: Destination,
   without_base: Destination? = none,  // where it would go with no base, if that's different
   label: Text = "",
-  label_pieces: Int = 0,  // how many runs of text, with tags between them, make up the label
-  // those that the label spells out, alone or with the text it touches
-  label_hosts: List<Host> = [],
+  label_pieces: Int = 0,         // how many runs of text, with tags between them, make up the label
+  label_hosts: List<Host> = [],  // spelled out by the label, with any text it touches
   has_hidden_text: Bool = false,
 }
 

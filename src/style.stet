@@ -5,6 +5,7 @@ import ./css { Declaration }
 
 // At or beyond these, a reader wouldn't notice the text, let alone read it.
 const tiny_pixels = 3.0
+const tiny_scale = 0.1
 const faint_opacity = 0.1
 const faint_contrast = 1.2
 const far_before_pixels = -500.0
@@ -224,47 +225,43 @@ fn mix(under: u8, over: u8, alpha: u8) -> u8 {
 
 // Finds the tricks that shrink an element's box or move it away.
 fn box_removal(declarations: [Declaration], style: Style) -> Concealment? {
-  position = keyword(declarations, ["position"])
-  is_placed = position is "absolute" | "fixed"
-  has_box = style.display is some(:block | :inline_block) or is_placed
-  clips = keyword(declarations, ["overflow", "overflow-x", "overflow-y"]) is "hidden" | "clip"
-    | "auto" | "scroll"
-  if has_box
-      and clips
-      and has_length(
-        declarations,
-        ["width", "height", "max-width", "max-height"],
-        style,
-        pixels => pixels <= tiny_pixels,
-      ) {
-    return :clipped
-  }
-
-  if has_box and keyword(declarations, ["content-visibility"]) == "hidden" { return :invisible }
-  if is_placed and is_empty_rectangle(keyword(declarations, ["clip"])) { return :clipped }
   if keyword(declarations, ["clip-path"]) is "inset(50%)" | "inset(100%)" | "circle(0)" {
     return :clipped
   }
 
-  scales =
-    css.arguments(keyword(declarations, ["transform"]), ["scale", "scalex", "scaley"]) else []
-  if has_box and scales.any(scale => scale.to_float() is some(factor) and factor.abs() < 0.1) {
+  position = keyword(declarations, ["position"])
+  is_placed = position is "absolute" | "fixed"
+  if is_placed and is_empty_rectangle(keyword(declarations, ["clip"])) { return :clipped }
+  if lengths(declarations, ["margin-left", "margin-top"], style).any(is_far) { return :off_screen }
+
+  offsets = lengths(declarations, ["left", "right", "top", "bottom"], style)
+  if (is_placed or position == "relative") and offsets.any(is_far) { return :off_screen }
+
+  has_own_box = is_placed or style.display is some(:block | :inline_block)
+  if has_own_box { block_removal(declarations, style) } else { none }
+}
+
+// These tricks have no effect on an inline element.
+fn block_removal(declarations: [Declaration], style: Style) -> Concealment? {
+  overflow = keyword(declarations, ["overflow", "overflow-x", "overflow-y"])
+  sizes = lengths(declarations, ["width", "height", "max-width", "max-height"], style)
+  clips = overflow is "hidden" | "clip" | "auto" | "scroll"
+  if clips and sizes.any(pixels => pixels <= tiny_pixels) { return :clipped }
+  if keyword(declarations, ["content-visibility"]) == "hidden" { return :invisible }
+
+  transform = keyword(declarations, ["transform"])
+  scales = css.arguments(transform, ["scale", "scalex", "scaley"]) else []
+  if scales.filter_map(scale => scale.to_float()).any(factor => factor.abs() < tiny_scale) {
     return :tiny
   }
 
-  is_pulled = has_length(declarations, ["margin-left", "margin-top"], style, is_far)
-  is_indented = has_box and has_length(declarations, ["text-indent"], style, is_far)
-  is_moved = (is_placed or position == "relative")
-    and has_length(declarations, ["left", "right", "top", "bottom"], style, is_far)
-  shifts = css.arguments(keyword(declarations, ["transform"]), [
-    "translate", "translatex", "translatey",
-  ]) else []
-  is_shifted = has_box
-    and shifts.any(
-      shift => css.length(shift, style.font_size, css.screen_width) is some(pixels)
-        and is_far(pixels)
-    )
-  if is_pulled or is_indented or is_moved or is_shifted { :off_screen } else { none }
+  shifts = css.arguments(transform, ["translate", "translatex", "translatey"]) else []
+  moves = shifts.filter_map(shift => style.pixels(shift))
+  if (moves + lengths(declarations, ["text-indent"], style)).any(is_far) {
+    :off_screen
+  } else {
+    none
+  }
 }
 
 fn is_far(pixels: F64) -> Bool { pixels <= far_before_pixels or pixels >= far_after_pixels }
@@ -281,14 +278,8 @@ fn keyword(declarations: [Declaration], properties: [Str]) -> Text {
   winner(declarations, properties, value => some(copy value)) else ""
 }
 
-fn has_length(
-  declarations: [Declaration],
-  properties: [Str],
-  style: Style,
-  holds: fn(F64) -> Bool,
-) -> Bool {
-  properties.any(property => {
-    css.length(keyword(declarations, [property]), style.font_size, css.screen_width) is some(pixels)
-      and holds(pixels)
-  })
+fn lengths(declarations: [Declaration], properties: [Str], style: Style) -> List<F64> {
+  properties.filter_map(property => style.pixels(keyword(declarations, [property])))
 }
+
+fn Style.pixels(self, length: Str) -> F64? { css.length(length, @font_size, css.screen_width) }
