@@ -95,6 +95,12 @@ fn resolve_relative(reference: Str, base: Web?) -> Destination {
 }
 
 fn parse_web(scheme: Str, after_scheme: Str) -> Destination {
+  // The host is read from what follows the authority's last at sign, and from nothing else.
+  claim if result is :web(web) {
+    authority = split_before(after_scheme.trim_start_chars(slashes), authority_ends).0
+    parse_server(split_user(authority).1) is some((host, _)) and web.host == host
+  }
+
   (authority, tail) = split_before(after_scheme.trim_start_chars(slashes), authority_ends)
   (user, server) = split_user(authority)
   (host, port) = parse_server(server) else return :malformed
@@ -140,6 +146,10 @@ fn tidy_path(path: Str) -> Text {
 }
 
 fn split_before(text: Str, ends: AsciiSet) -> (Str, Str) {
+  claim result.0.bytes + result.1.bytes == text.bytes
+  claim every byte in result.0.bytes { not ends.has(byte) }
+  claim result.1.is_empty() or ends.has(result.1[0])
+
   end = text.find_in(ends) else text.size
   (text[..end], text[end..])
 }
