@@ -15,3 +15,43 @@
 4. Every link that leaves the company's domains gets a warning, whether or not it can be seen.
 5. Hidden text is shown apart from the message, and none of the message's text is lost.
 6. An email can't forge the report's own lines or marks.
+
+## Other rules
+Domains and hosts:
+- A list is refused if it's empty, or has a line that isn't a domain or is a shared ending such as
+  com.gh. Only com, co, org, net, gov, edu, ac and mil under a country's code are known as those.
+- A host is printed as a browser would look it up, so foreign letters appear in their xn-- form.
+- A host with punctuation in it is never trusted, since apps disagree about where it ends.
+- A lookalike is a host that has a real domain in front, borrows the company's name, uses similar
+  characters or is one letter off. A name of under five letters has to be a whole word of the host,
+  and isn't checked for misspellings. The table of similar characters isn't all of Unicode's.
+
+Links:
+- Forms, redirects, embedded pages, base addresses and links that only Outlook shows count as links.
+  Pictures and style sheets that would be loaded don't.
+- Every phone, script and app link gets a warning, and so does one whose host can't be worked out.
+- A link to a trusted host still gets one if it's a form, has text before an at sign, carries an
+  outside address in its query, or has a label that shows an outside host or has hidden text.
+- The first base counts. Some apps ignore it, so a link is also checked as it reads with no base.
+- An address in the visible text is checked like a link. With no scheme, it needs a common or a
+  two-letter ending, or to have www or com in it. Phone numbers in the text aren't checked.
+- Links that touch and share an address are reported as one.
+
+Hidden text:
+- The screen is 390 pixels wide and in light mode.
+- Text is hidden at 3 pixels or smaller, 10% opacity or less, a contrast of 1.2 or less, or when
+  it's moved back 500 pixels or on 2,000. Text over a picture, or under another element, is visible.
+- All the hidden text makes one warning, even a newsletter's preview line. Titles, comments and text
+  that only Outlook shows are listed with no warning. Scripts and style sheets aren't printed.
+- A script, or a style that might hide or add text but can't be followed, is a warning.
+- Words inside a picture aren't read.
+
+The report:
+- Lines are 80 columns at most. A label or an address is cut at 240 characters, but a host never is.
+- Quotation marks like « and » in the message are printed as ", since those mark links.
+
+Input:
+- It's UTF-16 if it has a byte order mark, or else UTF-8 with stray bytes read as Windows-1252.
+- An empty email is an error. A whole mail file with encoded parts gets a warning that says so.
+- An email that needs more than 60 seconds or 2 GB gets no report, and exit code 2. Only markup
+  that's tangled on purpose should come near that.

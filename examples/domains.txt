@@ -1,0 +1,3 @@
+# The company's real domains. Their subdomains are trusted too.
+sikapay.com.gh
+sikapay.com
