@@ -4,28 +4,46 @@ import ./domains { Domains, is_within }
 import ./host { Host }
 import ./lookalike
 import ./message { Link, Message }
+import ./page { Page }
 import ./reasons { Reason }
 
 // All that's wrong with one link, or with no link, one thing that's wrong with the whole message.
 pub data Warning { link: Size?, reasons: List<Reason> }
 
-// Returns the warnings in the order that a reader meets their links, with unseen links last.
 pub fn find(message: Message, domains: Domains) -> List<Warning> {
   // No link leaves the company without a warning.
   claim every id, link in message.links {
     stays_with_company(link.destination, domains) or any warning in result { warning.link == id }
   }
 
+  general =
+    message_reasons(message, domains).map(reason => Warning { link: none, reasons: [reason] })
+  in_reading_order(link_warnings(message.links, domains), message.page) + general
+}
+
+fn link_warnings(links: [Link], domains: Domains) -> List<Warning> {
+  claim every id, link in links {
+    stays_with_company(link.destination, domains) or any warning in result { warning.link == id }
+  }
+
   var found = List<Warning>()
-  for id, link in message.links {
+  for id, link in links {
     reasons = link_reasons(link, domains)
     if not reasons.is_empty() { found.push(Warning { link: id, reasons }) }
   }
 
+  found
+}
+
+// Links that can't be seen come last.
+fn in_reading_order(warnings: [Warning], page: Page) -> List<Warning> {
+  claim every warning in warnings {
+    any kept in result { kept.link == warning.link }
+  }
+
   var positions = Map<Size?, Int>()
-  for span in reverse message.page.spans { positions[span.link] = span.start }
-  found.sort_by_int(warning => positions.get(warning.link) else message.page.text.size)
-  found + message_reasons(message, domains).map(reason => Warning { link: none, reasons: [reason] })
+  for span in reverse page.spans { positions[span.link] = span.start }
+  warnings.sorted_by(warning => positions.get(warning.link) else page.text.size)
 }
 
 fn message_reasons(message: Message, domains: Domains) -> List<Reason> {
