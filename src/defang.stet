@@ -63,6 +63,7 @@ fn bracket_separators(chars: [Char]) -> List<Char> {
 
   var out = List<Char>()
   for at, c in chars {
+    // All that has been written is inert, and a digit is never bracketed.
     invariant is_inert(out)
     invariant if at > 0 and chars[at - 1] is '0'..='9' { out.last() is some('0'..='9') }
 
