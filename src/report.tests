@@ -1,0 +1,198 @@
+// These tests read the finished report, since that's all that staff see.
+import ./domains { Domains }
+import ./message as messages
+import ./warnings as checks
+
+fn report_on(markup: Str) -> Text {
+  email = messages.read(markup)
+  write(email, checks.find(email, Domains.parse("sikapay.com"))).text()
+}
+
+test "each link and each passage is printed in its place" {
+  markup = """
+    <title>Receipt</title><a href=//unseen.com></a>
+    <a href=//a.com>one</a> <a href=//sikapay.com>two</a> <a href=tel:100>three</a>
+    <p hidden>first</p><a href=//sikapay.com/b>four</a><i style=opacity:0>second</i>
+    <!-- note --><!--[if mso]>Outlook<![endif]-->
+    """
+  expect report_on(markup) == """
+    SUSPICIOUS: 4 warnings.
+
+    MESSAGE (links are in «marks», followed by their warning's number)
+      | «one»[1] «two»[ok] «three»[2] «four»[ok]
+
+    WARNINGS
+      [1] Link, on line 2 of the markup
+          Label:     one
+          True host: a[.]com
+          Address:   https[:]//a[.]com/
+          - Outside: a[.]com is not one of the company's domains.
+
+      [2] Link, on line 2 of the markup
+          Label:     three
+          Address:   tel[:]100
+          - Phone: it calls or texts a number. Check that the number is the
+            company's.
+
+      [3] Link, on line 1 of the markup
+          Label:     (nothing visible)
+          True host: unseen[.]com
+          Address:   https[:]//unseen[.]com/
+          - Outside: unseen[.]com is not one of the company's domains.
+
+      [4] Hidden: the message conceals 2 passages of text, shown below.
+
+    HIDDEN TEXT
+      Set not to be displayed, on line 3:
+      | first
+      Made transparent, on line 3:
+      | second
+
+    LINKS WITH NO WARNING
+      [ok] Link, on line 2 of the markup
+           Label:     two
+           True host: sikapay[.]com
+           Address:   https[:]//sikapay[.]com/
+
+      [ok] Link, on line 3 of the markup
+           Label:     four
+           True host: sikapay[.]com
+           Address:   https[:]//sikapay[.]com/b
+
+    OTHER TEXT IN THE MARKUP (usual in honest mail too)
+      The page's title, on line 1:
+      | Receipt
+      A comment, on line 4:
+      | note
+      Shown only by Outlook, on line 4:
+      | Outlook
+
+    """
+}
+
+// In these tables, * stands for a word that no other part of the email has.
+table Target | href: Str                         | host: Str?      | address: Str {
+  ours       | "//*.sikapay.com"                 | "*.sikapay.com" | "https://*.sikapay.com/"
+  outside    | "http://*.net/a"                  | "*.net"         | "http://*.net/a"
+  decoy      | "//sikapay.com@*.net"             | "*.net"         | "https://*.net/"
+  our_mail   | "mailto:*@sikapay.com"            | none            | "mailto:*@sikapay.com"
+  copied     | "mailto:a@sikapay.com?cc=b@*.net" | none            | "mailto:a@sikapay.com?cc=b@*.net"
+}
+
+table reasons_of(target: Target) -> Str? {
+  :ours or :our_mail => none
+  :outside           => "- Outside: *.net is not one of the company's domains."
+  :decoy             => `- Outside: *.net is not one of the company's domains. - Disguised: the address begins with "sikapay.com", but what comes before an at sign is not the host.`
+  :copied            => "- Outside: it writes to a mailbox at *.net, which is not one of the company's domains."
+}
+
+table Cover | markup: Str                  | description: Str              | is_usual: Bool {
+  hidden    | "<b hidden>*</b>"            | "Set not to be displayed"     | false
+  tiny      | "<b style=font-size:0>*</b>" | "Too small to read"           | false
+  white     | "<b style=color:white>*</b>" | "Colored like its background" | false
+  title     | "<title>*</title>"           | "The page's title"            | true
+  comment   | "<!-- * -->"                 | "A comment"                   | true
+  outlook   | "<!--[if mso]>*<![endif]-->" | "Shown only by Outlook"       | true
+}
+
+type Part = link(Target) | unlabeled_link(Target) | passage(Cover)
+
+// What a report should say, worked out from the parts of an email without reading its markup.
+data Model {
+  markup: Text = "",
+  message: Text = "",
+  seen_warnings: List<Text> = [],
+  unseen_warnings: List<Text> = [],
+  accepted: List<Text> = [],
+  hidden: List<Text> = [],
+  usual: List<Text> = [],
+}
+
+// Each part has a line of the markup, and a line of the message that begins with "see".
+fn Model.add(edit self, part: Part, line: Int) {
+  word = "w{line}"
+  @markup.add("\n<br>see ")
+  @message.add(" | see ")
+  match part {
+    :link(target) => @add_link(target, line, word)
+    :unlabeled_link(target) => @add_link(target, line, none)
+    :passage(cover) => {
+      @markup.add(cover.markup.replace("*", word))
+      entry = "{cover.description}, on line {line}: | {word}"
+      if cover.is_usual { @usual.push(entry) } else { @hidden.push(entry) }
+    }
+  }
+}
+
+fn Model.add_link(edit self, target: Target, line: Int, label: Str?) {
+  word = "w{line}"
+  @markup.add("<a href='{target.href.replace("*", word)}'>{label else ""}</a>")
+
+  host = if target.host is some(name) { "True host: {name}" } else { "" }
+  reasons = reasons_of(target)
+  entry = """
+    Link, on line {line} of the markup
+    Label: {label else "(nothing visible)"} {host} Address: {target.address} {reasons else ""}
+    """.replace("*", word)
+  if reasons is none {
+    @accepted.push("[ok] {entry}")
+  } else if label is none {
+    @unseen_warnings.push(entry)
+  } else {
+    @seen_warnings.push(entry)
+  }
+
+  mark = if reasons is none { "ok" } else { "{@seen_warnings.size}" }
+  if label is some(text) { @message.add("«{text}»[{mark}]") }
+}
+
+fn Model.report(self) -> Text {
+  var found = @seen_warnings + @unseen_warnings
+  if not @hidden.is_empty() {
+    passages = @hidden.size.with_noun("passage", "passages")
+    found.push("Hidden: the message conceals {passages} of text, shown below.")
+  }
+
+  var numbered = List<Text>()
+  for at, warning in found { numbered.push("[{at + 1}] {warning}") }
+
+  first_line = if found.is_empty() {
+    "No warnings. That doesn't prove who sent the message."
+  } else {
+    "SUSPICIOUS: {found.size.with_noun("warning", "warnings")}."
+  }
+
+  """
+    {first_line}
+    MESSAGE (links are in «marks», followed by their warning's number) | Hello {@message}
+    {model_section("WARNINGS", numbered)}
+    {model_section("HIDDEN TEXT", @hidden)}
+    {model_section("LINKS WITH NO WARNING", @accepted)}
+    {model_section("OTHER TEXT IN THE MARKUP (usual in honest mail too)", @usual)}
+    """
+}
+
+fn model_section(heading: Str, entries: [Text]) -> Text {
+  if entries.is_empty() { "" } else { "{heading} {entries.join(" ")}" }
+}
+
+// Undoes the breaking of lines and of addresses.
+fn plain_words(report: Str) -> Text {
+  report.words().list().join(" ").replace("[.]", ".").replace("[:]", ":").replace("[@]", "@")
+}
+
+fn expect_as_modeled(parts: [Part]) {
+  var model = Model { markup: "Hello" }
+  for at, part in parts { model.add(part, line: at + 2) }
+  expect plain_words(report_on(model.markup)) == plain_words(model.report())
+}
+
+test "the whole report agrees with a model" (parts: List<Part>) { expect_as_modeled(parts) }
+
+test "so does a long one, with over a hundred warnings and passages" {
+  one_of_each: List<Part> = Target.all.flat_map(target => [
+    Part.link(target),
+    :unlabeled_link(target),
+  ]) + Cover.all.map(cover => Part.passage(cover))
+  expect_as_modeled(List.filled(35, one_of_each).join([]))
+}
