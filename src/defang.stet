@@ -17,8 +17,39 @@ spec fn joins_address(chars: [Char], at: Int) -> Bool {
   if at < 0 or at + 1 >= chars.size { return false }
   next = chars[at + 1]
   goes_on = next is not (' ' | '\n' | '[' | ']' | ')' | '"' | '\'' | '”' | '’' | '»' | '.' | ',')
-  is_in_number = chars[at] != '@' and at > 0 and chars[at - 1] is '0'..='9' and next is '0'..='9'
+  is_between_digits = at > 0 and chars[at - 1] is '0'..='9' and next is '0'..='9'
+  is_in_number = chars[at] is '.' | ':' and is_between_digits and not is_full_number(chars[..at])
   chars[at] is '.' | ':' | '@' | '。' | '．' | '｡' and goes_on and not is_in_number
+}
+
+// Whether the number at the end already has a dot or two colons, as 250.00 and 10:30:15 do. With
+// one more it could be an IP address.
+spec fn is_full_number(chars: [Char]) -> Bool {
+  last = chars.last() else return false
+  front = chars[..chars.size - 1]
+  if last is '0'..='9' {
+    is_full_number(front)
+  } else {
+    last == '.' or (last == ':' and has_separator(front))
+  }
+}
+
+// Whether the digits at the end follow a dot or a colon.
+spec fn has_separator(chars: [Char]) -> Bool {
+  last = chars.last() else return false
+  if last is '0'..='9' { has_separator(chars[..chars.size - 1]) } else { last is '.' | ':' }
+}
+
+// No IP address such as 203.0.113.7 is left whole, since no number has a second dot of any kind.
+pub proof fn no_number_has_two_dots(text: Inert, first: Size, second: Size) {
+  require first < second < text.chars.size - 1
+  require text.chars[first] == '.'
+  require every at in first + 1..second { text.chars[at] is '0'..='9' }
+  require text.chars[second + 1] is '0'..='9'
+
+  claim text.chars[second] is not ('.' | '。' | '．' | '｡')
+
+  prove every end in first + 1..=second { is_full_number(text.chars[..end]) }
 }
 
 pub fn Inert.text(self) -> Text { Text.from_chars(@chars) }
@@ -67,6 +98,10 @@ fn bracket_separators(chars: [Char]) -> List<Char> {
     invariant is_inert(out)
     invariant if at > 0 and chars[at - 1] is '0'..='9' { out.last() is some('0'..='9') }
 
+    // Brackets only make a number shorter.
+    invariant if has_separator(out) { has_separator(chars[..at]) }
+    invariant if is_full_number(out) { is_full_number(chars[..at]) }
+
     // What has been written stays inert if the next character is added as it is.
     invariant if at < chars.size { not joins_address(out + [chars[at]], out.size - 1) }
 
@@ -86,21 +121,45 @@ fn needs_brackets(chars: [Char], at: Size) -> Bool {
     return false
   }
 
-  chars[at] == '@' or not is_in_plain_number(chars, at)
+  chars[at] is not ('.' | ':') or not is_in_plain_number(chars, at)
 }
 
-// Whether the separator is the only one in a number, as in 250.00 or 10:30 but not in 10.0.0.1.
+// Whether the separator is in an amount or a time, as in 250.00 or 10:30:15 but not in 10.0.0.1.
 fn is_in_plain_number(chars: [Char], at: Size) -> Bool {
   require at < chars.size
   claim if result {
     0 < at < chars.size - 1 and chars[at - 1].is_digit() and chars[at + 1].is_digit()
   }
 
-  var start = at, end = at + 1
-  while start > 0 and chars[start - 1].is_digit() { start -= 1 }
+  claim if result { not is_full_number(chars[..at]) }
+
+  var end = at + 1
   while end < chars.size and chars[end].is_digit() { end += 1 }
 
-  follows_dot = start > 0 and chars[start - 1] == '.'
+  front = without_last_digits(chars[..at])
+  follows_two_separators =
+    front.last() == ':' and without_last_digits(front[..front.size - 1]).last() is some('.' | ':')
   has_another_part = end + 1 < chars.size and chars[end] == '.' and not chars[end + 1].is_space()
-  start < at and end > at + 1 and not follows_dot and not has_another_part
+  front.size < at
+    and end > at + 1
+    and front.last() != '.'
+    and not follows_two_separators
+    and not has_another_part
+}
+
+fn without_last_digits(chars: [Char]) -> [Char] {
+  claim result.is_prefix_of(chars) and result.last() is not some('0'..='9')
+  claim result.size == chars.size or chars.last() is some('0'..='9')
+  claim is_full_number(result) == is_full_number(chars)
+  claim has_separator(result) == has_separator(chars)
+
+  var end = chars.size
+  while end > 0 and chars[end - 1].is_digit() {
+    invariant is_full_number(chars[..end]) == is_full_number(chars)
+    invariant has_separator(chars[..end]) == has_separator(chars)
+
+    end -= 1
+  }
+
+  chars[..end]
 }

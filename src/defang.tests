@@ -13,8 +13,14 @@ test "an IP address is broken up, whatever its numbers" (a: u8, b: u8, c: u8, d:
   expect shown("{a}.{b}.{c}.{d}:80/") == "{a}[.]{b}[.]{c}[.]{d}[:]80/"
 }
 
+test "so is one with East Asian dots, or an IPv6 address that has only digits" {
+  dot = each("。", "．", "｡")
+  expect shown("203{dot}0{dot}113{dot}7") == "203[{dot}]0[{dot}]113[{dot}]7"
+  expect shown("[2001:4860:4860:1:2:3:4:8888]") == "[2001:4860:4860[:]1[:]2[:]3[:]4[:]8888]"
+}
+
 test "sentences, amounts and times stay readable" {
-  text = "Note: pay GH₵1,250.00 by 10:30. “Medaase.” Wait... Ɛyɛ (2.5%).\nTotal: 3.50."
+  text = "Note: pay GH₵1,250.00 by 10:30, or 10:30:15. “Medaase.” Wait... Ɛyɛ (2.5%).\nTotal: 3.50."
   expect shown(text) == text
 }
 
