@@ -16,7 +16,10 @@ spec fn is_quiet(c: Char) -> Bool { c == '\n' or not c.is_unsafe_to_print() }
 spec fn joins_address(chars: [Char], at: Int) -> Bool {
   if at < 0 or at + 1 >= chars.size { return false }
   next = chars[at + 1]
-  goes_on = next is not (' ' | '\n' | '[' | ']' | ')' | '"' | '\'' | '”' | '’' | '»' | '.' | ',')
+  if next is ' ' | '\n' | '»' { return false }
+  if chars[at] == ':' and at > 0 and chars[at - 1] is 'a'..='z' | 'A'..='Z' { return true }
+
+  goes_on = next is not ('[' | ']' | ')' | '"' | '\'' | '”' | '’' | '.' | ',')
   is_between_digits = at > 0 and chars[at - 1] is '0'..='9' and next is '0'..='9'
   is_in_number = chars[at] is '.' | ':' and is_between_digits and not is_full_number(chars[..at])
   chars[at] is '.' | ':' | '@' | '。' | '．' | '｡' and goes_on and not is_in_number
@@ -97,6 +100,9 @@ fn bracket_separators(chars: [Char]) -> List<Char> {
     // All that has been written is inert, and a digit is never bracketed.
     invariant is_inert(out)
     invariant if at > 0 and chars[at - 1] is '0'..='9' { out.last() is some('0'..='9') }
+    invariant if out.last() is some('a'..='z' | 'A'..='Z') {
+      at > 0 and out.last() == chars[at - 1]
+    }
 
     // Brackets only make a number shorter.
     invariant if has_separator(out) { has_separator(chars[..at]) }
@@ -117,9 +123,11 @@ fn needs_brackets(chars: [Char], at: Size) -> Bool {
   // Browsers read the three East Asian full stops as dots.
   if chars[at] is not ('.' | ':' | '@' | '。' | '．' | '｡') { return false }
   next = chars.get(at + 1) else return false
-  if next is ' ' | '\n' | '[' | ']' | ')' | '"' | '\'' | '”' | '’' | '»' | '.' | ',' {
-    return false
-  }
+  if next is ' ' | '\n' | '»' { return false }
+
+  // After a scheme, even punctuation can begin an address, as in tel:,0244000000.
+  if chars[at] == ':' and at > 0 and chars[at - 1] is 'a'..='z' | 'A'..='Z' { return true }
+  if next is '[' | ']' | ')' | '"' | '\'' | '”' | '’' | '.' | ',' { return false }
 
   chars[at] is not ('.' | ':') or not is_in_plain_number(chars, at)
 }

@@ -9,6 +9,11 @@ test "addresses are broken up" {
   expect shown("1@2") == "1[@]2"
 }
 
+test "a scheme is broken off, whatever its address begins with" {
+  rest = each(",0244", ")0244", "'';go()", `"ama"`, "[1]", "]1")
+  expect shown("tel:{rest}") == "tel[:]{rest}"
+}
+
 test "an IP address is broken up, whatever its numbers" (a: u8, b: u8, c: u8, d: u8) {
   expect shown("{a}.{b}.{c}.{d}:80/") == "{a}[.]{b}[.]{c}[.]{d}[:]80/"
 }
@@ -20,7 +25,8 @@ test "so is one with East Asian dots, or an IPv6 address that has only digits" {
 }
 
 test "sentences, amounts and times stay readable" {
-  text = "Note: pay GH₵1,250.00 by 10:30, or 10:30:15. “Medaase.” Wait... Ɛyɛ (2.5%).\nTotal: 3.50."
+  text =
+    "Note: pay GH₵1,250.00 by 10:30, or 10:30:15. “Medaase.” Wait... Ɛyɛ (2.5%) :).\nTotal: 3.50."
   expect shown(text) == text
 }
 
@@ -32,4 +38,11 @@ test "control characters are spelled out" {
 test "only brackets are added to printable text" (bytes: List<u8>) {
   text = Text.from_latin1(bytes.filter(b => ' ' <= b <= '~' and b != '[' and b != ']'))
   expect shown(text).replace("[", "").replace("]", "") == text
+}
+
+// The layout measures lines after one pass, and a second mustn't make them longer.
+test "text that's already inert is left alone" (picks: List<u8>) {
+  alphabet = "a1.:@。 [,\u{1b}".char_list()
+  once = shown(Text.from_chars(picks.map(pick => alphabet[Int(pick) % alphabet.size])))
+  expect shown(once) == once
 }
