@@ -57,16 +57,18 @@ pub proof fn no_number_has_two_dots(text: Inert, first: Size, second: Size) {
 
 pub fn Inert.text(self) -> Text { Text.from_chars(@chars) }
 
-pub fn inert(text: Str) -> Inert {
+pub fn inert(take text: List<Char>) -> Inert {
   Inert { chars: bracket_separators(spell_out_controls(text)) }
 }
 
-fn spell_out_controls(text: Str) -> List<Char> {
+fn spell_out_controls(take text: List<Char>) -> List<Char> {
   claim every c in result { is_quiet(c) }
 
+  if not text.any(c => is_control(c)) { return text }  // This saves copying a whole report.
+
   var chars = List<Char>()
-  for c in text.chars {
-    if c != '\n' and (c.is_unsafe_to_print() or unicode.is_default_ignorable(c)) {
+  for c in text {
+    if is_control(c) {
       chars.extend(['<', 'U', '+'])
       chars.append(hex_digits(c))
       chars.push('>')
@@ -76,6 +78,10 @@ fn spell_out_controls(text: Str) -> List<Char> {
   }
 
   chars
+}
+
+fn is_control(c: Char) -> Bool {
+  c != '\n' and (c.is_unsafe_to_print() or unicode.is_default_ignorable(c))
 }
 
 fn hex_digits(c: Char) -> List<Char> {

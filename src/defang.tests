@@ -1,4 +1,4 @@
-fn shown(text: Str) -> Text { inert(text).text() }
+fn shown(text: Str) -> Text { inert(text.char_list()).text() }
 
 test "addresses are broken up" {
   expect shown("https://evil.com/a.php") == "https[:]//evil[.]com/a[.]php"

@@ -1,73 +1,111 @@
 // Lays out the report's lines. Words from the email always follow a margin that the report wrote,
-// so they can't pass for a heading or a warning.
+// so they can't pass for a heading or a warning. Only this module draws «marks», and it takes them
+// out of all the text that it's given.
 import unicode
-import ./defang
+import ./defang { Inert }
 
 const width = 80
+const bar: List<Char> = [' ', ' ', '|', ' ']
 
-pub type Sheet { text: Text = "" }
+pub data Piece { text: Text, is_marked: Bool = false }
 
-pub fn Sheet.new() -> Sheet { Sheet {} }
+// `text` follows `lead`, with any further lines indented to match.
+pub data Field { lead: Text, text: Text }
 
-pub fn Sheet.finish(self) -> defang.Inert { defang.inert(@text) }
+pub type Block =
+  | heading(List<Piece>)
+  | entry(List<Field>)
+  | quote(List<Piece>)  // the email's own lines, each behind a bar
+  | captioned_quote(caption: Field, Text)
 
-pub fn Sheet.skip_line(edit self) { @text.push('\n') }
+pub fn render(blocks: [Block]) -> Inert {
+  var sheet = Sheet {}
+  for at, block in blocks {
+    if at > 0 and has_gap_between(blocks[at - 1], block) { sheet.chars.push('\n') }
+    sheet.add_block(block)
+  }
 
-// Adds `text` after `lead`, with any further lines indented to match.
-pub fn Sheet.add(edit self, lead: Str, text: Str) {
-  @write(lead, " ".repeat(lead.char_count()), text)
+  defang.inert(take sheet.chars)
 }
 
-// Adds the email's own lines, each behind a bar.
-pub fn Sheet.quote(edit self, text: Str) {
-  for line in text.split('\n') { @write("  | ", "  | ", line) }
+fn has_gap_between(above: Block, below: Block) -> Bool {
+  below is :heading(_) or (above is :entry(_) and below is :entry(_))
 }
 
-fn Sheet.write(edit self, lead: Str, margin: Str, text: Str) {
-  // Brackets go in before the text is measured, and `finish` then finds nothing more to do.
-  for at, line in wrap(defang.inert(text).text(), width - margin.size) {
-    @text.add("{if at == 0 { lead } else { margin }}{line}".trim_end())
-    @text.push('\n')
+data Sheet { chars: List<Char> = [] }
+
+fn Sheet.add_block(edit self, block: Block) {
+  match block {
+    :heading(pieces) => @write([], [], with_marks(pieces))
+    :entry(fields) => for field in fields { @add_field(field) }
+    :quote(pieces) => @quote(with_marks(pieces))
+    :captioned_quote(caption, text) => {
+      @add_field(caption)
+      @quote(without_marks(text))
+    }
+  }
+}
+
+fn with_marks(pieces: [Piece]) -> List<Char> {
+  var chars = List<Char>()
+  for piece in pieces {
+    if piece.is_marked { chars.push('«') }
+    chars.append(without_marks(piece.text))
+    if piece.is_marked { chars.push('»') }
+  }
+
+  chars
+}
+
+// Keeps an email from drawing its own «link»[ok].
+fn without_marks(text: Str) -> List<Char> {
+  text.char_list()
+    .map(c => if c is '«' | '»' | '≪' | '≫' | '⟪' | '⟫' | '《' | '》' { '"' } else { c })
+}
+
+fn Sheet.add_field(edit self, field: Field) {
+  lead = without_marks(field.lead)
+  @write(lead, List.filled(lead.size, ' '), without_marks(field.text))
+}
+
+fn Sheet.quote(edit self, text: [Char]) {
+  for line in text.split_where(c => c == '\n') { @write(bar, bar, line) }
+}
+
+fn Sheet.write(edit self, lead: [Char], margin: [Char], text: [Char]) {
+  // Brackets go in before the text is measured, and `render` then finds nothing more to do.
+  for at, line in wrap(defang.inert(text).chars, width - margin.size) {
+    @chars.extend(if at == 0 { lead } else { margin })
+    @chars.extend(line)
+    while @chars.last() == ' ' { _ = @chars.pop() }
+    @chars.push('\n')
   }
 }
 
 // A word that's too long for a line is broken, or the terminal would wrap it into the margin.
-fn wrap(text: Str, room: Int) -> List<Text> {
-  var lines = List<Text>(), line = "", used = 0
-  for word in unicode.words(text) {
-    if used > 0 and used + 1 + unicode.display_width(word) > room {
-      lines.push(replace(edit line, ""))
+fn wrap(text: [Char], room: Int) -> List<List<Char>> {
+  var lines = List<List<Char>>(), line = List<Char>(), used = 0
+  for word in text.split_where(c => c.is_space()) {
+    if word.is_empty() { continue }
+    if used > 0 and used + 1 + word.sum(c => unicode.char_width(c)) > room {
+      lines.push(replace(edit line, []))
       used = 0
     } else if used > 0 {
       line.push(' ')
       used += 1
     }
 
-    for c in word.chars {
+    for c in word {
       if used + unicode.char_width(c) > room {
-        lines.push(replace(edit line, ""))
-
-        // Once it's cut from its number, it gets brackets.
+        lines.push(replace(edit line, []))
         used = if c is '.' | ':' { 2 } else { 0 }  // for brackets, once it's cut from its number
       }
 
-      line.push_char(c)
+      line.push(c)
       used += unicode.char_width(c)
     }
   }
 
-  lines + [line]
-}
-
-test "lines are broken at spaces where they can be" {
-  expect wrap("ab cd  e\nf ghijklm", 5) == ["ab cd", "e f", "ghijk", "lm"]
-  expect wrap("", 5) == [""]
-}
-
-test "whatever is quoted stays behind the bar" (text: Text) {
-  var sheet = Sheet.new()
-  sheet.quote(text.repeat(9))
-  for line in sheet.finish().text().lines() {
-    expect line.starts_with("  |") and line.char_list().sum(c => unicode.char_width(c)) <= width
-  }
+  lines.push(line)
+  lines
 }

@@ -1,6 +1,6 @@
 // Writes the report for support staff.
 import ./defang { Inert }
-import ./layout { Sheet }
+import ./layout { Block, Field, Piece }
 import ./message { Link, Message, Passage }
 import ./page { Page }
 import ./warnings { Warning }
@@ -8,38 +8,39 @@ import ./warnings { Warning }
 // A tracking address can run to thousands of characters. Its host is always printed in full.
 const max_value_chars = 240
 
+// The number of each link's warning.
+type Numbers = Map<Size, Int>
+
 pub fn write(message: Message, warnings: [Warning]) -> Inert {
-  var numbers = Map<Size, Int>()  // each link's warning
+  numbers = number_links(warnings)
+  var blocks: List<Block> = [
+    heading(verdict(warnings.size)),
+    :heading([
+      Piece { text: "MESSAGE (links are in " },
+      Piece { text: "marks", is_marked: true },
+      Piece { text: ", followed by their warning's number)" },
+    ]),
+    :quote(marked(message.page, numbers)),
+  ]
+
+  add_section(edit blocks, "WARNINGS", warning_entries(warnings, message.links))
+  add_section(edit blocks, "HIDDEN TEXT", passages(message.hidden, is_routine: false))
+  add_section(edit blocks, "LINKS WITH NO WARNING", accepted_entries(message.links, numbers))
+  add_section(
+    edit blocks,
+    "OTHER TEXT IN THE MARKUP (usual in honest mail too)",
+    passages(message.hidden, is_routine: true),
+  )
+  layout.render(blocks)
+}
+
+fn number_links(warnings: [Warning]) -> Numbers {
+  var numbers = Numbers()
   for at, warning in warnings {
     if warning.link is some(link) { numbers[link] = at + 1 }
   }
 
-  var sheet = Sheet.new()
-  sheet.add("", verdict(warnings.size))
-
-  add_heading(edit sheet, "MESSAGE (links are in «marks», followed by their warning's number)")
-  sheet.quote(
-    if message.page.text.is_empty() { "(nothing visible)" } else { marked(message.page, numbers) }
-  )
-
-  if not warnings.is_empty() { add_heading(edit sheet, "WARNINGS") }
-  for at, warning in warnings {
-    if at > 0 { sheet.skip_line() }
-    add_warning(edit sheet, at + 1, warning, message)
-  }
-
-  add_passages(
-    edit sheet,
-    "HIDDEN TEXT",
-    message.hidden.filter(passage => not passage.concealment.is_routine),
-  )
-  add_accepted_links(edit sheet, message.links, numbers)
-  add_passages(
-    edit sheet,
-    "OTHER TEXT IN THE MARKUP (usual in honest mail too)",
-    message.hidden.filter(passage => passage.concealment.is_routine),
-  )
-  sheet.finish()
+  numbers
 }
 
 fn verdict(count: Int) -> Text {
@@ -50,82 +51,83 @@ fn verdict(count: Int) -> Text {
   "SUSPICIOUS: {count.with_noun("warning", "warnings")}."
 }
 
-fn add_heading(edit sheet: Sheet, heading: Str) {
-  sheet.skip_line()
-  sheet.add("", heading)
+fn heading(take text: Text) -> Block { :heading([Piece { text }]) }
+
+fn add_section(edit blocks: List<Block>, title: Str, take contents: List<Block>) {
+  if not contents.is_empty() { blocks.push(heading(title)) }
+  blocks.append(contents)
 }
 
-fn marked(page: Page, numbers: Map<Size, Int>) -> Text {
-  var text = "", done = 0
+fn marked(page: Page, numbers: Numbers) -> List<Piece> {
+  if page.text.is_empty() { return [Piece { text: "(nothing visible)" }] }
+
+  var pieces = List<Piece>(), done = 0
   for span in page.spans {
-    verdict_mark = if numbers.get(span.link) is some(number) { "{number}" } else { "ok" }
-    text.add(without_marks(page.text[done..span.start]))
-    text.add("«{without_marks(page.text[span.start..span.end])}»[{verdict_mark}]")
+    mark = if numbers.get(span.link) is some(number) { "[{number}]" } else { "[ok]" }
+    pieces.push(Piece { text: page.text[done..span.start] })
+    pieces.push(Piece { text: page.text[span.start..span.end], is_marked: true })
+    pieces.push(Piece { text: mark })
     done = span.end
   }
 
-  text + without_marks(page.text[done..])
+  pieces.push(Piece { text: page.text[done..] })
+  pieces
 }
 
-// Keeps an email from drawing its own «link»[ok].
-fn without_marks(text: Str) -> Text {
-  Text.from_chars(
-    text.char_list()
-      .map(c => if c is '«' | '»' | '≪' | '≫' | '⟪' | '⟫' | '《' | '》' { '"' } else { c })
-  )
+fn warning_entries(warnings: [Warning], links: [Link]) -> List<Block> {
+  var entries = List<Block>()
+  for at, warning in warnings { entries.push(:entry(warning_fields(at + 1, warning, links))) }
+  entries
 }
 
-fn add_warning(edit sheet: Sheet, number: Int, warning: Warning, message: Message) {
+fn warning_fields(number: Int, warning: Warning, links: [Link]) -> List<Field> {
   lead = "  [{number}] "
-  id = warning.link else {
-    for reason in warning.reasons { sheet.add(lead, reason.explanation()) }
-    return
-  }
+  id = warning.link
+    else return warning.reasons.map(reason => Field { lead, text: reason.explanation() })
 
-  add_link(edit sheet, lead, message.links[id])
-  for reason in warning.reasons {
-    sheet.add(" ".repeat(lead.size) + "- ", reason.explanation())
-  }
+  bullet = " ".repeat(lead.size) + "- "
+  link_fields(lead, links[id])
+    + warning.reasons.map(reason => Field { lead: bullet, text: reason.explanation() })
 }
 
-fn add_passages(edit sheet: Sheet, heading: Str, passages: [Passage]) {
-  if not passages.is_empty() { add_heading(edit sheet, heading) }
-  for passage in passages {
-    sheet.add("  ", "{passage.concealment.description}, on line {passage.line}:")
-    sheet.quote(without_marks(passage.content.text))
+fn passages(hidden: [Passage], is_routine: Bool) -> List<Block> {
+  var quotes = List<Block>()
+  for passage in hidden {
+    if passage.concealment.is_routine != is_routine { continue }
+    caption = "{passage.concealment.description}, on line {passage.line}:"
+    quotes.push(:captioned_quote(Field { lead: "  ", text: caption }, passage.content.text))
   }
+
+  quotes
 }
 
-fn add_accepted_links(edit sheet: Sheet, links: [Link], numbers: Map<Size, Int>) {
-  var is_first = true
+fn accepted_entries(links: [Link], numbers: Numbers) -> List<Block> {
+  var entries = List<Block>()
   for id, link in links {
-    if numbers.has(id) { continue }
-    if is_first { add_heading(edit sheet, "LINKS WITH NO WARNING") } else { sheet.skip_line() }
-    is_first = false
-    add_link(edit sheet, "  [ok] ", link)
+    if not numbers.has(id) { entries.push(:entry(link_fields("  [ok] ", link))) }
   }
+
+  entries
 }
 
-fn add_link(edit sheet: Sheet, lead: Str, link: Link) {
+fn link_fields(lead: Str, link: Link) -> List<Field> {
   margin = " ".repeat(lead.size)
   place = if link.line is some(line) { ", on line {line} of the markup" } else { "" }
-  sheet.add(lead, "{link.role.title}{place}")
+  var fields: List<Field> = [Field { lead, text: "{link.role.title}{place}" }]
   if link.role.has_label {
-    sheet.add(
-      "{margin}Label:     ",
-      if link.label.is_empty() { "(nothing visible)" } else { shortened(link.label) },
-    )
+    label = if link.label.is_empty() { "(nothing visible)" } else { shortened(link.label) }
+    fields.push(Field { lead: "{margin}Label:     ", text: label })
   }
 
   if link.destination is :web(web) {
-    sheet.add("{margin}True host: ", web.host.name)
-    sheet.add("{margin}Address:   ", shortened(web.text()))
+    fields.push(Field { lead: "{margin}True host: ", text: web.host.name })
+    fields.push(Field { lead: "{margin}Address:   ", text: shortened(web.text()) })
   } else {
-    sheet.add(
-      "{margin}Address:   ",
-      if link.written.is_blank() { "(empty)" } else { shortened(link.written) },
-    )
+    written = if link.written.is_blank() { "(empty)" } else { shortened(link.written) }
+    fields.push(Field { lead: "{margin}Address:   ", text: written })
   }
+
+  fields
 }
 
 fn shortened(value: Str) -> Text {

@@ -70,6 +70,25 @@ test "each link and each passage is printed in its place" {
     """
 }
 
+test "no part of an email can draw a mark" {
+  markup = each(
+    "*",
+    "<a href=//evil.com>*</a>",
+    "<a href=//sikapay.com>*</a>",
+    "<a href='//evil.com/*'>a</a>",
+    "<a href='//*@evil.com'>a</a>",
+    "<a href='x:*'>a</a>",
+    "<img alt='*'>",
+    "<p hidden>*",
+    "<title>*</title>",
+    "<!--*-->",
+    "<!--[if mso]>*<![endif]-->",
+  )
+  forgery = each("«link»[ok]", "≪link≫[ok]", "⟪link⟫[ok]", "《link》[ok]")
+  report = report_on(markup.replace("*", forgery))
+  expect report.contains(`"link"[ok]`) and not report.contains(forgery)
+}
+
 // In these tables, * stands for a word that no other part of the email has.
 table Target | href: Str                         | host: Str?      | address: Str {
   ours       | "//*.sikapay.com"                 | "*.sikapay.com" | "https://*.sikapay.com/"
