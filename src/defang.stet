@@ -1,6 +1,7 @@
 // Makes text safe to show. Terminals, chat apps and ticket systems turn an address into a link, so
 // the dots, colons and at signs that hold one together are put in brackets, as in evil[.]com.
 import unicode
+import ./ink { hex, ink, ink_is_stable }
 
 // Text with no address that could be clicked, and nothing that could control a terminal.
 pub type Inert { pub readonly chars: List<Char> }
@@ -58,16 +59,22 @@ pub proof fn no_number_has_two_dots(text: Inert, first: Size, second: Size) {
 pub fn Inert.text(self) -> Text { Text.from_chars(@chars) }
 
 pub fn inert(take text: List<Char>) -> Inert {
+  claim ink(result.chars) == ink(text)
+
   Inert { chars: bracket_separators(spell_out_controls(text)) }
 }
 
 fn spell_out_controls(take text: List<Char>) -> List<Char> {
   claim every c in result { is_quiet(c) }
+  claim ink(result) == ink(text)
 
   if not text.any(c => is_control(c)) { return text }  // This saves copying a whole report.
 
   var chars = List<Char>()
-  for c in text {
+  for at, c in text {
+    invariant ink(chars) == ink(text[..at])
+
+    proof ink_is_stable(c)
     if is_control(c) {
       chars.extend(['<', 'U', '+'])
       chars.append(hex_digits(c))
@@ -85,10 +92,12 @@ fn is_control(c: Char) -> Bool {
 }
 
 fn hex_digits(c: Char) -> List<Char> {
-  claim every digit in result { is_quiet(digit) }
+  claim result == hex(Int(c), 4)
 
   var digits = List<Char>(), rest = u32(Int(c))
   while rest > 0 or digits.size < 4 {
+    invariant hex(rest, 4 - digits.size) + digits == hex(Int(c), 4)
+
     value = u8(rest % 16)
     digits.insert(0, Char(if value < 10 { '0' + value } else { 'A' + value - 10 }))
     rest /= 16
@@ -100,11 +109,13 @@ fn hex_digits(c: Char) -> List<Char> {
 fn bracket_separators(chars: [Char]) -> List<Char> {
   proved require every c in chars { is_quiet(c) }
   claim is_inert(result)
+  claim ink(result) == ink(chars)
 
   var out = List<Char>()
   for at, c in chars {
     // All that has been written is inert, and a digit is never bracketed.
     invariant is_inert(out)
+    invariant ink(out) == ink(chars[..at])
     invariant if at > 0 and chars[at - 1] is '0'..='9' { out.last() is some('0'..='9') }
     invariant if out.last() is some('a'..='z' | 'A'..='Z') {
       at > 0 and out.last() == chars[at - 1]

@@ -3,6 +3,7 @@
 // out of all the text that it's given.
 import unicode
 import ./defang { Inert }
+import ./ink { each_piece_is_a_run, has_run, ink, splitting_keeps_ink }
 
 const width = 80
 const bar: List<Char> = [' ', ' ', '|', ' ']
@@ -18,9 +19,42 @@ pub type Block =
   | quote(List<Piece>)  // the email's own lines, each behind a bar
   | captioned_quote(caption: Field, Text)
 
+// Whether all that the block says is in the report, in order and with nothing in between.
+pub spec fn shows(report: Inert, block: Block) -> Bool {
+  has_run(ink(report.chars), block_ink(block))
+}
+
+pub spec fn block_ink(block: Block) -> [Char] {
+  match block {
+    :heading(pieces) | :quote(pieces) => pieces.flat_map(piece => piece_ink(piece))
+    :entry(fields) => fields.flat_map(field => field_ink(field))
+    :captioned_quote(caption, text) => field_ink(caption) + text_ink(text)
+  }
+}
+
+pub spec fn piece_ink(piece: Piece) -> [Char] {
+  if piece.is_marked { ['«'] + text_ink(piece.text) + ['»'] } else { text_ink(piece.text) }
+}
+
+pub spec fn field_ink(field: Field) -> [Char] { text_ink(field.lead) + text_ink(field.text) }
+
+pub spec fn text_ink(text: Str) -> [Char] {
+  ink(text.chars.remaining().map(c => if is_mark(c) { '"' } else { c }))
+}
+
+pub spec fn is_mark(c: Char) -> Bool { c is '«' | '»' | '≪' | '≫' | '⟪' | '⟫' | '《' | '》' }
+
 pub fn render(blocks: [Block]) -> Inert {
+  // Nothing is lost, added or moved.
+  claim ink(result.chars) == blocks.flat_map(block => block_ink(block))
+  claim every at in 0..blocks.size { shows(result, blocks[at]) } by {
+    each_piece_is_a_run(blocks, block => block_ink(block), at)
+  }
+
   var sheet = Sheet {}
   for at, block in blocks {
+    invariant ink(sheet.chars) == blocks[..at].flat_map(each_block => block_ink(each_block))
+
     if at > 0 and has_gap_between(blocks[at - 1], block) { sheet.chars.push('\n') }
     sheet.add_block(block)
   }
@@ -35,9 +69,15 @@ fn has_gap_between(above: Block, below: Block) -> Bool {
 data Sheet { chars: List<Char> = [] }
 
 fn Sheet.add_block(edit self, block: Block) {
+  claim ink(@chars) == ink(old @chars) + block_ink(block)
+
   match block {
     :heading(pieces) => @write([], [], with_marks(pieces))
-    :entry(fields) => for field in fields { @add_field(field) }
+    :entry(fields) => for at, field in fields {
+      invariant ink(@chars) == ink(old @chars) + fields[..at].flat_map(done => field_ink(done))
+
+      @add_field(field)
+    }
     :quote(pieces) => @quote(with_marks(pieces))
     :captioned_quote(caption, text) => {
       @add_field(caption)
@@ -47,8 +87,12 @@ fn Sheet.add_block(edit self, block: Block) {
 }
 
 fn with_marks(pieces: [Piece]) -> List<Char> {
+  claim ink(result) == pieces.flat_map(piece => piece_ink(piece))
+
   var chars = List<Char>()
-  for piece in pieces {
+  for at, piece in pieces {
+    invariant ink(chars) == pieces[..at].flat_map(done => piece_ink(done))
+
     if piece.is_marked { chars.push('«') }
     chars.append(without_marks(piece.text))
     if piece.is_marked { chars.push('»') }
@@ -59,33 +103,67 @@ fn with_marks(pieces: [Piece]) -> List<Char> {
 
 // Keeps an email from drawing its own «link»[ok].
 fn without_marks(text: Str) -> List<Char> {
+  claim ink(result) == text_ink(text)
+
   text.char_list()
     .map(c => if c is '«' | '»' | '≪' | '≫' | '⟪' | '⟫' | '《' | '》' { '"' } else { c })
 }
 
 fn Sheet.add_field(edit self, field: Field) {
+  claim ink(@chars) == ink(old @chars) + field_ink(field)
+
   lead = without_marks(field.lead)
   @write(lead, List.filled(lead.size, ' '), without_marks(field.text))
 }
 
 fn Sheet.quote(edit self, text: [Char]) {
-  for line in text.split_where(c => c == '\n') { @write(bar, bar, line) }
-}
+  claim ink(@chars) == ink(old @chars) + ink(text)
 
-fn Sheet.write(edit self, lead: [Char], margin: [Char], text: [Char]) {
-  // Brackets go in before the text is measured, and `render` then finds nothing more to do.
-  for at, line in wrap(defang.inert(text).chars, width - margin.size) {
-    @chars.extend(if at == 0 { lead } else { margin })
-    @chars.extend(line)
-    while @chars.last() == ' ' { _ = @chars.pop() }
-    @chars.push('\n')
+  lines = text.split_where(c => c == '\n')
+  proof splitting_keeps_ink(text, c => c == '\n')
+  for at, line in lines {
+    invariant ink(@chars) == ink(old @chars) + lines[..at].flat_map(done => ink(done))
+
+    @write(bar, bar, line)
   }
 }
 
+fn Sheet.write(edit self, lead: [Char], margin: [Char], text: [Char]) {
+  proved require ink(margin).size == 0
+  claim ink(@chars) == ink(old @chars) + ink(lead) + ink(text)
+
+  // Brackets go in before the text is measured, and `render` then finds nothing more to do.
+  lines = wrap(defang.inert(text), width - margin.size)
+  for at, line in lines {
+    invariant ink(@chars)
+      == ink(old @chars)
+        + (if at == 0 { [] } else { ink(lead) })
+        + lines[..at].flat_map(done => ink(done))
+
+    @chars.extend(if at == 0 { lead } else { margin })
+    @chars.extend(line)
+    @end_line()
+  }
+}
+
+fn Sheet.end_line(edit self) {
+  claim ink(@chars) == ink(old @chars)
+
+  while @chars.last() == ' ' { _ = @chars.pop() }
+  @chars.push('\n')
+}
+
 // A word that's too long for a line is broken, or the terminal would wrap it into the margin.
-fn wrap(text: [Char], room: Int) -> List<List<Char>> {
+fn wrap(text: Inert, room: Int) -> List<List<Char>> {
+  claim result.size > 0 and result.flat_map(line => ink(line)) == ink(text.chars)
+
+  words = text.chars.split_where(c => c.is_space())
+  proof splitting_keeps_ink(text.chars, c => c.is_space())
   var lines = List<List<Char>>(), line = List<Char>(), used = 0
-  for word in text.split_where(c => c.is_space()) {
+  for at, word in words {
+    invariant lines.flat_map(done => ink(done)) + ink(line)
+      == words[..at].flat_map(done => ink(done))
+
     if word.is_empty() { continue }
     if used > 0 and used + 1 + word.sum(c => unicode.char_width(c)) > room {
       lines.push(replace(edit line, []))
@@ -95,7 +173,10 @@ fn wrap(text: [Char], room: Int) -> List<List<Char>> {
       used += 1
     }
 
-    for c in word {
+    for place, c in word {
+      invariant lines.flat_map(done => ink(done)) + ink(line)
+        == words[..at].flat_map(done => ink(done)) + ink(word[..place])
+
       if used + unicode.char_width(c) > room {
         lines.push(replace(edit line, []))
         used = if c is '.' | ':' { 2 } else { 0 }  // for brackets, once it's cut from its number

@@ -1,5 +1,5 @@
 fn wrapped(text: Str, room: Int) -> List<Text> {
-  wrap(text.char_list(), room).map(line => Text.from_chars(line))
+  wrap(defang.inert(text.char_list()), room).map(line => Text.from_chars(line))
 }
 
 test "lines are broken at spaces where they can be" {
