@@ -1,6 +1,8 @@
 // Lays out the report's lines. Words from the email always follow a margin that the report wrote,
 // so they can't pass for a heading or a warning. Only this module draws «marks», and it takes them
 // out of all the text that it's given.
+part proofs/layout
+
 import unicode
 import ./defang { Inert }
 import ./ink { each_piece_is_a_run, has_run, ink, splitting_keeps_ink }
@@ -44,11 +46,26 @@ pub spec fn text_ink(text: Str) -> [Char] {
 
 pub spec fn is_mark(c: Char) -> Bool { c is '«' | '»' | '≪' | '≫' | '⟪' | '⟫' | '《' | '》' }
 
+pub spec fn marks_in(text: [Char]) -> Int { text.count(c => is_mark(c)) }
+
+pub spec fn marked_pieces(block: Block) -> Int {
+  match block {
+    :heading(pieces) | :quote(pieces) => pieces.count(piece => piece.is_marked)
+    :entry(_) | :captioned_quote(_, _) => 0
+  }
+}
+
 pub fn render(blocks: [Block]) -> Inert {
   // Nothing is lost, added or moved.
   claim ink(result.chars) == blocks.flat_map(block => block_ink(block))
   claim every at in 0..blocks.size { shows(result, blocks[at]) } by {
     each_piece_is_a_run(blocks, block => block_ink(block), at)
+  }
+
+  // Each marked piece has its pair of marks, and there are no others.
+  claim marks_in(result.chars) == 2 * blocks.sum(block => marked_pieces(block)) by {
+    ink_keeps_marks(result.chars)
+    blocks_have_their_marks(blocks)
   }
 
   var sheet = Sheet {}

@@ -1,6 +1,6 @@
 // Writes the report for support staff.
 import ./defang { Inert }
-import ./layout { Block, Field, Piece }
+import ./layout { Block, Field, Piece, marked_pieces, marks_in }
 import ./message { Link, Message, Passage }
 import ./page { Page }
 import ./warnings { Warning }
@@ -12,6 +12,9 @@ const max_value_chars = 240
 type Numbers = Map<Size, Int>
 
 pub fn write(message: Message, warnings: [Warning]) -> Inert {
+  // An email can't add a mark. There's a pair for each stretch of a link, and one in the heading.
+  claim marks_in(result.chars) == 2 * (message.page.spans.size + 1)
+
   numbers = number_links(warnings)
   var blocks: List<Block> = [
     heading(verdict(warnings.size)),
@@ -54,12 +57,15 @@ fn verdict(count: Int) -> Text {
 fn heading(take text: Text) -> Block { :heading([Piece { text }]) }
 
 fn add_section(edit blocks: List<Block>, title: Str, take contents: List<Block>) {
+  proved require every block in contents { marked_pieces(block) == 0 }
+  claim blocks.sum(block => marked_pieces(block)) == (old blocks).sum(block => marked_pieces(block))
+
   if not contents.is_empty() { blocks.push(heading(title)) }
   blocks.append(contents)
 }
 
 fn marked(page: Page, numbers: Numbers) -> List<Piece> {
-  if page.text.is_empty() { return [Piece { text: "(nothing visible)" }] }
+  claim result.count(piece => piece.is_marked) == page.spans.size
 
   var pieces = List<Piece>(), done = 0
   for span in page.spans {
@@ -70,11 +76,16 @@ fn marked(page: Page, numbers: Numbers) -> List<Piece> {
     done = span.end
   }
 
-  pieces.push(Piece { text: page.text[done..] })
+  pieces.push(Piece {
+    text: if page.text.is_empty() { "(nothing visible)" } else { page.text[done..] },
+  })
+
   pieces
 }
 
 fn warning_entries(warnings: [Warning], links: [Link]) -> List<Block> {
+  claim every block in result { marked_pieces(block) == 0 }
+
   var entries = List<Block>()
   for at, warning in warnings { entries.push(:entry(warning_fields(at + 1, warning, links))) }
   entries
@@ -91,6 +102,8 @@ fn warning_fields(number: Int, warning: Warning, links: [Link]) -> List<Field> {
 }
 
 fn passages(hidden: [Passage], is_routine: Bool) -> List<Block> {
+  claim every block in result { marked_pieces(block) == 0 }
+
   var quotes = List<Block>()
   for passage in hidden {
     if passage.concealment.is_routine != is_routine { continue }
@@ -102,6 +115,8 @@ fn passages(hidden: [Passage], is_routine: Bool) -> List<Block> {
 }
 
 fn accepted_entries(links: [Link], numbers: Numbers) -> List<Block> {
+  claim every block in result { marked_pieces(block) == 0 }
+
   var entries = List<Block>()
   for id, link in links {
     if not numbers.has(id) { entries.push(:entry(link_fields("  [ok] ", link))) }
