@@ -10,7 +10,8 @@ import ./ink { each_piece_is_a_run, has_run, ink, splitting_keeps_ink }
 const width = 80
 const bar: List<Char> = [' ', ' ', '|', ' ']
 
-pub data Piece { text: Text, is_marked: Bool = false }
+// The note follows the text, outside any marks.
+pub data Piece { text: Text, is_marked: Bool = false, note: Text = "" }
 
 // `text` follows `lead`, with any further lines indented to match.
 pub data Field { lead: Text, text: Text }
@@ -35,7 +36,8 @@ pub spec fn block_ink(block: Block) -> [Char] {
 }
 
 pub spec fn piece_ink(piece: Piece) -> [Char] {
-  if piece.is_marked { ['«'] + text_ink(piece.text) + ['»'] } else { text_ink(piece.text) }
+  words = text_ink(piece.text)
+  (if piece.is_marked { ['«'] + words + ['»'] } else { words }) + text_ink(piece.note)
 }
 
 pub spec fn field_ink(field: Field) -> [Char] { text_ink(field.lead) + text_ink(field.text) }
@@ -113,6 +115,7 @@ fn with_marks(pieces: [Piece]) -> List<Char> {
     if piece.is_marked { chars.push('«') }
     chars.append(without_marks(piece.text))
     if piece.is_marked { chars.push('»') }
+    chars.append(without_marks(piece.note))
   }
 
   chars

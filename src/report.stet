@@ -1,8 +1,8 @@
 // Writes the report for support staff.
 import ./defang { Inert }
-import ./layout { Block, Field, Piece, marked_pieces, marks_in }
+import ./layout { Block, Field, Piece, marked_pieces, marks_in, shows }
 import ./message { Link, Message, Passage }
-import ./page { Page }
+import ./page { Page, Span }
 import ./warnings { Warning }
 
 // A tracking address can run to thousands of characters. Its host is always printed in full.
@@ -11,11 +11,53 @@ const max_value_chars = 240
 // The number of each link's warning.
 type Numbers = Map<Size, Int>
 
+// Whether the pieces are all of the page's text, with each link marked and given its own verdict.
+spec fn is_marked_page(pieces: [Piece], page: Page, warnings: [Warning]) -> Bool {
+  pieces.size == 2 * page.spans.size + 1
+    and (page.text.is_empty() or pieces.flat_map(piece => piece.text.bytes) == page.text.bytes)
+    and every at, span in page.spans { marks_span(pieces[2 * at + 1], span, page, warnings) }
+}
+
+spec fn marks_span(piece: Piece, span: Span, page: Page, warnings: [Warning]) -> Bool {
+  piece.is_marked
+    and span.start <= span.end <= page.text.size
+    and piece.text.bytes == page.text.bytes[span.start..span.end]
+    and is_verdict_on(piece.note, span.link, warnings)
+}
+
+// Whether the note is the number of the link's warning, or is [ok] and the link has none.
+spec fn is_verdict_on(note: Str, link: Size, warnings: [Warning]) -> Bool {
+  (note == "[ok]" and every warning in warnings { warning.link != link })
+    or any at, warning in warnings { warning.link == link and note == "[{at + 1}]" }
+}
+
+spec fn are_numbers_of(numbers: Numbers, warnings: [Warning]) -> Bool {
+  (every warning in warnings {
+    if warning.link is some(link) { numbers.has(link) }
+  })
+    and every link, number in numbers {
+      1 <= number <= warnings.size and warnings[number - 1].link == link
+    }
+}
+
+spec fn quotes(block: Block, passage: Passage) -> Bool {
+  block is :captioned_quote(_, text) and text == passage.content.text
+}
+
 pub fn write(message: Message, warnings: [Warning]) -> Inert {
   // An email can't add a mark. There's a pair for each stretch of a link, and one in the heading.
   claim marks_in(result.chars) == 2 * (message.page.spans.size + 1)
 
-  numbers = number_links(warnings)
+  // All the visible text is printed, and each link in it is followed by its own warning's number.
+  claim any pieces: List<Piece> {
+    shows(result, :quote(pieces)) and is_marked_page(pieces, message.page, warnings)
+  }
+
+  // So is every passage that can't be seen, of whatever kind.
+  claim every passage in message.hidden {
+    any block: Block { shows(result, block) and quotes(block, passage) }
+  }
+
   var blocks: List<Block> = [
     heading(verdict(warnings.size)),
     :heading([
@@ -23,12 +65,12 @@ pub fn write(message: Message, warnings: [Warning]) -> Inert {
       Piece { text: "marks", is_marked: true },
       Piece { text: ", followed by their warning's number)" },
     ]),
-    :quote(marked(message.page, numbers)),
+    :quote(marked(message.page, warnings)),
   ]
 
   add_section(edit blocks, "WARNINGS", warning_entries(warnings, message.links))
   add_section(edit blocks, "HIDDEN TEXT", passages(message.hidden, is_routine: false))
-  add_section(edit blocks, "LINKS WITH NO WARNING", accepted_entries(message.links, numbers))
+  add_section(edit blocks, "LINKS WITH NO WARNING", accepted_entries(message.links, warnings))
   add_section(
     edit blocks,
     "OTHER TEXT IN THE MARKUP (usual in honest mail too)",
@@ -38,8 +80,12 @@ pub fn write(message: Message, warnings: [Warning]) -> Inert {
 }
 
 fn number_links(warnings: [Warning]) -> Numbers {
+  claim are_numbers_of(result, warnings)
+
   var numbers = Numbers()
   for at, warning in warnings {
+    invariant are_numbers_of(numbers, warnings[..at])
+
     if warning.link is some(link) { numbers[link] = at + 1 }
   }
 
@@ -60,19 +106,28 @@ fn add_section(edit blocks: List<Block>, title: Str, take contents: List<Block>)
   proved require every block in contents { marked_pieces(block) == 0 }
   claim blocks.sum(block => marked_pieces(block)) == (old blocks).sum(block => marked_pieces(block))
 
+  claim every block in old blocks + contents { blocks.has(block) }
+
   if not contents.is_empty() { blocks.push(heading(title)) }
   blocks.append(contents)
 }
 
-fn marked(page: Page, numbers: Numbers) -> List<Piece> {
+fn marked(page: Page, warnings: [Warning]) -> List<Piece> {
   claim result.count(piece => piece.is_marked) == page.spans.size
+  claim is_marked_page(result, page, warnings)
 
+  numbers = number_links(warnings)
   var pieces = List<Piece>(), done = 0
-  for span in page.spans {
-    mark = if numbers.get(span.link) is some(number) { "[{number}]" } else { "[ok]" }
+  for at, span in page.spans {
+    invariant 0 <= done <= page.text.size and pieces.size == 2 * at
+    invariant pieces.flat_map(piece => piece.text.bytes) == page.text.bytes[..done]
+    invariant every earlier in 0..at {
+      marks_span(pieces[2 * earlier + 1], page.spans[earlier], page, warnings)
+    }
+
+    note = if numbers.get(span.link) is some(number) { "[{number}]" } else { "[ok]" }
     pieces.push(Piece { text: page.text[done..span.start] })
-    pieces.push(Piece { text: page.text[span.start..span.end], is_marked: true })
-    pieces.push(Piece { text: mark })
+    pieces.push(Piece { text: page.text[span.start..span.end], is_marked: true, note })
     done = span.end
   }
 
@@ -102,21 +157,28 @@ fn warning_fields(number: Int, warning: Warning, links: [Link]) -> List<Field> {
 }
 
 fn passages(hidden: [Passage], is_routine: Bool) -> List<Block> {
+  claim every passage in hidden {
+    if passage.concealment.is_routine == is_routine {
+      any block in result { quotes(block, passage) }
+    }
+  }
+
   claim every block in result { marked_pieces(block) == 0 }
 
-  var quotes = List<Block>()
+  var found = List<Block>()
   for passage in hidden {
     if passage.concealment.is_routine != is_routine { continue }
     caption = "{passage.concealment.description}, on line {passage.line}:"
-    quotes.push(:captioned_quote(Field { lead: "  ", text: caption }, passage.content.text))
+    found.push(:captioned_quote(Field { lead: "  ", text: caption }, passage.content.text))
   }
 
-  quotes
+  found
 }
 
-fn accepted_entries(links: [Link], numbers: Numbers) -> List<Block> {
+fn accepted_entries(links: [Link], warnings: [Warning]) -> List<Block> {
   claim every block in result { marked_pieces(block) == 0 }
 
+  numbers = number_links(warnings)
   var entries = List<Block>()
   for id, link in links {
     if not numbers.has(id) { entries.push(:entry(link_fields("  [ok] ", link))) }
