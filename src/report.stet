@@ -3,6 +3,7 @@ import ./defang { Inert }
 import ./layout { Block, Field, Piece, marked_pieces, marks_in, shows }
 import ./message { Link, Message, Passage }
 import ./page { Page, Span }
+import ./reasons { Reason }
 import ./warnings { Warning }
 
 // A tracking address can run to thousands of characters. Its host is always printed in full.
@@ -10,39 +11,6 @@ const max_value_chars = 240
 
 // The number of each link's warning.
 type Numbers = Map<Size, Int>
-
-// Whether the pieces are all of the page's text, with each link marked and given its own verdict.
-spec fn is_marked_page(pieces: [Piece], page: Page, warnings: [Warning]) -> Bool {
-  pieces.size == 2 * page.spans.size + 1
-    and (page.text.is_empty() or pieces.flat_map(piece => piece.text.bytes) == page.text.bytes)
-    and every at, span in page.spans { marks_span(pieces[2 * at + 1], span, page, warnings) }
-}
-
-spec fn marks_span(piece: Piece, span: Span, page: Page, warnings: [Warning]) -> Bool {
-  piece.is_marked
-    and span.start <= span.end <= page.text.size
-    and piece.text.bytes == page.text.bytes[span.start..span.end]
-    and is_verdict_on(piece.note, span.link, warnings)
-}
-
-// Whether the note is the number of the link's warning, or is [ok] and the link has none.
-spec fn is_verdict_on(note: Str, link: Size, warnings: [Warning]) -> Bool {
-  (note == "[ok]" and every warning in warnings { warning.link != link })
-    or any at, warning in warnings { warning.link == link and note == "[{at + 1}]" }
-}
-
-spec fn are_numbers_of(numbers: Numbers, warnings: [Warning]) -> Bool {
-  (every warning in warnings {
-    if warning.link is some(link) { numbers.has(link) }
-  })
-    and every link, number in numbers {
-      1 <= number <= warnings.size and warnings[number - 1].link == link
-    }
-}
-
-spec fn quotes(block: Block, passage: Passage) -> Bool {
-  block is :captioned_quote(_, text) and text == passage.content.text
-}
 
 pub fn write(message: Message, warnings: [Warning]) -> Inert {
   // An email can't add a mark. There's a pair for each stretch of a link, and one in the heading.
@@ -58,6 +26,18 @@ pub fn write(message: Message, warnings: [Warning]) -> Inert {
     any block: Block { shows(result, block) and quotes(block, passage) }
   }
 
+  // Every warning is printed, and every link that has none is listed.
+  claim every at, warning in warnings {
+    any block: Block {
+      shows(result, block) and explains(block, at + 1, warning, message.links)
+    }
+  }
+
+  claim every id, link in message.links {
+    (any warning in warnings { warning.link == id })
+      or any block: Block { shows(result, block) and accepts(block, link) }
+  }
+
   var blocks: List<Block> = [
     heading(verdict(warnings.size)),
     :heading([
@@ -67,6 +47,7 @@ pub fn write(message: Message, warnings: [Warning]) -> Inert {
     ]),
     :quote(marked(message.page, warnings)),
   ]
+  spec page = blocks[2]
 
   add_section(edit blocks, "WARNINGS", warning_entries(warnings, message.links))
   add_section(edit blocks, "HIDDEN TEXT", passages(message.hidden, is_routine: false))
@@ -76,7 +57,10 @@ pub fn write(message: Message, warnings: [Warning]) -> Inert {
     "OTHER TEXT IN THE MARKUP (usual in honest mail too)",
     passages(message.hidden, is_routine: true),
   )
-  layout.render(blocks)
+
+  report = layout.render(blocks)
+  prove shows(report, page)  // Naming the block makes the proof quick.
+  report
 }
 
 fn number_links(warnings: [Warning]) -> Numbers {
@@ -139,21 +123,27 @@ fn marked(page: Page, warnings: [Warning]) -> List<Piece> {
 }
 
 fn warning_entries(warnings: [Warning], links: [Link]) -> List<Block> {
+  claim result.size == warnings.size
+  claim every at, warning in warnings { explains(result[at], at + 1, warning, links) }
   claim every block in result { marked_pieces(block) == 0 }
 
   var entries = List<Block>()
-  for at, warning in warnings { entries.push(:entry(warning_fields(at + 1, warning, links))) }
+  for at, warning in warnings { entries.push(warning_entry(at + 1, warning, links)) }
   entries
 }
 
-fn warning_fields(number: Int, warning: Warning, links: [Link]) -> List<Field> {
-  lead = "  [{number}] "
-  id = warning.link
-    else return warning.reasons.map(reason => Field { lead, text: reason.explanation() })
+fn warning_entry(number: Int, warning: Warning, links: [Link]) -> Block {
+  claim explains(result, number, warning, links)
 
-  bullet = " ".repeat(lead.size) + "- "
-  link_fields(lead, links[id])
-    + warning.reasons.map(reason => Field { lead: bullet, text: reason.explanation() })
+  lead = "  [{number}] "
+  id = warning.link else return :entry(reason_fields(lead, warning.reasons))
+  :entry(
+    link_fields(lead, links[id]) + reason_fields(" ".repeat(lead.size) + "- ", warning.reasons)
+  )
+}
+
+fn reason_fields(lead: Str, reasons: [Reason]) -> List<Field> {
+  reasons.map(reason => Field { lead, text: reason.explanation() })
 }
 
 fn passages(hidden: [Passage], is_routine: Bool) -> List<Block> {
@@ -176,6 +166,10 @@ fn passages(hidden: [Passage], is_routine: Bool) -> List<Block> {
 }
 
 fn accepted_entries(links: [Link], warnings: [Warning]) -> List<Block> {
+  claim every id, link in links {
+    (any warning in warnings { warning.link == id }) or any block in result { accepts(block, link) }
+  }
+
   claim every block in result { marked_pieces(block) == 0 }
 
   numbers = number_links(warnings)
@@ -188,6 +182,8 @@ fn accepted_entries(links: [Link], warnings: [Warning]) -> List<Block> {
 }
 
 fn link_fields(lead: Str, link: Link) -> List<Field> {
+  claim result.first()?.lead == lead and names_host(result, link)
+
   margin = " ".repeat(lead.size)
   place = if link.line is some(line) { ", on line {line} of the markup" } else { "" }
   var fields: List<Field> = [Field { lead, text: "{link.role.title}{place}" }]
@@ -211,4 +207,74 @@ fn shortened(value: Str) -> Text {
   extra = value.char_count() - max_value_chars
   if extra <= 0 { return copy value }
   "{value.first_chars(max_value_chars)}… ({extra.with_commas()} more)"
+}
+
+// The rest of this file has the terms that the claims use.
+
+// Whether the pieces are all of the page's text, with each link marked and given its own verdict.
+spec fn is_marked_page(pieces: [Piece], page: Page, warnings: [Warning]) -> Bool {
+  pieces.size == 2 * page.spans.size + 1
+    and (page.text.is_empty() or pieces.flat_map(piece => piece.text.bytes) == page.text.bytes)
+    and every at, span in page.spans { marks_span(pieces[2 * at + 1], span, page, warnings) }
+}
+
+spec fn marks_span(piece: Piece, span: Span, page: Page, warnings: [Warning]) -> Bool {
+  piece.is_marked
+    and span.start <= span.end <= page.text.size
+    and piece.text.bytes == page.text.bytes[span.start..span.end]
+    and is_verdict_on(piece.note, span.link, warnings)
+}
+
+// Whether the note is the number of the link's warning, or is [ok] and the link has none.
+spec fn is_verdict_on(note: Str, link: Size, warnings: [Warning]) -> Bool {
+  (note == "[ok]" and every warning in warnings { warning.link != link })
+    or any at, warning in warnings { warning.link == link and note == "[{at + 1}]" }
+}
+
+spec fn are_numbers_of(numbers: Numbers, warnings: [Warning]) -> Bool {
+  has_all = every warning in warnings {
+    if warning.link is some(link) { numbers.has(link) }
+  }
+
+  has_all and every link, number in numbers {
+    1 <= number <= warnings.size and warnings[number - 1].link == link
+  }
+}
+
+spec fn quotes(block: Block, passage: Passage) -> Bool {
+  block is :captioned_quote(_, text) and text == passage.content.text
+}
+
+// Whether the block is this warning, with its number, its link's true host and all of its reasons.
+spec fn explains(block: Block, number: Int, warning: Warning, links: [Link]) -> Bool {
+  :entry(fields) = block else return false
+  if warning.link is some(id) and not (id < links.size and names_host(fields, links[id])) {
+    return false
+  }
+
+  fields.first()?.lead == "  [{number}] " and every reason in warning.reasons {
+    any field in fields { field.text == reason.explanation() }
+  }
+}
+
+// Whether the report prints a warning about the link at this position.
+pub spec fn warns_of(report: Inert, id: Int, links: [Link]) -> Bool {
+  any block: Block {
+    shows(report, block) and any number: Int {
+      any warning: Warning {
+        warning.link == id and explains(block, number, warning, links)
+      }
+    }
+  }
+}
+
+spec fn accepts(block: Block, link: Link) -> Bool {
+  block is :entry(fields) and fields.first()?.lead == "  [ok] " and names_host(fields, link)
+}
+
+spec fn names_host(fields: [Field], link: Link) -> Bool {
+  :web(web) = link.destination else return true
+  any field in fields {
+    field.lead.ends_with("True host: ") and field.text == web.host.name
+  }
 }

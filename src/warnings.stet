@@ -8,7 +8,7 @@ import ./page { Page }
 import ./reasons { Reason }
 
 // All that's wrong with one link, or with no link, one thing that's wrong with the whole message.
-pub data Warning { link: Size?, reasons: List<Reason> }
+pub data Warning { link: Size?, reasons: List<Reason> } where reasons.size > 0
 
 pub fn find(message: Message, domains: Domains) -> List<Warning> {
   // No link leaves the company without a warning.
@@ -58,7 +58,7 @@ fn message_reasons(message: Message, domains: Domains) -> List<Reason> {
   found
 }
 
-spec fn stays_with_company(destination: Destination, domains: Domains) -> Bool {
+pub spec fn stays_with_company(destination: Destination, domains: Domains) -> Bool {
   match destination {
     :web(web) => domains.trusts(web.host)
     :mail(hosts) => every host in hosts { domains.trusts(host) }
