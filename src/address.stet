@@ -1,5 +1,7 @@
 // Works out where an address leads. The url library refuses the odd forms that scams rely on, such
 // as backslashes and missing slashes, so this follows the WHATWG URL Standard, as browsers do.
+part proofs/address
+
 import url
 import ./host { Host }
 
@@ -51,7 +53,9 @@ pub fn Web.carried_hosts(self) -> List<Host> {
 }
 
 pub fn resolve(written: Str, base: Web? = none) -> Destination {
-  address = written.trim_chars(edge_bytes).replace("\t", "").replace("\n", "").replace("\r", "")
+  claim leads_to(written, base, result)
+
+  address = without_padding(written)
   (scheme, rest) = split_scheme(address) else return resolve_relative(address, base)
   match scheme {
     "http" | "https" | "ftp" | "ws" | "wss" => if base?.scheme == scheme {
@@ -66,7 +70,22 @@ pub fn resolve(written: Str, base: Web? = none) -> Destination {
   }
 }
 
+fn without_padding(written: Str) -> Text {
+  claim result.bytes == as_read(written)
+
+  trimmed = written.trim_chars(edge_bytes)
+  proof removing_breaks(trimmed)
+  trimmed.replace("\t", "").replace("\n", "").replace("\r", "")
+}
+
 fn split_scheme(address: Str) -> (Text, Str)? {
+  claim match scheme_end(address) {
+    some(end) => result is some((scheme, rest))
+      and scheme.bytes == address.bytes[..end].lower_ascii()
+      and rest.bytes == address.bytes[end + 1..]
+    none => result is none
+  }
+
   (scheme, some(rest)) = address.cut(':') else return none
   is_scheme = (try scheme.get(0)).is_letter() and scheme.bytes.all(b => scheme_bytes.has(b))
   if is_scheme { (scheme.lower_ascii(), rest) } else { none }
@@ -95,11 +114,8 @@ fn resolve_relative(reference: Str, base: Web?) -> Destination {
 }
 
 fn parse_web(scheme: Str, after_scheme: Str) -> Destination {
-  // The host is read from what follows the authority's last at sign, and from nothing else.
-  claim if result is :web(web) {
-    authority = split_before(after_scheme.trim_start_chars(slashes), authority_ends).0
-    parse_server(split_user(authority).1) is some((host, _)) and web.host == host
-  }
+  claim result is :web(_) | :malformed
+  claim if result is :web(web) { is_host_of(web.host, server_in(after_scheme)) }
 
   (authority, tail) = split_before(after_scheme.trim_start_chars(slashes), authority_ends)
   (user, server) = split_user(authority)
@@ -131,6 +147,8 @@ pub proof fn text_before_the_at_sign_is_not_the_server(authority: Str, decoy: St
 }
 
 fn parse_server(server: Str) -> (Host, u16?)? {
+  claim if result is some((host, _)) { is_host_of(host, server) }
+
   // The colons in an IPv6 address are inside its brackets.
   (name, digits) = if server.ends_with("]") { (server, none) } else { server.cut_last(':') }
   host = try Host.parse(name)
@@ -171,4 +189,85 @@ fn recipient_hosts(mailto: Str) -> List<Host>? {
   }
 
   if hosts.is_empty() { none } else { hosts }
+}
+
+// The rest of this file has the terms that the claims use.
+
+// Whether the address can be taken to lead there. A web host has to be read from the address's own
+// server if it has one, or else be the base's.
+pub spec fn leads_to(written: Str, base: Web?, destination: Destination) -> Bool {
+  address = as_read(written)
+  match destination {
+    :web(web) => is_web_scheme(scheme_of(address) else "https")
+      and match own_server(address, base) {
+        some(server) => is_host_of(web.host, server)
+        none => base is some(page) and web.host == page.host
+      }
+    :same_message => base is none and (address.size == 0 or address[0] == '#')
+    :mail(_) | :phone(_) | :code | :app(_) | :incomplete | :malformed => true  // Each is a warning.
+  }
+}
+
+// A browser ignores spaces and controls at each end, and tabs and line breaks anywhere.
+spec fn as_read(written: [u8]) -> [u8] {
+  written.trim_chars(edge_bytes).filter(b => b is not ('\t' | '\n' | '\r'))
+}
+
+// The position of the colon that ends the address's scheme, if it has one.
+spec fn scheme_end(address: [u8]) -> Int? {
+  end = address.skip(0, scheme_bytes)
+  is_scheme = end < address.size and address[end] == ':' and address[0] is 'a'..='z' | 'A'..='Z'
+  if is_scheme { end } else { none }
+}
+
+spec fn scheme_of(address: [u8]) -> [u8]? { address[..try scheme_end(address)].lower_ascii() }
+
+spec fn is_web_scheme(scheme: [u8]) -> Bool {
+  scheme == "http" or scheme == "https" or scheme == "ftp" or scheme == "ws" or scheme == "wss"
+}
+
+// An address has a server of its own after two slashes, or after a scheme that isn't the base's.
+spec fn own_server(address: [u8], base: Web?) -> [u8]? {
+  rest = address[(scheme_end(address) else -1) + 1..]
+  has_new_scheme =
+    scheme_of(address) is some(scheme) and not (base is some(page) and page.scheme.bytes == scheme)
+  if has_new_scheme or rest.skip(0, slashes) >= 2 { server_in(rest) } else { none }
+}
+
+// What follows the last at sign, between the slashes and the path.
+spec fn server_in(after_scheme: [u8]) -> [u8] {
+  rest = after_scheme[after_scheme.skip(0, slashes)..]
+  authority = rest[..rest.find_in(authority_ends) else rest.size]
+  authority[(authority.find_last('@') else -1) + 1..]
+}
+
+// Whether the host was read from all of the server but its port.
+spec fn is_host_of(host: Host, server: [u8]) -> Bool {
+  end = if server.ends_with("]") { server.size } else { server.find_last(':') else server.size }
+  any name: Text { name.bytes == server[..end] and Host.parse(name) == host }
+}
+
+// Whatever a sender puts between the slashes and an at sign, the host is read from what follows it.
+// That holds for any scheme or none, and for any base.
+pub proof fn a_decoy_is_never_the_host(
+  written: Str,
+  base: Web?,
+  scheme: [u8],
+  decoy: [u8],
+  server: [u8],
+  path: [u8],
+) {
+  require as_read(written) == scheme + ['/', '/'] + decoy + ['@'] + server + path
+  require scheme.size == 0 or scheme_end(scheme) == scheme.size - 1
+  require every b in decoy + server { b is not ('/' | '\\' | '?' | '#') }
+  require not server.has('@')
+  require path.size == 0 or path[0] is '/' | '\\' | '?' | '#'
+
+  claim if resolve(written, base) returns :web(web) { is_host_of(web.host, server) }
+
+  spec rest = ['/', '/'] + decoy + ['@'] + server + path
+  prove as_read(written)[(scheme_end(as_read(written)) else -1) + 1..] == rest
+  prove rest.skip(0, slashes) == 2
+  prove (rest[2..].find_in(authority_ends) else rest.size - 2) == decoy.size + 1 + server.size
+  prove server_in(rest) == server
 }
