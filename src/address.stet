@@ -174,27 +174,55 @@ fn split_before(text: Str, ends: AsciiSet) -> (Str, Str) {
 
 // Includes those in the query's to, cc and bcc. Returns none unless each is a single mailbox.
 fn recipient_hosts(mailto: Str) -> List<Host>? {
-  (first, query) = mailto.cut('?')
-  var lists: List<Text> = [try first.percent_decode()]
-  for field in url.parse_query(query else "") {
-    if field.name.trim().lower_ascii() is "to" | "cc" | "bcc" { lists.push(field.value) }
-  }
+  claim if result is some(hosts) { has_every_recipient(hosts, mailto) }
 
-  var hosts = List<Host>()
-  for mailbox in lists.join(",").replace(";", ",").split(',') {
-    if mailbox.is_blank() { continue }
-    (some(user), server) = split_user(mailbox.trim()) else return none
-    if user.has('@') { return none }
-    hosts.push(try Host.parse(server))
+  (first, query) = mailto.cut('?')
+  list = try first.percent_decode()
+  var hosts = try mailbox_hosts(list)
+  fields = url.parse_query(query else "")
+  for at, field in fields {
+    invariant has_every_mailbox(hosts, list)
+    invariant every done in fields[..at] {
+      if names_recipients(done.name) { has_every_mailbox(hosts, done.value) }
+    }
+
+    if field.name.trim().lower_ascii() is "to" | "cc" | "bcc" {
+      more = try mailbox_hosts(field.value)
+      proof joining_loses_no_mailbox(hosts, more)  // This makes the proof quick.
+      hosts.append(more)
+    }
   }
 
   if hosts.is_empty() { none } else { hosts }
 }
 
+fn mailbox_hosts(list: Str) -> List<Host>? {
+  claim if result is some(hosts) { has_every_mailbox(hosts, list) }
+
+  var hosts = List<Host>()
+  separated = list.replace(";", ",")
+  mailboxes = separated.split(',').list()
+  for at, mailbox in mailboxes {
+    invariant every done in mailboxes[..at] { has_mailbox(hosts, done) }
+
+    if not mailbox.is_blank() { hosts.push(try mailbox_host(mailbox.trim())) }
+  }
+
+  hosts
+}
+
+fn mailbox_host(mailbox: Str) -> Host? {
+  claim if result is some(host) { is_read_from(host, after_last_at(mailbox)) }
+
+  (some(user), server) = split_user(mailbox) else return none
+  if user.has('@') { none } else { Host.parse(server) }
+}
+
 // The rest of this file has the terms that the claims use.
 
 // Whether the address can be taken to lead there. A web host has to be read from the address's own
-// server if it has one, or else be the base's.
+// server if it has one, or else be the base's. A mail link's hosts have to include every
+// recipient's.
 pub spec fn leads_to(written: Str, base: Web?, destination: Destination) -> Bool {
   address = as_read(written)
   match destination {
@@ -204,7 +232,9 @@ pub spec fn leads_to(written: Str, base: Web?, destination: Destination) -> Bool
         none => base is some(page) and web.host == page.host
       }
     :same_message => base is none and (address.size == 0 or address[0] == '#')
-    :mail(_) | :phone(_) | :code | :app(_) | :incomplete | :malformed => true  // Each is a warning.
+    :mail(hosts) =>
+      scheme_of(address) == "mailto".bytes and has_every_recipient(hosts, address[7..])
+    :phone(_) | :code | :app(_) | :incomplete | :malformed => true  // Each is a warning.
   }
 }
 
@@ -237,14 +267,43 @@ spec fn own_server(address: [u8], base: Web?) -> [u8]? {
 // What follows the last at sign, between the slashes and the path.
 spec fn server_in(after_scheme: [u8]) -> [u8] {
   rest = after_scheme[after_scheme.skip(0, slashes)..]
-  authority = rest[..rest.find_in(authority_ends) else rest.size]
-  authority[(authority.find_last('@') else -1) + 1..]
+  after_last_at(rest[..rest.find_in(authority_ends) else rest.size])
 }
+
+spec fn after_last_at(text: [u8]) -> [u8] { text[(text.find_last('@') else -1) + 1..] }
 
 // Whether the host was read from all of the server but its port.
 spec fn is_host_of(host: Host, server: [u8]) -> Bool {
   end = if server.ends_with("]") { server.size } else { server.find_last(':') else server.size }
-  any name: Text { name.bytes == server[..end] and Host.parse(name) == host }
+  is_read_from(host, server[..end])
+}
+
+spec fn is_read_from(host: Host, written: [u8]) -> Bool {
+  any name: Str { name.bytes == written and Host.parse(name) == host }
+}
+
+// Whether the hosts include that of each mailbox before the query, and in its to, cc and bcc.
+spec fn has_every_recipient(hosts: [Host], mailto: [u8]) -> Bool {
+  (first, query) = mailto.cut('?')
+  list = first.percent_decoded(false) else return false
+  has_every_mailbox(hosts, list) and every field in url.params_of(query else []) {
+    if names_recipients(field.name) { has_every_mailbox(hosts, field.value) }
+  }
+}
+
+spec fn names_recipients(field: [u8]) -> Bool {
+  name = field.trim().lower_ascii()
+  name == "to" or name == "cc" or name == "bcc"
+}
+
+spec fn has_every_mailbox(hosts: [Host], list: [u8]) -> Bool {
+  every mailbox in list.replace(";", ",").parts(',') { has_mailbox(hosts, mailbox) }
+}
+
+spec fn has_mailbox(hosts: [Host], mailbox: [u8]) -> Bool {
+  opaque
+  is_blank = every c in utf8_chars(mailbox) { is_blank_char(c) }
+  is_blank or any host in hosts { is_read_from(host, after_last_at(mailbox.trim())) }
 }
 
 // Whatever a sender puts between the slashes and an at sign, the host is read from what follows it.

@@ -62,6 +62,13 @@ test "every recipient of a mail link is found" {
   expect hosts.map(host => copy host.name) == ["a.com", "b.com", "c.com"]
 }
 
+test "a recipient is found in any field, however that's spelled" {
+  field = each("to", "cc", "bcc", "To", "CC", "%63c", "+cc+", "cc=b@a.com&body=x&cc")
+  list = each("c@c.com", "c%40c.com", "b@a.com,c@c.com", "b@a.com;+c@c.com", "c@c.com,,b@a.com")
+  hosts = resolve("mailto:{each("a@a.com", "")}?{field}={list}").hosts()
+  expect hosts.map(host => copy host.name).filter(name => name != "a.com") == ["c.com"]
+}
+
 test "other schemes" {
   expect resolve("tel:*170%23") == :phone("*170#")
   expect resolve(each("Java\tScript:go()", "data:text/html,hi")) == :code
@@ -79,6 +86,8 @@ test "addresses that can't be read" {
     "mailto:",
     "mailto:bank.com",
     "mailto:a@evil.com b@bank.com",
+    "mailto:a@bank.com?cc=evil.com",
+    "mailto:a@bank.com?to=a@evil.com+b@bank.com",
   )
   expect resolve(written) == :malformed
 }

@@ -33,6 +33,11 @@ test "every other kind of destination has one" {
   expect link_to("https://sikapay.com%2f.evil.com") == [:malformed]
 }
 
+test "an outside recipient is a warning, whichever field names it" {
+  expect link_to("mailto:help@sikapay.com?{each("to", "cc", "bcc")}=a@evil.com")
+    == [:mails_outside(host_of("evil.com"))]
+}
+
 test "a decoy before the at sign is exposed" {
   expect link_to("https://sikapay.com@evil.com")
     == [outside("evil.com"), :decoy_before_at("sikapay.com")]

@@ -1,4 +1,4 @@
-// Lemmas that tie replacing bytes to filtering them.
+// Lemmas for the claims about addresses.
 part of address
 
 proof fn removing_a_byte(text: [u8], byte: u8) {
@@ -31,4 +31,10 @@ proof fn removing_breaks(text: [u8]) {
 proof fn filtering_breaks(text: [u8]) {
   claim text.filter(b => b != '\t').filter(b => b != '\n').filter(b => b != '\r')
     == text.filter(b => b is not ('\t' | '\n' | '\r'))
+}
+
+proof fn joining_loses_no_mailbox(a: [Host], b: [Host]) {
+  claim every list: Text {
+    if has_every_mailbox(a, list) or has_every_mailbox(b, list) { has_every_mailbox(a + b, list) }
+  }
 }
