@@ -29,11 +29,23 @@ pub data Link {
 
 pub data Passage { concealment: Concealment, line: Int, content: Page = Page.new() }
 
-pub data Message {
-  page: Page = Page.new(),
-  links: List<Link> = [],
-  hidden: List<Passage> = [],
-  oddities: List<Oddity> = [],
+pub type Message {
+  pub readonly base: Web?,
+  pub readonly page: Page = Page.new(),
+  pub readonly links: List<Link> = [],
+  pub readonly hidden: List<Passage> = [],
+  pub readonly oddities: List<Oddity> = [],
+}
+  claim every link in @links { follows_its_address(link, @base) }
+
+// Whether a tag's destination is the one that its whole address gives. A base has no base itself.
+spec fn follows_its_address(link: Link, base: Web?) -> Bool {
+  link.role is :spelled_out
+    or address.leads_to(
+      link.written,
+      if link.role is :base { none } else { base },
+      link.destination,
+    )
 }
 
 type Gap = nothing | space | line | paragraph
@@ -48,15 +60,18 @@ data Frame {
 }
 
 data Reader {
-  base: Web?,
   sheet: StyleSheet,
-  message: Message = Message {},
+  message: Message,
   is_in_passage: Bool = false,  // Nothing has been shown since the last hidden text.
 }
 
 pub fn read(markup: Str) -> Message {
   document = nesting.parse(markup)
-  var reader = Reader { base: find_base(document), sheet: StyleSheet.of(document) }
+  var reader = Reader {
+    sheet: StyleSheet.of(document),
+    message: Message { base: find_base(document) },
+  }
+
   if encoding.is_packed_mail(markup) { reader.note(:packed_mail) }
   if reader.sheet.is_unclear { reader.note(:unclear_style) }
   reader.walk(document, Frame {})
@@ -157,7 +172,7 @@ fn Reader.add_link(edit self, element: Element) -> Size? {
   }
 
   alone = address.resolve(written)
-  destination = if role is :base { alone } else { address.resolve(written, @base) }
+  destination = if role is :base { alone } else { address.resolve(written, @message.base) }
   id = @message.links.size
   @message.links.push(Link {
     role,

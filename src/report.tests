@@ -89,6 +89,17 @@ test "no part of an email can draw a mark" {
   expect report.contains(`"link"[ok]`) and not report.contains(forgery)
 }
 
+test "the true host is what follows the at sign, for any scheme and base" {
+  base = each("", "<base href=https://sikapay.com>", "<base href=http://sikapay.com>")
+  opening = each("https://", "HTTP://", "ftp://", "//", " ht\ttps:\\\\")
+  decoy = each("sikapay.com@", "sikapay.com:443&#64;", "a@sikapay.com@", "sikapay.com%2f@")
+  warned = report_on("{base}<a href='{opening}{decoy}evil.com/@sikapay.com'>Go</a>")
+    .cut_text("LINKS WITH NO WARNING").0
+  expect warned.contains("«Go»[1]")
+  expect warned.lines().filter(line => line.contains("True host"))
+    == ["      True host: evil[.]com"]
+}
+
 // In these tables, * stands for a word that no other part of the email has.
 table Target | href: Str                         | host: Str?      | address: Str {
   ours       | "//*.sikapay.com"                 | "*.sikapay.com" | "https://*.sikapay.com/"
