@@ -60,6 +60,14 @@ fn stop(exit_code: u8, problem: Str) -> u8 {
 
 fn main() -> u8 {
   claim never uses Stdout except [print, cli.read, cli.report]
+  claim before print(text) {
+    last explain_within returned checked and text == checked.report
+  }
+
+  // Apart from --help, only a whole report with no warnings ends in success.
+  claim if result == exit_clear and cli.report never called {
+    (last explain_within returned checked and not checked.has_warnings) and print returned _
+  }
 
   options = cli.read<Options>("explain-links") catch e { return cli.report(e) }
   trusted = Domains.parse(encoding.decode(io.read(options.domains.path()))) catch e {

@@ -1,6 +1,6 @@
 // These tests run the real main on a simulated machine.
 import sim
-import server/scenarios { CommandResult, run_command, start_command }
+import server/scenarios { CommandResult, run_command, start_command, write_file }
 
 fn with_tool(scene: fn()) {
   files = [
@@ -54,6 +54,25 @@ test "a message with none" with scenarios {
   with_tool(() => {
     result = run_command("-d ours mail")
     expect result.exit_code == 0 and result.stdout.starts_with("No warnings.")
+  })
+}
+
+test "a warning that's about no link sets the exit code too" with scenarios {
+  with_tool(() => {
+    expect run_command("-d ours", input: "Hi<p hidden>x").exit_code == 1
+  })
+}
+
+fn utf16(text: Str) -> List<u8> {
+  "\u{feff}{text}".to_utf16().flat_map(unit => unit.le_bytes().list())
+}
+
+test "links are found in files that Windows saved as UTF-16" with scenarios {
+  with_tool(() => {
+    write_file("list", utf16("sikapay.com.gh\r\n"))
+    write_file("saved", utf16("<a href=//evil.com>a</a> <a href=//sikapay.com.gh>b</a>"))
+    result = run_command("-d list saved")
+    expect result.exit_code == 1 and result.stdout.contains("«a»[1] «b»[ok]")
   })
 }
 
