@@ -15,6 +15,8 @@ import ./stylesheet { StyleSheet }
 import ./tags
 import ./targets { Role }
 
+const condition_gaps = ascii_set("[()!&| \t\r\n")
+
 pub data Link {
   role: Role,
   line: Int?,  // in the markup
@@ -273,12 +275,25 @@ fn Reader.add_comment(edit self, text: Str, line: Int, parent: Frame) {
   is_nested = parent.style.removal == :outlook_only
   if not is_nested
       and text.trim().first_bytes(3).equals_no_case_ascii("[if")
-      and text.cut_text("]>") is (_, some(markup)) {
+      and text.cut_text("]>") is (condition, some(markup)) {
+    if not is_usual_condition(condition) { @hide_comment("{condition}]", line) }
     @walk(nesting.parse(markup, line), Frame { style: Style { removal: :outlook_only } })
   } else {
-    @add_hidden_space()
-    @hide(text, :comment, line, none)
+    @hide_comment(text, line)
   }
+}
+
+fn Reader.hide_comment(edit self, text: Str, line: Int) {
+  @add_hidden_space()
+  @hide(text, :comment, line, none)
+}
+
+// Whether it only names apps and their versions, as [if (gte mso 9)|(IE) does.
+fn is_usual_condition(condition: Str) -> Bool {
+  condition.lower_ascii().split_in(condition_gaps).all(word => {
+    word is "" | "if" | "mso" | "ie" | "vml" | "gt" | "gte" | "lt" | "lte"
+      or (word.size <= 2 and word.parse_digits(10) is not none)
+  })
 }
 
 // An address in the text belongs to the label of each link that it overlaps, or else is a link.

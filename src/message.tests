@@ -96,6 +96,12 @@ test "links that only Outlook shows are found" {
   expect shown(markup) == "b" and hidden(markup) == ["outlook_only: a"]
 }
 
+test "words in a comment's condition aren't lost" {
+  expect hidden("<!--[if asked, call 0244]>a<![endif]-->")
+    == ["comment: [if asked, call 0244]", "outlook_only: a"]
+  expect hidden("<!--[if (gte mso 9)|(IE)]>a<![endif]-->") == ["outlook_only: a"]
+}
+
 table Wrapper | markup: Str               | removes: Bool {
   span        | "span"                    | false
   div         | "div"                     | false

@@ -100,6 +100,67 @@ test "the true host is what follows the at sign, for any scheme and base" {
     == ["      True host: evil[.]com"]
 }
 
+// Each * is a word or a host that no other fragment has.
+const nesting_fragments: List<Str> = [
+  " * ",
+  "<a href=//*.net>",
+  "<area href=//*.net>",
+  "</a>",
+  "<img alt=' * '>",
+  "<p>",
+  "</p>",
+  "<div hidden>",
+  "</div>",
+  "<b style=color:white>",
+  "</b>",
+  "<table>",
+  "<td>",
+  "</table>",
+  "<li>",
+  "<button>",
+  "<svg>",
+  "</svg>",
+  "<template>",
+  "</template>",
+  "<select>",
+  "<pre>",
+  "<body hidden>",
+  "<!-- * -->",
+  "<!--[if mso]> * <a href=//*.net><![endif]-->",
+]
+
+// After one of these, a tag may be only text.
+const raw_fragments: List<Str> = [
+  "<title>", "</title>", "<textarea>", "</textarea>", "<iframe>", "</iframe>", "<!--", "-->",
+  "<!--[if mso]>", "<![endif]-->", "<!--[if * ]>", "<![endif] * -->",
+]
+
+fn soup(fragments: [Str], picks: [u8]) -> Text {
+  var markup = ""
+  for at, pick in picks {
+    markup.add(
+      fragments[Int(pick) % fragments.size].replace("//*", "//h{at}x").replace("*", "w{at}x")
+    )
+  }
+
+  markup
+}
+
+test "however the tags are nested, each word is quoted once" (picks: List<u8>) {
+  markup = soup(nesting_fragments + raw_fragments, picks)
+  report = report_on(markup)
+  quoted = report.lines().filter(line => line.starts_with("  |")).join(" ")
+  for at in 0..picks.size { expect quoted.count("w{at}x") == markup.count("w{at}x") }
+}
+
+test "however the tags are nested, each outside link is warned of once" (picks: List<u8>) {
+  markup = soup(nesting_fragments, picks)
+  report = report_on(markup)
+  for at in 0..picks.size {
+    expect report.count("- Outside: h{at}x[.]net ") == markup.count("h{at}x")
+  }
+}
+
 // In these tables, * stands for a word that no other part of the email has.
 table Target | href: Str                         | host: Str?      | address: Str {
   ours       | "//*.sikapay.com"                 | "*.sikapay.com" | "https://*.sikapay.com/"
