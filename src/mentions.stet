@@ -60,6 +60,12 @@ fn find_in_word(text: Str, word_start: Int, edit found: List<Mention>) {
       return
     }
 
+    // The query can name more recipients.
+    if front.first_bytes(7).equals_no_case_ascii("mailto:") and text[front_end..].starts_with("?") {
+      found.push(Mention { start, end: text.size, destination: address.resolve(text[start..]) })
+      return
+    }
+
     if front.cut_last('@') is (_, some(server)) {
       if is_likely_host(server) {
         destination = address.resolve("mailto:{front.trim_prefix("mailto:")}")

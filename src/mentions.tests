@@ -21,6 +21,11 @@ test "a real domain in another's address isn't taken for the host" {
   expect found_in("evil.com|https://a.com") == ["evil.com evil.com", "https://a.com a.com"]
 }
 
+test "a mail link that's written out includes its other recipients" {
+  expect found_in("(Mailto:a@a.com?cc=b%40b%2Ecom).")
+    == ["Mailto:a@a.com?cc=b%40b%2Ecom a.com+b.com"]
+}
+
 test "ordinary writing has none" {
   expect found_in(
     "Mr.Mensah, e.g. P.O.Box 5: GHS1.50 at 9 a.m. Call 024.400.00.00, see bill.pdf @ama. Ok.We"
@@ -32,6 +37,8 @@ table Piece | text: Str {
   ending    | ".com"
   dot       | "."
   scheme    | "http://"
+  mail      | "mailto:"
+  query     | "?"
   colon     | ":"
   slash     | "/"
   at        | "@"
