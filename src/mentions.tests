@@ -32,6 +32,11 @@ test "ordinary writing has none" {
   ) == []
 }
 
+test "an ending that isn't common needs www or com in the name" {
+  expect found_in("a.zone www.a.zone a.com.zone")
+    == ["www.a.zone www.a.zone", "a.com.zone a.com.zone"]
+}
+
 table Piece | text: Str {
   name      | "a"
   ending    | ".com"

@@ -162,3 +162,16 @@ test "invisible characters" {
   expect hidden("a&#xe0068;&#xe0069;") == ["invisible_letters: hi"]
   expect hidden("<p hidden>&zwnj;&nbsp;&#847;&#x2800;") == []
 }
+
+test "a hidden picture's words are listed, and so are invisible letters in hidden text" {
+  expect hidden("<img hidden alt=Pay>") == ["not_displayed: (image: Pay)"]
+  expect hidden("<p hidden>a&#xe0068;&#xe0069;") == ["not_displayed: ahi"]
+}
+
+test "a later html or body tag can hide all that came before it" {
+  expect hidden("a<{each("html", "body")} hidden>") == ["not_displayed: a"]
+}
+
+test "a condition inside another is only a comment" {
+  expect hidden("<!--[if mso]><!--[if mso]>a-->") == ["comment: [if mso]>a"]
+}

@@ -142,3 +142,59 @@ test "a real base doesn't vouch for a link that can also be read without it" {
   expect reasons_for("<base href=https://sikapay.com><a href=https:evil.com>Go</a>")
     == [:outside_without_base(host_of("evil.com"))]
 }
+
+test "a link to a trusted host can still mislead" {
+  expect link_to("https://evil.com@sikapay.com") == [:decoy_before_at("evil.com")]
+  expect link_to("//sikapay.com", "Go<i hidden>x</i>") == [:hidden_in_label, :hidden_text(1)]
+  expect link_to("//sikapay.com/#to=//evil.com") == [:forwards_to(host_of("evil.com"))]
+}
+
+test "links in less usual places are checked" {
+  markup = each(
+    "<a download href=//evil.com>",
+    "<template><a href=//evil.com></a></template>",
+    "<a href='ht&#13;tps://ev&#13;il.com'>",
+    `<meta http-equiv=refresh content='0;url="//evil.com"x'>`,
+  )
+  expect reasons_for(markup) == [outside("evil.com")]
+}
+
+test "a button's own address is checked" {
+  expect reasons_for("<{each("input type=submit", "button")} formaction=//evil.com>")
+    == [outside("evil.com"), :collects_answers]
+}
+
+test "a base isn't completed by itself" {
+  expect reasons_for("<base href=https://sikapay.com><base href=https:evil.com>")
+    == [outside("evil.com")]
+}
+
+test "every scheme that dials is known" {
+  expect link_to("{each("tel", "sms", "smsto", "callto")}:100") == [:dials_number]
+}
+
+test "markup that can change a link counts as a script" {
+  expect reasons_for(each("<svg><set to=x>", "<svg><animate to=x>", "<iframe srcdoc=x></iframe>"))
+    == [:odd(:script)]
+}
+
+test "each problem with the whole message has its own warning" {
+  expect reasons_for("<script></script>P&shy;IN S1kaPay 5ikaPay") == [
+    :counterfeit_name("S1kaPay"),
+    :counterfeit_name("5ikaPay"),
+    :odd(:script),
+    :odd(:broken_words),
+  ]
+}
+
+test "a reason that's about a host names it" {
+  host = host_of("evil.com")
+  reason = each(
+    Reason.outside(host),
+    :mails_outside(host),
+    :forwards_to(host),
+    :outside_without_base(host),
+    :label_shows(host),
+  )
+  expect reason.explanation().contains(" evil.com")
+}
