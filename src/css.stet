@@ -90,6 +90,11 @@ test "lengths" {
   expect length(each("", "auto", "12 px", "12kg", "calc(1px)"), 10.0, 200.0) is none
 }
 
+test "an inch in each unit" {
+  inch = each("1in", "2.54cm", "25.4mm", "6pc", "6rem", "19.2ex", "19.2ch", "12vh", "12vmax")
+  expect length(inch, 10.0, 0.0)?.round() == 96.0
+}
+
 test "a function's arguments" {
   expect arguments("rotate(9deg) scale(1, 0)", ["scale"]) == ["1", "0"]
   expect arguments("rotate(9deg)", ["scale"]) is none

@@ -48,3 +48,9 @@ test "a mistake in the list is refused" {
   expect Domains.parse("ok.com\n{entry}") fails :not_a_domain(2)
   expect Domains.parse(each("com", "com.gh", "co.uk")) fails :shared_ending(1)
 }
+
+test "each registry under a country's code is a shared ending, and is a name anywhere else" {
+  registry = each("com", "co", "org", "net", "gov", "edu", "ac", "mil")
+  expect Domains.parse("{registry}.gh") fails :shared_ending(1)
+  expect Domains.parse("{registry}.africa") succeeds
+}

@@ -36,6 +36,12 @@ test "real and unrelated hosts imitate nothing" {
   ) is none
 }
 
+test "a name needs five letters to be found inside a word, or misspelled" {
+  host = Host.parse(each("mysikapp.net", "sikab.net")) else panic("not a host")
+  expect imitation(host, Domains.parse("sikap.com")) is not none
+  expect imitation(host, Domains.parse("sika.com")) is none
+}
+
 test "letters that run together or are styled" {
   expect skeleton(each("rnorno", "M0M0", "𝐦𝐨𝐦𝐨", "\u{41c}\u{39f}mo")) == skeleton("momo")
 }

@@ -100,6 +100,19 @@ test "the true host is what follows the at sign, for any scheme and base" {
     == ["      True host: evil[.]com"]
 }
 
+test "a label or an address is cut at 240 characters, but a host is whole" {
+  host = "{"a".repeat(60)}.".repeat(4) + "evil.com"
+  markup =
+    "<a href=//{host}>{"b".repeat(241)}</a> <a href=tel:{"1".repeat(238)}>{"c".repeat(240)}</a>"
+  report = plain_words(report_on(markup).replace("\n ", "").replace(" ", ""))
+  expect report.contains("Label:{"b".repeat(240)}…(1more)Truehost:{host}Address:")
+  expect report.contains("Label:{"c".repeat(240)}Address:tel:{"1".repeat(236)}…(2more)")
+}
+
+test "a message with nothing to see says so" {
+  expect report_on("<p>").ends_with("\n  | (nothing visible)\n")
+}
+
 // Each * is a word or a host that no other fragment has.
 const nesting_fragments: List<Str> = [
   " * ",

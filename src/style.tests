@@ -72,3 +72,14 @@ test "newer ways of hiding text" {
   expect hidden_by(["transform:translate(0,-9999px)"]) == :off_screen
   expect hidden_by(["transform:translate(-50%,-50%);filter:opacity(.9)"]) is none
 }
+
+test "text is hidden at each limit, and visible just inside it" {
+  (hidden, visible) = each(
+    ("font-size:3px", "font-size:3.1px"),
+    ("opacity:.1", "opacity:.11"),
+    ("color:#ebebeb", "color:#eaeaea"),  // Their contrasts are 1.19 and 1.203.
+    ("margin-left:-500px", "margin-left:-499px"),
+    ("margin-left:2000px", "margin-left:1999px"),
+  )
+  expect hidden_by([hidden]) is not none and hidden_by([visible]) is none
+}

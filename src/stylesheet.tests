@@ -37,6 +37,11 @@ test "media queries are judged for a phone's screen" {
   expect message.read("<style media='{query}'>b\{display:none}</style><b>a").page.text == "a"
 }
 
+test "the screen is 390 pixels wide" {
+  expect hides(`@media (min-width:390px) and (max-width:390px){.x{display:none}}`)
+  expect css.length(each("100vw", "100vmin"), 0.0, 0.0) == 390.0
+}
+
 test "a rule that can't be followed is reported if it could matter" {
   css_text = each(
     `b:first-child{display:none}`,
