@@ -146,7 +146,7 @@ test "a real base doesn't vouch for a link that can also be read without it" {
 test "a link to a trusted host can still mislead" {
   expect link_to("https://evil.com@sikapay.com") == [:decoy_before_at("evil.com")]
   expect link_to("//sikapay.com", "Go<i hidden>x</i>") == [:hidden_in_label, :hidden_text(1)]
-  expect link_to("//sikapay.com/#to=//evil.com") == [:forwards_to(host_of("evil.com"))]
+  expect link_to("//sikapay.com/?a=1#//evil.com") == [:forwards_to(host_of("evil.com"))]
 }
 
 test "links in less usual places are checked" {
