@@ -29,6 +29,7 @@ Domains and hosts:
 Links:
 - Forms, redirects, embedded pages, base addresses and links that only Outlook shows count as links.
   Pictures and style sheets that would be loaded don't.
+- A mail link is checked for each recipient, with those in its `to`, `cc` and `bcc`.
 - Every phone, script and app link gets a warning, and so does one whose host can't be worked out.
 - A link to a trusted host still gets one if it's a form, has text before an at sign, carries an
   outside address in its query, or has a label that shows an outside host or has hidden text.
@@ -43,12 +44,16 @@ Hidden text:
   it's moved back 500 pixels or on 2,000. Text over a picture, or under another element, is visible.
 - All the hidden text makes one warning, even a newsletter's preview line. Titles, comments and text
   that only Outlook shows are listed with no warning. Scripts and style sheets aren't printed.
+- The condition in `<!--[if …]>` is listed as a comment, unless it only names apps and versions.
 - A script, or a style that might hide or add text but can't be followed, is a warning.
 - Words inside a picture aren't read.
 
 The report:
 - Lines are 80 columns at most. A label or an address is cut at 240 characters, but a host never is.
-- Quotation marks like « and » in the message are printed as ", since those mark links.
+- Quotation marks like « and » are printed as " wherever the email has them, even in a label or an
+  address, since those mark links.
+- An amount or a time, such as 250.00 or 10:30:15, keeps its dot or colons. A longer number gets
+  brackets, as an IP address does.
 
 Input:
 - It's UTF-16 if it has a byte order mark, or else UTF-8 with stray bytes read as Windows-1252.
