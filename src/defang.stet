@@ -52,8 +52,6 @@ pub proof fn no_number_has_two_dots(text: Inert, first: Size, second: Size) {
   require text.chars[second + 1] is '0'..='9'
 
   claim text.chars[second] is not ('.' | '。' | '．' | '｡')
-
-  prove every end in first + 1..=second { is_full_number(text.chars[..end]) }
 }
 
 pub fn Inert.text(self) -> Text { Text.from_chars(@chars) }
@@ -179,12 +177,7 @@ fn without_last_digits(chars: [Char]) -> [Char] {
   claim has_separator(result) == has_separator(chars)
 
   var end = chars.size
-  while end > 0 and chars[end - 1].is_digit() {
-    invariant is_full_number(chars[..end]) == is_full_number(chars)
-    invariant has_separator(chars[..end]) == has_separator(chars)
-
-    end -= 1
-  }
+  while end > 0 and chars[end - 1].is_digit() { end -= 1 }
 
   chars[..end]
 }

@@ -43,8 +43,6 @@ pub proof fn splitting_keeps_ink(text: [Char], is_separator: fn(Char) -> Bool) {
 
   if text.find_where(is_separator) is some(end) {
     splitting_keeps_ink(text[end + 1..], is_separator)
-    prove text == text[..end] + [text[end]] + text[end + 1..]
-    flat_map_join([text[..end]], text[end + 1..].split_where(is_separator), part => ink(part))
   }
 }
 
@@ -58,7 +56,6 @@ pub proof fn each_piece_is_a_run<T: Exact>(items: [T], piece: fn(T) -> [Char], a
   claim has_run(items.flat_map(piece), piece(items[at]))
 
   spec before = items[..at].flat_map(piece)
-  flat_map_join(items[..at + 1], items[at + 1..], piece)
   prove items.flat_map(piece) == before + piece(items[at]) + items[at + 1..].flat_map(piece)
   prove items.flat_map(piece)[before.size..before.size + piece(items[at]).size] == piece(items[at])
 }

@@ -92,11 +92,7 @@ fn Sheet.add_block(edit self, block: Block) {
 
   match block {
     :heading(pieces) => @write([], [], with_marks(pieces))
-    :entry(fields) => for at, field in fields {
-      invariant ink(@chars) == ink(old @chars) + fields[..at].flat_map(done => field_ink(done))
-
-      @add_field(field)
-    }
+    :entry(fields) => for field in fields { @add_field(field) }
     :quote(pieces) => @quote(with_marks(pieces))
     :captioned_quote(caption, text) => {
       @add_field(caption)

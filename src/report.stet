@@ -68,8 +68,6 @@ fn number_links(warnings: [Warning]) -> Numbers {
 
   var numbers = Numbers()
   for at, warning in warnings {
-    invariant are_numbers_of(numbers, warnings[..at])
-
     if warning.link is some(link) { numbers[link] = at + 1 }
   }
 

@@ -7,11 +7,7 @@ proof fn removing_a_byte(text: [u8], byte: u8) {
 
   if text.find_bytes([byte]) is some(at) {
     removing_a_byte(text[at + 1..], byte)
-    prove every i in 0..at { not appears_at(text, [byte], i) }
     prove text[..at].filter(b => b != byte) == text[..at]
-    prove text == text[..at] + [byte] + text[at + 1..]
-  } else {
-    prove every i in 0..text.size { not appears_at(text, [byte], i) }
   }
 }
 
@@ -22,9 +18,6 @@ proof fn removing_breaks(text: [u8]) {
   removing_a_byte(text, '\t')
   removing_a_byte(text.replace("\t", ""), '\n')
   removing_a_byte(text.replace("\t", "").replace("\n", ""), '\r')
-  prove text.replace("\t", "") == text.filter(b => b != '\t')
-  prove text.replace("\t", "").replace("\n", "")
-    == text.filter(b => b != '\t').filter(b => b != '\n')
   filtering_breaks(text)
 }
 
