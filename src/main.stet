@@ -48,6 +48,8 @@ fn explain(markup: Str, domains: Domains) -> Explanation {
 }
 
 fn explain_within(limits: tasks.Limits, markup: Str, domains: Domains) -> Explanation {
+  claim if succeeds { result == explain(markup, domains) }
+
   tasks.isolated(limits: limits, () => explain(markup, domains))
 }
 
