@@ -198,3 +198,8 @@ test "a reason that's about a host names it" {
   )
   expect reason.explanation().contains(" evil.com")
 }
+
+test "a link is found after a picture that its parent's end tag closed" {
+  markup = "<div><svg></div><style><!--</style><a href=//evil.com>Log in</a>-->"
+  expect reasons_for(markup).has(outside("evil.com"))
+}
