@@ -106,6 +106,8 @@ test "every tag that leads somewhere is checked" {
   markup = each(
     "<map><area href=//evil.com></map>",
     "<svg><a xlink:href=//evil.com>",
+    "<math href=//evil.com>",
+    "<math><mi href=//evil.com>",
     "<iframe src=//evil.com></iframe>",
     "<embed src=//evil.com>",
     "<object data=//evil.com>",
@@ -202,4 +204,49 @@ test "a reason that's about a host names it" {
 test "a link is found after a picture that its parent's end tag closed" {
   markup = "<div><svg></div><style><!--</style><a href=//evil.com>Log in</a>-->"
   expect reasons_for(markup).has(outside("evil.com"))
+}
+
+// After each of these, the HTML standard has a style or a title hold raw text.
+const before_raw_text: List<Str> = [
+  "", "<svg></svg>", "<div><svg></div>", "<b><math></b>", "<table><td><svg></td></table>",
+  "<svg><foreignObject><div></foreignObject>", "<svg><desc><svg></desc>",
+]
+
+const raw_names: List<Str> = ["style", "title", "textarea", "xmp", "iframe", "noembed", "noframes"]
+const swallowers: List<Str> = ["<!--", "<b title='", `<b title="`, "<![CDATA["]
+
+test "nothing that begins in raw text swallows a link that follows it" {
+  name = each(raw_names)
+  markup = "{each(before_raw_text)}<{name}>{each(swallowers)}</{name}><a href=//evil.com></a>"
+  expect reasons_for(markup).has(outside("evil.com"))
+}
+
+test "nor does a tag that holds no raw text where it stands" {
+  (opening, ending) = each(
+    ("<svg>", "<p>"),
+    ("<svg><g><desc></g>", "<p>"),
+    ("<select>", "</select>"),
+    ("<template><col>", "</template>"),
+  )
+  markup = "{opening}<{each(raw_names)}>{ending}<a href=//evil.com></a>"
+  expect reasons_for(markup).has(outside("evil.com"))
+}
+
+test "nor does anything else that apps end in different places" {
+  markup = each(
+    "<noscript>{each(swallowers)}</NoScript><a href=//evil.com></a>",
+    "<div><svg></div><![CDATA[><a href=//evil&period;com></a>]]>",
+    "<frameset><style><frame src=//evil.com>",
+  )
+  expect reasons_for(markup).has(outside("evil.com"))
+}
+
+test "markup that every app reads alike has no warning" {
+  markup = each(
+    "<svg><title>Logo</title><style>g\{fill:red}</style><g/></svg><style>p\{margin:0}</style>",
+    "<style><!-- p\{margin:0} --></style><svg></svg><!-- <a href=//old.com> -->",
+    "<noscript><b>Hello</b></noscript>",
+    "<!--[if mso]><noscript><xml></xml></noscript><![endif]-->",
+  )
+  expect reasons_for(markup) == []
 }
