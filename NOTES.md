@@ -37,6 +37,9 @@ Links:
 - An address in the visible text is checked like a link. With no scheme, it needs a common or a
   two-letter ending, or to have www or com in it. Phone numbers in the text aren't checked.
 - Links that touch and share an address are reported as one.
+- Markup that apps can split into tags differently is a warning, and from there on, tags inside
+  comments and styles count too. That's a style, a title or the like with a < in it, or CDATA, after
+  an svg, math, select, template or frameset. It's also a noscript that ends inside something else.
 
 Hidden text:
 - The screen is 390 pixels wide and in light mode.

@@ -3,6 +3,7 @@ import html { Tag }
 import ./address { Destination, Web }
 import ./cascade
 import ./css { Declaration }
+import ./disputes
 import ./encoding
 import ./host { Host }
 import ./invisible
@@ -77,6 +78,11 @@ pub fn read(markup: Str) -> Message {
   if encoding.is_packed_mail(markup) { reader.note(:packed_mail) }
   if reader.sheet.is_unclear { reader.note(:unclear_style) }
   reader.walk(document, Frame {})
+  if disputes.buried_tags(markup) is some(elements) {
+    reader.note(:disputed_markup)
+    for element in elements { _ = reader.add_link(element) }
+  }
+
   reader.add_mentions()
   reader.fill_labels()
   take reader.message

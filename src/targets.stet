@@ -26,8 +26,15 @@ pub fn target_of(tag: Tag) -> (Role, Str)? {
     "iframe" | "frame" | "embed" => (:embedded, try tag.get("src"))
     "object" => (:embedded, try tag.get("data"))
     _ if tag.name.starts_with("v:") => (:link, try tag.get("href"))  // Outlook's drawn buttons
+    _ if is_mathml(tag) => (:link, try tag.get("href"))
     else => none
   }
+}
+
+// The few SVG names that pass too only refer to a place in their own picture.
+fn is_mathml(tag: Tag) -> Bool {
+  tag.name == "math"
+    or (tag.foreign and (tag.name.starts_with("m") or tag.name is "semantics" | "annotation"))
 }
 
 // Reads a content such as 0; url='https://example.com'.

@@ -250,3 +250,9 @@ test "markup that every app reads alike has no warning" {
   )
   expect reasons_for(markup) == []
 }
+
+test "markup that apps can read differently is a warning, and each link is listed once" {
+  markup = "<a href=//a.com></a><select><style></select><a href=//b.com></style><a href=//c.com>"
+  expect reasons_for(markup)
+    == [outside("a.com"), outside("c.com"), outside("b.com"), :odd(:disputed_markup)]
+}
