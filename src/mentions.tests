@@ -60,3 +60,9 @@ test "mentions are in order, and none is empty" (pieces: List<Piece>) {
     done = mention.end
   }
 }
+
+test "an address is found in capitals, or with other words against it" {
+  expect found_in("VISIT BIT.LY/WIN") == ["BIT.LY/WIN bit.ly"]
+  expect found_in("Write to pin@evil.com,thanks") == ["pin@evil.com evil.com"]
+  expect found_in("www.evil.com|help@a.com") == ["www.evil.com www.evil.com", "help@a.com a.com"]
+}
