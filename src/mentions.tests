@@ -66,3 +66,28 @@ test "an address is found in capitals, or with other words against it" {
   expect found_in("Write to pin@evil.com,thanks") == ["pin@evil.com evil.com"]
   expect found_in("www.evil.com|help@a.com") == ["www.evil.com www.evil.com", "help@a.com a.com"]
 }
+
+table Address | text: Str          | host: Str? {
+  bare        | "a.com"            | "a.com"
+  country     | "b.ru"             | "b.ru"
+  web         | "www.c.zone"       | "www.c.zone"
+  mailbox     | "ama.k+1@d.com.gh" | "d.com.gh"
+  odd_mailbox | "a.com@e.zone"     | "e.zone"
+  handle      | "@ama"             | none
+  word        | "thanks"           | none
+}
+
+const separators: List<Str> = [" ", ",", ";", "|", "(", ")", "[", "...", "!", "—", "*", "👉", "'s "]
+
+test "each address is found, whatever its case and its neighbors" (
+  parts: List<(Address, Bool, u8)>,
+) {
+  var text = "", expected = List<Text>()
+  for (part, is_shouted, pick) in parts {
+    written = if is_shouted { part.text.upper_ascii() } else { copy part.text }
+    text.add(written + separators[Int(pick) % separators.size])
+    if part.host is some(host) { expected.push("{written} {host}") }
+  }
+
+  expect found_in(text) == expected
+}
