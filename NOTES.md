@@ -35,7 +35,9 @@ Links:
   outside address in its query, or has a label that shows an outside host or has hidden text.
 - The first base counts. Some apps ignore it, so a link is also checked as it reads with no base.
 - An address in the visible text is checked like a link. With no scheme, it needs a common or a
-  two-letter ending, or to have www or com in it. Phone numbers in the text aren't checked.
+  two-letter ending, or to have www or com in it. Two letters that could begin a sentence, as in
+  Ok.We, need a path too. After a name and an at sign, any ending of letters will do. Phone numbers
+  in the text aren't checked.
 - Links that touch and share an address are reported as one.
 - Markup that apps can split into tags differently is a warning, and from there on, tags inside
   comments and styles count too. That's a style, a title or the like with a < in it, or CDATA, after

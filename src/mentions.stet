@@ -50,7 +50,7 @@ fn find_in_word(text: Str, word_start: Int, edit found: List<Mention>) {
     if front.ends_with(":") and text[front_end..].starts_with("//") {
       scheme = unicode.split_suffix_where(front.trim_suffix(":"), c => c is 'a'..='z' | 'A'..='Z').1
       scheme_start = front_end - scheme.size - 1
-      find_names(text[..scheme_start], start, scheme_start, edit found)
+      find_bare(text[..scheme_start], start, scheme_start, edit found)
       found.push(Mention {
         start: scheme_start,
         end: text.size,
@@ -66,22 +66,41 @@ fn find_in_word(text: Str, word_start: Int, edit found: List<Mention>) {
       return
     }
 
-    if front.cut_last('@') is (_, some(server)) {
-      if is_likely_host(server) {
-        destination = address.resolve("mailto:{front.trim_prefix("mailto:")}")
-        found.push(Mention { start, end: front_end, destination })
-      }
-    } else {
-      find_names(text, start, front_end, edit found)
-      if found.last()?.end == text.size { return }
-    }
-
+    find_bare(text, start, front_end, edit found)
+    if found.last()?.end == text.size { return }
     start = front_end
   }
 }
 
-// Finds the bare hosts from `from` to `to`. One that reaches `to` has the rest of the text as its
-// path.
+// Finds the mailboxes and the hosts from `from` to `to`, where there's no scheme.
+fn find_bare(text: Str, from: Int, to: Int, edit found: List<Mention>) {
+  var start = from
+  while start < to {
+    start += unicode.split_prefix_where(
+      text[start..to],
+      c => not is_name_char(c) or c == '.',
+    ).0.size
+    run = unicode.split_prefix_where(text[start..to], c => is_mailbox_char(c)).0.cut_text("..").0
+    var end = start + run.size
+    if run.cut_last('@') is (user, some(after)) {
+      server = unicode.split_prefix_where(after, c => is_name_char(c)).0.trim_suffix(".")
+      end = start + user.size + 1 + server.size
+      if is_likely_host(server, follows_at_sign: true) {
+        found.push(Mention {
+          start,
+          end,
+          destination: address.resolve("mailto:{text[start..end]}"),
+        })
+      }
+    } else {
+      find_names(if end == to { text } else { text[..end] }, start, end, edit found)
+    }
+
+    start = end
+  }
+}
+
+// Finds the hosts from `from` to `to`. One that reaches `to` has the rest of the text as its path.
 fn find_names(text: Str, from: Int, to: Int, edit found: List<Mention>) {
   var start = from
   while start < to {
@@ -89,10 +108,9 @@ fn find_names(text: Str, from: Int, to: Int, edit found: List<Mention>) {
       text[start..to],
       c => not is_name_char(c) or c == '.',
     ).0.size
-    run = unicode.split_prefix_where(text[start..to], c => is_name_char(c)).0
-    name = run.cut_text("..").0
-    if is_likely_host(name.trim_suffix(".")) {
-      end = if start + name.size == to { text.size } else { start + name.size }
+    name = unicode.split_prefix_where(text[start..to], c => is_name_char(c)).0
+    end = if start + name.size == to { text.size } else { start + name.size }
+    if is_likely_host(name.trim_suffix("."), has_path: text[start + name.size..].starts_with("/")) {
       found.push(Mention { start, end, destination: address.resolve("http://{text[start..end]}") })
     }
 
@@ -100,11 +118,16 @@ fn find_names(text: Str, from: Int, to: Int, edit found: List<Mention>) {
   }
 }
 
+// A colon is among these so that a.com:x@evil.com isn't taken to name a.com.
+fn is_mailbox_char(c: Char) -> Bool {
+  is_name_char(c) or c is '@' | ':' | '+' | '%' | '\'' | '=' | '&'
+}
+
 fn is_name_char(c: Char) -> Bool {
   c is '.' | '-' | '_' | '。' | '．' | '｡' or not unicode.is_punctuation_or_symbol(c)
 }
 
-fn is_likely_host(name: Str) -> Bool {
+fn is_likely_host(name: Str, follows_at_sign: Bool = false, has_path: Bool = false) -> Bool {
   labels = unicode.split_where(name, c => c is '.' | '。' | '．' | '｡')
   if labels.size < 2 or labels.any(label => label.is_empty()) { return false }
   if labels.all(label => label.parse_digits(10) is not none) {
@@ -115,7 +138,15 @@ fn is_likely_host(name: Str) -> Bool {
   }
 
   ending = labels[labels.size - 1]
-  is_country = ending.char_count() == 2 and ending.char_list().all(c => unicode.is_lower(c))
+  letters = ending.char_list()
+  if follows_at_sign and letters.size >= 2 and letters.all(c => unicode.is_letter(c)) {
+    return true
+  }
+
+  // Ok.We is only a sentence with no space before it, but Bit.Ly/win is an address.
+  is_pair = letters.size == 2 and letters.all(c => unicode.is_lower(c) or unicode.is_upper(c))
+  is_country =
+    is_pair and (has_path or unicode.is_lower(letters[0]) or unicode.is_upper(letters[1]))
   has_telltale = labels.any(label => label.lower_ascii() is "www" | "com")
   is_country or has_telltale or common_endings.has(lookalike.skeleton(ending))
 }

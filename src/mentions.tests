@@ -91,3 +91,11 @@ test "each address is found, whatever its case and its neighbors" (
 
   expect found_in(text) == expected
 }
+
+test "two letters that could begin a sentence need a path" {
+  expect found_in("Bit.Ly 你好。再见 Bit.Ly/win") == ["Bit.Ly/win bit.ly"]
+}
+
+test "a mailbox is at the host after its last at sign" {
+  expect find("a@a.com@evil.com").map(mention => mention.destination) == [:malformed]
+}
