@@ -256,3 +256,8 @@ test "markup that apps can read differently is a warning, and each link is liste
   expect reasons_for(markup)
     == [outside("a.com"), outside("c.com"), outside("b.com"), :odd(:disputed_markup)]
 }
+
+test "a real base doesn't vouch for an address that lacks only its scheme" {
+  expect reasons_for("<base href=https://sikapay.com><a href=www.evil.com/login>Log in</a>")
+    == [:outside_without_base(host_of("www.evil.com"))]
+}
