@@ -261,3 +261,20 @@ test "a real base doesn't vouch for an address that lacks only its scheme" {
   expect reasons_for("<base href=https://sikapay.com><a href=www.evil.com/login>Log in</a>")
     == [:outside_without_base(host_of("www.evil.com"))]
 }
+
+test "no base hides an outside host that a link's address begins with" {
+  base = each("https://sikapay.com", "http://help.sikapay.com.gh/a/b?c", "//sikapay.com")
+  opening = each("", " ", "//", "https:", "http:", "https:/", "\\\\", "https://")
+  tail = each("", "/", "/a?b", ":8080/a", "?a", "#a")
+  (tag, attribute) = each(("a", "href"), ("iframe", "src"))
+  written = "{opening}{each("evil.com", "EVIL.COM", "ev&#9;il.com")}{tail}"
+  found = reasons_for("<base href={base}><{tag} {attribute}='{written}'>")
+  expect found.has(outside("evil.com"))
+    or found.has(:outside_without_base(host_of("evil.com")))
+    or found == [:opens_app("evil.com")]  // evil.com:8080 reads as a scheme.
+}
+
+test "a page of the base's own site has no warning" {
+  written = each("help.html", "/evil.com", "./evil.com", "a/evil.com", "sikapay.com/help", "?a.com")
+  expect reasons_for("<base href=https://sikapay.com><a href={written}>Help</a>") == []
+}
