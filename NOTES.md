@@ -34,6 +34,7 @@ Links:
 - A link to a trusted host still gets one if it's a form, has text before an at sign, carries an
   outside address in its query, or has a label that shows an outside host or has hidden text.
 - The first base counts. Some apps ignore it, so a link is also checked as it reads with no base.
+  If that leaves it incomplete, its start is read as an address in the text would be.
 - An address in the visible text is checked like a link. With no scheme, it needs a common or a
   two-letter ending, or to have www or com in it. Two letters that could begin a sentence, as in
   Ok.We, need a path too. After a name and an at sign, any ending of letters will do. Phone numbers

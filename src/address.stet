@@ -70,7 +70,7 @@ pub fn resolve(written: Str, base: Web? = none) -> Destination {
   }
 }
 
-fn without_padding(written: Str) -> Text {
+pub fn without_padding(written: Str) -> Text {
   claim result.bytes == as_read(written)
 
   trimmed = written.trim_chars(edge_bytes)

@@ -3,6 +3,7 @@ import ./address { Destination }
 import ./domains { Domains, is_within }
 import ./host { Host }
 import ./lookalike
+import ./mentions
 import ./message { Link, Message }
 import ./page { Page }
 import ./reasons { Reason }
@@ -131,10 +132,8 @@ fn address_tricks(link: Link, domains: Domains) -> List<Reason> {
       found.push(:redirected_by_base)
     }
 
-    if link.without_base is some(:web(other))
-        and other.host != web.host
-        and not domains.trusts(other.host) {
-      found.push(:outside_without_base(other.host))
+    for host in hosts_without_base(link) {
+      if host != web.host and not domains.trusts(host) { found.push(:outside_without_base(host)) }
     }
 
     for host in web.carried_hosts() {
@@ -153,4 +152,13 @@ fn address_tricks(link: Link, domains: Domains) -> List<Reason> {
   }
 
   found
+}
+
+// With no base, web mail puts http:// in front of an address such as www.evil.com/login.
+fn hosts_without_base(link: Link) -> List<Host> {
+  destination = link.without_base else return []
+  if destination is not :incomplete { return destination.hosts() }
+
+  guesses = mentions.find(address.without_padding(link.written))
+  if guesses.first() is some(guess) and guess.start == 0 { guess.destination.hosts() } else { [] }
 }
