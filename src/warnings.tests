@@ -278,3 +278,8 @@ test "a page of the base's own site has no warning" {
   written = each("help.html", "/evil.com", "./evil.com", "a/evil.com", "sikapay.com/help", "?a.com")
   expect reasons_for("<base href=https://sikapay.com><a href={written}>Help</a>") == []
 }
+
+test "an outside address is found behind a second redirect, or with a query of its own" {
+  query = each("to=https://sikapay.com/go?to=https://evil.com", "https://evil.com/?a=b")
+  expect link_to("https://sikapay.com/go?{query}") == [:forwards_to(host_of("evil.com"))]
+}
