@@ -91,3 +91,25 @@ test "addresses that can't be read" {
   )
   expect resolve(written) == :malformed
 }
+
+table Carrier | front: Str {
+  field       | "/go?to="
+  later_field | "/go?a=1&to="
+  semicolon   | "/go?a=1;to="
+  whole_query | "/go?"
+  fragment    | "/#"
+  route       | "/#/go?to="
+}
+
+type Layers = List<(Carrier, Bool)> where 1 <= it.size <= 4
+
+test "an address is found however many others carry it" (layers: Layers, has_query: Bool) {
+  var written = if has_query { "https://evil.com/?a=b" } else { "https://evil.com" }
+  for (carrier, is_escaped) in layers {
+    written =
+      "https://a.com{carrier.front}{if is_escaped { written.percent_encode() } else { written }}"
+  }
+
+  hosts = web(written).carried_hosts().map(host => copy host.name)
+  expect Set.of(hosts.filter(name => name != "a.com")) == Set.of(["evil.com"])
+}
