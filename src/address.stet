@@ -44,12 +44,21 @@ pub fn Web.text(self) -> Text {
   "{@scheme}://{@host.name}{port}{@path}{@query}"
 }
 
-// Returns the hosts of the addresses in the query, as in /go?to=https://evil.com.
+// Returns the hosts of the addresses in the query, as in /go?to=https://evil.com. Each redirect
+// takes off a layer of escapes, so what's in a field is searched in its turn.
 pub fn Web.carried_hosts(self) -> List<Host> {
-  url.parse_query(@query.trim_prefix("?").replace("#", "&")).filter_map(field => {
-    carried = if field.value.is_empty() { field.name } else { field.value }
-    if resolve(carried) is :web(web) { web.host } else { none }
-  })
+  var hosts = List<Host>(), layers = Deque<Text>()
+  layers.push_back(@query)
+  while layers.pop_front() is some(layer) {
+    for field in url.parse_query(layer.replace("?", "&").replace("#", "&")) {
+      for part in [field.name, field.value] {
+        if resolve(part) is :web(web) { hosts.push_unique(web.host) }
+        if part.size < layer.size { layers.push_back(part) }
+      }
+    }
+  }
+
+  hosts
 }
 
 pub fn resolve(written: Str, base: Web? = none) -> Destination {

@@ -137,7 +137,7 @@ fn address_tricks(link: Link, domains: Domains) -> List<Reason> {
     }
 
     for host in web.carried_hosts() {
-      if not domains.trusts(host) { found.push_unique(:forwards_to(host)) }
+      if not domains.trusts(host) { found.push(:forwards_to(host)) }
     }
   }
 
