@@ -300,3 +300,8 @@ test "so does a long one, with over a hundred warnings and passages" {
   ]) + Cover.all.map(cover => Part.passage(cover))
   expect_as_modeled(List.filled(35, one_of_each).join([]))
 }
+
+test "words that lead outside aren't marked as safe by a tag that a phone ignores" {
+  report = report_on("<a href=//evil.com><v:x href=//sikapay.com>Log in</v:x></a>")
+  expect report.contains("«Log in»[1]")
+}
