@@ -305,3 +305,30 @@ test "words that lead outside aren't marked as safe by a tag that a phone ignore
   report = report_on("<a href=//evil.com><v:x href=//sikapay.com>Log in</v:x></a>")
   expect report.contains("«Log in»[1]")
 }
+
+// None of these ends a link that's around it.
+const inner_fragments: List<Str> = [
+  "<v:x href=//sikapay.com>",
+  "<object data=//sikapay.com>",
+  "<area href=//sikapay.com alt=a>",
+  "<table><td><a xlink:href=//sikapay.com>",
+  "<math href=//sikapay.com></math>",
+  "<svg><a></a></svg>",
+  "<svg><a href=//sikapay.com></svg>",
+  "<b>",
+  "<div>",
+  " sikapay.com ",
+  " Log in ",
+]
+
+test "nothing inside a link that leaves the company is marked as safe" (picks: List<u8>) {
+  before = each("", "<a href=//sikapay.com>a</a>")
+  address = each("//evil.com", "tel:100")
+  report = report_on("{before}<a href={address}>{soup(inner_fragments, picks)}Go")
+  expect not report.replace("«a»[ok]", "").contains("»[ok]") and report.contains("Go»[")
+}
+
+test "a real link inside another is still safe" {
+  report = report_on("<a href=//sikapay.com><v:x href=//help.sikapay.com>Help")
+  expect report.starts_with("No warnings")
+}
