@@ -32,8 +32,9 @@ Links:
 - A mail link is checked for each recipient, with those in its `to`, `cc` and `bcc`.
 - Every phone, script and app link gets a warning, and so does one whose host can't be worked out.
 - A link to a trusted host still gets one if it's a form, has text before an at sign, carries an
-  outside address in its query, or has a label that shows an outside host or has hidden text.
-  A carried address has to begin with its scheme or //, but can be inside others, or be escaped.
+  outside address in its query, is inside a link that leaves the company, or has a label that shows
+  an outside host or has hidden text. A carried address has to begin with its scheme or //, but can
+  be inside others, or be escaped.
 - The first base counts. Some apps ignore it, so a link is also checked as it reads with no base.
   If that leaves it incomplete, its start is read as an address in the text would be.
 - An address in the visible text is checked like a link. With no scheme, it needs a common or a

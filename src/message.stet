@@ -30,12 +30,16 @@ pub data Link {
   has_hidden_text: Bool = false,
 }
 
+// One link that's directly inside another. Both are positions in the message's links.
+pub data Nested { outer: Size, inner: Size }
+
 pub data Passage { concealment: Concealment, line: Int, content: Page = Page.new() }
 
 pub type Message {
   pub readonly base: Web?,
   pub readonly page: Page = Page.new(),
   pub readonly links: List<Link> = [],
+  pub readonly nested: List<Nested> = [],  // in the order of the markup
   pub readonly hidden: List<Passage> = [],
   pub readonly oddities: List<Oddity> = [],
 }
@@ -112,8 +116,12 @@ fn Reader.walk(edit self, document: Document, outside: Frame) {
         path.push(id)
         declarations = cascade.declarations_for(document.elements, path, @sheet)
         if style.is_computed(declarations) { @note(:unclear_style) }
-        frame =
-          parent_of(element.tag.name, frames).child(element.tag, declarations, link_of.get(id))
+        parent = parent_of(element.tag.name, frames)
+        if link_of.get(id) is some(inner) and parent.link is some(outer) {
+          @message.nested.push(Nested { outer, inner })
+        }
+
+        frame = parent.child(element.tag, declarations, link_of.get(id))
         if event is :open(_) { @begin(element, frame) }
         frames.push(frame)
       }

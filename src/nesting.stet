@@ -72,7 +72,7 @@ fn Parser.start_tag(edit self, take tag: Tag) {
     table_at = @find("table", name => name == "template") else return
     @make_room_in_table(table_at, depth)
   } else {
-    @close_implied_by(tag.name)
+    if not tag.foreign { @close_implied_by(tag.name) }
     if not tags.is_block(tag.name) and tag.name != "table" { @reopen_formatting() }
   }
 

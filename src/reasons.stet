@@ -29,6 +29,7 @@ pub type Reason =
   | label_shows(Host)
   | label_names_company
   | split_label(pieces: Int)
+  | inside_outside_link
   | imitates(Imitation)
   | foreign_letters(displayed: Text)
   | counterfeit_name(Text)
@@ -67,6 +68,8 @@ pub fn Reason.explanation(self) -> Text {
       "Disguised: the label uses the company's name for a link that leaves it."
     :split_label(pieces) =>
       "Disguised: the label is split into {pieces} pieces, which can keep filters from reading it."
+    :inside_outside_link =>
+      "Disguised: it is inside a link that leaves the company, and a tap may follow that one."
     :collects_answers => "Form: it sends on whatever the customer types in, such as a PIN."
     :forwards_to(host) => "Forwarding: the address carries another, at {host.name}, where the customer may be sent next."
     :odd(:script) =>

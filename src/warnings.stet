@@ -19,21 +19,41 @@ pub fn find(message: Message, domains: Domains) -> List<Warning> {
 
   general =
     message_reasons(message, domains).map(reason => Warning { link: none, reasons: [reason] })
-  in_reading_order(link_warnings(message.links, domains), message.page) + general
+  in_reading_order(link_warnings(message, domains), message.page) + general
 }
 
-fn link_warnings(links: [Link], domains: Domains) -> List<Warning> {
-  claim every id, link in links {
+fn link_warnings(message: Message, domains: Domains) -> List<Warning> {
+  claim every id, link in message.links {
     stays_with_company(link.destination, domains) or any warning in result { warning.link == id }
   }
 
+  captured = captured_links(message, domains)
   var found = List<Warning>()
-  for id, link in links {
-    reasons = link_reasons(link, domains)
+  for id, link in message.links {
+    var reasons = link_reasons(link, domains)
+    if captured.has(id) { reasons.push(:inside_outside_link) }
     if not reasons.is_empty() { found.push(Warning { link: id, reasons }) }
   }
 
   found
+}
+
+// Returns the links that stay with the company, but are somewhere inside one that doesn't. Apps
+// differ over which of the two a tap follows.
+fn captured_links(message: Message, domains: Domains) -> Set<Size> {
+  var captured = Set<Size>()
+  for pair in message.nested {
+    is_in_outside_link = captured.has(pair.outer) or leaves(message.links[pair.outer], domains)
+    if is_in_outside_link and not leaves(message.links[pair.inner], domains) {
+      captured.add(pair.inner)
+    }
+  }
+
+  captured
+}
+
+fn leaves(link: Link, domains: Domains) -> Bool {
+  not destination_reasons(link.destination, domains).is_empty()
 }
 
 // Links that can't be seen come last.
