@@ -196,3 +196,11 @@ test "no markup gets a live address or a line of its own into the report" (
   expect Set.of(headings).size == headings.size and headings.size <= 6
   expect headings.has("WARNINGS") == text.starts_with("SUSPICIOUS")
 }
+
+test "a screenshot of an email isn't passed as clear" with scenarios {
+  with_tool(() => {
+    write_file("shot.png", concat([[0x89], "PNG\r\n\u{1a}\n", [0, 0, 0, 13], "IHDR"]))
+    result = run_command("-d ours shot.png")
+    expect result.exit_code == 1 and result.stdout.contains("Not checked: ")
+  })
+}
