@@ -1,4 +1,5 @@
 // These tests run the real main on a simulated machine.
+import codec
 import sim
 import server/scenarios { CommandResult, run_command, start_command, write_file }
 
@@ -203,4 +204,25 @@ test "a screenshot of an email isn't passed as clear" with scenarios {
     result = run_command("-d ours shot.png")
     expect result.exit_code == 1 and result.stdout.contains("Not checked: ")
   })
+}
+
+test "an email that's packed in another form isn't passed as clear" (words: Text) {
+  markup = "<p>Your wallet is locked. {words} <a href=//evil.com>Unlock it</a>"
+  scrambled = markup.bytes.map(byte => byte ^ 0x55)
+  encoded = codec.base64(markup.bytes)
+  file = each(
+    concat([[0xff, 0xd8, 0xff, 0xe0, 0, 16], "JFIF", scrambled]),
+    concat(["PK", [3, 4, 20, 0], scrambled]),
+    concat([[0xd0, 0xcf, 0x11, 0xe0, 0xa1, 0xb1, 0x1a, 0xe1], scrambled]),
+    concat(["%PDF-1.7\n", encoded]),
+    copy utf16(markup)[2..],
+    concat([encoded, "\n"]),
+    encoded.bytes.chunks(76).map(line => concat([line, "\r\n"])).join([]),
+  )
+  expect report_on(encoding.decode(file)).contains("Not checked: ")
+}
+
+test "ordinary text isn't taken for one" {
+  text = each("Hello", "Thank\nyou", "Ref QUJD{"x".repeat(80)}", "a\tb\r\n\u{b}\u{c}", "See %PDF-1")
+  expect report_on(text).starts_with("No warnings")
 }
