@@ -66,5 +66,6 @@ The report:
 Input:
 - It's UTF-16 if it has a byte order mark, or else UTF-8 with stray bytes read as Windows-1252.
 - An empty email is an error. A whole mail file with encoded parts gets a warning that says so.
+  So does a PDF, a file that's all base64, and one with binary control bytes, such as a picture.
 - An email that needs more than 60 seconds or 2 GB gets no report, and exit code 2. Only markup
   that's tangled on purpose should come near that.

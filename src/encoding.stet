@@ -2,6 +2,12 @@
 // often wrong by the time that a message has been forwarded and saved.
 import html
 
+// The controls by which the MIME Sniffing Standard tells that a file isn't text.
+const binary_bytes = ascii_set_where(c => c is 0..=8 | 0x0e..=0x1a | 0x1c..=0x1f)
+
+const base64_lines = ascii_set_where(c => c.is_letter() or c.is_digit() or "+/=\r\n".has(c))
+const min_base64_line = 60  // Mail apps write lines of 60 to 76 characters.
+
 // Reads UTF-16 if it has a byte order mark, or else UTF-8 with any stray bytes as Windows-1252.
 pub fn decode(bytes: [u8]) -> Text {
   match bytes.be16(0) {
@@ -33,6 +39,13 @@ pub fn is_packed_mail(text: Str) -> Bool {
     name.equals_no_case_ascii("content-transfer-encoding")
       and value.trim().lower_ascii() is "base64" | "quoted-printable"
   })
+}
+
+// Whether this is some other kind of file, such as a picture, a PDF or a mail's part in base64.
+pub fn is_other_file(text: Str) -> Bool {
+  is_base64 = text.trim().skip(0, base64_lines) == text.trim().size
+    and text.trim().cut('\n').0.size >= min_base64_line
+  is_base64 or text.starts_with("%PDF-") or text.find_in(binary_bytes) is not none
 }
 
 test "each encoding" {

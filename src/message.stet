@@ -80,6 +80,7 @@ pub fn read(markup: Str) -> Message {
   }
 
   if encoding.is_packed_mail(markup) { reader.note(:packed_mail) }
+  if encoding.is_other_file(markup) { reader.note(:other_file) }
   if reader.sheet.is_unclear { reader.note(:unclear_style) }
   reader.walk(document, Frame {})
   if disputes.buried_tags(markup) is some(elements) {

@@ -6,6 +6,7 @@ import ./lookalike { Imitation }
 // Something about the whole message that's noticed while its markup is read.
 pub type Oddity =
   | packed_mail
+  | other_file
   | disputed_markup
   | unclear_style
   | script
@@ -78,6 +79,7 @@ pub fn Reason.explanation(self) -> Text {
     :odd(:backwards_text) =>
       "Disguised: some text is stored backwards, and turned around when it is shown."
     :odd(:packed_mail) => "Not checked: this looks like a whole mail file, whose parts are still encoded. Save the message as HTML, and check that."
+    :odd(:other_file) => "Not checked: this doesn't look like HTML or plain text. It may be a picture, a PDF or an encoded file. Save the message as HTML, and check that."
     :odd(:disputed_markup) => "Unclear: mail apps can read this markup in different ways, so the customer may have seen something else. Every link that an app could find is listed."
     :odd(:unclear_style) => "Unclear: a style that this tool can't follow may hide or add text, so the customer may have seen something else."
   }
