@@ -283,3 +283,7 @@ test "an outside address is found behind a second redirect, or with a query of i
   query = each("to=https://sikapay.com/go?to=https://evil.com", "https://evil.com/?a=b")
   expect link_to("https://sikapay.com/go?{query}") == [:forwards_to(host_of("evil.com"))]
 }
+
+test "a lookalike name is a warning when it's written as two words" {
+  expect reasons_for("Dear S&#x456;ka Pay user") == [:counterfeit_name("S\u{456}ka Pay")]
+}
