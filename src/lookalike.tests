@@ -55,3 +55,14 @@ test "counterfeit names in text" {
   expect counterfeit_words(text, ours()) == ["S\u{456}kaPay", "S1kaPay"]
   expect names_company("Open Sika Pay!", ours()) and not names_company("Open your wallet", ours())
 }
+
+test "a name is counterfeit just when a letter is swapped, wherever it's split" {
+  domains = Domains.parse(each("sikapay.com", "sika-pay.com"))
+  (letter, double) = each(("i", "\u{456}"), ("S", "5"), ("y", "\u{443}"))
+  gap = each(" ", "-", ". ")
+  pieces = each("Sika|Pay", "S|ikaPay", "SikaPa|y", "Si|ka|Pay")
+  real = pieces.replace("|", gap)
+  expect counterfeit_words("Dear {real} user", domains) == []
+  expect counterfeit_words("Dear {real.replace(letter, double)} user", domains)
+    == [pieces.replace("|", " ").replace(letter, double)]
+}
