@@ -25,6 +25,8 @@ Domains and hosts:
 - A lookalike is a host that has a real domain in front, borrows the company's name, uses similar
   characters or is one letter off. A name of under five letters has to be a whole word of the host,
   and isn't checked for misspellings. The table of similar characters isn't all of Unicode's.
+- In the text, the company's name with similar characters is a warning, even if it's split into
+  words. A misspelling there isn't.
 
 Links:
 - Forms, redirects, embedded pages, base addresses and links that only Outlook shows count as links.

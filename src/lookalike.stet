@@ -100,15 +100,41 @@ pub fn names_company(text: Str, domains: Domains) -> Bool {
   domains.names.any(domain => has_name(words, skeleton(brand_of(domain))))
 }
 
-// Returns each word that looks like the company's name, but is spelled with other characters.
+// Returns each word or run of words that looks like the company's name, but is spelled with other
+// characters.
 pub fn counterfeit_words(text: Str, domains: Domains) -> List<Text> {
   brands = Set.of(domains.names.map(domain => brand_of(domain))).keys()
   outlines = brands.map(brand => skeleton(brand))
-  Set.of(words_of(text)).keys().filter(word => {
-    outline = skeleton(word)
-    outlines.any(brand => has_name(outline, brand))
-      and not brands.any(brand => has_name(unicode.lower(word), brand))
-  })
+  words = words_of(text)
+  var skeletons = Map<Text, Text>()
+  for word in words { _ = skeletons.get_or_insert_by(word, () => skeleton(word)) }
+
+  var names = Set<Text>()
+  for word, outline in skeletons {
+    if outlines.any(brand => has_name(outline, brand)) { names.add(word) }
+  }
+
+  for brand in outlines { names.extend(split_names(words, skeletons, brand)) }
+  names.keys().filter(name => not brands.any(brand => has_name(unicode.lower(name), brand)))
+}
+
+// Returns the runs of words that look like the whole name when they're joined, as Sika Pay does.
+fn split_names(words: [Text], skeletons: Map<Text, Text>, brand: Str) -> List<Text> {
+  joined = brand.split_in(name_gaps).join("")
+  if joined.char_count() < min_distinctive_chars { return [] }
+
+  var found = List<Text>()
+  for first in 0..words.size {
+    var rest: Str = joined
+    for last in first..words.size {
+      outline = skeletons[words[last]]
+      if outline.is_empty() { break }
+      rest = rest.strip_prefix(outline) else break
+      if rest.is_empty() { found.push(words[first..last + 1].join(" ")) }
+    }
+  }
+
+  found
 }
 
 fn words_of(text: Str) -> List<Text> {
