@@ -83,3 +83,9 @@ test "text is hidden at each limit, and visible just inside it" {
   )
   expect hidden_by([hidden]) is not none and hidden_by([visible]) is none
 }
+
+test "text is hidden by a shorthand, past a junk value, or by two faint steps" {
+  expect hidden_by(["margin:0 0 0 -9999px"]) == :off_screen
+  expect hidden_by(["height:0;overflow:hidden;overflow:junk"]) == :clipped
+  expect hidden_by(["color:#ccc;opacity:.2"]) == :blended
+}
