@@ -175,3 +175,16 @@ test "a later html or body tag can hide all that came before it" {
 test "a condition inside another is only a comment" {
   expect hidden("<!--[if mso]><!--[if mso]>a-->") == ["comment: [if mso]>a"]
 }
+
+test "markup alone can hide text" {
+  markup = each(
+    "<div popover>x</div>",
+    "<progress>x</progress>",
+    "<meter>x</meter>",
+    "<body link=white><a href=#>x</a>",
+    "<font color={each("#fffffg", "fffffffff", "#fff", "White")}>x",
+    "<svg><text {each("display=none", "visibility=hidden", "opacity=0", "font-size=0")}>x",
+  )
+  expect shown(markup) == "" and hidden(markup).size == 1
+  expect shown("<font color={each("fff", "''", "transparent", "junk")}>x<p opacity=0>y") == "x\n\ny"
+}

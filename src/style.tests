@@ -89,3 +89,78 @@ test "text is hidden by a shorthand, past a junk value, or by two faint steps" {
   expect hidden_by(["height:0;overflow:hidden;overflow:junk"]) == :clipped
   expect hidden_by(["color:#ccc;opacity:.2"]) == :blended
 }
+
+const hiding_styles: List<Str> = [
+  "display:none",
+  "visibility:hidden",
+  "content-visibility:hidden",
+  "opacity:0",
+  "filter:opacity(1) opacity(0)",
+  "color:white",
+  "color:canvas",
+  "background:black",
+  "font-size:0",
+  "font-size:1q",
+  "font:0/0 a",
+  "zoom:.01",
+  "scale:0",
+  "scale:1 0%",
+  "transform:scale(0%)",
+  "transform:scale(1) scale(0)",
+  "transform:scale3d(0,0,1)",
+  "height:0;overflow:hidden",
+  "height:0;overflow:hidden hidden",
+  "height:0;overflow-y:hidden;overflow-x:visible",
+  "line-height:0;overflow:hidden",
+  "display:inline;float:left;width:0;overflow:hidden",
+  "clip-path:inset(100%)",
+  "position:absolute;clip:rect(0,0,0,0)",
+  "margin-left:-9999px",
+  "margin:-9999px",
+  "margin:0 -9999px",
+  "margin:-9999px auto 0",
+  "margin:0 0 0 -9999px",
+  "position:absolute;left:-9999px",
+  "position:fixed;inset:auto auto auto -9999px",
+  "text-indent:-9999px",
+  "translate:-9999px",
+  "transform:translate3d(-9999px,0,0)",
+]
+
+test "each spelling hides text, and a value that a browser would drop doesn't undo it" {
+  hiding = each(hiding_styles)
+  junk = each("junk", "", "1kg", "junk 9px")
+  repeats = hiding.split(';').map(declaration => "{declaration.cut(':').0}:{junk}")
+  expect hidden_by([hiding]) is not none
+  expect hidden_by(["{hiding};{repeats.join(";")}"]) == hidden_by([hiding])
+  expect hidden_by(["opacity:0;opacity:1px"]) == :transparent
+}
+
+test "a value that a browser would accept does undo it" {
+  attribute = each(
+    "margin-left:-9999px;margin:0 auto",
+    "margin:0 0 0 -9999px;margin-left:auto",
+    "height:0;overflow:hidden;height:auto",
+    "max-height:0;overflow:hidden;max-height:none",
+    "height:0;overflow-y:hidden;overflow:visible",
+    "position:absolute;left:-9999px;position:static",
+    "transform:scale(0);transform:none",
+    "font-size:0;font:bold 12px/1.5 Arial",
+    "line-height:1;overflow:hidden",
+    "line-height:0;height:20px;overflow:hidden",
+    "zoom:0",
+  )
+  expect hidden_by([attribute]) is none
+}
+
+test "a faint gray is judged as the gray that it looks like" (gray: u8, fifths: u8) {
+  share = Int(fifths) % 5 + 1
+  seen = 255 - (255 - Int(gray)) * share / 5
+  faint = each(
+    "color:rgba({gray},{gray},{gray},{share * 20}%)",
+    "color:rgb({gray},{gray},{gray});opacity:{share * 20}%",
+  )
+
+  // The limit is between 234 and 235, where the rounding decides.
+  if seen is not (234 | 235) { expect (hidden_by([faint]) == :blended) == (seen > 235) }
+}
