@@ -52,6 +52,7 @@ Hidden text:
 - The screen is 390 pixels wide and in light mode.
 - Text is hidden at 3 pixels or smaller, 10% opacity or less, a contrast of 1.2 or less, or when
   it's moved back 500 pixels or on 2,000. Text over a picture, or under another element, is visible.
+  Contrast is measured after any transparency.
 - All the hidden text makes one warning, even a newsletter's preview line. Titles, comments and text
   that only Outlook shows are listed with no warning. Scripts and style sheets aren't printed.
 - The condition in `<!--[if …]>` is listed as a comment, unless it only names apps and versions.

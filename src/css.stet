@@ -5,12 +5,59 @@ pub data Declaration { property: Text, value: Text, is_important: Bool = false }
 
 // Reads a style attribute, or the inside of a rule's braces. The result is in lowercase.
 pub fn declarations(css: Str) -> List<Declaration> {
-  css_syntax.split_outside(css_syntax.strip_comments(css), ";").filter_map(written => {
-    (property, some(rest)) = css_syntax.cut_outside(written, ":") else return none
+  css_syntax.split_outside(css_syntax.strip_comments(css), ";").flat_map(written => {
+    (property, some(rest)) = css_syntax.cut_outside(written, ":") else return []
     (value, flag) = css_syntax.cut_outside(rest, "!")
-    if flag is some(word) and plain(word) != "important" { return none }
-    Declaration { property: plain(property), value: plain(value), is_important: flag is not none }
+    if flag is some(word) and plain(word) != "important" { return [] }
+    longhands(Declaration {
+      property: plain(property),
+      value: plain(value),
+      is_important: flag is not none,
+    })
   })
+}
+
+// Spells out a shorthand for the sides of a box. One that can't be read is left as it is.
+fn longhands(take shorthand: Declaration) -> List<Declaration> {
+  sides: List<Str> = match shorthand.property {
+    "margin" => ["margin-top", "margin-right", "margin-bottom", "margin-left"]
+    "inset" => ["top", "right", "bottom", "left"]
+    "overflow" => ["overflow-x", "overflow-y"]
+    else => return [shorthand]
+  }
+
+  words = css_syntax.split_at_spaces(shorthand.value)
+  is_valid = words.all(word => {
+    if shorthand.property == "overflow" {
+      clips(word) is not none
+    } else {
+      is_automatic(word) or length(word, 0.0, 0.0) is not none
+    }
+  })
+
+  if not (is_valid and 1 <= words.size <= sides.size) { return [shorthand] }
+
+  // A side that's left out is like the opposite one, or else like the first.
+  List.filled_by(sides.size, at => Declaration {
+    property: sides[at],
+    value: words.get(at) else words.get(at - 2) else words[0],
+    is_important: shorthand.is_important,
+  })
+}
+
+// Whether it's one of the values that any property can have.
+pub fn is_reset(value: Str) -> Bool { value is "inherit" | "initial" | "revert" | "unset" }
+
+// Whether it leaves a size or an offset to the browser.
+pub fn is_automatic(value: Str) -> Bool {
+  is_reset(value)
+    or value is "auto" | "none" | "normal" | "fit-content" | "max-content" | "min-content"
+}
+
+// Whether a box with this overflow cuts off what doesn't fit.
+pub fn clips(overflow: Str) -> Bool? {
+  if overflow is "hidden" | "clip" | "auto" | "scroll" { return true }
+  if overflow == "visible" or is_reset(overflow) { false } else { none }
 }
 
 fn plain(written: Str) -> Text { unescape(written.trim()).lower_ascii() }
@@ -59,21 +106,32 @@ pub fn length(value: Str, font_size: F64, whole: F64) -> F64? {
     "in" => 96.0
     "cm" => 96.0 / 2.54
     "mm" => 96.0 / 25.4
+    "q" => 96.0 / 101.6
     else => return none
   }
 
   number * unit
 }
 
-// Returns the arguments of the first call of one of `names`, as in scale(1, 0).
-pub fn arguments(value: Str, names: [Str]) -> List<Str>? {
-  for call in css_syntax.split_at_spaces(value) {
-    if call.cut('(') is (name, some(inside)) and names.has(name) {
-      return inside.trim_suffix(")").split_in(argument_gaps).filter(part => not part.is_empty())
+// Reads a number or a percentage, with 1 for 100%.
+pub fn fraction(value: Str) -> F64? {
+  if value.trim_end_chars(unit_bytes) == value.trim_suffix("%") {
+    length(value, 0.0, 1.0)
+  } else {
+    none
+  }
+}
+
+// Returns the arguments of all the calls of any of `names`, as in scale(1, 0).
+pub fn arguments(value: Str, names: [Str]) -> List<Str> {
+  var found = List<Str>()
+  for call in value.split(')') {
+    if call.trim().cut('(') is (name, some(inside)) and names.has(name) {
+      found.append(inside.split_in(argument_gaps).filter(part => not part.is_empty()))
     }
   }
 
-  none
+  found
 }
 
 const argument_gaps = ascii_set(", \t\n\r")
@@ -97,5 +155,5 @@ test "an inch in each unit" {
 
 test "a function's arguments" {
   expect arguments("rotate(9deg) scale(1, 0)", ["scale"]) == ["1", "0"]
-  expect arguments("rotate(9deg)", ["scale"]) is none
+  expect arguments("rotate(9deg)", ["scale"]) == []
 }

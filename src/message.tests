@@ -188,3 +188,8 @@ test "markup alone can hide text" {
   expect shown(markup) == "" and hidden(markup).size == 1
   expect shown("<font color={each("fff", "''", "transparent", "junk")}>x<p opacity=0>y") == "x\n\ny"
 }
+
+test "lines with no height don't hide a picture, or text that has its own" {
+  inside = "<img alt=Logo><p style=line-height:{each("1.5", "20px", "normal")}>Hi"
+  expect shown("<div style=line-height:0;overflow:hidden>{inside}") == "(image: Logo)\n\nHi"
+}

@@ -3,6 +3,10 @@
 import html { Tag }
 import ./tags
 
+// The positions of the two elements that every document has.
+const root = 0
+pub const body = 1
+
 pub data Element { tag: Tag, line: Int, is_in_template: Bool }
 
 // Each `open` or `resume` has a matching `close` or `pause`. A block is paused and resumed when an
@@ -62,8 +66,8 @@ fn Parser.add_text(edit self, take text: Text) {
 fn Parser.start_tag(edit self, take tag: Tag) {
   if tag.name == "image" and not tag.foreign { tag.name = "img" }
   match tag.name {
-    "html" => return @add_attributes(0, tag)
-    "body" => return @add_attributes(1, tag)
+    "html" => return @add_attributes(root, tag)
+    "body" => return @add_attributes(body, tag)
     "head" | "frameset" => return
     else => {}
   }

@@ -36,6 +36,7 @@ pub data Style {
   font_size: F64 = css.default_font_size,
   color: Color = colors.rgb(0, 0, 0),
   background: Color? = colors.rgb(255, 255, 255),  // none over a picture
+  has_flat_lines: Bool = false,
   keeps_line_breaks: Bool = false,
   is_right_to_left: Bool = false,
   forces_direction: Bool = false,  // Even Latin letters follow the direction.
@@ -54,9 +55,14 @@ pub fn Style.box_concealment(self) -> Concealment? {
 // Returns what hides text.
 pub fn Style.concealment(self) -> Concealment? {
   if @box_concealment() is some(concealment) { return concealment }
-  if @opacity * F64(@color.alpha()) / 255.0 <= faint_opacity { return :transparent }
+
+  alpha = @opacity * F64(@color.alpha())
+  if alpha / 255.0 <= faint_opacity { return :transparent }
   if @font_size <= tiny_pixels { return :tiny }
-  if contrast(@color, try @background) <= faint_contrast { :blended } else { none }
+  if @has_flat_lines { return :clipped }
+
+  seen = try painted_over(@background, @color.with_alpha(u8(alpha.round().to_int_clamped(0, 255))))
+  if contrast(seen, try @background) <= faint_contrast { :blended } else { none }
 }
 
 // The ratio that WCAG defines, from 1 for equal brightness to 21 for black and white.
@@ -73,11 +79,10 @@ fn light(channel: u8) -> F64 { colors.srgb_to_linear(F64(channel) / 255.0) }
 // Returns the style of a child. Its `declarations` go from the weakest to the strongest.
 pub fn Style.child(self, declarations: [Declaration]) -> Style {
   var style = Style { ..self, display: none }
-  style.font_size = winner(
-    declarations,
-    ["font-size", "font"],
-    value => font_size(value, @font_size),
-  ) else @font_size
+  for declaration in declarations {
+    style.font_size = font_size(declaration, @font_size) else continue
+  }
+
   style.color = winner(declarations, ["-webkit-text-fill-color"], value => colors.parse(value))
     else winner(declarations, ["color"], value => text_color(value, @color))
     else @color
@@ -85,6 +90,7 @@ pub fn Style.child(self, declarations: [Declaration]) -> Style {
   style.opacity *= winner(declarations, ["filter"], value => filter_opacity(value)) else 1.0
   style.is_invisible =
     winner(declarations, ["visibility"], value => is_hidden(value)) else @is_invisible
+  style.has_flat_lines = has_flat_lines(declarations, style)
   style.keeps_line_breaks = winner(
     declarations,
     ["white-space"],
@@ -166,18 +172,25 @@ table is_hidden(visibility: Str) -> Bool? {
   else                   => none
 }
 
-fn opacity(value: Str) -> F64? { (try css.length(value, 0.0, 1.0)).clamp(0.0, 1.0) }
+fn opacity(value: Str) -> F64? { (try css.fraction(value)).clamp(0.0, 1.0) }
 
 fn filter_opacity(value: Str) -> F64? {
-  opacity(try (try css.arguments(value, ["opacity"])).first())
+  css.arguments(value, ["opacity"]).filter_map(amount => opacity(amount)).min()
 }
 
 // Reads font-size, or finds the size in the font shorthand, as in bold 12px/1.5 Arial.
-fn font_size(value: Str, inherited: F64) -> F64? {
-  words = css_syntax.split_at_spaces(value)
+fn font_size(declaration: Declaration, inherited: F64) -> F64? {
+  if declaration.property is not ("font-size" | "font") { return none }
+
+  var words = css_syntax.split_at_spaces(declaration.value)
+  is_shorthand = declaration.property == "font" and not css.is_reset(declaration.value)
+
+  // It ends in a family.
+  if is_shorthand { _ = words.pop() } else if words.size > 1 { return none }
+
   for word in words {
     size = word.cut('/').0
-    is_weight = words.size > 1 and size.to_int() is some(number) and number > 0
+    is_weight = is_shorthand and size.to_int() is some(number) and number > 0
     match size {
       "inherit" | "unset" | "smaller" | "larger" => return inherited
       "initial" | "medium" | "small" | "large" => return css.default_font_size
@@ -194,7 +207,11 @@ fn font_size(value: Str, inherited: F64) -> F64? {
 }
 
 fn text_color(value: Str, inherited: Color) -> Color? {
-  if value is "inherit" | "unset" | "currentcolor" { inherited } else { colors.parse(value) }
+  match value {
+    "inherit" | "unset" | "currentcolor" => inherited
+    "canvas" | "field" | "window" => colors.rgb(255, 255, 255)
+    else => colors.parse(value)
+  }
 }
 
 fn fill_color(value: Str, text: Color) -> Color? {
@@ -225,51 +242,70 @@ fn mix(under: u8, over: u8, alpha: u8) -> u8 {
 
 // Finds the tricks that shrink an element's box or move it away.
 fn box_removal(declarations: [Declaration], style: Style) -> Concealment? {
-  if keyword(declarations, ["clip-path"]) is "inset(50%)" | "inset(100%)" | "circle(0)" {
-    return :clipped
+  if is_empty_shape(calls(declarations, "clip-path")) { return :clipped }
+  if winner(declarations, ["zoom"], value => css.fraction(value)) is some(zoom)
+      and 0.0 < zoom < tiny_scale {
+    return :tiny
   }
 
-  position = keyword(declarations, ["position"])
+  position = choice(declarations, "position", ["static", "relative", "absolute", "fixed", "sticky"])
   is_placed = position is "absolute" | "fixed"
-  if is_placed and is_empty_rectangle(keyword(declarations, ["clip"])) { return :clipped }
+  if is_placed and is_empty_rectangle(calls(declarations, "clip")) { return :clipped }
   if lengths(declarations, ["margin-left", "margin-top"], style).any(is_far) { return :off_screen }
 
   offsets = lengths(declarations, ["left", "right", "top", "bottom"], style)
   if (is_placed or position == "relative") and offsets.any(is_far) { return :off_screen }
 
-  has_own_box = is_placed or style.display is some(:block | :inline_block)
+  floats = choice(declarations, "float", ["none", "left", "right"]) is "left" | "right"
+  has_own_box = is_placed or floats or style.display is some(:block | :inline_block)
   if has_own_box { block_removal(declarations, style) } else { none }
 }
 
 // These tricks have no effect on an inline element.
 fn block_removal(declarations: [Declaration], style: Style) -> Concealment? {
-  overflow = keyword(declarations, ["overflow", "overflow-x", "overflow-y"])
   sizes = lengths(declarations, ["width", "height", "max-width", "max-height"], style)
-  clips = overflow is "hidden" | "clip" | "auto" | "scroll"
-  if clips and sizes.any(pixels => pixels <= tiny_pixels) { return :clipped }
-  if keyword(declarations, ["content-visibility"]) == "hidden" { return :invisible }
-
-  transform = keyword(declarations, ["transform"])
-  scales = css.arguments(transform, ["scale", "scalex", "scaley"]) else []
-  if scales.filter_map(scale => scale.to_float()).any(factor => factor.abs() < tiny_scale) {
-    return :tiny
+  if clips(declarations) and sizes.any(pixels => pixels <= tiny_pixels) { return :clipped }
+  if choice(declarations, "content-visibility", ["visible", "auto", "hidden"]) == "hidden" {
+    return :invisible
   }
 
-  shifts = css.arguments(transform, ["translate", "translatex", "translatey"]) else []
-  moves = shifts.filter_map(shift => style.pixels(shift))
-  if (moves + lengths(declarations, ["text-indent"], style)).any(is_far) {
-    :off_screen
-  } else {
-    none
-  }
+  transform = calls(declarations, "transform")
+  scales = css.arguments(transform, ["scale", "scalex", "scaley", "scale3d"])
+      .filter_map(scale => css.fraction(scale))
+    + amounts(declarations, "scale", css.fraction)
+  if scales.any(factor => factor.abs() < tiny_scale) { return :tiny }
+
+  moves = css.arguments(transform, ["translate", "translatex", "translatey", "translate3d"])
+      .filter_map(shift => style.pixels(shift))
+    + amounts(declarations, "translate", shift => style.pixels(shift))
+    + lengths(declarations, ["text-indent"], style)
+  if moves.any(is_far) { :off_screen } else { none }
+}
+
+fn clips(declarations: [Declaration]) -> Bool {
+  winner(declarations, ["overflow-x"], css.clips) == true
+    or winner(declarations, ["overflow-y"], css.clips) == true
+}
+
+// A box with no height of its own is as tall as its lines, though a picture still props it open.
+fn has_flat_lines(declarations: [Declaration], style: Style) -> Bool {
+  [line_height] = lengths(declarations, ["line-height"], style)
+    else return style.has_flat_lines and keyword(declarations, ["line-height"]) != "normal"
+
+  line_height == 0.0
+    and (style.has_flat_lines or clips(declarations))
+    and lengths(declarations, ["height"], style).is_empty()
 }
 
 fn is_far(pixels: F64) -> Bool { pixels <= far_before_pixels or pixels >= far_after_pixels }
 
+fn is_empty_shape(clip_path: Str) -> Bool {
+  clip_path is "inset(50%)" | "inset(100%)" | "circle(0)"
+}
+
 fn is_empty_rectangle(clip: Str) -> Bool {
-  sides = css.arguments(clip, ["rect"]) else return false
   [top, right, bottom, left] =
-    sides.filter_map(side => css.length(side, 0.0, 0.0)) else return false
+    css.arguments(clip, ["rect"]).filter_map(side => css.length(side, 0.0, 0.0)) else return false
   bottom - top <= tiny_pixels or right - left <= tiny_pixels
 }
 
@@ -278,8 +314,38 @@ fn keyword(declarations: [Declaration], properties: [Str]) -> Text {
   winner(declarations, properties, value => some(copy value)) else ""
 }
 
+// The rest are like `keyword`, but pass over a value that a browser would drop.
+
+fn choice(declarations: [Declaration], property: Str, words: [Str]) -> Text {
+  winner(declarations, [property], value => {
+    if words.has(value) or css.is_reset(value) { some(copy value) } else { none }
+  }) else ""
+}
+
+fn calls(declarations: [Declaration], property: Str) -> Text {
+  winner(declarations, [property], value => {
+    if value.has('(') or css.is_automatic(value) { some(copy value) } else { none }
+  }) else ""
+}
+
+fn amounts(declarations: [Declaration], property: Str, read: fn(Str) -> F64?) -> List<F64> {
+  winner(declarations, [property], value => {
+    words = css_syntax.split_at_spaces(value)
+    numbers = words.filter_map(word => read(word))
+    if css.is_automatic(value) or 0 < numbers.size == words.size { some(numbers) } else { none }
+  }) else []
+}
+
 fn lengths(declarations: [Declaration], properties: [Str], style: Style) -> List<F64> {
-  properties.filter_map(property => style.pixels(keyword(declarations, [property])))
+  properties.filter_map(property => {
+    style.pixels(try winner(declarations, [property], value => {
+      if css.is_automatic(value) or style.pixels(value) is not none {
+        some(copy value)
+      } else {
+        none
+      }
+    }))
+  })
 }
 
 fn Style.pixels(self, length: Str) -> F64? { css.length(length, @font_size, css.screen_width) }

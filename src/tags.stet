@@ -27,7 +27,7 @@ pub fn holds_raw_text(name: Str) -> Bool {
 // A mail app doesn't show the text inside these.
 pub fn is_never_shown(name: Str) -> Bool {
   name is "audio" | "datalist" | "desc" | "iframe" | "metadata" | "noembed" | "noframes" | "rp"
-    or name is "script" | "style" | "template" | "title" | "video"
+    or name is "script" | "style" | "template" | "title" | "video" | "meter" | "progress"
 }
 
 // Formatting that was left open doesn't carry into or out of these.
