@@ -54,3 +54,8 @@ test "a rule that can't be followed is reported if it could matter" {
   expect is_unclear(css_text) and not hides(css_text)
   expect not is_unclear(`u + div{margin:0} p::after{content:""} a:hover{opacity:0}`)
 }
+
+test "a sum, or a sheet that's loaded, may hide text" {
+  expect is_unclear(`div{height:calc(0px);overflow:hidden}`)
+  expect is_unclear(`@import url(//evil.com/hide.css);`)
+}
