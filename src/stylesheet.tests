@@ -59,3 +59,77 @@ test "a sum, or a sheet that's loaded, may hide text" {
   expect is_unclear(`div{height:calc(0px);overflow:hidden}`)
   expect is_unclear(`@import url(//evil.com/hide.css);`)
 }
+
+// `*` is the value that does the hiding.
+const hiding_rules: List<(Str, Str)> = [
+  ("display:*", "none"),
+  ("visibility:*", "hidden"),
+  ("content-visibility:*", "hidden"),
+  ("opacity:*", "0"),
+  ("filter:*", "opacity(0)"),
+  ("color:*", "white"),
+  ("-webkit-text-fill-color:*", "white"),
+  ("background:*", "black"),
+  ("background-color:*", "black"),
+  ("font-size:*", "0"),
+  ("font:*", "0 a"),
+  ("zoom:*", ".01"),
+  ("scale:*", "0"),
+  ("transform:*", "scale(0)"),
+  ("translate:*", "-9999px"),
+  ("text-indent:*", "-9999px"),
+  ("margin:*", "-9999px"),
+  ("margin-top:*", "-9999px"),
+  ("position:fixed;left:*", "-9999px"),
+  ("position:fixed;inset:*", "-9999px"),
+  ("left:-9999px;position:*", "fixed"),
+  ("height:0;overflow:*", "hidden"),
+  ("overflow:hidden;max-height:*", "0"),
+  ("overflow:hidden;line-height:*", "0"),
+  ("position:fixed;clip:*", "rect(0,0,0,0)"),
+  ("clip-path:*", "circle(0)"),
+]
+
+test "whatever hides text is a warning when it's put where it can't be followed" {
+  (rule, value) = each(hiding_rules)
+  plain = rule.replace("*", value)
+  expect hides("div\{{plain}}")
+  expect is_unclear("div\{--a:{value};{rule.replace("*", "var(--a)")}}")
+  expect is_unclear("@keyframes a\{to\{{plain}}} div\{animation:a 0s forwards}")
+}
+
+test "so is an effect that isn't worked out" {
+  rule = each(
+    "color:light-dark(white,white)",
+    "clip-path:polygon(0 0,0 0,0 0)",
+    "transform:matrix(0,0,0,0,0,0)",
+    "transform:rotateX(90deg)",
+    "filter:blur(50px)",
+    "mask:linear-gradient(#0000,#0000)",
+    "display:list-item;list-style:'Call 0244'",
+  )
+  expect is_unclear("div\{{rule}}")
+}
+
+test "so is a sheet that's loaded, and markup's own text that a style puts on show" {
+  markup = each(
+    "<link rel='Alternate StyleSheet' href=//a.com/a.css>",
+    "<style>@\\69mport 'data:text/css,b\{opacity:0}';</style>",
+    "<style style=display:block>Call 0244</style>",
+    "<style>title\{display:block}</style><title>Call 0244</title>",
+  )
+  email = message.read(markup)
+  expect email.oddities == [:unclear_style]
+  expect email.page.text == if markup.contains("Call") { "Call 0244" } else { "" }
+}
+
+test "the sums and effects of honest mail aren't" {
+  css_text = each(
+    `div{width:calc(100% - 20px);border-color:var(--a)}`,
+    `div{transform:rotate(5deg) translate(-50%,-50%);filter:drop-shadow(0 0 2px red)}`,
+    `div{clip-path:none;mask:none;list-style:url("dot.png")}`,
+    `@keyframes a{to{color:red}} @media print{@import "a";}`,
+  )
+  expect not is_unclear(css_text)
+  expect message.read("<link rel=icon href=//a.com/a.png>").oddities == []
+}
