@@ -56,7 +56,8 @@ Hidden text:
 - All the hidden text makes one warning, even a newsletter's preview line. Titles, comments and text
   that only Outlook shows are listed with no warning. Scripts and style sheets aren't printed.
 - The condition in `<!--[if …]>` is listed as a comment, unless it only names apps and versions.
-- A script, or a style that might hide or add text but can't be followed, is a warning.
+- A script, or a style that might hide or add text but can't be followed, is a warning. That
+  includes any style sheet that would be loaded, even one for fonts.
 - Words inside a picture aren't read.
 
 The report:

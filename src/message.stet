@@ -66,6 +66,8 @@ data Frame {
   gap: Gap = :nothing,
 }
 
+fn Frame.is_displayed(self) -> Bool { @style.removal is none }
+
 data Reader {
   sheet: StyleSheet,
   message: Message,
@@ -116,7 +118,7 @@ fn Reader.walk(edit self, document: Document, outside: Frame) {
 
         path.push(id)
         declarations = cascade.declarations_for(document.elements, path, @sheet)
-        if style.is_computed(declarations) { @note(:unclear_style) }
+        if style.is_unclear(declarations) { @note(:unclear_style) }
         parent = parent_of(element.tag.name, frames)
         if link_of.get(id) is some(inner) and parent.link is some(outer) {
           @message.nested.push(Nested { outer, inner })
@@ -131,7 +133,7 @@ fn Reader.walk(edit self, document: Document, outside: Frame) {
         _ = frames.pop()
         _ = path.pop()
       }
-      :text(text, line) => if current.name is not ("script" | "style") {
+      :text(text, line) => if current.name is not ("script" | "style") or current.is_displayed() {
         @add_text(text, line, parent_of("", frames))
       }
       :comment(text, line) => @add_comment(text, line, current)
@@ -153,7 +155,9 @@ fn parent_of(name: Str, frames: [Frame]) -> read Frame {
 
 fn Frame.child(self, tag: Tag, declarations: [Declaration], own_link: Size?) -> Frame {
   var look = @style.child(declarations)
-  if tag.name == "title" and @style.removal is none { look.removal = :title }
+  if tag.name == "title" and @style.removal is none and look.removal is not none {
+    look.removal = :title
+  }
 
   gap: Gap = match look.display {
     some(:block) => if tags.is_heading(tag.name) or tag.name is "p" | "blockquote" | "hr" {
@@ -204,6 +208,9 @@ fn Reader.add_link(edit self, element: Element) -> Size? {
 
 fn Reader.begin(edit self, element: Element, frame: Frame) {
   if targets.runs_code(element.tag) { @note(:script) }
+
+  // A style can put these on show, but not in the head, which isn't told apart here.
+  if frame.name is "script" | "style" | "title" and frame.is_displayed() { @note(:unclear_style) }
 
   @add_gap(frame)
   if element.tag.name == "br" {

@@ -124,19 +124,49 @@ pub fn may_change_text(declarations: [Declaration]) -> Bool {
   in_a_block = [Declaration { property: "display", value: "block" }] + declarations
   adds_text =
     keyword(declarations, ["content"]).trim_chars(empty_content) is not ("" | "none" | "normal")
-  adds_text or is_computed(declarations) or Style {}.child(in_a_block).concealment() is not none
+  adds_text or is_unclear(declarations) or Style {}.child(in_a_block).concealment() is not none
 }
 
 const empty_content = ascii_set("\"' ")
 
-// Whether a value that can hide text comes from a variable or a sum, which aren't worked out here.
-pub fn is_computed(declarations: [Declaration]) -> Bool {
+// Whether something that isn't worked out here could hide text, or add some.
+pub fn is_unclear(declarations: [Declaration]) -> Bool {
   declarations.any(declaration => {
-    declaration.property is "display" | "visibility" | "opacity" | "font-size" | "color"
-      and ["var(", "calc(", "min(", "max(", "clamp(", "mix("].any(
-        call => declaration.value.contains(call)
-      )
+    value = declaration.value
+    if is_computed(value) and can_hide(declaration.property, declarations) { return true }
+
+    match declaration.property.trim_prefix("-webkit-") {
+      "clip-path" => value.has('(') and not is_empty_shape(value)
+      "mask" | "mask-image" => value.has('(')
+      "transform" => has_call(value, ["matrix", "matrix3d", "rotatex", "rotatey", "rotate3d"])
+      "filter" => has_call(value, ["blur", "brightness", "contrast", "invert", "url"])
+      "list-style" | "list-style-type" =>
+        css_syntax.split_at_spaces(value).any(word => word.get(0) is some('"' | '\''))
+      else => false
+    }
   })
+}
+
+// Whether the value comes from a variable or a sum.
+fn is_computed(value: Str) -> Bool {
+  has_call(value, ["var", "env", "attr", "calc", "min", "max", "clamp", "mix", "light-dark"])
+}
+
+fn has_call(value: Str, names: [Str]) -> Bool {
+  value.has('(') and names.any(name => value.contains("{name}("))
+}
+
+fn can_hide(property: Str, declarations: [Declaration]) -> Bool {
+  match property {
+    "width" | "height" | "max-width" | "max-height" | "line-height" => clips(declarations)
+    "display" | "visibility" | "content-visibility" | "opacity" | "filter" => true
+    "color" | "-webkit-text-fill-color" | "background" | "background-color" => true
+    "font" | "font-size" | "zoom" | "scale" | "transform" | "translate" | "text-indent" => true
+    "margin" | "margin-left" | "margin-top" | "position" | "inset" => true
+    "left" | "right" | "top" | "bottom" => true
+    "overflow" | "overflow-x" | "overflow-y" | "clip" | "clip-path" => true
+    else => false
+  }
 }
 
 // Returns the strongest value for any of `properties`. As in a browser, one that can't be read

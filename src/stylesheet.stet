@@ -1,4 +1,5 @@
 // The rules in a message's style elements.
+import html { Tag }
 import html/css_syntax
 import html/specificity
 import ./css { Declaration }
@@ -22,7 +23,9 @@ pub fn StyleSheet.of(document: Document) -> StyleSheet {
   for at, event in document.events {
     :open(id) = event else continue
     element = document.elements[id]
-    if element.tag.name != "style" or element.is_in_template { continue }
+    if element.is_in_template { continue }
+    if loads_sheet(element.tag) { sheet.is_unclear = true }
+    if element.tag.name != "style" { continue }
 
     var text = ""
     for next in document.events[at + 1..] {
@@ -39,11 +42,15 @@ pub fn StyleSheet.of(document: Document) -> StyleSheet {
   sheet
 }
 
+fn loads_sheet(tag: Tag) -> Bool {
+  tag.name == "link" and (tag.get("rel") else "").lower_ascii().words().has("stylesheet")
+}
+
 // `applies` is none if the rules depend on a condition that can't be judged.
 fn StyleSheet.add(edit self, text: Str, applies: Bool?) {
   if applies == false { return }
 
-  source = css_syntax.strip_comments(text)
+  source = css_syntax.strip_comments(text) + ";"  // The last at-rule needn't have its own.
   var rest: Str = source
 
   // one for the sheet, and one for each open at-rule
@@ -61,6 +68,7 @@ fn StyleSheet.add(edit self, text: Str, applies: Bool?) {
       css_syntax.cut_outside(rest, if is_at_rule { at_rule_ends } else { block_start }) else return
     has_block = rest[prelude.size] == '{'
     rest = after
+    if css.unescape(prelude).lower_ascii().starts_with("@import") { @is_unclear = true }
     if not has_block { continue }
 
     holds = if is_at_rule { at_rule_holds(prelude) } else { some(false) }
@@ -78,8 +86,9 @@ fn StyleSheet.add(edit self, text: Str, applies: Bool?) {
 fn at_rule_holds(prelude: Str) -> Bool? {
   lowered = css.unescape(prelude).lower_ascii()
   if lowered.strip_prefix("@media") is some(queries) { return media_holds(queries) }
-  is_conditional =
-    ["@supports", "@layer", "@container", "@scope"].any(name => lowered.starts_with(name))
+  is_conditional = [
+    "@supports", "@layer", "@container", "@scope", "@keyframes", "@-webkit-keyframes",
+  ].any(name => lowered.starts_with(name))
   if is_conditional { none } else { false }  // The others, such as @font-face, hold no rules.
 }
 

@@ -15,10 +15,15 @@ test "a rule hides what it selects" {
     `.x{display:none}`,
     `<!-- p, #d b { /* } */ font-size: 0 } -->`,
     `div{color:#fff`,
-    `@import "a{"; @font-face{src:url(a)} .y{opacity:0}`,
+    `@charset "a{"; @font-face{src:url(a)} .y{opacity:0}`,
     `.x{color:red} .y{background:red}`,
   )
   expect hides(css_text) and not is_unclear(css_text)
+}
+
+test "so does one that follows an import" {
+  css_text = `@import "a{"; @font-face{src:url(a)} .y{opacity:0}`
+  expect hides(css_text) and is_unclear(css_text)
 }
 
 test "the strongest rule wins" {
@@ -115,6 +120,7 @@ test "so is a sheet that's loaded, and markup's own text that a style puts on sh
   markup = each(
     "<link rel='Alternate StyleSheet' href=//a.com/a.css>",
     "<style>@\\69mport 'data:text/css,b\{opacity:0}';</style>",
+    "<style>@import 'a'</style>",
     "<style style=display:block>Call 0244</style>",
     "<style>title\{display:block}</style><title>Call 0244</title>",
   )
