@@ -7,6 +7,24 @@
   rules, since that's how most wallet customers read mail.
 - **Is an honest link to another site worth a warning?** The spec doesn't say. It gets one, since
   missing a scam costs more than reading a line about a real Facebook page.
+- **Is a style sheet that's loaded worth a warning?** It gets one, since it could hide or add any
+  text. Honest mail that loads a web font gets it too. The alternative is a list of hosts to let off.
+- **Should a phone number or a USSD code in the text get a warning?** "Dial \*170\*1\*0244#" gets
+  none, and exit code 0. To tell a scam's number from the company's, the list would need numbers.
+- **How much should count as an address?** These get no warning: sikapay-help.zone or
+  evil.zone/login in the text, an address in text that only Outlook shows, and a real link with
+  `?to=www.evil.com` or `/go/https://evil.com`. A wider rule would also warn of some file names and
+  tracking fields.
+- **Should every doubt about hidden text be a warning?** These can be hidden from a customer, but
+  are printed as visible with no warning. Warning of them would catch honest mail too.
+  - Text over a picture or a gradient, even white on white, or under another element.
+  - Text in a closed `details`, loose in an `svg`, pushed away by padding, or shrunk by nested `small`.
+  - Text hidden by rules that apply only with no doctype, such as `color:ffffff` or `.A` for class a,
+    or by two rules together when one can't be followed.
+- **Should text that no app shows be listed?** Words inside a style sheet, in a hidden form field or
+  packed into variation selectors aren't printed or warned of. They can only be meant for a filter.
+- **Should [ok] in an email's own text be changed?** It's printed as it is, so ‹‹here››[ok] could
+  pass for a mark at a glance. Only « and » are real marks.
 
 ## Rules that must always hold
 1. A host is trusted only when it equals a listed domain or is a true subdomain of one.
@@ -42,7 +60,7 @@ Links:
 - An address in the visible text is checked like a link. With no scheme, it needs a common or a
   two-letter ending, or to have www or com in it. Two letters that could begin a sentence, as in
   Ok.We, need a path too. After a name and an at sign, any ending of letters will do. Phone numbers
-  in the text aren't checked.
+  in the text aren't checked. Punctuation such as a comma or a bar separates two such addresses.
 - Links that touch and share an address are reported as one.
 - Markup that apps can split into tags differently is a warning, and from there on, tags inside
   comments and styles count too. That's a style, a title or the like with a < in it, or CDATA, after
@@ -54,7 +72,8 @@ Hidden text:
   it's moved back 500 pixels or on 2,000. Text over a picture, or under another element, is visible.
   Contrast is measured after any transparency.
 - All the hidden text makes one warning, even a newsletter's preview line. Titles, comments and text
-  that only Outlook shows are listed with no warning. Scripts and style sheets aren't printed.
+  that only Outlook shows are listed with no warning. Scripts and style sheets aren't printed,
+  unless a style puts them on show.
 - The condition in `<!--[if …]>` is listed as a comment, unless it only names apps and versions.
 - A script, or a style that might hide or add text but can't be followed, is a warning. That
   includes any style sheet that would be loaded, even one for fonts.
