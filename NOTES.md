@@ -18,7 +18,8 @@
 - **Should every doubt about hidden text be a warning?** These can be hidden from a customer, but
   are printed as visible with no warning. Warning of them would catch honest mail too.
   - Text over a picture or a gradient, even white on white, or under another element.
-  - Text in a closed `details`, loose in an `svg`, pushed away by padding, or shrunk by nested `small`.
+  - Text in a closed `details`, loose in an `svg`, pushed away by padding, or shrunk by nested
+    `small` tags.
   - Text hidden by rules that apply only with no doctype, such as `color:ffffff` or `.A` for class a,
     or by two rules together when one can't be followed.
 - **Should text that no app shows be listed?** Words inside a style sheet, in a hidden form field or
