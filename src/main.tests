@@ -6,6 +6,7 @@ import server/scenarios { CommandResult, run_command, start_command, write_file 
 fn with_tool(scene: fn()) {
   files = [
     ("ours", "sikapay.com.gh\n"),
+    ("both", "sikapay.com.gh\nsikapay.com\n"),
     ("wrong", "https://sikapay.com.gh\n"),
     ("mail", "<p>Hello"),
   ]
@@ -225,4 +226,38 @@ test "an email that's packed in another form isn't passed as clear" (words: Text
 test "ordinary text isn't taken for one" {
   text = each("Hello", "Thank\nyou", "Ref QUJD{"x".repeat(80)}", "a\tb\r\n\u{b}\u{c}", "See %PDF-1")
   expect report_on(text).starts_with("No warnings")
+}
+
+fn expect_suspicious(markup: Str, expected: Str) {
+  with_tool(() => {
+    expect run_command("-d both", input: "{markup}\n")
+      == CommandResult { exit_code: 1, stdout: expected }
+  })
+}
+
+test "a USSD code in the text is a warning" with scenarios {
+  markup = `<p>Your balance is on *170#.</p>`
+    + `<p>To undo it, dial *170*1*1*0551234567*<b>500#</b> now.</p>`
+    + `<p>Again: *170*1*1*0551234567*500#, then **21*0551234567#.</p>`
+    + `<p>Or call 055 123 4567.</p>`
+  expect_suspicious(markup, """
+    SUSPICIOUS: 2 warnings.
+
+    MESSAGE (links are in «marks», followed by their warning's number)
+      | Your balance is on *170#.
+      |
+      | To undo it, dial *170*1*1*0551234567*500# now.
+      |
+      | Again: *170*1*1*0551234567*500#, then **21*0551234567#.
+      |
+      | Or call 055 123 4567.
+
+    WARNINGS
+      [1] Phone: the text has the USSD code *170*1*1*0551234567*500#, which can move
+          money out of a wallet.
+
+      [2] Phone: the text has the USSD code **21*0551234567#, which can move money
+          out of a wallet.
+
+    """)
 }
