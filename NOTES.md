@@ -9,8 +9,6 @@
   missing a scam costs more than reading a line about a real Facebook page.
 - **Is a style sheet that's loaded worth a warning?** It gets one, since it could hide or add any
   text. Honest mail that loads a web font gets it too. The alternative is a list of hosts to let off.
-- **Should a phone number or a USSD code in the text get a warning?** "Dial \*170\*1\*0244#" gets
-  none, and exit code 0. To tell a scam's number from the company's, the list would need numbers.
 - **How much should count as an address?** These get no warning: sikapay-help.zone or
   evil.zone/login in the text, an address in text that only Outlook shows, and a real link with
   `?to=www.evil.com` or `/go/https://evil.com`. A wider rule would also warn of some file names and
@@ -66,6 +64,12 @@ Links:
 - Markup that apps can split into tags differently is a warning, and from there on, tags inside
   comments and styles count too. That's a style, a title or the like with a < in it, or CDATA, after
   an svg, math, select, template or frameset. It's also a noscript that ends inside something else.
+
+USSD codes:
+- A run of digits and stars that begins with a star, ends at a # and has a star after a digit is a
+  code. A digit in front of its first star doesn't hide it, and isn't part of it.
+- Each different code in the visible text, labels included, gets one warning. These come after the
+  links' warnings and before all others.
 
 Hidden text:
 - The screen is 390 pixels wide and in light mode.

@@ -33,6 +33,7 @@ pub type Reason =
   | inside_outside_link
   | imitates(Imitation)
   | foreign_letters(displayed: Text)
+  | code_in_text(Text)
   | counterfeit_name(Text)
   | hidden_in_label
   | hidden_text(passages: Int)
@@ -47,6 +48,8 @@ pub fn Reason.explanation(self) -> Text {
       "Outside: it writes to a mailbox at {host.name}, which is not one of the company's domains."
     :dials_code => "Phone: it dials a USSD code, which can move money out of a wallet."
     :dials_number => "Phone: it calls or texts a number. Check that the number is the company's."
+    :code_in_text(code) =>
+      "Phone: the text has the USSD code {code}, which can move money out of a wallet."
     :runs_code => "Code: it runs a script, or opens a page that is packed into the address."
     :opens_app(scheme) => "Other app: it opens a file or an app ({scheme}), and not a web page."
     :incomplete =>

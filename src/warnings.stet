@@ -7,6 +7,7 @@ import ./mentions
 import ./message { Link, Message }
 import ./page { Page }
 import ./reasons { Reason }
+import ./ussd
 
 // All that's wrong with one link, or with no link, one thing that's wrong with the whole message.
 pub data Warning { link: Size?, reasons: List<Reason> } where reasons.size > 0
@@ -69,6 +70,7 @@ fn in_reading_order(warnings: [Warning], page: Page) -> List<Warning> {
 
 fn message_reasons(message: Message, domains: Domains) -> List<Reason> {
   var found = List<Reason>()
+  for code in Set.of(ussd.codes_in(message.page.text)) { found.push(:code_in_text(code)) }
   for word in lookalike.counterfeit_words(message.page.text, domains) {
     found.push(:counterfeit_name(word))
   }
