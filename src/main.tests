@@ -261,3 +261,34 @@ test "a USSD code in the text is a warning" with scenarios {
 
     """)
 }
+
+test "an address with an uncommon ending is a warning" with scenarios {
+  markup = `<p>Pay at sikapay-help.zone or evil.zone/login.</p>`
+    + `<p>See SikaPay-statement.pdf in our Accra.zone office.</p>`
+    + `<p>Thanks from SikaPay.Please call.</p>`
+  expect_suspicious(markup, """
+    SUSPICIOUS: 2 warnings.
+
+    MESSAGE (links are in «marks», followed by their warning's number)
+      | Pay at «sikapay-help[.]zone»[1] or «evil[.]zone/login»[2].
+      |
+      | See SikaPay-statement[.]pdf in our Accra[.]zone office.
+      |
+      | Thanks from SikaPay[.]Please call.
+
+    WARNINGS
+      [1] Address in the text
+          Label:     sikapay-help[.]zone
+          True host: sikapay-help[.]zone
+          Address:   http[:]//sikapay-help[.]zone/
+          - Outside: sikapay-help[.]zone is not one of the company's domains.
+          - Lookalike: the host borrows its name from sikapay[.]com[.]gh.
+
+      [2] Address in the text
+          Label:     evil[.]zone/login
+          True host: evil[.]zone
+          Address:   http[:]//evil[.]zone/login
+          - Outside: evil[.]zone is not one of the company's domains.
+
+    """)
+}
