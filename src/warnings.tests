@@ -348,3 +348,51 @@ test "a digit in front of a code doesn't hide it" {
   expect reasons_for("Step 1*170*1#").map(reason => reason.explanation())
     == [code_warning("*170*1#")]
 }
+
+table Name | text: Str       | is_lookalike: Bool {
+  other    | "evil"          | false
+  deep     | "pay.Evil-1"    | false
+  borrowed | "SikaPay-help"  | true
+  similar  | "s\u{456}kapay" | true
+  misspelt | "login.sikapey" | true
+}
+
+type Letter = u8 where 'a' <= it <= 'z'
+type Letters = List<Letter> where 1 <= it.size <= 8
+
+// The q keeps the ending from being a common one, or a file's.
+test "any ending makes an address before a slash, or in one case after a lookalike" (
+  name: Name,
+  letters: Letters,
+) {
+  rest = Text.from_chars(letters.map(letter => Char(letter)))
+  (ending, is_one_case) = each(
+    ("qq{rest}", true),
+    ("QQ{rest.upper_ascii()}", true),
+    ("қаз{rest}", true),
+    ("Qq{rest}", false),
+    ("qQ{rest}", false),
+  )
+  path = each("", "/", "/login?a=1")
+  found =
+    reasons_for("Pay at ({name.text}.{ending}{path}).").filter(reason => reason is :outside(_))
+  is_address = path != "" or (name.is_lookalike and is_one_case)
+  expect found == if is_address { [outside("{name.text}.{ending}")] } else { [] }
+}
+
+test "a file's ending, one letter or a number doesn't" {
+  ending = each("pdf doc docx xls xlsx csv txt png jpg jpeg gif htm html q mp3 50".words().list())
+  written = each(copy ending, ending.upper_ascii(), ending[..1].upper_ascii() + ending[1..])
+  expect reasons_for("See {each("SikaPay-bill", "a")}.{written}{each("", "/b")}") == []
+}
+
+test "a file's ending doesn't let off a name with www or com in it" {
+  expect reasons_for("www.evil.pdf") == [outside("www.evil.pdf")]
+}
+
+test "such an address is read in a label, and at the start of a link under a base" {
+  host = host_of("evil.zone")
+  expect link_to("//sikapay.com", "evil.zone/login") == [:label_shows(host)]
+  expect reasons_for("<base href=//sikapay.com><a href=evil.zone/login>Go</a>")
+    == [:outside_without_base(host)]
+}
