@@ -9,10 +9,9 @@
   missing a scam costs more than reading a line about a real Facebook page.
 - **Is a style sheet that's loaded worth a warning?** It gets one, since it could hide or add any
   text. Honest mail that loads a web font gets it too. The alternative is a list of hosts to let off.
-- **How much should count as an address?** These get no warning: sikapay-help.zone or
-  evil.zone/login in the text, an address in text that only Outlook shows, and a real link with
-  `?to=www.evil.com` or `/go/https://evil.com`. A wider rule would also warn of some file names and
-  tracking fields.
+- **How much should count as an address?** These get no warning: an address in text that only
+  Outlook shows, and a real link with `?to=www.evil.com` or `/go/https://evil.com`. A wider rule
+  would also warn of some tracking fields.
 - **Should every doubt about hidden text be a warning?** These can be hidden from a customer, but
   are printed as visible with no warning. Warning of them would catch honest mail too.
   - Text over a picture or a gradient, even white on white, or under another element.
@@ -60,6 +59,10 @@ Links:
   two-letter ending, or to have www or com in it. Two letters that could begin a sentence, as in
   Ok.We, need a path too. After a name and an at sign, any ending of letters will do. Phone numbers
   in the text aren't checked. Punctuation such as a comma or a bar separates two such addresses.
+- Any other ending of two or more letters will do if a slash follows it, or if the name is a
+  lookalike and its ending is all in one case. That skips the files' endings that README.md lists.
+  If such a name is malformed, or is under or above a listed domain, an address later in its word is
+  read in its place, so sikapay.zone/evil.com gets a warning even if sikapay.zone is listed.
 - Links that touch and share an address are reported as one.
 - Markup that apps can split into tags differently is a warning, and from there on, tags inside
   comments and styles count too. That's a style, a title or the like with a < in it, or CDATA, after

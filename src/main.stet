@@ -35,14 +35,14 @@ data Explanation { report: Inert, has_warnings: Bool }
 
 fn explain(markup: Str, domains: Domains) -> Explanation {
   // No link leaves the company without a warning in the report itself.
-  claim if message.read(markup) returns email {
+  claim if message.read(markup, domains) returns email {
     every id, link in email.links {
       warnings.stays_with_company(link.destination, domains)
         or (result.has_warnings and report.warns_of(result.report, id, email.links))
     }
   }
 
-  email = message.read(markup)
+  email = message.read(markup, domains)
   found = warnings.find(email, domains)
   Explanation { report: report.write(email, found), has_warnings: not found.is_empty() }
 }

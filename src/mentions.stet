@@ -2,6 +2,8 @@
 // it goes. Elsewhere, a mail app makes it a link or the customer types it in.
 import unicode
 import ./address { Destination }
+import ./domains { Domains, is_within }
+import ./host { Host }
 import ./lookalike
 
 // With no scheme, only its ending tells evil.com from invoice.pdf or Mr.Mensah.
@@ -14,17 +16,26 @@ const common_endings: Set<Text> = Set.of(
     .map(ending => lookalike.skeleton(ending))
 )
 
+const file_endings: List<Text> = [
+  "pdf", "doc", "docx", "xls", "xlsx", "csv", "txt", "png", "jpg", "jpeg", "gif", "htm", "html",
+]
+
 const host_ends = ascii_set("/\\?#")
 
 pub data Mention { start: Size, end: Size, destination: Destination }
 
 // The mentions are in order, and don't overlap.
-pub fn find(text: Str) -> List<Mention> {
+pub fn find(text: Str, domains: Domains) -> List<Mention> {
+  find_with(text, (name, after) => is_unusual_host(name, after, domains))
+}
+
+// `is_also_host` is asked about each name that isn't a likely host, with the rest of its word.
+fn find_with(text: Str, is_also_host: fn(Str, Str) -> Bool) -> List<Mention> {
   var found = List<Mention>(), start = 0
   while start < text.size {
     word = unicode.split_prefix_where(text[start..], c => not ends_word(c)).0
     end = start + word.size - unicode.split_suffix_where(word, c => is_trailing(c)).1.size
-    find_in_word(text[..end], start, edit found)
+    find_in_word(text[..end], start, is_also_host, edit found)
     start += word.size
     start += unicode.split_prefix_where(text[start..], c => ends_word(c)).0.size
   }
@@ -37,7 +48,12 @@ fn ends_word(c: Char) -> Bool { c.is_space() or c is '<' | '>' | '"' | '“' | '
 fn is_trailing(c: Char) -> Bool { c != '/' and unicode.is_punctuation_or_symbol(c) }
 
 // The word runs from `word_start` to the end of `text`.
-fn find_in_word(text: Str, word_start: Int, edit found: List<Mention>) {
+fn find_in_word(
+  text: Str,
+  word_start: Int,
+  is_also_host: fn(Str, Str) -> Bool,
+  edit found: List<Mention>,
+) {
   var start = word_start
   while start < text.size {
     start += unicode.split_prefix_where(
@@ -50,7 +66,7 @@ fn find_in_word(text: Str, word_start: Int, edit found: List<Mention>) {
     if front.ends_with(":") and text[front_end..].starts_with("//") {
       scheme = unicode.split_suffix_where(front.trim_suffix(":"), c => c is 'a'..='z' | 'A'..='Z').1
       scheme_start = front_end - scheme.size - 1
-      find_bare(text[..scheme_start], start, scheme_start, edit found)
+      find_bare(text[..scheme_start], start, scheme_start, is_also_host, edit found)
       found.push(Mention {
         start: scheme_start,
         end: text.size,
@@ -66,14 +82,20 @@ fn find_in_word(text: Str, word_start: Int, edit found: List<Mention>) {
       return
     }
 
-    find_bare(text, start, front_end, edit found)
+    find_bare(text, start, front_end, is_also_host, edit found)
     if found.last()?.end == text.size { return }
     start = front_end
   }
 }
 
 // Finds the mailboxes and the hosts from `from` to `to`, where there's no scheme.
-fn find_bare(text: Str, from: Int, to: Int, edit found: List<Mention>) {
+fn find_bare(
+  text: Str,
+  from: Int,
+  to: Int,
+  is_also_host: fn(Str, Str) -> Bool,
+  edit found: List<Mention>,
+) {
   var start = from
   while start < to {
     start += unicode.split_prefix_where(
@@ -93,7 +115,7 @@ fn find_bare(text: Str, from: Int, to: Int, edit found: List<Mention>) {
         })
       }
     } else {
-      find_names(if end == to { text } else { text[..end] }, start, end, edit found)
+      find_names(if end == to { text } else { text[..end] }, start, end, is_also_host, edit found)
     }
 
     start = end
@@ -101,7 +123,13 @@ fn find_bare(text: Str, from: Int, to: Int, edit found: List<Mention>) {
 }
 
 // Finds the hosts from `from` to `to`. One that reaches `to` has the rest of the text as its path.
-fn find_names(text: Str, from: Int, to: Int, edit found: List<Mention>) {
+fn find_names(
+  text: Str,
+  from: Int,
+  to: Int,
+  is_also_host: fn(Str, Str) -> Bool,
+  edit found: List<Mention>,
+) {
   var start = from
   while start < to {
     start += unicode.split_prefix_where(
@@ -110,7 +138,8 @@ fn find_names(text: Str, from: Int, to: Int, edit found: List<Mention>) {
     ).0.size
     name = unicode.split_prefix_where(text[start..to], c => is_name_char(c)).0
     end = if start + name.size == to { text.size } else { start + name.size }
-    if is_likely_host(name.trim_suffix("."), has_path: text[start + name.size..].starts_with("/")) {
+    (bare, after) = (name.trim_suffix("."), text[start + name.size..])
+    if is_likely_host(bare, has_path: after.starts_with("/")) or is_also_host(bare, after) {
       found.push(Mention { start, end, destination: address.resolve("http://{text[start..end]}") })
     }
 
@@ -127,9 +156,16 @@ fn is_name_char(c: Char) -> Bool {
   c is '.' | '-' | '_' | '。' | '．' | '｡' or not unicode.is_punctuation_or_symbol(c)
 }
 
-fn is_likely_host(name: Str, follows_at_sign: Bool = false, has_path: Bool = false) -> Bool {
+// Returns none unless it's a dotted name.
+fn labels_of(name: Str) -> List<Str>? {
   labels = unicode.split_where(name, c => c is '.' | '。' | '．' | '｡')
-  if labels.size < 2 or labels.any(label => label.is_empty()) { return false }
+  if labels.size < 2 or labels.any(label => label.is_empty()) { none } else { labels }
+}
+
+fn is_letters(ending: [Char]) -> Bool { ending.size >= 2 and ending.all(c => unicode.is_letter(c)) }
+
+fn is_likely_host(name: Str, follows_at_sign: Bool = false, has_path: Bool = false) -> Bool {
+  labels = labels_of(name) else return false
   if labels.all(label => label.parse_digits(10) is not none) {
     return labels.size == 4
       and labels.all(
@@ -139,9 +175,7 @@ fn is_likely_host(name: Str, follows_at_sign: Bool = false, has_path: Bool = fal
 
   ending = labels[labels.size - 1]
   letters = ending.char_list()
-  if follows_at_sign and letters.size >= 2 and letters.all(c => unicode.is_letter(c)) {
-    return true
-  }
+  if follows_at_sign and is_letters(letters) { return true }
 
   // Ok.We is only a sentence with no space before it, but Bit.Ly/win is an address.
   is_pair = letters.size == 2 and letters.all(c => unicode.is_lower(c) or unicode.is_upper(c))
@@ -149,4 +183,31 @@ fn is_likely_host(name: Str, follows_at_sign: Bool = false, has_path: Bool = fal
     is_pair and (has_path or unicode.is_lower(letters[0]) or unicode.is_upper(letters[1]))
   has_telltale = labels.any(label => label.lower_ascii() is "www" | "com")
   is_country or has_telltale or common_endings.has(lookalike.skeleton(ending))
+}
+
+// Whether a name with any other ending is a host, as in evil.zone/login or sikapay-help.zone.
+fn is_unusual_host(name: Str, after: Str, domains: Domains) -> Bool {
+  labels = labels_of(name) else return false
+  ending = labels[labels.size - 1]
+  letters = ending.char_list()
+  if not is_letters(letters) or file_endings.has(ending.lower_ascii()) { return false }
+
+  // SikaPay.Please is only a sentence with no space before it.
+  is_mixed_case = letters.any(c => unicode.is_lower(c)) and letters.any(c => unicode.is_upper(c))
+  if not after.starts_with("/") and (is_mixed_case or not is_lookalike(name, domains)) {
+    return false
+  }
+
+  // Taking evil.com for the path of a name that may get no warning would let it off.
+  is_unrelated(name, domains) or find_with(after, (_, _) => false).is_empty()
+}
+
+fn is_lookalike(name: Str, domains: Domains) -> Bool {
+  Host.parse(name) is some(host) and lookalike.imitation(host, domains) is not none
+}
+
+// Whether it's a host that's neither under a listed domain nor above one.
+fn is_unrelated(name: Str, domains: Domains) -> Bool {
+  host = Host.parse(name) else return false
+  not domains.names.any(domain => is_within(host.name, domain) or is_within(domain, host.name))
 }

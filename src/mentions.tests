@@ -1,6 +1,8 @@
+fn mentions_in(text: Str) -> List<Mention> { find(text, Domains.parse("sikapay.com")) }
+
 // Lists each mention as its text, and then its hosts.
 fn found_in(text: Str) -> List<Text> {
-  find(text).map(mention => {
+  mentions_in(text).map(mention => {
     "{text[mention.start..mention.end]} {mention.destination.hosts().map(host => copy host.name).join("+")}"
   })
 }
@@ -32,7 +34,7 @@ test "ordinary writing has none" {
   ) == []
 }
 
-test "an ending that isn't common needs www or com in the name" {
+test "with no path or lookalike, an ending that isn't common needs www or com in the name" {
   expect found_in("a.zone www.a.zone a.com.zone")
     == ["www.a.zone www.a.zone", "a.com.zone a.com.zone"]
 }
@@ -55,7 +57,7 @@ table Piece | text: Str {
 
 test "mentions are in order, and none is empty" (pieces: List<Piece>) {
   var done = 0
-  for mention in find(pieces.map(piece => piece.text).join("")) {
+  for mention in mentions_in(pieces.map(piece => piece.text).join("")) {
     expect done <= mention.start < mention.end
     done = mention.end
   }
@@ -97,5 +99,10 @@ test "two letters that could begin a sentence need a path" {
 }
 
 test "a mailbox is at the host after its last at sign" {
-  expect find("a@a.com@evil.com").map(mention => mention.destination) == [:malformed]
+  expect mentions_in("a@a.com@evil.com").map(mention => mention.destination) == [:malformed]
+}
+
+test "a name with a path takes in the rest of its word, whatever its ending" {
+  expect found_in("a.zone/b.com sikapay.zone,c.Zone/")
+    == ["a.zone/b.com a.zone", "sikapay.zone sikapay.zone", "c.Zone/ c.zone"]
 }

@@ -4,6 +4,7 @@ import ./address { Destination, Web }
 import ./cascade
 import ./css { Declaration }
 import ./disputes
+import ./domains { Domains }
 import ./encoding
 import ./host { Host }
 import ./invisible
@@ -74,7 +75,8 @@ data Reader {
   is_in_passage: Bool = false,  // Nothing has been shown since the last hidden text.
 }
 
-pub fn read(markup: Str) -> Message {
+// The domains only help to tell which words are addresses.
+pub fn read(markup: Str, domains: Domains) -> Message {
   document = nesting.parse(markup)
   var reader = Reader {
     sheet: StyleSheet.of(document),
@@ -90,7 +92,7 @@ pub fn read(markup: Str) -> Message {
     for element in elements { _ = reader.add_link(element) }
   }
 
-  reader.add_mentions()
+  reader.add_mentions(domains)
   reader.fill_labels()
   take reader.message
 }
@@ -319,10 +321,10 @@ fn is_usual_condition(condition: Str) -> Bool {
 }
 
 // An address in the text belongs to the label of each link that it overlaps, or else is a link.
-fn Reader.add_mentions(edit self) {
+fn Reader.add_mentions(edit self, domains: Domains) {
   var added = List<Span>()
   spans = @message.page.spans
-  for mention in mentions.find(@message.page.text) {
+  for mention in mentions.find(@message.page.text, domains) {
     first = spans.partition_point(span => span.end <= mention.start)
     after_last = spans.partition_point(span => span.start < mention.end)
     for span in spans[first..after_last] {

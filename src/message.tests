@@ -1,8 +1,10 @@
-fn shown(markup: Str) -> Text { read(markup).page.text }
+fn email_of(markup: Str) -> Message { read(markup, Domains.parse("sikapay.com")) }
+
+fn shown(markup: Str) -> Text { email_of(markup).page.text }
 
 // Lists each link as label -> address.
 fn links(markup: Str) -> List<Text> {
-  read(markup).links.filter(link => link.role is not :base).map(link => {
+  email_of(markup).links.filter(link => link.role is not :base).map(link => {
     target = if link.destination is :web(web) { web.text() } else { copy link.written }
     "{link.label} -> {target}"
   })
@@ -31,7 +33,7 @@ test "a label that's split among tags is joined" {
     "<a href=//e.com>ba</a><a href=//e.com>nk.</a><b><a href=//e.com>com</a>",
   )
   expect links(markup) == ["bank.com -> https://e.com/"]
-  expect read(markup).links[0].label_pieces == 3
+  expect email_of(markup).links[0].label_pieces == 3
 }
 
 test "a link that's left open is one link" {
@@ -51,11 +53,11 @@ test "the first live base counts, wherever it is" {
   )
   markup = "{decoy}<a href=login>x</a><base href=http://e.com/a/><base href=//bank.com>"
   expect links(markup) == ["x -> http://e.com/a/login"]
-  expect read(markup).links.any(link => link.without_base == :incomplete)
+  expect email_of(markup).links.any(link => link.without_base == :incomplete)
 }
 
 fn hidden(markup: Str) -> List<Text> {
-  read(markup).hidden.map(passage => "{passage.concealment}: {passage.content.text}")
+  email_of(markup).hidden.map(passage => "{passage.concealment}: {passage.content.text}")
 }
 
 test "hidden text is kept apart" {
@@ -67,7 +69,8 @@ test "hidden text is kept apart" {
 
 test "a label is what's left when its hidden text is taken out" {
   markup = "<a href=//e.com>bank<span style='display:none'>-of-evil</span>.com</a>"
-  expect links(markup) == ["bank.com -> https://e.com/"] and read(markup).links[0].has_hidden_text
+  expect links(markup) == ["bank.com -> https://e.com/"]
+    and email_of(markup).links[0].has_hidden_text
 }
 
 test "old-fashioned attributes count, and a style overrides them" {
@@ -131,7 +134,7 @@ test "each word is either shown or listed as hidden, as its wrappers say" (steps
     }
   }
 
-  email = read(markup)
+  email = email_of(markup)
   expect email.page.text.replace("\n", "") == seen
   expect email.hidden.map(passage => passage.content.text.replace(" ", "")).join("") == unseen
 }
@@ -152,13 +155,13 @@ test "a label is read as it's drawn" {
     "<i style=direction:rtl;unicode-bidi:bidi-override>moc.knab</i>",
   )
   expect links("<a href=//e.com>{label}</a>") == ["bank.com -> https://e.com/"]
-  expect read(label).oddities == [:backwards_text]
+  expect email_of(label).oddities == [:backwards_text]
   expect shown("<p dir=rtl>bank") == "bank"
 }
 
 test "invisible characters" {
   expect shown("P&ZeroWidthSpace;I&shy;N") == "PIN"
-    and read("P&zwnj;IN").oddities == [:broken_words]
+    and email_of("P&zwnj;IN").oddities == [:broken_words]
   expect hidden("a&#xe0068;&#xe0069;") == ["invisible_letters: hi"]
   expect hidden("<p hidden>&zwnj;&nbsp;&#847;&#x2800;") == []
 }

@@ -4,8 +4,9 @@ import ./message as messages
 import ./warnings as checks
 
 fn report_on(markup: Str) -> Text {
-  email = messages.read(markup)
-  write(email, checks.find(email, Domains.parse("sikapay.com"))).text()
+  ours = Domains.parse("sikapay.com")
+  email = messages.read(markup, ours)
+  write(email, checks.find(email, ours)).text()
 }
 
 test "each link and each passage is printed in its place" {

@@ -1,13 +1,14 @@
-import ./message
+import ./domains { Domains }
+import ./message { Message }
+
+fn email_of(markup: Str) -> Message { message.read(markup, Domains.parse("sikapay.com")) }
 
 const body = "<div id=d><b class='x y'>secret</b></div>"
 
-fn hides(css_text: Str) -> Bool {
-  message.read("{body}<style>{css_text}</style>").page.text == ""
-}
+fn hides(css_text: Str) -> Bool { email_of("{body}<style>{css_text}</style>").page.text == "" }
 
 fn is_unclear(css_text: Str) -> Bool {
-  message.read("{body}<style>{css_text}</style>").oddities == [:unclear_style]
+  email_of("{body}<style>{css_text}</style>").oddities == [:unclear_style]
 }
 
 test "a rule hides what it selects" {
@@ -30,8 +31,7 @@ test "the strongest rule wins" {
   expect hides(`#d b{display:none} .x{display:inline}`)
   expect hides(`b{display:none!important} #d .x{display:inline}`)
   expect not hides(`.y{display:none} .x{display:inline}`)
-  expect message.read(`<style>#a{display:none}</style><b id=a style=display:inline>a`).page.text
-    == "a"
+  expect email_of(`<style>#a{display:none}</style><b id=a style=display:inline>a`).page.text == "a"
 }
 
 test "media queries are judged for a phone's screen" {
@@ -39,7 +39,7 @@ test "media queries are judged for a phone's screen" {
   expect hides(`@media print{.x{color:red}} @media all{} .x{display:none}`)
   query = each("print", "(min-width:600px)", "(prefers-color-scheme:dark)")
   expect not hides("@media {query}\{.x\{display:none}}")
-  expect message.read("<style media='{query}'>b\{display:none}</style><b>a").page.text == "a"
+  expect email_of("<style media='{query}'>b\{display:none}</style><b>a").page.text == "a"
 }
 
 test "the screen is 390 pixels wide" {
@@ -124,7 +124,7 @@ test "so is a sheet that's loaded, and markup's own text that a style puts on sh
     "<style style=display:block>Call 0244</style>",
     "<style>title\{display:block}</style><title>Call 0244</title>",
   )
-  email = message.read(markup)
+  email = email_of(markup)
   expect email.oddities == [:unclear_style]
   expect email.page.text == if markup.contains("Call") { "Call 0244" } else { "" }
 }
@@ -137,5 +137,5 @@ test "the sums and effects of honest mail aren't" {
     `@keyframes a{to{color:red}} @media print{@import "a";}`,
   )
   expect not is_unclear(css_text)
-  expect message.read("<link rel=icon href=//a.com/a.png>").oddities == []
+  expect email_of("<link rel=icon href=//a.com/a.png>").oddities == []
 }

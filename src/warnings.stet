@@ -154,7 +154,7 @@ fn address_tricks(link: Link, domains: Domains) -> List<Reason> {
       found.push(:redirected_by_base)
     }
 
-    for host in hosts_without_base(link) {
+    for host in hosts_without_base(link, domains) {
       if host != web.host and not domains.trusts(host) { found.push(:outside_without_base(host)) }
     }
 
@@ -177,10 +177,10 @@ fn address_tricks(link: Link, domains: Domains) -> List<Reason> {
 }
 
 // With no base, web mail puts http:// in front of an address such as www.evil.com/login.
-fn hosts_without_base(link: Link) -> List<Host> {
+fn hosts_without_base(link: Link, domains: Domains) -> List<Host> {
   destination = link.without_base else return []
   if destination is not :incomplete { return destination.hosts() }
 
-  guesses = mentions.find(address.without_padding(link.written))
+  guesses = mentions.find(address.without_padding(link.written), domains)
   if guesses.first() is some(guess) and guess.start == 0 { guess.destination.hosts() } else { [] }
 }

@@ -1,8 +1,9 @@
 import ./lookalike { Imitation }
 import ./message as messages
 
-fn warnings_for(markup: Str) -> List<Warning> {
-  find(messages.read(markup), Domains.parse("sikapay.com.gh\nsikapay.com"))
+fn warnings_for(markup: Str, list: Str = "sikapay.com.gh\nsikapay.com") -> List<Warning> {
+  ours = Domains.parse(list)
+  find(messages.read(markup, ours), ours)
 }
 
 fn reasons_for(markup: Str) -> List<Reason> {
@@ -395,4 +396,16 @@ test "such an address is read in a label, and at the start of a link under a bas
   expect link_to("//sikapay.com", "evil.zone/login") == [:label_shows(host)]
   expect reasons_for("<base href=//sikapay.com><a href=evil.zone/login>Go</a>")
     == [:outside_without_base(host)]
+}
+
+test "a name with an uncommon ending never lets off the address after it" {
+  name = each("sikapay.zone", "Help.SikaPay.Zone", "wallet.zone", "a.zone", "{"a".repeat(64)}.zone")
+  address = each("evil.com", "pin@evil.com", "https://evil.com", "a?to=www.evil.com")
+  markup =
+    each("_", "<a href=//app.wallet.zone>_</a>").replace("_", name + each("/", "?") + address)
+  expect not warnings_for(markup, list: "sikapay.zone\napp.wallet.zone").is_empty()
+}
+
+test "the company's own address is safe, whatever its ending" {
+  expect warnings_for("See sikapay.zone{each("", "/help", "/a.pdf")}", list: "sikapay.zone") == []
 }
