@@ -292,3 +292,37 @@ test "an address with an uncommon ending is a warning" with scenarios {
 
     """)
 }
+
+test "a real link that forwards by its path or by www is a warning" with scenarios {
+  markup = `<p><a href="https://sikapay.com.gh/go/https://evil.com">Log in</a>`
+    + `, <a href="https://sikapay.com.gh/go?to=www.evil.com">verify</a>`
+    + ` or <a href="https://sikapay.com/go?to=www.sikapay.com&amp;f=a.pdf">get help</a></p>`
+  expect_suspicious(markup, """
+    SUSPICIOUS: 2 warnings.
+
+    MESSAGE (links are in «marks», followed by their warning's number)
+      | «Log in»[1], «verify»[2] or «get help»[ok]
+
+    WARNINGS
+      [1] Link, on line 1 of the markup
+          Label:     Log in
+          True host: sikapay[.]com[.]gh
+          Address:   https[:]//sikapay[.]com[.]gh/go/https[:]//evil[.]com
+          - Forwarding: the address carries another, at evil[.]com, where the
+            customer may be sent next.
+
+      [2] Link, on line 1 of the markup
+          Label:     verify
+          True host: sikapay[.]com[.]gh
+          Address:   https[:]//sikapay[.]com[.]gh/go?to=www[.]evil[.]com
+          - Forwarding: the address carries another, at www[.]evil[.]com, where the
+            customer may be sent next.
+
+    LINKS WITH NO WARNING
+      [ok] Link, on line 1 of the markup
+           Label:     get help
+           True host: sikapay[.]com
+           Address:   https[:]//sikapay[.]com/go?to=www[.]sikapay[.]com&f=a[.]pdf
+
+    """)
+}
