@@ -92,24 +92,74 @@ test "addresses that can't be read" {
   expect resolve(written) == :malformed
 }
 
-table Carrier | front: Str {
-  field       | "/go?to="
-  later_field | "/go?a=1&to="
-  semicolon   | "/go?a=1;to="
-  whole_query | "/go?"
-  fragment    | "/#"
-  route       | "/#/go?to="
+table Carrier | front: Str      | is_value: Bool {
+  field       | "/go?to="       | true
+  later_field | "/go?a=1&to="   | true
+  semicolon   | "/go?a=1;to="   | true
+  whole_query | "/go?"          | false
+  fragment    | "/#"            | false
+  route       | "/#/go?to="     | true
+  path        | "/go/"          | false
+  whole_path  | "/"             | false
+  in_a_word   | "/a/go"         | false
+  parameter   | "/go;to="       | false
+  route_path  | "/#/go/"        | false
+  own_page    | "/in?next=/go/" | false
 }
 
-type Layers = List<(Carrier, Bool)> where 1 <= it.size <= 4
+type Escapes = Int where 0 <= it <= 2
+data Layer { carrier: Carrier, escapes: Escapes, has_scheme: Bool, is_shouted: Bool }
+type Layers = List<Layer> where 1 <= it.size <= 4
 
-test "an address is found however many others carry it" (layers: Layers, has_query: Bool) {
-  var written = if has_query { "https://evil.com/?a=b" } else { "https://evil.com" }
-  for (carrier, is_escaped) in layers {
-    written =
-      "https://a.com{carrier.front}{if is_escaped { written.percent_encode() } else { written }}"
+// Returns the hosts that are carried, apart from a.com, when each layer wraps what came before.
+fn carried_by(layers: [Layer], innermost: Str) -> Set<Text> {
+  var written = copy innermost
+  for layer in layers {
+    opening = if layer.has_scheme or not layer.carrier.is_value { "https://www." } else { "www." }
+    written = (if layer.is_shouted { opening.upper_ascii() } else { copy opening }) + written
+    for _ in 0..layer.escapes { written = written.percent_encode().replace("w", "%77") }
+    written = "a.com{layer.carrier.front}{written}"
   }
 
-  hosts = web(written).carried_hosts().map(host => copy host.name)
-  expect Set.of(hosts.filter(name => name != "a.com")) == Set.of(["evil.com"])
+  hosts = web("https://{written}").carried_hosts().map(host => copy host.name.trim_prefix("www."))
+  Set.of(hosts.filter(name => name != "a.com"))
+}
+
+const tails: List<Str> = ["", "/a=b", "/?a=b&c=d"]
+
+test "an address is found however many others carry it" (layers: Layers) {
+  expect carried_by(layers, "evil.com{each(tails)}") == Set.of(["evil.com"])
+}
+
+test "and none is made up where they all stay with one host" (layers: Layers) {
+  expect carried_by(layers, "a.com{each(tails)}").is_empty()
+}
+
+test "an address in a path is read as a browser would read it" {
+  written = each(
+    "http://evil.com",
+    "ftp://evil.com:21/a",
+    "https:/evil.com",
+    "https:evil.com",
+    "https:%5C%5Cevil.com",
+    "ht%09tps://evil.com",
+    "https://a.com@evil.com",
+    "https://a.com%40evil.com",
+    "https://evil.com%2F.a.com",
+  )
+  expect web("https://a.com/go/{written}").carried_hosts().map(host => copy host.name)
+    == ["evil.com"]
+}
+
+test "what only looks like an address isn't carried" {
+  tail = each(
+    "//evil.com",
+    "/go/www.evil.com",
+    "/news:today/10:30",
+    "/?to=evil.com&f=a.pdf",
+    "/?q=wwwevil.com",
+    "/?www.a=1",
+    "/?q=see+https://evil.com",
+  )
+  expect web("https://a.com{tail}").carried_hosts() == []
 }
