@@ -9,9 +9,7 @@
   missing a scam costs more than reading a line about a real Facebook page.
 - **Is a style sheet that's loaded worth a warning?** It gets one, since it could hide or add any
   text. Honest mail that loads a web font gets it too. The alternative is a list of hosts to let off.
-- **How much should count as an address?** These get no warning: an address in text that only
-  Outlook shows, and a real link with `?to=www.evil.com` or `/go/https://evil.com`. A wider rule
-  would also warn of some tracking fields.
+- **How much should count as an address?** One in text that only Outlook shows gets no warning.
 - **Should every doubt about hidden text be a warning?** These can be hidden from a customer, but
   are printed as visible with no warning. Warning of them would catch honest mail too.
   - Text over a picture or a gradient, even white on white, or under another element.
@@ -50,9 +48,12 @@ Links:
 - A mail link is checked for each recipient, with those in its `to`, `cc` and `bcc`.
 - Every phone, script and app link gets a warning, and so does one whose host can't be worked out.
 - A link to a trusted host still gets one if it's a form, has text before an at sign, carries an
-  outside address in its query, is inside a link that leaves the company, or has a label that shows
-  an outside host or has hidden text. A carried address has to begin with its scheme or //, but can
-  be inside others, or be escaped.
+  outside address, is inside a link that leaves the company, or has a label that shows an outside
+  host or has hidden text.
+- An address is carried if its scheme is anywhere in the path, or if a field of the query or the
+  fragment begins with its scheme or //. So is a field's value that begins with `www.`, in capitals
+  or not, and a field with no = counts as a value. Each can be inside others, or be escaped. A
+  field's own path begins at its first slash.
 - The first base counts. Some apps ignore it, so a link is also checked as it reads with no base.
   If that leaves it incomplete, its start is read as an address in the text would be.
 - An address in the visible text is checked like a link. With no scheme, it needs a common or a

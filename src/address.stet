@@ -7,6 +7,7 @@ import ./host { Host }
 
 const edge_bytes = ascii_set_where(c => c <= ' ')
 const scheme_bytes = ascii_set_where(c => c is 'a'..='z' | 'A'..='Z' | '0'..='9' | '+' | '-' | '.')
+const letters = ascii_set_where(c => c.is_letter())
 const slashes = ascii_set("/\\")
 const authority_ends = ascii_set("/\\?#")
 const path_ends = ascii_set("?#")
@@ -44,21 +45,79 @@ pub fn Web.text(self) -> Text {
   "{@scheme}://{@host.name}{port}{@path}{@query}"
 }
 
-// Returns the hosts of the addresses in the query, as in /go?to=https://evil.com. Each redirect
-// takes off a layer of escapes, so what's in a field is searched in its turn.
+// Returns the hosts of the addresses that this one carries, as /go?to=https://evil.com and
+// /go/https://evil.com do. Each redirect takes off a layer of escapes, so what's in the path or in
+// a field is searched in its turn.
 pub fn Web.carried_hosts(self) -> List<Host> {
-  var hosts = List<Host>(), layers = Deque<Text>()
+  var hosts = List<Host>(), layers = Deque<Text>(), path = copy @path
+  loop {
+    // A ? or a # that was escaped begins a query only if it's in a carried address.
+    start = scheme_starts(path).first() else path.size
+    (carried, query) = split_before(path[start..], path_ends)
+    add_hosts_in_path(edit hosts, carried)
+    layers.push_back(query)
+
+    decoded = without_padding(path[..start + carried.size].percent_decode_lenient().utf8_lossy())
+    if decoded == path { break }
+    path = decoded
+  }
+
   layers.push_back(@query)
   while layers.pop_front() is some(layer) {
     for field in url.parse_query(layer.replace("?", "&").replace("#", "&")) {
+      // A value that was escaped twice comes round again as a name, and may have a = in its path.
+      is_value = field.name != layer and (field.value.is_empty() or field.name.has('/'))
+      if is_value { add_www_host(edit hosts, field.name) }
+      add_www_host(edit hosts, field.value)
+
       for part in [field.name, field.value] {
-        if resolve(part) is :web(web) { hosts.push_unique(web.host) }
+        add_host(edit hosts, part)
+        add_hosts_in_path(edit hosts, path_in(without_padding(part)))
         if part.size < layer.size { layers.push_back(part) }
       }
     }
   }
 
   hosts
+}
+
+fn add_host(edit hosts: List<Host>, written: Str) {
+  if resolve(written) is :web(web) { hosts.push_unique(web.host) }
+}
+
+fn add_www_host(edit hosts: List<Host>, value: Str) {
+  written = without_padding(value)
+  if written.first_bytes(4).equals_no_case_ascii("www.") { add_host(edit hosts, "//{written}") }
+}
+
+fn add_hosts_in_path(edit hosts: List<Host>, path: Str) {
+  for start in scheme_starts(path) {
+    // Leaving off each one's own path keeps a long chain of them quick.
+    rest = path[start..]
+    server = rest.skip(rest.find_or_end(':') + 1, slashes)
+    add_host(edit hosts, rest[..server + split_before(rest[server..], slashes).0.size])
+  }
+}
+
+// Returns what runs from a field's first slash to its own query.
+fn path_in(field: Str) -> Str { split_before(split_before(field, path_ends).0, slashes).1 }
+
+// Returns where each web scheme begins. One can end a word, as in /gohttp:, but /news: isn't ws.
+fn scheme_starts(path: Str) -> List<Int> {
+  var starts = List<Int>()
+  for at, byte in path.bytes {
+    if byte != ':' { continue }
+    word = path[path[..at].trim_end_chars(letters).size..at].lower_ascii()
+    if word.ends_with("https") {
+      starts.push(at - "https".size)
+    } else if word.ends_with("http") {
+      starts.push(at - "http".size)
+    } else if word is "ftp" | "ws" | "wss" {
+      starts.push(at - word.size)
+    }
+  }
+
+  starts
 }
 
 pub fn resolve(written: Str, base: Web? = none) -> Destination {
