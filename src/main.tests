@@ -326,3 +326,35 @@ test "a real link that forwards by its path or by www is a warning" with scenari
 
     """)
 }
+
+test "an address or a code that only Outlook shows is a warning" with scenarios {
+  markup = `<!--[if mso]><p>Go to www.evil.com or dial *170*6*3# now</p>`
+    + `<![endif]--><p>See <a href="https://other.org/">this</a></p>`
+  expect_suspicious(markup, """
+    SUSPICIOUS: 3 warnings.
+
+    MESSAGE (links are in «marks», followed by their warning's number)
+      | See «this»[1]
+
+    WARNINGS
+      [1] Link, on line 1 of the markup
+          Label:     this
+          True host: other[.]org
+          Address:   https[:]//other[.]org/
+          - Outside: other[.]org is not one of the company's domains.
+
+      [2] Address in the text
+          Label:     www[.]evil[.]com
+          True host: www[.]evil[.]com
+          Address:   http[:]//www[.]evil[.]com/
+          - Outside: www[.]evil[.]com is not one of the company's domains.
+
+      [3] Phone: the text has the USSD code *170*6*3#, which can move money out of a
+          wallet.
+
+    OTHER TEXT IN THE MARKUP (usual in honest mail too)
+      Shown only by Outlook, on line 1:
+      | Go to www[.]evil[.]com or dial *170*6*3# now
+
+    """)
+}
