@@ -409,3 +409,55 @@ test "a name with an uncommon ending never lets off the address after it" {
 test "the company's own address is safe, whatever its ending" {
   expect warnings_for("See sikapay.zone{each("", "/help", "/a.pdf")}", list: "sikapay.zone") == []
 }
+
+const phrases: List<Str> = [
+  "www.evil.com",
+  "sikapay-<b>help</b>.zone",
+  "evil&period;zone/login",
+  "pin@evil.com",
+  "https://sikapay.com/go/https://evil.com",
+  "sikapay.com/help",
+  "*170*1*<i>500</i>#",
+  "**21*055#",
+  "*170#",
+  "<img alt='Go to evil.top'>",
+  "bill.pdf",
+]
+
+const phrase_gaps: List<Str> = [" ", "<br>", "<p>", "<table><td>", ", "]
+
+// Each * is some of the email's words.
+const outlook_places: List<Str> = [
+  "<!--[if mso]>*<![endif]-->",
+  "<!--[if gte mso 9]><div style=color:white>*</div><![endif]-->",
+  "<!--[if mso]><a href=//sikapay.com>*</a><![endif]-->",
+  "<!--[if mso]><v:roundrect href=//sikapay.com>*</v:roundrect><![endif]-->",
+  "<a href=//sikapay.com>Go<!--[if mso]>*<![endif]--></a>",
+  "<div hidden><!--[if mso]>*<![endif]--></div>",
+]
+
+test "words that only Outlook shows get the warnings that visible words would" (
+  parts: List<(u8, u8)>,
+) {
+  words = parts
+    .map(((phrase, gap)) => {
+      "{phrases[Int(phrase) % phrases.size]}{phrase_gaps[Int(gap) % phrase_gaps.size]}"
+    })
+    .join("")
+  expect reasons_for(each(outlook_places).replace("*", words)) == reasons_for(words)
+}
+
+test "Outlook's addresses and codes come after the visible ones, and a code isn't repeated" {
+  markup = "<!--[if mso]>*1*2# *3*4# a.com<![endif]-->*3*4# b.com <a href=//c.com>c</a>"
+  expect reasons_for(markup) == [
+    outside("b.com"),
+    outside("c.com"),
+    outside("a.com"),
+    :code_in_text("*3*4#"),
+    :code_in_text("*1*2#"),
+  ]
+}
+
+test "a comment or a title isn't checked, since no message shows it" {
+  expect reasons_for(each("<!--_-->", "<title>_</title>").replace("_", "evil.com *170*1#")) == []
+}
