@@ -9,7 +9,6 @@
   missing a scam costs more than reading a line about a real Facebook page.
 - **Is a style sheet that's loaded worth a warning?** It gets one, since it could hide or add any
   text. Honest mail that loads a web font gets it too. The alternative is a list of hosts to let off.
-- **How much should count as an address?** One in text that only Outlook shows gets no warning.
 - **Should every doubt about hidden text be a warning?** These can be hidden from a customer, but
   are printed as visible with no warning. Warning of them would catch honest mail too.
   - Text over a picture or a gradient, even white on white, or under another element.
@@ -64,6 +63,8 @@ Links:
   lookalike and its ending is all in one case. That skips the files' endings that README.md lists.
   If such a name is malformed, or is under or above a listed domain, an address later in its word is
   read in its place, so sikapay.zone/evil.com gets a warning even if sikapay.zone is listed.
+- Each address in text that only Outlook shows is checked by itself, even inside a link. It's its
+  own label, and comes after all the other links. The passage is printed with no marks.
 - Links that touch and share an address are reported as one.
 - Markup that apps can split into tags differently is a warning, and from there on, tags inside
   comments and styles count too. That's a style, a title or the like with a < in it, or CDATA, after
@@ -72,8 +73,8 @@ Links:
 USSD codes:
 - A run of digits and stars that begins with a star, ends at a # and has a star after a digit is a
   code. A digit in front of its first star doesn't hide it, and isn't part of it.
-- Each different code in the visible text, labels included, gets one warning. These come after the
-  links' warnings and before all others.
+- Each different code in the visible text, labels included, gets one warning, and then so does each
+  other one that only Outlook shows. These come after the links' warnings and before all others.
 
 Hidden text:
 - The screen is 390 pixels wide and in light mode.
@@ -81,8 +82,8 @@ Hidden text:
   it's moved back 500 pixels or on 2,000. Text over a picture, or under another element, is visible.
   Contrast is measured after any transparency.
 - All the hidden text makes one warning, even a newsletter's preview line. Titles, comments and text
-  that only Outlook shows are listed with no warning. Scripts and style sheets aren't printed,
-  unless a style puts them on show.
+  that only Outlook shows are listed, but don't count as hidden. Scripts and style sheets aren't
+  printed, unless a style puts them on show.
 - The condition in `<!--[if …]>` is listed as a comment, unless it only names apps and versions.
 - A script, or a style that might hide or add text but can't be followed, is a warning. That
   includes any style sheet that would be loaded, even one for fonts.

@@ -46,6 +46,13 @@ pub type Message {
 }
   claim every link in @links { follows_its_address(link, @base) }
 
+// Returns the text of each passage that only Outlook shows.
+pub fn Message.outlook_texts(self) -> List<Text> {
+  @hidden.filter_map(passage => {
+    if passage.concealment is :outlook_only { some(copy passage.content.text) } else { none }
+  })
+}
+
 // Whether a tag's destination is the one that its whole address gives. A base has no base itself.
 spec fn follows_its_address(link: Link, base: Web?) -> Bool {
   link.role is :spelled_out
@@ -93,6 +100,7 @@ pub fn read(markup: Str, domains: Domains) -> Message {
   }
 
   reader.add_mentions(domains)
+  reader.add_outlook_mentions(domains)
   reader.fill_labels()
   take reader.message
 }
@@ -346,6 +354,22 @@ fn Reader.add_mentions(edit self, domains: Domains) {
   }
 
   @message.page.add_spans(added)
+}
+
+// Outlook's text has no marks and is in no label, so each address in it is a link by itself.
+fn Reader.add_outlook_mentions(edit self, domains: Domains) {
+  for text in @message.outlook_texts() {
+    for mention in mentions.find(text, domains) {
+      written = text[mention.start..mention.end]
+      @message.links.push(Link {
+        role: :spelled_out,
+        line: none,
+        written,
+        destination: mention.destination,
+        label: written,
+      })
+    }
+  }
 }
 
 fn Reader.fill_labels(edit self) {

@@ -333,3 +333,15 @@ test "a real link inside another is still safe" {
   report = report_on("<a href=//sikapay.com><v:x href=//help.sikapay.com>Help")
   expect report.starts_with("No warnings")
 }
+
+test "a real address that only Outlook shows is listed, and its passage has no marks" {
+  expect plain_words(report_on("Hi<!--[if mso]>See sikapay.com/help<![endif]-->"))
+    .ends_with(plain_words("""
+      | Hi
+      LINKS WITH NO WARNING
+      [ok] Address in the text
+      Label: sikapay.com/help True host: sikapay.com Address: http://sikapay.com/help
+      OTHER TEXT IN THE MARKUP (usual in honest mail too)
+      Shown only by Outlook, on line 1: | See sikapay.com/help
+      """))
+}

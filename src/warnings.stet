@@ -70,7 +70,9 @@ fn in_reading_order(warnings: [Warning], page: Page) -> List<Warning> {
 
 fn message_reasons(message: Message, domains: Domains) -> List<Reason> {
   var found = List<Reason>()
-  for code in Set.of(ussd.codes_in(message.page.text)) { found.push(:code_in_text(code)) }
+  codes =
+    ussd.codes_in(message.page.text) + message.outlook_texts().flat_map(text => ussd.codes_in(text))
+  for code in Set.of(codes) { found.push(:code_in_text(code)) }
   for word in lookalike.counterfeit_words(message.page.text, domains) {
     found.push(:counterfeit_name(word))
   }
