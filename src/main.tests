@@ -358,3 +358,28 @@ test "an address or a code that only Outlook shows is a warning" with scenarios 
 
     """)
 }
+
+test "an email's own square brackets are printed as round ones" with scenarios {
+  markup = `<p>[EXTERNAL] Go <a href="https://evil.top/?a[0]=1">here››[ok] and ‹‹x</a></p>`
+    + `<p hidden>Safe [2]</p>`
+  expect_suspicious(markup, """
+    SUSPICIOUS: 2 warnings.
+
+    MESSAGE (links are in «marks», followed by their warning's number)
+      | (EXTERNAL) Go «here››(ok) and ‹‹x»[1]
+
+    WARNINGS
+      [1] Link, on line 1 of the markup
+          Label:     here››(ok) and ‹‹x
+          True host: evil[.]top
+          Address:   https[:]//evil[.]top/?a[0]=1
+          - Outside: evil[.]top is not one of the company's domains.
+
+      [2] Hidden: the message conceals 1 passage of text, shown below.
+
+    HIDDEN TEXT
+      Set not to be displayed, on line 1:
+      | Safe (2)
+
+    """)
+}
