@@ -31,12 +31,12 @@ pub spec fn block_ink(block: Block) -> [Char] {
   match block {
     :heading(pieces) | :quote(pieces) => pieces.flat_map(piece => piece_ink(piece))
     :entry(fields) => fields.flat_map(field => field_ink(field))
-    :captioned_quote(caption, text) => field_ink(caption) + text_ink(text)
+    :captioned_quote(caption, text) => field_ink(caption) + quoted_ink(text)
   }
 }
 
 pub spec fn piece_ink(piece: Piece) -> [Char] {
-  words = text_ink(piece.text)
+  words = quoted_ink(piece.text)
   (if piece.is_marked { ['«'] + words + ['»'] } else { words }) + text_ink(piece.note)
 }
 
@@ -44,6 +44,17 @@ pub spec fn field_ink(field: Field) -> [Char] { text_ink(field.lead) + text_ink(
 
 pub spec fn text_ink(text: Str) -> [Char] {
   ink(text.chars.remaining().map(c => if is_mark(c) { '"' } else { c }))
+}
+
+// The email's square brackets come out round, so that none can pass for the report's [ok] or [1].
+pub spec fn quoted_ink(text: Str) -> [Char] { ink(text.chars.remaining().map(c => as_quoted(c))) }
+
+pub spec fn as_quoted(c: Char) -> Char {
+  match c {
+    '[' | '［' | '⟦' | '〚' | '⁅' => '('
+    ']' | '］' | '⟧' | '〛' | '⁆' => ')'
+    else => if is_mark(c) { '"' } else { c }
+  }
 }
 
 pub spec fn is_mark(c: Char) -> Bool { c is '«' | '»' | '≪' | '≫' | '⟪' | '⟫' | '《' | '》' }

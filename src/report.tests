@@ -345,3 +345,40 @@ test "a real address that only Outlook shows is listed, and its passage has no m
       Shown only by Outlook, on line 1: | See sikapay.com/help
       """))
 }
+
+table Scrap | square: Str    | round: Str {
+  opening   | "["            | "("
+  closing   | "]"            | ")"
+  verdict   | "››[ok]"       | "››(ok)"
+  entities  | "&#91;1&rsqb;" | "(1)"
+  wide      | "［ok］"       | "(ok)"
+  white     | "⟦2⟧〚3〛⁅4⁆"  | "(2)(3)(4)"
+  address   | "evil.com"     | "evil.com"
+  dot       | "."            | "."
+  space     | " "            | " "
+}
+
+test "an email reads just as it would with round brackets for its square ones" (
+  scraps: List<Scrap>,
+) {
+  markup = each(
+    "*",
+    "<a href=//evil.com>*</a>",
+    "<a href=//sikapay.com>*</a>",
+    "<form><input type=submit value='*'>",
+    "<img alt='*'>",
+    "<p hidden>*",
+    "<title>*</title>",
+    "<!--[if mso]>*<![endif]-->",
+  )
+  expect report_on(markup.replace("*", scraps.map(scrap => scrap.square).join("")))
+    == report_on(markup.replace("*", scraps.map(scrap => scrap.round).join("")))
+}
+
+test "a host and an address keep their square brackets, though a label or a comment doesn't" {
+  report = plain_words(report_on("http://[::1]/?a[0]=1 <!-- [ok] -->"))
+  expect report.contains("| «http://(::1)/?a(0)=1»[1]") and report.ends_with("| (ok)")
+  expect report.contains(
+    "Label: http://(::1)/?a(0)=1 True host: [::1] Address: http://[::1]/?a[0]=1"
+  )
+}

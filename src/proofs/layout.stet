@@ -10,6 +10,13 @@ proof fn text_has_no_marks(text: Str) {
   ink_keeps_marks(text.chars.remaining().map(c => if is_mark(c) { '"' } else { c }))
 }
 
+proof fn quoted_text_has_no_marks(text: Str) {
+  about quoted_ink(text)
+  claim marks_in(quoted_ink(text)) == 0
+
+  ink_keeps_marks(text.chars.remaining().map(c => as_quoted(c)))
+}
+
 proof fn fields_have_no_marks(fields: [Field]) {
   claim marks_in(fields.flat_map(field => field_ink(field))) == 0
 }
