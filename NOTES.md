@@ -18,8 +18,6 @@
     or by two rules together when one can't be followed.
 - **Should text that no app shows be listed?** Words inside a style sheet, in a hidden form field or
   packed into variation selectors aren't printed or warned of. They can only be meant for a filter.
-- **Should [ok] in an email's own text be changed?** It's printed as it is, so ‹‹here››[ok] could
-  pass for a mark at a glance. Only « and » are real marks.
 
 ## Rules that must always hold
 1. A host is trusted only when it equals a listed domain or is a true subdomain of one.
@@ -28,6 +26,7 @@
 4. Every link that leaves the company's domains gets a warning, whether or not it can be seen.
 5. Hidden text is shown apart from the message, and none of the message's text is lost.
 6. An email can't forge the report's own lines or marks.
+7. A square bracket in the printed message is always the report's own.
 
 ## Other rules
 Domains and hosts:
@@ -93,6 +92,8 @@ The report:
 - Lines are 80 columns at most. A label or an address is cut at 240 characters, but a host never is.
 - Quotation marks like « and » are printed as " wherever the email has them, even in a label or an
   address, since those mark links.
+- The email's square brackets, with ［］, ⟦⟧, 〚〛 and ⁅⁆, are printed as round ones in the message,
+  labels, hidden text and other text. A host or an address keeps its own, even in a reason.
 - An amount or a time, such as 250.00 or 10:30:15, keeps its dot or colons. A longer number gets
   brackets, as an IP address does.
 

@@ -107,7 +107,7 @@ fn Sheet.add_block(edit self, block: Block) {
     :quote(pieces) => @quote(with_marks(pieces))
     :captioned_quote(caption, text) => {
       @add_field(caption)
-      @quote(without_marks(text))
+      @quote(quoted(text))
     }
   }
 }
@@ -120,7 +120,7 @@ fn with_marks(pieces: [Piece]) -> List<Char> {
     invariant ink(chars) == pieces[..at].flat_map(done => piece_ink(done))
 
     if piece.is_marked { chars.push('«') }
-    chars.append(without_marks(piece.text))
+    chars.append(quoted(piece.text))
     if piece.is_marked { chars.push('»') }
     chars.append(without_marks(piece.note))
   }
@@ -128,7 +128,18 @@ fn with_marks(pieces: [Piece]) -> List<Char> {
   chars
 }
 
-// Keeps an email from drawing its own «link»[ok].
+// Returns the email's words with nothing that could pass for the report's own «link»[ok].
+pub fn quoted(text: Str) -> List<Char> {
+  claim ink(result) == quoted_ink(text)
+  claim every c in result { c is not ('[' | ']') }
+
+  without_marks(text).map(c => match c {
+    '[' | '［' | '⟦' | '〚' | '⁅' => '('
+    ']' | '］' | '⟧' | '〛' | '⁆' => ')'
+    else => c
+  })
+}
+
 fn without_marks(text: Str) -> List<Char> {
   claim ink(result) == text_ink(text)
 

@@ -108,7 +108,7 @@ test "a report that's lost is an error" with scenarios {
 test "an email can't forge a heading or a mark" {
   forged = report_on("<a href='x:\n\nWARNINGS'>a»[ok] «b</a><br>WARNINGS\u{1b}[2J")
   expect forged.lines().count(line => line.starts_with("WARNINGS")) == 1
-  expect forged.contains(`  | «a"[ok] "b»[1]`) and not forged.has(27)
+  expect forged.contains(`  | «a"(ok) "b»[1]`) and not forged.has(27)
 }
 
 test "a long address is cut short, but its host isn't" {

@@ -187,7 +187,7 @@ fn link_fields(lead: Str, link: Link) -> List<Field> {
   var fields: List<Field> = [Field { lead, text: "{link.role.title}{place}" }]
   if link.role.has_label {
     label = if link.label.is_empty() { "(nothing visible)" } else { shortened(link.label) }
-    fields.push(Field { lead: "{margin}Label:     ", text: label })
+    fields.push(Field { lead: "{margin}Label:     ", text: Text.from_chars(layout.quoted(label)) })
   }
 
   if link.destination is :web(web) {

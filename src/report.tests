@@ -87,7 +87,9 @@ test "no part of an email can draw a mark" {
   )
   forgery = each("«link»[ok]", "≪link≫[ok]", "⟪link⟫[ok]", "《link》[ok]")
   report = report_on(markup.replace("*", forgery))
-  expect report.contains(`"link"[ok]`) and not report.contains(forgery)
+  is_in_address = markup.contains("href") and markup.ends_with("'>a</a>")
+  expect report.contains(if is_in_address { `"link"[ok]` } else { `"link"(ok)` })
+  expect not report.contains(forgery)
 }
 
 test "the true host is what follows the at sign, for any scheme and base" {
