@@ -62,6 +62,17 @@ fn stop(exit_code: u8, problem: Str) -> u8 {
 
 fn main() -> u8 {
   claim never uses Stdout except [print, cli.read, cli.report]
+
+  // All of the email that was read is checked, against all of the list.
+  claim before explain_within(_, markup, _) {
+    last io.Reader.read_all returned input and markup == encoding.decode(input)
+  }
+
+  claim before Domains.parse(list) { last io.read returned file and list == encoding.decode(file) }
+  claim before explain_within(_, _, domains) {
+    last Domains.parse returned listed and domains == listed
+  }
+
   claim before print(text) {
     last explain_within returned checked and text == checked.report
   }

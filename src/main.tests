@@ -383,3 +383,64 @@ test "an email's own square brackets are printed as round ones" with scenarios {
 
     """)
 }
+
+test "a link after the end of the html is checked" with scenarios {
+  markup = `<html><p>Hi</p></html><a href="https://evil.top/">Claim</a>`
+  expect_suspicious(markup, """
+    SUSPICIOUS: 1 warning.
+
+    MESSAGE (links are in «marks», followed by their warning's number)
+      | Hi
+      |
+      | «Claim»[1]
+
+    WARNINGS
+      [1] Link, on line 1 of the markup
+          Label:     Claim
+          True host: evil[.]top
+          Address:   https[:]//evil[.]top/
+          - Outside: evil[.]top is not one of the company's domains.
+
+    """)
+}
+
+// Each of these might be taken for the start or the end of an email.
+const boundaries: List<Str> = [
+  "<html>",
+  "</html>",
+  "</HTML>",
+  "<body>",
+  "</body>",
+  "</head>",
+  "<!doctype html>",
+  "<hr>",
+  "\n\n",
+  "\r\n\r\n",
+  "\n.\n",
+  "\n-- \n",
+  "\n--part--\n",
+  "\n> ",
+  "\u{0}",
+  "\u{1a}",
+  "\u{feff}",
+  "-----Original Message-----",
+]
+
+fn expect_every_link_checked(gaps: [Text]) {
+  var markup = "<a href=//h0.net>a</a>"
+  for at, gap in gaps { markup.add("{gap}<a href=//h{at + 1}.net>a</a>") }
+  with_tool(() => {
+    write_file("saved", markup)
+    result = run_command(each("-d ours saved", "-d ours"), input: markup)
+    expect result == CommandResult { exit_code: 1, stdout: report_on(markup) }
+    for at in 0..=gaps.size { expect result.stdout.contains("True host: h{at}[.]net") }
+  })
+}
+
+test "all of the email is checked, whatever seems to end it" (picks: List<u8>) with scenarios {
+  expect_every_link_checked(picks.map(pick => copy boundaries[Int(pick) % boundaries.size]))
+}
+
+test "that holds for each of those in one email, and after a long gap" with scenarios {
+  expect_every_link_checked(boundaries.map(gap => copy gap) + [" ".repeat(100_000)])
+}
