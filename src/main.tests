@@ -444,3 +444,28 @@ test "all of the email is checked, whatever seems to end it" (picks: List<u8>) w
 test "that holds for each of those in one email, and after a long gap" with scenarios {
   expect_every_link_checked(boundaries.map(gap => copy gap) + [" ".repeat(100_000)])
 }
+
+test "an outside link inside a real one keeps its words" with scenarios {
+  markup = `<a href="https://sikapay.com/">Help <object><a href="https://evil.top/">Claim</a>`
+    + `</object></a>`
+  expect_suspicious(markup, """
+    SUSPICIOUS: 1 warning.
+
+    MESSAGE (links are in «marks», followed by their warning's number)
+      | «Help»[ok] «Claim»[1]
+
+    WARNINGS
+      [1] Link, on line 1 of the markup
+          Label:     Claim
+          True host: evil[.]top
+          Address:   https[:]//evil[.]top/
+          - Outside: evil[.]top is not one of the company's domains.
+
+    LINKS WITH NO WARNING
+      [ok] Link, on line 1 of the markup
+           Label:     Help
+           True host: sikapay[.]com
+           Address:   https[:]//sikapay[.]com/
+
+    """)
+}

@@ -164,6 +164,12 @@ fn parent_of(name: Str, frames: [Frame]) -> read Frame {
 }
 
 fn Frame.child(self, tag: Tag, declarations: [Declaration], own_link: Size?) -> Frame {
+  // Words belong to the innermost link around them. A form only takes those of its buttons.
+  claim if own_link is not none and tag.name != "form" { result.link == own_link }
+  claim if own_link is none and (@form is none or not targets.is_button(tag)) {
+    result.link == @link
+  }
+
   var look = @style.child(declarations)
   if tag.name == "title" and @style.removal is none and look.removal is not none {
     look.removal = :title

@@ -196,3 +196,46 @@ test "lines with no height don't hide a picture, or text that has its own" {
   inside = "<img alt=Logo><p style=line-height:{each("1.5", "20px", "normal")}>Hi"
   expect shown("<div style=line-height:0;overflow:hidden>{inside}") == "(image: Logo)\n\nHi"
 }
+
+// None of these ends a link that's around it. Each * is a host that no other has.
+table Nest  | opening: Str                      | closing: Str {
+  in_object | "<object><a href=//*>"            | "</a></object>"
+  in_cell   | "<table><td><a href=//*>"         | "</a></table>"
+  drawn     | "<v:x href=//*>"                  | "</v:x>"
+  embedded  | "<object data=//*>"               | "</object>"
+  button    | "<object><button formaction=//*>" | "</button></object>"
+  anchor    | "<object><a name=top>"            | "</a></object>"
+  bold      | "<b>"                             | "</b>"
+  block     | "<div>"                           | "</div>"
+}
+
+type Move = enter(Nest) | leave | word | picture
+
+test "each word belongs to the innermost link around it" (moves: List<Move>) {
+  var markup = "", open = List<(Nest, Text)>(), labels = Map<Text, List<Text>>()
+  for at, move in moves {
+    match move {
+      :enter(nest) => {
+        host = "h{at}.net"
+        markup.add(" " + nest.opening.replace("*", host))
+        open.push((nest, host))
+        if nest.opening.has('*') { labels[host] = [] }
+      }
+      :leave => if open.pop() is some((nest, _)) { markup.add(nest.closing) }
+      :word | :picture => {
+        markup.add(if move is :word { " w{at} " } else { " <img alt=w{at}> " })
+        if open.last_where(((nest, _)) => nest.opening.has('*')) is some((_, host)) {
+          labels[host].push(if move is :word { "w{at}" } else { "(image: w{at})" })
+        }
+      }
+    }
+  }
+
+  expect links(markup).map(link => link.words().list().join(" "))
+    == labels.map((host, words) => (words + ["-> https://{host}/"]).join(" "))
+}
+
+test "a button belongs to its form before a link around it, and other words to the link" {
+  expect links("<a href=//a.com><form action=//f.com>PIN <button>Send</button>")
+    == ["PIN -> https://a.com/", "Send -> https://f.com/"]
+}
