@@ -469,3 +469,29 @@ test "an outside link inside a real one keeps its words" with scenarios {
 
     """)
 }
+
+test "touching links that differ only in their queries are both checked" with scenarios {
+  markup = `<a href="https://sikapay.com/go?id=1">Log</a>`
+    + `<a href="https://sikapay.com/go?to=https://evil.top">in</a>`
+  expect_suspicious(markup, """
+    SUSPICIOUS: 1 warning.
+
+    MESSAGE (links are in «marks», followed by their warning's number)
+      | «Log»[ok]«in»[1]
+
+    WARNINGS
+      [1] Link, on line 1 of the markup
+          Label:     in
+          True host: sikapay[.]com
+          Address:   https[:]//sikapay[.]com/go?to=https[:]//evil[.]top
+          - Forwarding: the address carries another, at evil[.]top, where the
+            customer may be sent next.
+
+    LINKS WITH NO WARNING
+      [ok] Link, on line 1 of the markup
+           Label:     Log
+           True host: sikapay[.]com
+           Address:   https[:]//sikapay[.]com/go?id=1
+
+    """)
+}

@@ -199,6 +199,14 @@ fn Frame.child(self, tag: Tag, declarations: [Declaration], own_link: Size?) -> 
 
 // Returns the position of the element's link, if it has one.
 fn Reader.add_link(edit self, element: Element) -> Size? {
+  // Even if it's joined to the last link, that has the element's own role and its whole address.
+  claim if targets.target_of(element.tag) returns some(target) {
+    result is some(at)
+      and at < @message.links.size
+      and @message.links[at].role == target.0
+      and @message.links[at].written == target.1
+  }
+
   (role, written) = try targets.target_of(element.tag)
 
   // Links that touch and share an address are one link to the reader.

@@ -239,3 +239,24 @@ test "a button belongs to its form before a link around it, and other words to t
   expect links("<a href=//a.com><form action=//f.com>PIN <button>Send</button>")
     == ["PIN -> https://a.com/", "Send -> https://f.com/"]
 }
+
+test "touching links are one only if their whole addresses are the same" {
+  first = "https://u@a.com:81/{"p".repeat(300)}/b?c=d&e=f#g"
+  at = each(0..first.size)
+  second = each(
+    copy first[..at],
+    "{first[..at]}x{first[at + 1..]}",
+    "{first[..at]}{first[at..].upper_ascii()}",
+    "{first}x",
+    copy first,
+  )
+  email = email_of("<a href='{first}'>1</a><a href='{second}'>2</a>")
+  expect email.links.map(link => "{link.label} {link.written}")
+    == if first == second { ["12 {first}"] } else { ["1 {first}", "2 {second}"] }
+}
+
+test "a link doesn't take in a form that touches it, or a twin that doesn't" {
+  link = "<a href=//a.com>1</a>"
+  other = each("<button formaction=//a.com>2</button>", " {link}", "-{link}", "<br>{link}")
+  expect links(each(link + other, "<input type=submit formaction=//a.com>{link}")).size == 2
+}
