@@ -1,5 +1,5 @@
 #!/bin/sh
-# Runs a 25 MB email, the most that mail services commonly carry, through the built program.
+# Runs emails of 25 MB, the most that mail services commonly carry, through the built program.
 set -eu
 
 echo sikapay.com.gh > ours
@@ -14,3 +14,15 @@ test "$code" = 1
 test "$(head -n 1 out)" = 'SUSPICIOUS: 1 warning.'
 grep -qF 'True host: evil[.]com' out
 test "$(grep -cF 'True host: help[.]sikapay[.]com[.]gh' out)" = 135000
+
+# The same size in words that have to be searched, with the scam in the last of Outlook's passages.
+row='<p>Dial *170# or ask Mr.Mensah for bill.pdf. <!--[if mso]>Thanks.Please dial *170*6#.<![endif]-->'
+yes "$row" | head -n 255000 > words.html
+echo '<!--[if mso]>Pay at evil.zone/login<![endif]-->' >> words.html
+
+code=0
+"$PROGRAM" --domains ours words.html > out || code=$?
+test "$code" = 1
+test "$(head -n 1 out)" = 'SUSPICIOUS: 2 warnings.'
+grep -qF 'True host: evil[.]zone' out
+grep -qF 'the USSD code *170*6#' out
