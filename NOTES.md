@@ -1,23 +1,10 @@
 # Notes
 
 ## Open questions about the spec
-- **Is the input a whole mail file?** The spec says "the HTML", so the command takes the HTML body
-  alone. It doesn't unpack an .eml file or look at the sender.
-- **Which mail app's view is "visible"?** Apps differ. The command takes a phone with a browser's
-  rules, since that's how most wallet customers read mail.
-- **Is an honest link to another site worth a warning?** The spec doesn't say. It gets one, since
-  missing a scam costs more than reading a line about a real Facebook page.
-- **Is a style sheet that's loaded worth a warning?** It gets one, since it could hide or add any
-  text. Honest mail that loads a web font gets it too. The alternative is a list of hosts to let off.
-- **Should every doubt about hidden text be a warning?** These can be hidden from a customer, but
-  are printed as visible with no warning. Warning of them would catch honest mail too.
-  - Text over a picture or a gradient, even white on white, or under another element.
-  - Text in a closed `details`, loose in an `svg`, pushed away by padding, or shrunk by nested
-    `small` tags.
-  - Text hidden by rules that apply only with no doctype, such as `color:ffffff` or `.A` for class a,
-    or by two rules together when one can't be followed.
-- **Should text that no app shows be listed?** Words inside a style sheet, in a hidden form field or
-  packed into variation selectors aren't printed or warned of. They can only be meant for a filter.
+- **Should the whole email also be read as Outlook draws it?** Each of Outlook's passages is checked
+  by itself, as it's printed. So an address or a code that's split between a passage and other text
+  is missed, and `www.evil.com<b hidden>.sikapay.com</b>` in a passage is read as the company's. A
+  second reading would catch those, but take about twice as long on mail that has such passages.
 
 ## Rules that must always hold
 1. A host is trusted only when it equals a listed domain or is a true subdomain of one.
@@ -44,6 +31,8 @@ Links:
 - Forms, redirects, embedded pages, base addresses and links that only Outlook shows count as links.
   Pictures and style sheets that would be loaded don't.
 - A mail link is checked for each recipient, with those in its `to`, `cc` and `bcc`.
+- An honest link to another site gets a warning too, since missing a scam costs more than reading a
+  line about a real Facebook page.
 - Every phone, script and app link gets a warning, and so does one whose host can't be worked out.
 - A link to a trusted host still gets one if it's a form, has text before an at sign, carries an
   outside address, is inside a link that leaves the company, or has a label that shows an outside
@@ -76,17 +65,23 @@ USSD codes:
   other one that only Outlook shows. These come after the links' warnings and before all others.
 
 Hidden text:
-- The screen is 390 pixels wide and in light mode.
+- The view is a phone's, with a browser's rules. Its screen is 390 pixels wide and in light mode.
 - Text is hidden at 3 pixels or smaller, 10% opacity or less, a contrast of 1.2 or less, or when
-  it's moved back 500 pixels or on 2,000. Text over a picture, or under another element, is visible.
-  Contrast is measured after any transparency.
+  it's moved back 500 pixels or on 2,000. Contrast is measured after any transparency.
 - All the hidden text makes one warning, even a newsletter's preview line. Titles, comments and text
   that only Outlook shows are listed, but don't count as hidden. Scripts and style sheets aren't
   printed, unless a style puts them on show.
 - The condition in `<!--[if …]>` is listed as a comment, unless it only names apps and versions.
 - A script, or a style that might hide or add text but can't be followed, is a warning. That
   includes any style sheet that would be loaded, even one for fonts.
-- Words inside a picture aren't read.
+- These can be hidden from a customer, but are printed as visible with no warning:
+  - Text over a picture or a gradient, even white on white, or under another element.
+  - Text in a closed `details`, loose in an `svg`, pushed away by padding, or shrunk by nested
+    `small` tags.
+  - Text hidden by rules that apply only with no doctype, such as `color:ffffff` or `.A` for class
+    a, or by two rules together when one can't be followed.
+- Words inside a style sheet, in a hidden form field or packed into variation selectors aren't
+  printed or warned of, since no app shows them. Words inside a picture aren't read.
 
 The report:
 - Lines are 80 columns at most. A label or an address is cut at 240 characters, but a host never is.
@@ -98,6 +93,8 @@ The report:
   brackets, as an IP address does.
 
 Input:
+- It's the HTML body alone. An .eml file isn't unpacked, and the sender isn't looked at. Whole mail
+  files are for a later ticket.
 - It's UTF-16 if it has a byte order mark, or else UTF-8 with stray bytes read as Windows-1252.
 - An empty email is an error. A whole mail file with encoded parts gets a warning that says so.
   So does a PDF, a file that's all base64, and one with binary control bytes, such as a picture.
