@@ -103,6 +103,8 @@ fn marked(page: Page, warnings: [Warning]) -> List<Piece> {
   for at, span in page.spans {
     invariant 0 <= done <= page.text.size and pieces.size == 2 * at
     invariant pieces.flat_map(piece => piece.text.bytes) == page.text.bytes[..done]
+
+    // Each link so far has its marks and its own verdict.
     invariant every earlier in 0..at {
       marks_span(pieces[2 * earlier + 1], page.spans[earlier], page, warnings)
     }
