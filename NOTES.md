@@ -1,10 +1,11 @@
 # Notes
 
 ## Open questions about the spec
-- **Should the whole email also be read as Outlook draws it?** Each of Outlook's passages is checked
-  by itself, as it's printed. So an address or a code that's split between a passage and other text
-  is missed, and `www.evil.com<b hidden>.sikapay.com</b>` in a passage is read as the company's. A
-  second reading would catch those, but take about twice as long on mail that has such passages.
+- **Does broken base64 in a picture or another file count as damage?** The ticket warns of "any
+  damage", but says that such a file is never opened. So it isn't decoded, and only gets its "Not
+  checked".
+- **Should "keeps its line breaks" keep a run of blank lines?** Plain text is laid out as a `pre` is,
+  so each run is printed as one blank line, and those at the start and the end are dropped.
 
 ## Rules that must always hold
 1. A host is trusted only when it equals a listed domain or is a true subdomain of one.
@@ -14,6 +15,9 @@
 5. Hidden text is shown apart from the message, and none of the message's text is lost.
 6. An email can't forge the report's own lines or marks.
 7. A square bracket in the printed message is always the report's own.
+8. No part of a mail is passed over in silence: it's checked and printed, or it's warned of.
+9. Every rule that holds for bare HTML holds for each part, however it's encoded or nested.
+10. No header or file name can be clicked, or can forge the report's lines or marks.
 
 ## Other rules
 Domains and hosts:
@@ -53,6 +57,9 @@ Links:
   read in its place, so sikapay.zone/evil.com gets a warning even if sikapay.zone is listed.
 - Each address in text that only Outlook shows is checked by itself, even inside a link. It's its
   own label, and comes after all the other links. The passage is printed with no marks.
+- Each of Outlook's passages is read by itself, as it's printed. So an address or a code that's split
+  between a passage and other text is missed, and `www.evil.com<b hidden>.sikapay.com</b>` in a
+  passage is read as the company's.
 - Links that touch and share an address are reported as one.
 - Markup that apps can split into tags differently is a warning, and from there on, tags inside
   comments and styles count too. That's a style, a title or the like with a < in it, or CDATA, after
@@ -93,10 +100,48 @@ The report:
   brackets, as an IP address does.
 
 Input:
-- It's the HTML body alone. An .eml file isn't unpacked, and the sender isn't looked at. Whole mail
-  files are for a later ticket.
+- A file whose name ends in `.eml`, in any case, is a mail, and so is any input with `--mail`. With
+  `--text`, any input is plain text. Other input is HTML. The two options can't be given together.
+- Plain text keeps its line breaks, has no tags or entities, and is checked as visible text is.
 - It's UTF-16 if it has a byte order mark, or else UTF-8 with stray bytes read as Windows-1252.
-- An empty email is an error. A whole mail file with encoded parts gets a warning that says so.
-  So does a PDF, a file that's all base64, and one with binary control bytes, such as a picture.
-- An email that needs more than 60 seconds or 2 GB gets no report, and exit code 2. Only markup
-  that's tangled on purpose should come near that.
+- An empty email is an error, and so is a mail that doesn't begin with a header. An mbox's `From `
+  line may come first.
+- HTML or plain text that holds a whole mail file with encoded parts gets a warning that says so,
+  even if it's a mail's part. So does a PDF, a text that's all base64, and one with binary control
+  bytes, such as a picture.
+- A file that needs more than 60 seconds or 2 GB, with all its parts and attached mails, gets no
+  report, and exit code 2. Only one that's tangled on purpose should come near that.
+
+Mails:
+- One verdict counts all the warnings, and their numbers run on through the report. Each mail prints
+  its headers, its own warnings, its parts and then the mails attached to it, however deep. Mails
+  are numbered as they're printed, and so are each mail's HTML and plain text parts.
+- Every From, Reply-To, Date and Subject is printed, in that order, unfolded, decoded and quoted like
+  the message, with line breaks as spaces. No other header is, nor any text outside a part.
+- A subject is printed as it's drawn. The other headers, names and file names have any invisible
+  characters spelled out. In all of them, and before a mailbox's at sign, square brackets are round.
+- A part goes by its declared type, or is plain text if it has none, even in a digest. Only
+  message/rfc822 and message/global are attached mails. Every HTML or plain text part is read alone,
+  in file order, with alternatives and attachments. Line numbers count within the decoded part.
+- Base64 and quoted-printable are undone. A declared UTF-8 or Windows-1252 is followed, and US-ASCII
+  and ISO-8859-1 are read as the latter. Otherwise the bytes are read as a bare file's are.
+
+A mail's own warnings, in order:
+1. Each outside mailbox in From and then in Reply-To, even the customer's own. It's Outside, then
+   Disguised if its display name uses the company's name as a label can, and then any Lookalike. A
+   company mailbox gets no entry and no [ok], since it can be forged. A display name or a comment is
+   never the mailbox, and a comment isn't a display name.
+2. Those of the subjects, which are checked as plain text but printed without marks.
+3. One "Unclear" unless there's one From with one mailbox, and all of From and Reply-To can be read.
+   A company mailbox also gets it if an app could read another there, as in the unquoted
+   `win@evil.top <help@sikapay.com>`, or if it has an encoded word before its at sign.
+4. One "Forged" if any Authentication-Results has `dmarc=fail`, in any case. A pass changes nothing.
+5. "Not checked" for each other file, pictures too. It's never opened or saved.
+6. One "Unclear" for any damage, or for text in any other declared encoding or character set. All
+   that can be read is still checked. These count as damage:
+   - Broken base64 or quoted-printable, or bytes that aren't the UTF-8 that they're declared to be.
+   - A stray line among the headers, a type or a file name that can't be read, or two different
+     types or encodings for one part. The first is followed.
+   - A multipart that's encoded, or isn't closed. One with no parts is read as plain text.
+   - A part after the closing boundary, which is still read, or a line outside the parts that an app
+     could take for a boundary.
