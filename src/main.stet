@@ -1,4 +1,4 @@
-// explain-links --domains LIST [EMAIL]
+// explain-links --domains LIST [--text] [EMAIL]
 //
 // Reads an email's HTML and the company's real domains, and prints the report.
 import cli
@@ -8,7 +8,7 @@ import tasks
 import ./defang { Inert }
 import ./domains { Domains }
 import ./encoding
-import ./message
+import ./message { Kind }
 import ./report
 import ./warnings
 
@@ -26,6 +26,7 @@ const work_limits = tasks.Limits { cpu: :total(60s), memory: 2 << 30 }
 // standard input if no EMAIL is named. Exits with 0 if there are no warnings, and 1 if there are.
 data Options {
   domains: cli.File,  // a file of the company's real domains, one on each line
+  text: Bool,         // read it as plain text
   email: cli.FileOrDash?,
 }
 
@@ -33,24 +34,29 @@ Options is cli.Cli { domains as "-d --domains LIST", email as "EMAIL" }
 
 data Explanation { report: Inert, has_warnings: Bool }
 
-fn explain(markup: Str, domains: Domains) -> Explanation {
+fn explain(markup: Str, domains: Domains, kind: Kind = :html) -> Explanation {
   // No link leaves the company without a warning in the report itself.
-  claim if message.read(markup, domains) returns email {
+  claim if message.read_as(kind, markup, domains) returns email {
     every id, link in email.links {
       warnings.stays_with_company(link.destination, domains)
         or (result.has_warnings and report.warns_of(result.report, id, email.links))
     }
   }
 
-  email = message.read(markup, domains)
+  email = message.read_as(kind, markup, domains)
   found = warnings.find(email, domains)
   Explanation { report: report.write(email, found), has_warnings: not found.is_empty() }
 }
 
-fn explain_within(limits: tasks.Limits, markup: Str, domains: Domains) -> Explanation {
-  claim if succeeds { result == explain(markup, domains) }
+fn explain_within(
+  limits: tasks.Limits,
+  markup: Str,
+  domains: Domains,
+  kind: Kind = :html,
+) -> Explanation {
+  claim if succeeds { result == explain(markup, domains, kind) }
 
-  tasks.isolated(limits: limits, () => explain(markup, domains))
+  tasks.isolated(limits: limits, () => explain(markup, domains, kind))
 }
 
 // This takes an Inert and not a Text, so that nothing clickable can be printed by mistake.
@@ -64,12 +70,12 @@ fn main() -> u8 {
   claim never uses Stdout except [print, cli.read, cli.report]
 
   // All of the email that was read is checked, against all of the list.
-  claim before explain_within(_, markup, _) {
+  claim before explain_within(_, markup, _, _) {
     last io.Reader.read_all returned input and markup == encoding.decode(input)
   }
 
   claim before Domains.parse(list) { last io.read returned file and list == encoding.decode(file) }
-  claim before explain_within(_, _, domains) {
+  claim before explain_within(_, _, domains, _) {
     last Domains.parse returned listed and domains == listed
   }
 
@@ -94,7 +100,8 @@ fn main() -> u8 {
   markup = encoding.decode(input)
   if markup.is_blank() { return stop(exit_bad_input, "the email is empty") }
 
-  explanation = explain_within(work_limits, markup, trusted) catch tasks.StopReport(stopped) {
+  kind: Kind = if options.text { :plain } else { :html }
+  explanation = explain_within(work_limits, markup, trusted, kind) catch tasks.StopReport(stopped) {
     return stop(
       exit_bad_input,
       "the email couldn't be checked, so treat it as suspicious: {stopped}",

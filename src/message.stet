@@ -82,7 +82,16 @@ data Reader {
   is_in_passage: Bool = false,  // Nothing has been shown since the last hidden text.
 }
 
+pub type Kind = html | plain
+
 // The domains only help to tell which words are addresses.
+pub fn read_as(kind: Kind, text: Str, domains: Domains) -> Message {
+  match kind {
+    :html => read(text, domains)
+    :plain => read_plain(text, domains)
+  }
+}
+
 pub fn read(markup: Str, domains: Domains) -> Message {
   document = nesting.parse(markup)
   var reader = Reader {
@@ -90,8 +99,7 @@ pub fn read(markup: Str, domains: Domains) -> Message {
     message: Message { base: find_base(document) },
   }
 
-  if encoding.is_packed_mail(markup) { reader.note(:packed_mail) }
-  if encoding.is_other_file(markup) { reader.note(:other_file) }
+  reader.note_other_formats(markup)
   if reader.sheet.is_unclear { reader.note(:unclear_style) }
   reader.walk(document, Frame {})
   if disputes.buried_tags(markup) is some(elements) {
@@ -103,6 +111,26 @@ pub fn read(markup: Str, domains: Domains) -> Message {
   reader.add_outlook_mentions(domains)
   reader.fill_labels()
   take reader.message
+}
+
+fn read_plain(text: Str, domains: Domains) -> Message {
+  var reader = Reader { sheet: StyleSheet.of(nesting.parse("")), message: Message { base: none } }
+  reader.note_other_formats(text)
+
+  // Each line is drawn by itself, since a change of direction ends with its line.
+  for at, line in text.replace("\r\n", "\n").replace("\r", "\n").lines() {
+    reader.show(line, at + 1, Frame {})
+    reader.message.page.add_break()
+  }
+
+  reader.add_mentions(domains)
+  reader.fill_labels()
+  take reader.message
+}
+
+fn Reader.note_other_formats(edit self, text: Str) {
+  if encoding.is_packed_mail(text) { @note(:packed_mail) }
+  if encoding.is_other_file(text) { @note(:other_file) }
 }
 
 // The first base counts, even for the links before it.

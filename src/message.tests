@@ -260,3 +260,10 @@ test "a link doesn't take in a form that touches it, or a twin that doesn't" {
   other = each("<button formaction=//a.com>2</button>", " {link}", "-{link}", "<br>{link}")
   expect links(each(link + other, "<input type=submit formaction=//a.com>{link}")).size == 2
 }
+
+test "in plain text, invisible characters only affect their own line" {
+  email =
+    read_as(:plain, "\u{202e}ba\nwww.evil.com\u{e0068}\u{e0069}", Domains.parse("sikapay.com"))
+  expect email.page.text == "ab\nwww.evil.com" and email.links.size == 1
+  expect email.hidden.map(passage => (passage.line, copy passage.content.text)) == [(2, "hi")]
+}
