@@ -10,6 +10,7 @@ import ./domains { Domains }
 import ./encoding
 import ./message { Kind }
 import ./report
+import ./sections
 import ./warnings
 
 const exit_clear = 0
@@ -43,9 +44,9 @@ fn explain(markup: Str, domains: Domains, kind: Kind = :html) -> Explanation {
     }
   }
 
-  email = message.read_as(kind, markup, domains)
-  found = warnings.find(email, domains)
-  Explanation { report: report.write(email, found), has_warnings: not found.is_empty() }
+  section = sections.of_text(kind, markup, domains)
+  has_warnings = not section.warnings.is_empty()
+  Explanation { report: report.write([section]), has_warnings }
 }
 
 fn explain_within(

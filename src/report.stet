@@ -1,77 +1,79 @@
 // Writes the report for support staff.
 import ./defang { Inert }
 import ./layout { Block, Field, Piece, marked_pieces, marks_in, shows }
-import ./message { Link, Message, Passage }
+import ./message { Link, Passage }
 import ./page { Page, Span }
 import ./reasons { Reason }
+import ./sections { Section }
 import ./warnings { Warning }
 
 // A tracking address can run to thousands of characters. Its host is always printed in full.
 const max_value_chars = 240
 
-// The number of each link's warning.
-type Numbers = Map<Size, Int>
+// The position of each link's warning.
+type Positions = Map<Size, Int>
 
-pub fn write(message: Message, warnings: [Warning]) -> Inert {
-  // An email can't add a mark. There's a pair for each stretch of a link, and one in the heading.
-  claim marks_in(result.chars) == 2 * (message.page.spans.size + 1)
+// The warnings' numbers run on from one section to the next.
+pub fn write(sections: [Section]) -> Inert {
+  // An email can't add a mark.
+  claim marks_in(result.chars) == 2 * sections.sum(section => pairs_of_marks(section))
 
-  // All the visible text is printed, and each link in it is followed by its own warning's number.
-  claim any pieces: List<Piece> {
-    shows(result, :quote(pieces)) and is_marked_page(pieces, message.page, warnings)
+  claim every at, section in sections {
+    has_section(block => shows(result, block), section, warnings_in(sections[..at]))
   }
 
-  // So is every passage that can't be seen, of whatever kind.
-  claim every passage in message.hidden {
-    any block: Block { shows(result, block) and quotes(block, passage) }
-  }
-
-  // Every warning is printed, and every link that has none is listed.
-  claim every at, warning in warnings {
-    any block: Block {
-      shows(result, block) and explains(block, at + 1, warning, message.links)
+  var blocks: List<Block> = [heading(verdict(sections.sum(section => section.warnings.size)))]
+  var earlier = 0
+  for at, section in sections {
+    invariant earlier == warnings_in(sections[..at])
+    invariant every past in 0..at {
+      has_section(block => blocks.has(block), sections[past], warnings_in(sections[..past]))
     }
+
+    blocks.append(section_blocks(section, earlier))
+    earlier += section.warnings.size
   }
 
-  claim every id, link in message.links {
-    (any warning in warnings { warning.link == id })
-      or any block: Block { shows(result, block) and accepts(block, link) }
-  }
+  layout.render(blocks)
+}
 
+// `earlier` is the number of warnings that come before this section's.
+fn section_blocks(section: Section, earlier: Int) -> List<Block> {
+  claim result.sum(block => marked_pieces(block)) == pairs_of_marks(section)
+  claim has_section(block => result.has(block), section, earlier)
+
+  message = section.message
+  warnings = section.warnings
   var blocks: List<Block> = [
-    heading(verdict(warnings.size)),
     :heading([
       Piece { text: "MESSAGE (links are in " },
       Piece { text: "marks", is_marked: true },
       Piece { text: ", followed by their warning's number)" },
     ]),
-    :quote(marked(message.page, warnings)),
+    :quote(marked(message.page, warnings, earlier)),
   ]
-  spec page = blocks[2]
 
-  add_section(edit blocks, "WARNINGS", warning_entries(warnings, message.links))
-  add_section(edit blocks, "HIDDEN TEXT", passages(message.hidden, is_routine: false))
-  add_section(edit blocks, "LINKS WITH NO WARNING", accepted_entries(message.links, warnings))
-  add_section(
+  add_list(edit blocks, "WARNINGS", warning_entries(warnings, earlier, message.links))
+  add_list(edit blocks, "HIDDEN TEXT", passages(message.hidden, is_routine: false))
+  add_list(edit blocks, "LINKS WITH NO WARNING", accepted_entries(message.links, warnings))
+  add_list(
     edit blocks,
     "OTHER TEXT IN THE MARKUP (usual in honest mail too)",
     passages(message.hidden, is_routine: true),
   )
 
-  report = layout.render(blocks)
-  prove shows(report, page)  // Naming the block makes the proof quick.
-  report
+  blocks
 }
 
-fn number_links(warnings: [Warning]) -> Numbers {
-  claim are_numbers_of(result, warnings)
+fn locate_links(warnings: [Warning]) -> Positions {
+  claim are_positions_of(result, warnings)
 
-  var numbers = Numbers()
+  var positions = Positions()
   for at, warning in warnings {
-    if warning.link is some(link) { numbers[link] = at + 1 }
+    if warning.link is some(link) { positions[link] = at }
   }
 
-  numbers
+  positions
 }
 
 fn verdict(count: Int) -> Text {
@@ -84,7 +86,7 @@ fn verdict(count: Int) -> Text {
 
 fn heading(take text: Text) -> Block { :heading([Piece { text }]) }
 
-fn add_section(edit blocks: List<Block>, title: Str, take contents: List<Block>) {
+fn add_list(edit blocks: List<Block>, title: Str, take contents: List<Block>) {
   proved require every block in contents { marked_pieces(block) == 0 }
   claim blocks.sum(block => marked_pieces(block)) == (old blocks).sum(block => marked_pieces(block))
 
@@ -94,22 +96,22 @@ fn add_section(edit blocks: List<Block>, title: Str, take contents: List<Block>)
   blocks.append(contents)
 }
 
-fn marked(page: Page, warnings: [Warning]) -> List<Piece> {
+fn marked(page: Page, warnings: [Warning], earlier: Int) -> List<Piece> {
   claim result.count(piece => piece.is_marked) == page.spans.size
-  claim is_marked_page(result, page, warnings)
+  claim is_marked_page(result, page, warnings, earlier)
 
-  numbers = number_links(warnings)
+  positions = locate_links(warnings)
   var pieces = List<Piece>(), done = 0
   for at, span in page.spans {
     invariant 0 <= done <= page.text.size and pieces.size == 2 * at
     invariant pieces.flat_map(piece => piece.text.bytes) == page.text.bytes[..done]
 
     // Each link so far has its marks and its own verdict.
-    invariant every earlier in 0..at {
-      marks_span(pieces[2 * earlier + 1], page.spans[earlier], page, warnings)
+    invariant every past in 0..at {
+      marks_span(pieces[2 * past + 1], page.spans[past], page, warnings, earlier)
     }
 
-    note = if numbers.get(span.link) is some(number) { "[{number}]" } else { "[ok]" }
+    note = if positions.get(span.link) is some(place) { "[{earlier + place + 1}]" } else { "[ok]" }
     pieces.push(Piece { text: page.text[done..span.start] })
     pieces.push(Piece { text: page.text[span.start..span.end], is_marked: true, note })
     done = span.end
@@ -122,13 +124,16 @@ fn marked(page: Page, warnings: [Warning]) -> List<Piece> {
   pieces
 }
 
-fn warning_entries(warnings: [Warning], links: [Link]) -> List<Block> {
+fn warning_entries(warnings: [Warning], earlier: Int, links: [Link]) -> List<Block> {
   claim result.size == warnings.size
-  claim every at, warning in warnings { explains(result[at], at + 1, warning, links) }
+  claim every at, warning in warnings { explains(result[at], earlier + at + 1, warning, links) }
   claim every block in result { marked_pieces(block) == 0 }
 
   var entries = List<Block>()
-  for at, warning in warnings { entries.push(warning_entry(at + 1, warning, links)) }
+  for at, warning in warnings {
+    entries.push(warning_entry(earlier + at + 1, warning, links))
+  }
+
   entries
 }
 
@@ -172,10 +177,10 @@ fn accepted_entries(links: [Link], warnings: [Warning]) -> List<Block> {
 
   claim every block in result { marked_pieces(block) == 0 }
 
-  numbers = number_links(warnings)
+  positions = locate_links(warnings)
   var entries = List<Block>()
   for id, link in links {
-    if not numbers.has(id) { entries.push(:entry(link_fields("  [ok] ", link))) }
+    if not positions.has(id) { entries.push(:entry(link_fields("  [ok] ", link))) }
   }
 
   entries
@@ -211,34 +216,74 @@ fn shortened(value: Str) -> Text {
 
 // The rest of this file has the terms that the claims use.
 
-// Whether the pieces are all of the page's text, with each link marked and given its own verdict.
-spec fn is_marked_page(pieces: [Piece], page: Page, warnings: [Warning]) -> Bool {
-  pieces.size == 2 * page.spans.size + 1
-    and (page.text.is_empty() or pieces.flat_map(piece => piece.text.bytes) == page.text.bytes)
-    and every at, span in page.spans { marks_span(pieces[2 * at + 1], span, page, warnings) }
+spec fn warnings_in(sections: [Section]) -> Int { sections.sum(section => section.warnings.size) }
+
+// There's a pair for each stretch of a link, and one in the heading.
+spec fn pairs_of_marks(section: Section) -> Int { section.message.page.spans.size + 1 }
+
+// Whether all of a section is printed, given which blocks are.
+spec fn has_section(is_printed: fn(Block) -> Bool, section: Section, earlier: Int) -> Bool {
+  message = section.message
+
+  // All the visible text is printed, and each link in it is followed by its own warning's number.
+  has_page = any pieces: List<Piece> {
+    is_printed(:quote(pieces)) and is_marked_page(pieces, message.page, section.warnings, earlier)
+  }
+
+  // So is every passage that can't be seen, of whatever kind.
+  has_passages = every passage in message.hidden {
+    any block: Block { is_printed(block) and quotes(block, passage) }
+  }
+
+  // Every warning is printed, and every link that has none is listed.
+  has_warnings = every at, warning in section.warnings {
+    any block: Block {
+      is_printed(block) and explains(block, earlier + at + 1, warning, message.links)
+    }
+  }
+
+  has_links = every id, link in message.links {
+    (any warning in section.warnings { warning.link == id })
+      or any block: Block { is_printed(block) and accepts(block, link) }
+  }
+
+  has_page and has_passages and has_warnings and has_links
 }
 
-spec fn marks_span(piece: Piece, span: Span, page: Page, warnings: [Warning]) -> Bool {
+// Whether the pieces are all of the page's text, with each link marked and given its own verdict.
+spec fn is_marked_page(pieces: [Piece], page: Page, warnings: [Warning], earlier: Int) -> Bool {
+  pieces.size == 2 * page.spans.size + 1
+    and (page.text.is_empty() or pieces.flat_map(piece => piece.text.bytes) == page.text.bytes)
+    and every at, span in page.spans {
+      marks_span(pieces[2 * at + 1], span, page, warnings, earlier)
+    }
+}
+
+spec fn marks_span(
+  piece: Piece,
+  span: Span,
+  page: Page,
+  warnings: [Warning],
+  earlier: Int,
+) -> Bool {
   piece.is_marked
     and span.start <= span.end <= page.text.size
     and piece.text.bytes == page.text.bytes[span.start..span.end]
-    and is_verdict_on(piece.note, span.link, warnings)
+    and is_verdict_on(piece.note, span.link, warnings, earlier)
 }
 
 // Whether the note is the number of the link's warning, or is [ok] and the link has none.
-spec fn is_verdict_on(note: Str, link: Size, warnings: [Warning]) -> Bool {
+spec fn is_verdict_on(note: Str, link: Size, warnings: [Warning], earlier: Int) -> Bool {
   (note == "[ok]" and every warning in warnings { warning.link != link })
-    or any at, warning in warnings { warning.link == link and note == "[{at + 1}]" }
+    or any at, warning in warnings { warning.link == link and note == "[{earlier + at + 1}]" }
 }
 
-spec fn are_numbers_of(numbers: Numbers, warnings: [Warning]) -> Bool {
+spec fn are_positions_of(positions: Positions, warnings: [Warning]) -> Bool {
   has_all = every warning in warnings {
-    if warning.link is some(link) { numbers.has(link) }
+    if warning.link is some(link) { positions.has(link) }
   }
 
-  has_all and every link, number in numbers {
-    1 <= number <= warnings.size and warnings[number - 1].link == link
-  }
+  has_all and every link, at in positions { 0 <= at < warnings.size and warnings[at].link == link }
 }
 
 spec fn quotes(block: Block, passage: Passage) -> Bool {

@@ -1,13 +1,12 @@
 // These tests read the finished report, since that's all that staff see.
 import ./domains { Domains }
-import ./message as messages
-import ./warnings as checks
+import ./sections as checks
 
-fn report_on(markup: Str) -> Text {
-  ours = Domains.parse("sikapay.com")
-  email = messages.read(markup, ours)
-  write(email, checks.find(email, ours)).text()
+fn section_for(markup: Str) -> Section {
+  checks.of_text(:html, markup, Domains.parse("sikapay.com"))
 }
+
+fn report_on(markup: Str) -> Text { write([section_for(markup)]).text() }
 
 test "each link and each passage is printed in its place" {
   markup = """
@@ -383,4 +382,16 @@ test "a host and an address keep their square brackets, though a label or a comm
   expect report.contains(
     "Label: http://(::1)/?a(0)=1 True host: [::1] Address: http://[::1]/?a[0]=1"
   )
+}
+
+test "one verdict counts the warnings of every section, and their numbers run on" {
+  markups = [
+    "<a href=//a.com>a</a><p hidden>b",
+    "c",
+    "<a href=//sikapay.com>d</a> <a href=tel:1>e</a>",
+  ]
+  report = write(markups.map(markup => section_for(markup))).text()
+  expect report.starts_with("SUSPICIOUS: 3 warnings.") and report.contains("«d»[ok] «e»[3]")
+  expect report.lines().filter_map(line => line.strip_prefix("  [")?.cut(']').0)
+    == ["1", "2", "3", "ok"]
 }
