@@ -8,28 +8,40 @@ const binary_bytes = ascii_set_where(c => c is 0..=8 | 0x0e..=0x1a | 0x1c..=0x1f
 const base64_lines = ascii_set_where(c => c.is_letter() or c.is_digit() or "+/=\r\n".has(c))
 const min_base64_line = 60  // Mail apps write lines of 60 to 76 characters.
 
+const utf8_mark = "\u{feff}"
+
+// Where Windows-1252 differs from Unicode. HTML reads such numbers as Windows-1252.
+const windows_extras: List<Char> =
+  List.filled_by(32, at => html.unescape("&#{0x80 + at};").char_list()[0])
+
 // Reads UTF-16 if it has a byte order mark, or else UTF-8 with any stray bytes as Windows-1252.
 pub fn decode(bytes: [u8]) -> Text {
   match bytes.be16(0) {
     some(0xfeff) => Text.from_utf16(bytes[2..].chunks(2).filter_map(pair => pair.be16(0)))
     some(0xfffe) => Text.from_utf16(bytes[2..].chunks(2).filter_map(pair => pair.le16(0)))
-    else => copy decode_mixed(bytes).trim_prefix("\u{feff}")
+    else => decode_utf8(bytes)
   }
 }
 
-fn decode_mixed(bytes: [u8]) -> Text {
-  var text = "", at = 0
+pub fn decode_utf8(bytes: [u8]) -> Text {
+  var text = "", at = if bytes.starts_with(utf8_mark) { utf8_mark.size } else { 0 }
   while at < bytes.size {
-    if bytes.decode_char(at) is some((c, size)) {
-      text.push_char(c)
-      at += size
-    } else {
-      text.add(html.unescape("&#{bytes[at]};"))  // HTML reads such a number as Windows-1252.
-      at += 1
-    }
+    (c, size) = bytes.decode_char(at) else (windows_1252(bytes[at]), 1)
+    text.push_char(c)
+    at += size
   }
 
   text
+}
+
+pub fn decode_windows_1252(bytes: [u8]) -> Text {
+  var text = ""
+  for byte in bytes { text.push_char(windows_1252(byte)) }
+  text
+}
+
+fn windows_1252(byte: u8) -> Char {
+  if byte is 0x80..=0x9f { windows_extras[byte - 0x80] } else { Char(byte) }
 }
 
 // Whether this is a whole mail file whose HTML is still encoded, so that its links can't be seen.
