@@ -23,6 +23,12 @@ pub fn decode(bytes: [u8]) -> Text {
   }
 }
 
+// Returns the bytes with no mark, and in UTF-8 if they were in UTF-16.
+pub fn without_byte_order_mark(bytes: [u8]) -> List<u8> {
+  if bytes.be16(0) is some(0xfeff | 0xfffe) { return decode(bytes).into_bytes() }
+  copy (bytes.strip_prefix(utf8_mark) else bytes)
+}
+
 pub fn decode_utf8(bytes: [u8]) -> Text {
   var text = "", at = if bytes.starts_with(utf8_mark) { utf8_mark.size } else { 0 }
   while at < bytes.size {

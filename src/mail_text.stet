@@ -101,3 +101,13 @@ fn Decoded.add(edit self, more: Decoded) {
   @text.add(more.text)
   if more.is_damaged { @is_damaged = true }
 }
+
+// Whether a header with parameters has a word that's damaged, or a value in another character set,
+// as name*=koi8-r''a is.
+pub fn has_unknown_text(header: Str) -> Bool {
+  decode_words(header).is_damaged or header.split(';').any(parameter => {
+    (key, some(value)) = parameter.cut('=') else return false
+    is_first_section = key.trim().cut('*').1 is some("" | "0*")
+    is_first_section and decode([], value.cut('\'').0.trim_prefix("\"")).is_damaged
+  })
+}

@@ -1,6 +1,6 @@
-// explain-links --domains LIST [--text] [EMAIL]
+// explain-links --domains LIST [--mail | --text] [EMAIL]
 //
-// Reads an email's HTML and the company's real domains, and prints the report.
+// Reads an email and the company's real domains, and prints the report.
 import cli
 import io
 import system
@@ -8,9 +8,10 @@ import tasks
 import ./defang { Inert }
 import ./domains { Domains }
 import ./encoding
-import ./message { Kind }
+import ./mail
+import ./message
 import ./report
-import ./sections
+import ./sections { Format }
 import ./warnings
 
 const exit_clear = 0
@@ -23,41 +24,48 @@ const exit_output_lost = 3
 // memory.
 const work_limits = tasks.Limits { cpu: :total(60s), memory: 2 << 30 }
 
-// Shows what an email's HTML appears to say, where its links really go, and what it hides. It reads
+// Shows what an email appears to say, where its links really go, and what it hides. It reads
 // standard input if no EMAIL is named. Exits with 0 if there are no warnings, and 1 if there are.
 data Options {
   domains: cli.File,  // a file of the company's real domains, one on each line
+  mail: Bool,         // read it as a whole mail file, as one that's named *.eml is
   text: Bool,         // read it as plain text
   email: cli.FileOrDash?,
-}
+} where not (mail and text), "--mail and --text can't be used together"
 
 Options is cli.Cli { domains as "-d --domains LIST", email as "EMAIL" }
 
+fn Options.format(self) -> Format {
+  is_eml = @email is some(file) and file.text().lower_ascii().ends_with(".eml")
+  if @text { :bare(:plain) } else if @mail or is_eml { :mail } else { :bare(:html) }
+}
+
 data Explanation { report: Inert, has_warnings: Bool }
 
-fn explain(markup: Str, domains: Domains, kind: Kind = :html) -> Explanation {
+fn explain(file: [u8], domains: Domains, format: Format = :bare(:html)) -> Explanation {
   // No link leaves the company without a warning in the report itself.
-  claim if message.read_as(kind, markup, domains) returns email {
+  claim if format is :bare(kind)
+      and message.read_as(kind, encoding.decode(file), domains) returns email {
     every id, link in email.links {
       warnings.stays_with_company(link.destination, domains)
         or (result.has_warnings and report.warns_of(result.report, id, email.links))
     }
   }
 
-  section = sections.of_text(kind, markup, domains)
-  has_warnings = not section.warnings.is_empty()
-  Explanation { report: report.write([section]), has_warnings }
+  checked = sections.of_file(file, format, domains)
+  has_warnings = checked.any(section => not section.warnings.is_empty())
+  Explanation { report: report.write(checked), has_warnings }
 }
 
 fn explain_within(
   limits: tasks.Limits,
-  markup: Str,
+  file: [u8],
   domains: Domains,
-  kind: Kind = :html,
+  format: Format = :bare(:html),
 ) -> Explanation {
-  claim if succeeds { result == explain(markup, domains, kind) }
+  claim if succeeds { result == explain(file, domains, format) }
 
-  tasks.isolated(limits: limits, () => explain(markup, domains, kind))
+  tasks.isolated(limits: limits, () => explain(file, domains, format))
 }
 
 // This takes an Inert and not a Text, so that nothing clickable can be printed by mistake.
@@ -71,8 +79,8 @@ fn main() -> u8 {
   claim never uses Stdout except [print, cli.read, cli.report]
 
   // All of the email that was read is checked, against all of the list.
-  claim before explain_within(_, markup, _, _) {
-    last io.Reader.read_all returned input and markup == encoding.decode(input)
+  claim before explain_within(_, file, _, _) {
+    last io.Reader.read_all returned input and file == input
   }
 
   claim before Domains.parse(list) { last io.read returned file and list == encoding.decode(file) }
@@ -98,11 +106,16 @@ fn main() -> u8 {
     return stop(exit_bad_input, "can't read the email: {e}")
   }
 
-  markup = encoding.decode(input)
-  if markup.is_blank() { return stop(exit_bad_input, "the email is empty") }
+  if encoding.decode(input).is_blank() { return stop(exit_bad_input, "the email is empty") }
 
-  kind: Kind = if options.text { :plain } else { :html }
-  explanation = explain_within(work_limits, markup, trusted, kind) catch tasks.StopReport(stopped) {
+  format = options.format()
+  if format is :mail and not mail.has_headers(input) {
+    return stop(exit_bad_input, "this isn't a whole mail file, since it doesn't begin with headers")
+  }
+
+  explanation = explain_within(
+    work_limits, input, trusted, format,
+  ) catch tasks.StopReport(stopped) {
     return stop(
       exit_bad_input,
       "the email couldn't be checked, so treat it as suspicious: {stopped}",

@@ -544,5 +544,48 @@ const text_fragments: List<Str> = [
 test "plain text gets the report that it would as visible text" (picks: List<u8>) {
   text = picks.map(pick => text_fragments[Int(pick) % text_fragments.size]).join("")
   markup = "<pre>{text.replace("&", "&amp;").replace("<", "&lt;")}"
-  expect explain(text, Domains.parse("sikapay.com.gh"), :plain).report.text() == report_on(markup)
+  expect explain(text, Domains.parse("sikapay.com.gh"), :bare(:plain)).report.text()
+    == report_on(markup)
+}
+
+test "a mail is told by its file's name or by --mail" with scenarios {
+  file = "From: help@sikapay.com\nContent-Type: text/html; name=a.html\n"
+    + "Content-Transfer-Encoding: base64\n\nPGI+SGk=\n"
+  expected = """
+    No warnings. That doesn't prove who sent the message.
+
+    MAIL 1
+      | From: help[@]sikapay[.]com
+
+    MAIL 1, PART 1 (HTML)
+      | File: a[.]html
+
+    MESSAGE (links are in «marks», followed by their warning's number)
+      | Hi
+
+    """
+  with_tool(() => {
+    for name in ["a.eml", "B.eMl", "a.eml.html", "eml"] { write_file(name, file) }
+    for arguments in ["a.eml", "B.eMl", "--mail", "--mail -", "--mail a.eml.html"] {
+      expect run_command("-d both {arguments}", input: file)
+        == CommandResult { exit_code: 0, stdout: expected }
+    }
+
+    for arguments in ["-", "a.eml.html", "eml", "--text a.eml"] {
+      result = run_command("-d both {arguments}", input: file)
+      expect result.exit_code == 1 and not result.stdout.contains("MAIL 1")
+      expect result.stdout.contains("encoded. Check it again with --mail.\n")
+    }
+  })
+}
+
+test "a mail with no headers gets no verdict, and nor do both options together" with scenarios {
+  with_tool(() => {
+    problem = "this isn't a whole mail file, since it doesn't begin with headers"
+    expect run_command("-d both --mail", input: "<p>Hello</p>\n")
+      == CommandResult { exit_code: 2, stderr: "explain-links: {problem}\n" }
+
+    both = run_command("-d both --mail --text", input: "From: help@sikapay.com\n\nHello")
+    expect both.exit_code == 2 and both.stdout == "" and both.stderr.contains("--mail and --text")
+  })
 }

@@ -82,7 +82,10 @@ data Reader {
   is_in_passage: Bool = false,  // Nothing has been shown since the last hidden text.
 }
 
-pub type Kind = html | plain
+pub table Kind | title: Str {
+  html         | "HTML"
+  plain        | "plain text"
+}
 
 // The domains only help to tell which words are addresses.
 pub fn read_as(kind: Kind, text: Str, domains: Domains) -> Message {

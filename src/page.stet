@@ -18,6 +18,12 @@ pub fn Page.add(edit self, text: Str, link: Size? = none) {
   }
 }
 
+pub fn on_one_line(text: Str) -> Text {
+  var line = Page.new()
+  line.add(text)
+  take line.text
+}
+
 pub fn is_blank(text: Str) -> Bool { text.char_list().all(c => is_space(c)) }
 
 // A blank Braille pattern isn't a space to Unicode, but is used as one.

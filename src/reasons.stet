@@ -1,7 +1,9 @@
 // The reasons for a warning, and the words that explain them to support staff.
 import unicode
 import ./host { Host }
+import ./layout
 import ./lookalike { Imitation }
+import ./mail { File }
 
 // Something about the whole message that's noticed while its markup is read.
 pub type Oddity =
@@ -38,6 +40,8 @@ pub type Reason =
   | hidden_in_label
   | hidden_text(passages: Int)
   | odd(Oddity)
+  | unopened_file(File)
+  | damaged_mail
 
 pub fn Reason.explanation(self) -> Text {
   match self {
@@ -81,11 +85,18 @@ pub fn Reason.explanation(self) -> Text {
     :odd(:broken_words) => "Hidden: words are broken up by invisible characters, which can keep filters from reading them."
     :odd(:backwards_text) =>
       "Disguised: some text is stored backwards, and turned around when it is shown."
-    :odd(:packed_mail) => "Not checked: this looks like a whole mail file, whose parts are still encoded. Save the message as HTML, and check that."
+    :odd(:packed_mail) => "Not checked: this looks like a whole mail file, whose parts are still encoded. Check it again with --mail."
     :odd(:other_file) => "Not checked: this doesn't look like HTML or plain text. It may be a picture, a PDF or an encoded file. Save the message as HTML, and check that."
     :odd(:disputed_markup) => "Unclear: mail apps can read this markup in different ways, so the customer may have seen something else. Every link that an app could find is listed."
     :odd(:unclear_style) => "Unclear: a style that this tool can't follow may hide or add text, so the customer may have seen something else."
+    :unopened_file(file) => "Not checked: {describe_file(file)} was not opened."
+    :damaged_mail => "Unclear: some of this mail is damaged or in an unknown encoding, so the customer may have seen something else."
   }
+}
+
+fn describe_file(file: File) -> Text {
+  which = if file.name is some(name) { "the file \"{name}\"" } else { "a file with no name" }
+  Text.from_chars(layout.quoted("{which} ({file.media_type})"))
 }
 
 fn describe(imitation: Imitation) -> Text {

@@ -4,7 +4,7 @@ import ./layout { Block, Field, Piece, marked_pieces, marks_in, shows }
 import ./message { Link, Passage }
 import ./page { Page, Span }
 import ./reasons { Reason }
-import ./sections { Section }
+import ./sections { Section, Topic }
 import ./warnings { Warning }
 
 // A tracking address can run to thousands of characters. Its host is always printed in full.
@@ -44,14 +44,15 @@ fn section_blocks(section: Section, earlier: Int) -> List<Block> {
 
   message = section.message
   warnings = section.warnings
-  var blocks: List<Block> = [
-    :heading([
+  var blocks = topic_blocks(section.topic)
+  if section.topic is not :mail(..) {
+    blocks.push(:heading([
       Piece { text: "MESSAGE (links are in " },
       Piece { text: "marks", is_marked: true },
       Piece { text: ", followed by their warning's number)" },
-    ]),
-    :quote(marked(message.page, warnings, earlier)),
-  ]
+    ]))
+    blocks.push(:quote(marked(message.page, warnings, earlier)))
+  }
 
   add_list(edit blocks, "WARNINGS", warning_entries(warnings, earlier, message.links))
   add_list(edit blocks, "HIDDEN TEXT", passages(message.hidden, is_routine: false))
@@ -64,6 +65,22 @@ fn section_blocks(section: Section, earlier: Int) -> List<Block> {
 
   blocks
 }
+
+fn topic_blocks(topic: Topic) -> List<Block> {
+  claim every block in result { marked_pieces(block) == 0 }
+
+  match topic {
+    :bare_message => []
+    :mail(number, headers) => [heading("MAIL {number}")]
+      + headers.map(header => header_line(header.name.title, header.text))
+    :part(mail, number, kind, file_name) => {
+      title = heading("MAIL {mail}, PART {number} ({kind.title})")
+      if file_name is some(name) { [title, header_line("File", name)] } else { [title] }
+    }
+  }
+}
+
+fn header_line(name: Str, value: Str) -> Block { :quote([Piece { text: "{name}: {value}" }]) }
 
 fn locate_links(warnings: [Warning]) -> Positions {
   claim are_positions_of(result, warnings)
@@ -218,15 +235,17 @@ fn shortened(value: Str) -> Text {
 
 spec fn warnings_in(sections: [Section]) -> Int { sections.sum(section => section.warnings.size) }
 
-// There's a pair for each stretch of a link, and one in the heading.
-spec fn pairs_of_marks(section: Section) -> Int { section.message.page.spans.size + 1 }
+// There's a pair for each stretch of a link, and one in the heading. A mail's headers have none.
+spec fn pairs_of_marks(section: Section) -> Int {
+  if section.topic is :mail(..) { 0 } else { section.message.page.spans.size + 1 }
+}
 
 // Whether all of a section is printed, given which blocks are.
 spec fn has_section(is_printed: fn(Block) -> Bool, section: Section, earlier: Int) -> Bool {
   message = section.message
 
   // All the visible text is printed, and each link in it is followed by its own warning's number.
-  has_page = any pieces: List<Piece> {
+  has_page = section.topic is :mail(..) or any pieces: List<Piece> {
     is_printed(:quote(pieces)) and is_marked_page(pieces, message.page, section.warnings, earlier)
   }
 

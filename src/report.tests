@@ -3,7 +3,7 @@ import ./domains { Domains }
 import ./sections as checks
 
 fn section_for(markup: Str) -> Section {
-  checks.of_text(:html, markup, Domains.parse("sikapay.com"))
+  checks.of_text(:bare_message, :html, markup, Domains.parse("sikapay.com"))
 }
 
 fn report_on(markup: Str) -> Text { write([section_for(markup)]).text() }

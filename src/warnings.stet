@@ -3,6 +3,7 @@ import ./address { Destination }
 import ./domains { Domains, is_within }
 import ./host { Host }
 import ./lookalike
+import ./mail { Mail }
 import ./mentions
 import ./message { Link, Message }
 import ./page { Page }
@@ -21,6 +22,13 @@ pub fn find(message: Message, domains: Domains) -> List<Warning> {
   general =
     message_reasons(message, domains).map(reason => Warning { link: none, reasons: [reason] })
   in_reading_order(link_warnings(message, domains), message.page) + general
+}
+
+// Returns a mail's own warnings, and not those of its parts.
+pub fn find_in_mail(mail: Mail) -> List<Warning> {
+  var reasons: List<Reason> = mail.files.map(file => :unopened_file(file))
+  if mail.is_damaged { reasons.push(:damaged_mail) }
+  reasons.map(reason => Warning { link: none, reasons: [reason] })
 }
 
 fn link_warnings(message: Message, domains: Domains) -> List<Warning> {

@@ -1,0 +1,76 @@
+fn only_mail(file: [u8]) -> Mail {
+  [mail] = unpack(file) else panic("expected one mail")
+  mail
+}
+
+fn texts(mail: Mail) -> List<Text> { mail.parts.map(part => copy part.text.trim()) }
+
+fn printed(mail: Mail) -> List<Text> {
+  mail.headers.map(header => "{header.name.title}: {header.text}")
+}
+
+test "a mail has to begin with a header" {
+  expect has_headers(each("To: a", "A : b\r\n\r\n", "From a@b Thu 09:12\nTo: a\n", "\u{feff}To:\n"))
+  expect not has_headers(
+    each("", "<p>Hello</p>\n", "\nTo: a\n", "Dear Ama: hi\nTo: a\n", "From me\n\n")
+  )
+}
+
+test "each of the four headers is kept, in their own order and on one line" {
+  file = "From a@b Thu 09:12\nSUBJECT: a\n\tb\nTo: c\ndate : d\nSubject: =?utf-8?Q?e=0D=0Af?=\n"
+    + "Reply-To: g\nFrom: h\nX-From: i\nFrom: j\n\nFrom: k"
+  mail = only_mail(file.replace("\n", each("\n", "\r\n")))
+  expect printed(mail)
+    == ["From: h", "From: j", "Reply-To: g", "Date: d", "Subject: a b", "Subject: e f"]
+  expect texts(mail) == ["From: k"] and not mail.is_damaged
+}
+
+test "a mail that was saved with a byte order mark is read as any other" {
+  file = "Subject: GH₵5\r\n\r\nɛ"
+  utf16 = "\u{feff}{file}".to_utf16().flat_map(unit => unit.le_bytes().list())
+  expect unpack(each(utf16, concat(["\u{feff}", file]))) == unpack(file)
+}
+
+test "a part goes by its declared type, whatever its name or its contents" {
+  expect only_mail("To: a\n\n<p>").parts == [Part { kind: :plain, file_name: none, text: "<p>" }]
+  expect only_mail("Content-Type: (a) TEXT/Html; name=a.pdf\n\nb").parts
+    == [Part { kind: :html, file_name: "a.pdf", text: "b" }]
+  expect only_mail("Content-Type: Image/PNG; name=a.html\nContent-Transfer-Encoding: base64\n\n<p>")
+    == Mail { files: [File { name: "a.html", media_type: "image/png" }] }
+}
+
+test "a file's name is decoded, and nothing is taken off it" {
+  parameter = each(
+    `filename="../é b.pdf"`,
+    `filename="=?utf-8?Q?../=C3=A9=0Ab.pdf?="`,
+    `filename*=UTF-8''..%2F%C3%A9%0D%0Ab.pdf`,
+    `filename*0*=iso-8859-1'fr'..%2F%E9; filename*1=" b.pdf"`,
+  )
+  expect only_mail("Content-Type: a/b; name=c\nContent-Disposition: inline; {parameter}\n\n")
+    == Mail { files: [File { name: "../é b.pdf", media_type: "a/b" }] }
+}
+
+test "damage is noted, and the text is still read" {
+  flaw = each(
+    "Stray line\nTo: b",
+    "X: b\rReply-To: c",
+    "Content-Type: html",
+    "Content-Type: text/plain\nContent-Type: text/html",
+    "Content-Transfer-Encoding: 7bit\nContent-Transfer-Encoding: base64",
+    "Content-Transfer-Encoding: x-uuencode",
+    "Content-Type: text/plain; charset=koi8-r",
+    "Content-Type: text/plain; name*=koi8-r''a",
+    "Content-Type: text/plain; name*=x-unknown''a",
+    "Content-Type: text/plain; name*0=a; name*2=c",
+    "Content-Type: text/plain; name==?koi8-r?Q?a?=",
+    "Subject: =?koi8-r?Q?a?=",
+  )
+  mail = only_mail("To: a\n{flaw}\n\nHello")
+  expect mail.is_damaged and texts(mail) == ["Hello"]
+}
+
+test "a body with no blank line before it is damage, but a mail with no body isn't" {
+  mail = only_mail("To: a\nGo to evil.com\n\nnow")
+  expect mail.is_damaged and texts(mail) == ["Go to evil.com\n\nnow"]
+  expect not only_mail(each("To: a", "To: a\n", "To: a\r\n\r\n")).is_damaged
+}
