@@ -22,9 +22,14 @@ pub data File { name: Text?, media_type: Text }
 
 pub data Mail {
   headers: List<Header> = [],
+  has_failed_dmarc: Bool = false,
   parts: List<Part> = [],
   files: List<File> = [],
   is_damaged: Bool = false,
+}
+
+pub fn Mail.subjects(self) -> List<Str> {
+  @headers.filter_map(header => if header.name is :subject { some(header.text[..]) } else { none })
 }
 
 const mbox_line = "From "
@@ -47,7 +52,13 @@ pub fn unpack(file: [u8]) -> List<Mail> {
 }
 
 fn Mail.of(headers: Headers) -> Mail {
-  var mail = Mail {}
+  results = values_of(headers, "authentication-results")
+  var mail = Mail {
+    has_failed_dmarc: results.any(
+      result => result.lower_ascii().words().list().join("").contains("dmarc=fail")
+    ),
+  }
+
   for name in HeaderName.all {
     for written in values_of(headers, name.title) {
       decoded = mail_text.decode_words(written)

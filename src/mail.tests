@@ -74,3 +74,10 @@ test "a body with no blank line before it is damage, but a mail with no body isn
   expect mail.is_damaged and texts(mail) == ["Go to evil.com\n\nnow"]
   expect not only_mail(each("To: a", "To: a\n", "To: a\r\n\r\n")).is_damaged
 }
+
+test "a failed DMARC check counts in any result, and a pass doesn't undo it" {
+  failure = each("dmarc=fail", "spf=none;\n DMARC=FAIL header.from=a.com", "dmarc = fail")
+  passed = "Authentication-Results: mx; dmarc=pass; spf=fail\n"
+  expect only_mail("{passed}authentication-results: mx; {failure}\n{passed}\n").has_failed_dmarc
+  expect not only_mail("{passed}Subject: {failure}\n\n{failure}").has_failed_dmarc
+}

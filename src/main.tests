@@ -589,3 +589,80 @@ test "a mail with no headers gets no verdict, and nor do both options together" 
     expect both.exit_code == 2 and both.stdout == "" and both.stderr.contains("--mail and --text")
   })
 }
+
+fn expect_mail(file: Str, exit_code: Int, expected: Str) {
+  with_tool(() => {
+    write_file("REFUND.EML", file)
+    expect run_command(each("-d both --mail", "-d both REFUND.EML"), input: file)
+      == CommandResult { exit_code, stdout: expected }
+  })
+}
+
+fn report_on_mail(file: [u8]) -> Text {
+  explain(file, Domains.parse("sikapay.com.gh"), :mail).report.text()
+}
+
+test "a subject is checked as plain text, but printed with no marks" {
+  report = report_on_mail(
+    "From: a@sikapay.com.gh\nSubject: =?utf-8?Q?<b>evil=2Ecom?=\nSubject: P\u{200b}IN\u{e0068}\n\n"
+  )
+  expect report.starts_with("""
+    SUSPICIOUS: 3 warnings.
+
+    MAIL 1
+      | From: a[@]sikapay[.]com[.]gh
+      | Subject: <b>evil[.]com
+      | Subject: PIN
+
+    WARNINGS
+      [1] Address in the text
+    """)
+  expect report.contains("HIDDEN TEXT\n  Written in invisible characters, on line 2:\n  | h\n")
+}
+
+test "a subject isn't taken for a file in base64" {
+  expect report_on_mail("From: a@sikapay.com.gh\nSubject: {"A1".repeat(35)}\n\n")
+    .starts_with("No w")
+}
+
+test "an honest mail has no warnings" with scenarios {
+  file = """
+    Authentication-Results: mx.example.net; dmarc=pass
+    From: SikaPay <news@mail.sikapay.com.gh>
+    To: kofi@gmail.com
+    Subject: New on sikapay.com
+    Content-Type: text/plain; charset=ISO-8859-1
+    Content-Transfer-Encoding: quoted-printable
+
+    Pay at any caf=E9.
+    See <https://sika=
+    pay.com/shops?id=3D4>
+
+    """
+  expect_mail(file, 0, """
+    No warnings. That doesn't prove who sent the message.
+
+    MAIL 1
+      | From: SikaPay <news[@]mail[.]sikapay[.]com[.]gh>
+      | Subject: New on sikapay[.]com
+
+    LINKS WITH NO WARNING
+      [ok] Address in the text
+           Label:     sikapay[.]com
+           True host: sikapay[.]com
+           Address:   http[:]//sikapay[.]com/
+
+    MAIL 1, PART 1 (plain text)
+
+    MESSAGE (links are in «marks», followed by their warning's number)
+      | Pay at any café.
+      | See <«https[:]//sikapay[.]com/shops?id=4»[ok]>
+
+    LINKS WITH NO WARNING
+      [ok] Address in the text
+           Label:     https[:]//sikapay[.]com/shops?id=4
+           True host: sikapay[.]com
+           Address:   https[:]//sikapay[.]com/shops?id=4
+
+    """)
+}

@@ -91,7 +91,11 @@ pub table Kind | title: Str {
 pub fn read_as(kind: Kind, text: Str, domains: Domains) -> Message {
   match kind {
     :html => read(text, domains)
-    :plain => read_plain(text, domains)
+    :plain => {
+      var reader = plain_reader()
+      reader.note_other_formats(text)
+      reader.read_lines(text.replace("\r\n", "\n").replace("\r", "\n").lines(), domains)
+    }
   }
 }
 
@@ -116,19 +120,25 @@ pub fn read(markup: Str, domains: Domains) -> Message {
   take reader.message
 }
 
-fn read_plain(text: Str, domains: Domains) -> Message {
-  var reader = Reader { sheet: StyleSheet.of(nesting.parse("")), message: Message { base: none } }
-  reader.note_other_formats(text)
+// A subject is plain text, but is never taken for a file in some other format.
+pub fn read_subjects(subjects: [Str], domains: Domains) -> Message {
+  plain_reader().read_lines(subjects, domains)
+}
 
+fn plain_reader() -> Reader {
+  Reader { sheet: StyleSheet.of(nesting.parse("")), message: Message { base: none } }
+}
+
+fn Reader.read_lines(take self, lines: [Str], domains: Domains) -> Message {
   // Each line is drawn by itself, since a change of direction ends with its line.
-  for at, line in text.replace("\r\n", "\n").replace("\r", "\n").lines() {
-    reader.show(line, at + 1, Frame {})
-    reader.message.page.add_break()
+  for at, line in lines {
+    @show(line, at + 1, Frame {})
+    @message.page.add_break()
   }
 
-  reader.add_mentions(domains)
-  reader.fill_labels()
-  take reader.message
+  @add_mentions(domains)
+  @fill_labels()
+  take @message
 }
 
 fn Reader.note_other_formats(edit self, text: Str) {

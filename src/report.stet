@@ -1,6 +1,8 @@
 // Writes the report for support staff.
 import ./defang { Inert }
+import ./invisible
 import ./layout { Block, Field, Piece, marked_pieces, marks_in, shows }
+import ./mail { Header }
 import ./message { Link, Passage }
 import ./page { Page, Span }
 import ./reasons { Reason }
@@ -72,12 +74,18 @@ fn topic_blocks(topic: Topic) -> List<Block> {
   match topic {
     :bare_message => []
     :mail(number, headers) => [heading("MAIL {number}")]
-      + headers.map(header => header_line(header.name.title, header.text))
+      + headers.map(header => header_line(header.name.title, as_shown(header)))
     :part(mail, number, kind, file_name) => {
       title = heading("MAIL {mail}, PART {number} ({kind.title})")
       if file_name is some(name) { [title, header_line("File", name)] } else { [title] }
     }
   }
+}
+
+// A subject's invisible characters have been checked, as a message's are. Any others are left in,
+// to be spelled out.
+fn as_shown(header: Header) -> Text {
+  if header.name is :subject { invisible.drawn(header.text).text } else { copy header.text }
 }
 
 fn header_line(name: Str, value: Str) -> Block { :quote([Piece { text: "{name}: {value}" }]) }

@@ -43,9 +43,7 @@ fn of_mails(mails: [Mail], domains: Domains) -> List<Section> {
 }
 
 fn of_headers(number: Int, whole: Mail, domains: Domains) -> Section {
-  Section {
-    topic: :mail(number, whole.headers),
-    message: message.read_as(:plain, "", domains),
-    warnings: warnings.find_in_mail(whole),
-  }
+  subjects = message.read_subjects(whole.subjects(), domains)
+  found = warnings.find_in_mail(whole, subjects, domains)
+  Section { topic: :mail(number, whole.headers), message: subjects, warnings: found }
 }

@@ -25,10 +25,13 @@ pub fn find(message: Message, domains: Domains) -> List<Warning> {
 }
 
 // Returns a mail's own warnings, and not those of its parts.
-pub fn find_in_mail(mail: Mail) -> List<Warning> {
-  var reasons: List<Reason> = mail.files.map(file => :unopened_file(file))
+pub fn find_in_mail(mail: Mail, subjects: Message, domains: Domains) -> List<Warning> {
+  var reasons = List<Reason>()
+  if mail.has_failed_dmarc { reasons.push(:failed_dmarc) }
+  for file in mail.files { reasons.push(:unopened_file(file)) }
   if mail.is_damaged { reasons.push(:damaged_mail) }
-  reasons.map(reason => Warning { link: none, reasons: [reason] })
+
+  find(subjects, domains) + reasons.map(reason => Warning { link: none, reasons: [reason] })
 }
 
 fn link_warnings(message: Message, domains: Domains) -> List<Warning> {
