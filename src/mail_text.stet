@@ -54,6 +54,12 @@ fn word_at(text: Str) -> Word? {
   }
 }
 
+// Returns the size of the encoded word that the text begins with, if it begins with a whole one.
+pub fn word_size(text: Str) -> Int? {
+  word = try word_at(text)
+  if word.payload is none { none } else { word.size }
+}
+
 fn Word.unpacked(self) -> Unpacked? {
   payload = try @payload
   match @method {
