@@ -2,6 +2,7 @@
 import extra/mime { Headers }
 import ./encoding
 import ./mail_text
+import ./mailboxes { Mailbox }
 import ./message { Kind }
 import ./page
 
@@ -13,8 +14,11 @@ pub table HeaderName | title: Str {
   subject            | "Subject"
 }
 
-// `written` still has its encoded words, and `text` is decoded and on one line.
-pub data Header { name: HeaderName, written: Text, text: Text }
+// The text is decoded, and on one line.
+pub data Header { name: HeaderName, text: Text }
+
+// A mailbox in From or in Reply-To.
+pub data Sender { header: HeaderName, mailbox: Mailbox }
 
 pub data Part { kind: Kind, file_name: Text?, text: Text }
 
@@ -22,6 +26,8 @@ pub data File { name: Text?, media_type: Text }
 
 pub data Mail {
   headers: List<Header> = [],
+  senders: List<Sender> = [],
+  has_unclear_sender: Bool = false,
   has_failed_dmarc: Bool = false,
   parts: List<Part> = [],
   files: List<File> = [],
@@ -63,11 +69,21 @@ fn Mail.of(headers: Headers) -> Mail {
     for written in values_of(headers, name.title) {
       decoded = mail_text.decode_words(written)
       if decoded.is_damaged { mail.is_damaged = true }
-      mail.headers.push(Header { name, written, text: page.on_one_line(decoded.text) })
+      mail.headers.push(Header { name, text: page.on_one_line(decoded.text) })
+      if name is :from | :reply_to { mail.add_senders(name, written) }
     }
   }
 
+  has_one_sender = mail.headers.count(header => header.name is :from) == 1
+    and mail.senders.count(sender => sender.header is :from) == 1
+  if not has_one_sender { mail.has_unclear_sender = true }
   mail
+}
+
+fn Mail.add_senders(edit self, header: HeaderName, written: Str) {
+  list = mailboxes.parse(written)
+  if list.is_malformed { @has_unclear_sender = true }
+  for mailbox in list.mailboxes { @senders.push(Sender { header, mailbox }) }
 }
 
 // The library's own `get_all` would follow the body's character set.

@@ -36,7 +36,7 @@ test "a part goes by its declared type, whatever its name or its contents" {
   expect only_mail("Content-Type: (a) TEXT/Html; name=a.pdf\n\nb").parts
     == [Part { kind: :html, file_name: "a.pdf", text: "b" }]
   expect only_mail("Content-Type: Image/PNG; name=a.html\nContent-Transfer-Encoding: base64\n\n<p>")
-    == Mail { files: [File { name: "a.html", media_type: "image/png" }] }
+    == Mail { has_unclear_sender: true, files: [File { name: "a.html", media_type: "image/png" }] }
 }
 
 test "a file's name is decoded, and nothing is taken off it" {
@@ -47,7 +47,7 @@ test "a file's name is decoded, and nothing is taken off it" {
     `filename*0*=iso-8859-1'fr'..%2F%E9; filename*1=" b.pdf"`,
   )
   expect only_mail("Content-Type: a/b; name=c\nContent-Disposition: inline; {parameter}\n\n")
-    == Mail { files: [File { name: "../é b.pdf", media_type: "a/b" }] }
+    == Mail { has_unclear_sender: true, files: [File { name: "../é b.pdf", media_type: "a/b" }] }
 }
 
 test "damage is noted, and the text is still read" {

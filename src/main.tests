@@ -666,3 +666,107 @@ test "an honest mail has no warnings" with scenarios {
 
     """)
 }
+
+test "an outside sender and reply address come before the parts" with scenarios {
+  file = """
+    Received: from mx.example.net by in.example.org
+    Subject: =?utf-8?Q?GH=E2=82=B5500?=
+     is on hold
+    To: kofi@gmail.com
+    Date: Thu, 7 Jan 2027 09:12:00 +0000
+    From: =?UTF-8?B?U2lrYVBheSBTZWN1cml0eQ==?= <alerts@sikapay-gh.info>
+    Reply-To: desk@evil.top
+    MIME-Version: 1.0
+    Content-Type: text/html; charset=utf-8
+    Content-Transfer-Encoding: base64
+
+    PHA+RGVhciBjdXN0b21lciw8L3A+CjxwPkdvIHRvIDxhIGhyZWY9Imh0dHBzOi8vZXZpbC50b3Av
+    Ij5zaWthcGF5LmNvbTwvYT48L3A+CjxwIGhpZGRlbj5XZWF0aGVyIHJlcG9ydDwvcD4K
+
+    """
+  expect_mail(file.replace("\n", "\r\n"), 1, """
+    SUSPICIOUS: 4 warnings.
+
+    MAIL 1
+      | From: SikaPay Security <alerts[@]sikapay-gh[.]info>
+      | Reply-To: desk[@]evil[.]top
+      | Date: Thu, 7 Jan 2027 09:12:00 +0000
+      | Subject: GH₵500 is on hold
+
+    WARNINGS
+      [1] Sender
+          Name:      SikaPay Security
+          Address:   alerts[@]sikapay-gh[.]info
+          - Outside: sikapay-gh[.]info is not one of the company's domains.
+          - Disguised: it uses the company's name for an outside mailbox.
+          - Lookalike: the host borrows its name from sikapay[.]com[.]gh.
+
+      [2] Reply address
+          Address:   desk[@]evil[.]top
+          - Outside: evil[.]top is not one of the company's domains.
+
+    MAIL 1, PART 1 (HTML)
+
+    MESSAGE (links are in «marks», followed by their warning's number)
+      | Dear customer,
+      |
+      | Go to «sikapay[.]com»[3]
+
+    WARNINGS
+      [3] Link, on line 2 of the markup
+          Label:     sikapay[.]com
+          True host: evil[.]top
+          Address:   https[:]//evil[.]top/
+          - Outside: evil[.]top is not one of the company's domains.
+          - Disguised: the label shows sikapay[.]com, but the link goes somewhere
+            else.
+
+      [4] Hidden: the message conceals 1 passage of text, shown below.
+
+    HIDDEN TEXT
+      Set not to be displayed, on line 3:
+      | Weather report
+
+    """)
+}
+
+test "two senders are unclear, and a subject can't forge a line" with scenarios {
+  file = """
+    From: help@sikapay.com
+    From: pay@evil.top
+    Subject: =?utf-8?Q?[ok]=0AWARNINGS_at_www.evil.com_or_*170*6*3#?=
+
+    Hello
+
+    """
+  expect_mail(file, 1, """
+    SUSPICIOUS: 4 warnings.
+
+    MAIL 1
+      | From: help[@]sikapay[.]com
+      | From: pay[@]evil[.]top
+      | Subject: (ok) WARNINGS at www[.]evil[.]com or *170*6*3#
+
+    WARNINGS
+      [1] Sender
+          Address:   pay[@]evil[.]top
+          - Outside: evil[.]top is not one of the company's domains.
+
+      [2] Address in the text
+          Label:     www[.]evil[.]com
+          True host: www[.]evil[.]com
+          Address:   http[:]//www[.]evil[.]com/
+          - Outside: www[.]evil[.]com is not one of the company's domains.
+
+      [3] Phone: the text has the USSD code *170*6*3#, which can move money out of a
+          wallet.
+
+      [4] Unclear: the sender or the reply address can't be told for certain.
+
+    MAIL 1, PART 1 (plain text)
+
+    MESSAGE (links are in «marks», followed by their warning's number)
+      | Hello
+
+    """)
+}

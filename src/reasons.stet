@@ -40,6 +40,8 @@ pub type Reason =
   | hidden_in_label
   | hidden_text(passages: Int)
   | odd(Oddity)
+  | mailbox_names_company
+  | unclear_sender
   | failed_dmarc
   | unopened_file(File)
   | damaged_mail
@@ -90,6 +92,8 @@ pub fn Reason.explanation(self) -> Text {
     :odd(:other_file) => "Not checked: this doesn't look like HTML or plain text. It may be a picture, a PDF or an encoded file. Save the message as HTML, and check that."
     :odd(:disputed_markup) => "Unclear: mail apps can read this markup in different ways, so the customer may have seen something else. Every link that an app could find is listed."
     :odd(:unclear_style) => "Unclear: a style that this tool can't follow may hide or add text, so the customer may have seen something else."
+    :mailbox_names_company => "Disguised: it uses the company's name for an outside mailbox."
+    :unclear_sender => "Unclear: the sender or the reply address can't be told for certain."
     :failed_dmarc => "Forged: a mail server says that the sender failed its DMARC check."
     :unopened_file(file) => "Not checked: {describe_file(file)} was not opened."
     :damaged_mail => "Unclear: some of this mail is damaged or in an unknown encoding, so the customer may have seen something else."

@@ -2,7 +2,7 @@
 import ./defang { Inert }
 import ./invisible
 import ./layout { Block, Field, Piece, marked_pieces, marks_in, shows }
-import ./mail { Header }
+import ./mail { Header, Sender }
 import ./message { Link, Passage }
 import ./page { Page, Span }
 import ./reasons { Reason }
@@ -166,10 +166,29 @@ fn warning_entry(number: Int, warning: Warning, links: [Link]) -> Block {
   claim explains(result, number, warning, links)
 
   lead = "  [{number}] "
-  id = warning.link else return :entry(reason_fields(lead, warning.reasons))
-  :entry(
-    link_fields(lead, links[id]) + reason_fields(" ".repeat(lead.size) + "- ", warning.reasons)
-  )
+  fields = match (warning.link, warning.sender) {
+    (some(id), _) => link_fields(lead, links[id])
+    (none, some(sender)) => sender_fields(lead, sender)
+    (none, none) => return :entry(reason_fields(lead, warning.reasons))
+  }
+
+  :entry(fields + reason_fields(" ".repeat(lead.size) + "- ", warning.reasons))
+}
+
+fn sender_fields(lead: Str, sender: Sender) -> List<Field> {
+  margin = " ".repeat(lead.size)
+  mailbox = sender.mailbox
+  var fields: List<Field> = [
+    Field { lead, text: if sender.header is :from { "Sender" } else { "Reply address" } },
+  ]
+  if not mailbox.name.is_empty() {
+    fields.push(Field { lead: "{margin}Name:      ", text: as_label(mailbox.name) })
+  }
+
+  // Only an IP address keeps its square brackets, so that no header can draw an [ok].
+  address = "{Text.from_chars(layout.quoted(mailbox.user))}@{mailbox.server}"
+  fields.push(Field { lead: "{margin}Address:   ", text: shortened(address) })
+  fields
 }
 
 fn reason_fields(lead: Str, reasons: [Reason]) -> List<Field> {
@@ -218,8 +237,8 @@ fn link_fields(lead: Str, link: Link) -> List<Field> {
   place = if link.line is some(line) { ", on line {line} of the markup" } else { "" }
   var fields: List<Field> = [Field { lead, text: "{link.role.title}{place}" }]
   if link.role.has_label {
-    label = if link.label.is_empty() { "(nothing visible)" } else { shortened(link.label) }
-    fields.push(Field { lead: "{margin}Label:     ", text: Text.from_chars(layout.quoted(label)) })
+    label = if link.label.is_empty() { "(nothing visible)" } else { as_label(link.label) }
+    fields.push(Field { lead: "{margin}Label:     ", text: label })
   }
 
   if link.destination is :web(web) {
@@ -232,6 +251,8 @@ fn link_fields(lead: Str, link: Link) -> List<Field> {
 
   fields
 }
+
+fn as_label(words: Str) -> Text { Text.from_chars(layout.quoted(shortened(words))) }
 
 fn shortened(value: Str) -> Text {
   extra = value.char_count() - max_value_chars

@@ -2,16 +2,19 @@
 import ./address { Destination }
 import ./domains { Domains, is_within }
 import ./host { Host }
+import ./invisible
 import ./lookalike
-import ./mail { Mail }
+import ./mail { Mail, Sender }
 import ./mentions
 import ./message { Link, Message }
 import ./page { Page }
 import ./reasons { Reason }
 import ./ussd
 
-// All that's wrong with one link, or with no link, one thing that's wrong with the whole message.
-pub data Warning { link: Size?, reasons: List<Reason> } where reasons.size > 0
+// All that's wrong with one link or one sender. With neither, it's one thing that's wrong with the
+// whole message.
+pub data Warning { link: Size?, sender: Sender? = none, reasons: List<Reason> }
+  where reasons.size > 0
 
 pub fn find(message: Message, domains: Domains) -> List<Warning> {
   // No link leaves the company without a warning.
@@ -26,12 +29,37 @@ pub fn find(message: Message, domains: Domains) -> List<Warning> {
 
 // Returns a mail's own warnings, and not those of its parts.
 pub fn find_in_mail(mail: Mail, subjects: Message, domains: Domains) -> List<Warning> {
+  // An outside mailbox has a warning anyway, so a dispute only matters for one of the company's.
+  is_disputed =
+    mail.senders.any(sender => sender.mailbox.is_disputed and domains.trusts(sender.mailbox.host))
+
   var reasons = List<Reason>()
+  if mail.has_unclear_sender or is_disputed { reasons.push(:unclear_sender) }
   if mail.has_failed_dmarc { reasons.push(:failed_dmarc) }
   for file in mail.files { reasons.push(:unopened_file(file)) }
   if mail.is_damaged { reasons.push(:damaged_mail) }
 
-  find(subjects, domains) + reasons.map(reason => Warning { link: none, reasons: [reason] })
+  sender_warnings(mail.senders, domains)
+    + find(subjects, domains)
+    + reasons.map(reason => Warning { link: none, reasons: [reason] })
+}
+
+fn sender_warnings(senders: [Sender], domains: Domains) -> List<Warning> {
+  var found = List<Warning>()
+  for sender in senders {
+    host = sender.mailbox.host
+    if domains.trusts(host) { continue }
+
+    var reasons: List<Reason> = [:outside(host)]
+    if lookalike.names_company(invisible.drawn(sender.mailbox.name).text, domains) {
+      reasons.push(:mailbox_names_company)
+    }
+
+    add_lookalikes(edit reasons, host, domains)
+    found.push(Warning { link: none, sender, reasons })
+  }
+
+  found
 }
 
 fn link_warnings(message: Message, domains: Domains) -> List<Warning> {
@@ -176,17 +204,18 @@ fn address_tricks(link: Link, domains: Domains) -> List<Reason> {
     }
   }
 
-  for host in link.destination.hosts() {
-    if lookalike.imitation(host, domains) is some(imitation) {
-      found.push_unique(:imitates(imitation))
-    }
+  for host in link.destination.hosts() { add_lookalikes(edit found, host, domains) }
+  found
+}
 
-    if host.unicode_name() != host.name and not domains.trusts(host) {
-      found.push(:foreign_letters(host.unicode_name()))
-    }
+fn add_lookalikes(edit found: List<Reason>, host: Host, domains: Domains) {
+  if lookalike.imitation(host, domains) is some(imitation) {
+    found.push_unique(:imitates(imitation))
   }
 
-  found
+  if host.unicode_name() != host.name and not domains.trusts(host) {
+    found.push(:foreign_letters(host.unicode_name()))
+  }
 }
 
 // With no base, web mail puts http:// in front of an address such as www.evil.com/login.

@@ -1,4 +1,5 @@
 import ./lookalike { Imitation }
+import ./mail as mails
 import ./message as messages
 
 fn warnings_for(markup: Str, list: Str = "sikapay.com.gh\nsikapay.com") -> List<Warning> {
@@ -460,4 +461,72 @@ test "Outlook's addresses and codes come after the visible ones, and a code isn'
 
 test "a comment or a title isn't checked, since no message shows it" {
   expect reasons_for(each("<!--_-->", "<title>_</title>").replace("_", "evil.com *170*1#")) == []
+}
+
+fn mail_reasons(headers: Str) -> List<Reason> {
+  ours = Domains.parse("sikapay.com")
+  whole = mails.unpack("{headers}\n\n")[0]
+  find_in_mail(whole, messages.read_subjects(whole.subjects(), ours), ours)
+    .flat_map(warning => copy warning.reasons)
+}
+
+test "a company mailbox has no warning, whatever its name says" {
+  name = each("", "SikaPay", `"win@evil.top"`, "(win@evil.top)", "=?utf-8?Q?win=40evil.top?=")
+  expect mail_reasons("From: {name} <a@mail.SikaPay.com>\nReply-To: b@sikapay.com, c@sikapay.com")
+    == []
+}
+
+test "every outside mailbox has one, with those in From first" {
+  expect mail_reasons("Reply-To: a@a.net, b@sikapay.com\nFrom: c@c.net\nReply-To: c@c.net")
+    == [outside("c.net"), outside("a.net"), outside("c.net")]
+}
+
+test "a display name can use the company's name as a label can" {
+  name =
+    each("Sika Pay", "S1kaPay", "=?utf-8?Q?S=D1=96kapay?=", "Si\u{200b}kaPay", "\u{202e}yaPakiS")
+  expect mail_reasons("From: {name} <a@evil.top>") == [outside("evil.top"), :mailbox_names_company]
+  expect mail_reasons("From: Kofi <sikapay@evil.top>") == [outside("evil.top")]
+}
+
+test "a mailbox's host gets the lookalike reasons that a link's would" {
+  name = each("sіkapay.com", "sikapay.com.evil.top", "sikapey.com", "notsikapay.com")
+  reasons = mail_reasons("From: a@{name}")
+  expect reasons.size > 1
+    and reasons == warnings_for("<a href=//{name}>Go", "sikapay.com")[0].reasons
+}
+
+test "a sender that can't be told gets one warning" {
+  headers = each(
+    "To: a@sikapay.com",
+    "From:",
+    "From: SikaPay",
+    "From: a@sikapay.com, b@sikapay.com",
+    "From: a@sikapay.com\nFrom: a@sikapay.com",
+    "From: a@sikapay.com\nFrom:",
+    "From: a@sikapay.com\nReply-To: desk",
+    "From: win@evil.top <a@sikapay.com>",
+    "From: <>\nReply-To: <",
+  )
+  expect mail_reasons(headers) == [:unclear_sender]
+}
+
+test "a mail's own warnings are in order" {
+  headers = """
+    Date: =?x?Q?a?=
+    Content-Type: image/png
+    Authentication-Results: mx; dmarc=fail
+    Subject: *1*1# or c.net
+    Reply-To: b@b.net, ?
+    From: a@a.net
+    """
+  expect mail_reasons(headers) == [
+    outside("a.net"),
+    outside("b.net"),
+    outside("c.net"),
+    :code_in_text("*1*1#"),
+    :unclear_sender,
+    :failed_dmarc,
+    :unopened_file(mails.File { name: none, media_type: "image/png" }),
+    :damaged_mail,
+  ]
 }
