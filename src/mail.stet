@@ -1,5 +1,6 @@
 // Takes a mail file apart into its headers, its text and its other files.
 import extra/mime { Headers }
+import ./boundaries { Boundaries, Stretch }
 import ./encoding
 import ./mail_text
 import ./mailboxes { Mailbox }
@@ -50,11 +51,71 @@ pub fn has_headers(file: [u8]) -> Bool {
 
 pub fn unpack(file: [u8]) -> List<Mail> {
   bytes = encoding.without_byte_order_mark(file)
-  headers = Headers.parse(bytes)
-  var mail = Mail.of(headers)
-  mail.note_flaws(headers, is_top: true)
-  mail.add_part(headers, bytes[headers.raw.size..])
-  [mail]
+  var mails = List<Mail>()
+  add_contents(edit mails, bytes, :mail)
+  mails
+}
+
+// What a stretch of a file holds. Either kind has headers and then a body.
+type Entity = mail | part(mail: Size)
+
+// The stretches that are still to be read are on a stack, so that they can nest to any depth.
+fn add_contents(edit mails: List<Mail>, file: [u8], whole: Entity) {
+  lines = Boundaries.of(file)
+  var pending: List<(Entity, Stretch)> = [(whole, Stretch { start: 0, end: file.size })]
+  while pending.pop() is some((entity, stretch)) {
+    headers = Headers.parse(file[stretch.start..stretch.end])
+    body = Stretch { start: stretch.start + headers.raw.size, end: stretch.end }
+    written = file[body.start..body.end]
+    id = match entity {
+      :part(owner) => owner
+      :mail => {
+        mails.push(Mail.of(headers))
+        mails.size - 1
+      }
+    }
+
+    if has_flaws(headers, written, is_mail: entity is :mail) { mails[id].is_damaged = true }
+    if not headers.content_type().starts_with("multipart/") {
+      mails[id].add_part(headers, written)
+      continue
+    }
+
+    parts = mails[id].split(headers, body, file, lines)
+    for part in reverse parts { pending.push((:part(id), part)) }
+    if parts.is_empty() { add_unsplit(edit mails, id, headers, written) }
+  }
+}
+
+fn Mail.split(
+  edit self,
+  headers: Headers,
+  body: Stretch,
+  file: [u8],
+  lines: Boundaries,
+) -> List<Stretch> {
+  parameter = @parameter(headers, "content-type", "boundary")
+  boundary = parameter.trim_end()
+  split = if boundary.is_empty() { boundaries.Split {} } else { lines.split(body, boundary) }
+
+  declared = headers.get("content-type") else []
+  has_stray = split.outside.any(
+    text => boundaries.has_stray_boundary(file[text.start..text.end], boundary, declared)
+  )
+  is_encoded = headers.transfer_encoding() is not :identity
+  if split.parts.is_empty() or not split.is_closed or has_stray or is_encoded { @is_damaged = true }
+  take split.parts
+}
+
+// Reads what it can of a multipart that has no parts as it's written.
+fn add_unsplit(edit mails: List<Mail>, id: Size, headers: Headers, body: [u8]) {
+  if headers.transfer_encoding() is :base64 | :quoted_printable {
+    decoded = mail_text.unpack(body, headers.transfer_encoding()).bytes
+    part = concat(["Content-Type: ", headers.get("content-type") else [], "\n\n", decoded])
+    add_contents(edit mails, part, :part(id))
+  } else if not body.trim().is_empty() {
+    mails[id].add_text(:plain, headers, body)
+  }
 }
 
 fn Mail.of(headers: Headers) -> Mail {
@@ -93,25 +154,25 @@ fn values_of(headers: Headers, name: Str) -> List<Text> {
     .map(field => encoding.decode_utf8(field.unfolded_value()))
 }
 
-// Notes the flaws that make apps read a mail's or a part's headers in different ways.
-fn Mail.note_flaws(edit self, headers: Headers, is_top: Bool) {
+// Whether apps could read a mail's or a part's headers in different ways.
+fn has_flaws(headers: Headers, body: [u8], is_mail: Bool) -> Bool {
   for at, line in headers.raw.split('\n').list() {
-    is_mbox_line = is_top and at == 0 and line.starts_with(mbox_line)
+    is_mbox_line = is_mail and at == 0 and line.starts_with(mbox_line)
     has_inner_break = line.find_or_end('\r') < line.size - 1
-    if has_inner_break or not (is_header_line(line) or is_mbox_line) { @is_damaged = true }
+    if has_inner_break or not (is_header_line(line) or is_mbox_line) { return true }
   }
+
+  // With no blank line after the headers, the body may have been meant as more of them.
+  if not body.is_empty() and not ends_in_blank_line(headers.raw) { return true }
 
   for name in ["content-type", "content-transfer-encoding"] {
     values = values_of(headers, name).map(value => value.lower_ascii())
-    if values.any(value => value != values[0]) { @is_damaged = true }
+    if values.any(value => value != values[0]) { return true }
   }
 
   // The library takes a type that it can't read for plain text.
   declared = (headers.get("content-type") else []).lower_ascii()
-  if headers.content_type() == "text/plain"
-      and not (declared.is_empty() or declared.contains("plain")) {
-    @is_damaged = true
-  }
+  headers.content_type() == "text/plain" and not (declared.is_empty() or declared.contains("plain"))
 }
 
 fn is_header_line(line: [u8]) -> Bool {
@@ -120,10 +181,11 @@ fn is_header_line(line: [u8]) -> Bool {
   value is not none and name.trim().all(byte => byte is '!'..='~')
 }
 
-fn Mail.add_part(edit self, headers: Headers, body: [u8]) {
-  // With no blank line after the headers, the body may have been meant as more of them.
-  if not body.is_empty() and not ends_in_blank_line(headers.raw) { @is_damaged = true }
+fn ends_in_blank_line(lines: [u8]) -> Bool {
+  lines == "\n" or lines == "\r\n" or lines.ends_with("\n\n") or lines.ends_with("\n\r\n")
+}
 
+fn Mail.add_part(edit self, headers: Headers, body: [u8]) {
   match headers.content_type() {
     "text/html" => @add_text(:html, headers, body)
     "text/plain" => @add_text(:plain, headers, body)
@@ -134,12 +196,10 @@ fn Mail.add_part(edit self, headers: Headers, body: [u8]) {
   }
 }
 
-fn ends_in_blank_line(lines: [u8]) -> Bool {
-  lines == "\n" or lines == "\r\n" or lines.ends_with("\n\n") or lines.ends_with("\n\r\n")
-}
-
 fn Mail.add_text(edit self, kind: Kind, headers: Headers, body: [u8]) {
-  unpacked = mail_text.unpack(body, headers.transfer_encoding())
+  // The last line break belongs to the boundary after it.
+  own = body.strip_suffix("\r\n") else body.strip_suffix("\n") else body
+  unpacked = mail_text.unpack(own, headers.transfer_encoding())
   decoded = mail_text.decode(unpacked.bytes, @parameter(headers, "content-type", "charset"))
   if unpacked.is_damaged or decoded.is_damaged { @is_damaged = true }
   file_name = @file_name(headers)

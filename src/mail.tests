@@ -1,3 +1,5 @@
+import codec
+
 fn only_mail(file: [u8]) -> Mail {
   [mail] = unpack(file) else panic("expected one mail")
   mail
@@ -80,4 +82,49 @@ test "a failed DMARC check counts in any result, and a pass doesn't undo it" {
   passed = "Authentication-Results: mx; dmarc=pass; spf=fail\n"
   expect only_mail("{passed}authentication-results: mx; {failure}\n{passed}\n").has_failed_dmarc
   expect not only_mail("{passed}Subject: {failure}\n\n{failure}").has_failed_dmarc
+}
+
+const mixed = "Content-Type: multipart/mixed; boundary=b\n\n"
+
+test "only a whole line is a boundary, and text outside the parts is left out" {
+  file = "{mixed}before\n--b \t\n\n--bc\n --b\na--b\n--b--c\n--b\n\nd\n--b--\nafter\n-- \nAma"
+  mail = only_mail(file.replace("\n", each("\n", "\r\n")))
+  expect mail.parts.map(part => part.text.replace("\r", "")) == ["--bc\n --b\na--b\n--b--c", "d"]
+  expect not mail.is_damaged
+}
+
+test "a part with no type is plain text, even in a digest" {
+  mail = only_mail("Content-Type: multipart/digest; boundary=b\n\n--b\n\nTo: a\n--b--")
+  expect mail.parts == [Part { kind: :plain, file_name: none, text: "To: a" }]
+}
+
+test "a part's own From or DMARC result isn't the mail's" {
+  mail = only_mail("{mixed}--b\nFrom: a@b.com\nAuthentication-Results: dmarc=fail\n\n--b--")
+  expect mail.headers == [] and mail.senders == [] and not mail.has_failed_dmarc
+}
+
+test "a broken multipart is damage, and all its parts are still read" {
+  parts = "--b\n\none\n--b\n\ntwo\n"
+  mail = only_mail(
+    each(
+      "{mixed}{parts}",
+      "{mixed}--b\n\none\n--b--\n--b\n\ntwo\n--b--\n",
+      "{mixed}--b\none\n--b\n\ntwo\n--b--\n",
+      "{mixed}--b\n{mixed}{parts}--b--\n--b--\n",
+      "{mixed}--b\n{mixed.replace("=b", "=c")}--c\n\none\n--b\n\ntwo\n--b--\n",
+      "{mixed}--b junk\n\nunseen\n{parts}--b--\n",
+      "{mixed}a\r--b\r\runseen\n{parts}--b--\n",
+      "{mixed.replace("=b", "=b; boundary=c")}--c\n\nunseen\n--c--\n{parts}--b--\n",
+      "Content-Transfer-Encoding: base64\n{mixed}{parts}--b--\n",
+      "Content-Transfer-Encoding: base64\n{mixed}{codec.base64("{parts}--b--")}",
+    )
+  )
+  expect mail.is_damaged and texts(mail) == ["one", "two"]
+}
+
+test "a multipart with no parts is damage, and is read as plain text" {
+  mail = only_mail(
+    "Content-Type: multipart/mixed{each("", "; boundary=b", `; boundary=""`)}\n\n--\n--c\none"
+  )
+  expect mail.is_damaged and texts(mail) == ["--\n--c\none"]
 }

@@ -770,3 +770,141 @@ test "two senders are unclear, and a subject can't forge a line" with scenarios 
 
     """)
 }
+
+test "every text part is checked, and every other file is warned of" with scenarios {
+  file = """
+    Authentication-Results: mx.example.net; spf=none;
+     DMARC=FAIL header.from=sikapay.com
+    From: SikaPay <help@sikapay.com>
+    Subject: Your refund
+    Content-Type: multipart/mixed; boundary="out"
+
+    This is a message in MIME format.
+    --out
+    Content-Type: multipart/alternative; boundary="in"
+
+    --in
+    Content-Type: text/plain
+
+    Claim at www.evil.com
+    --in
+    Content-Type: text/html
+
+    <a href="https://sikapay.com/">Claim</a>
+    --in--
+    --out
+    Content-Type: application/pdf
+    Content-Disposition: attachment; filename="refund.pdf"
+    Content-Transfer-Encoding: base64
+
+    JVBERi0xLjQK
+    --out
+    Content-Type: text/html
+    Content-Disposition: attachment; filename="claim.html"
+
+    <a href="https://evil.top/pin">Go on</a>
+    --out
+    Content-Type: image/png
+    Content-Transfer-Encoding: base64
+
+    iVBORw0KGgo=
+    --out--
+
+    """
+  expect_mail(file, 1, """
+    SUSPICIOUS: 5 warnings.
+
+    MAIL 1
+      | From: SikaPay <help[@]sikapay[.]com>
+      | Subject: Your refund
+
+    WARNINGS
+      [1] Forged: a mail server says that the sender failed its DMARC check.
+
+      [2] Not checked: the file "refund[.]pdf" (application/pdf) was not opened.
+
+      [3] Not checked: a file with no name (image/png) was not opened.
+
+    MAIL 1, PART 1 (plain text)
+
+    MESSAGE (links are in «marks», followed by their warning's number)
+      | Claim at «www[.]evil[.]com»[4]
+
+    WARNINGS
+      [4] Address in the text
+          Label:     www[.]evil[.]com
+          True host: www[.]evil[.]com
+          Address:   http[:]//www[.]evil[.]com/
+          - Outside: www[.]evil[.]com is not one of the company's domains.
+
+    MAIL 1, PART 2 (HTML)
+
+    MESSAGE (links are in «marks», followed by their warning's number)
+      | «Claim»[ok]
+
+    LINKS WITH NO WARNING
+      [ok] Link, on line 1 of the markup
+           Label:     Claim
+           True host: sikapay[.]com
+           Address:   https[:]//sikapay[.]com/
+
+    MAIL 1, PART 3 (HTML)
+      | File: claim[.]html
+
+    MESSAGE (links are in «marks», followed by their warning's number)
+      | «Go on»[5]
+
+    WARNINGS
+      [5] Link, on line 1 of the markup
+          Label:     Go on
+          True host: evil[.]top
+          Address:   https[:]//evil[.]top/pin
+          - Outside: evil[.]top is not one of the company's domains.
+
+    """)
+}
+
+test "each part is read alone, even in a mail that's cut short" with scenarios {
+  file = """
+    From: help@sikapay.com
+    Content-Type: multipart/mixed; boundary=b
+
+    --b
+    Content-Type: text/html
+
+    <style>a \{ display: none }</style><p>Hello</p><!--
+    --b
+    Content-Type: text/html
+
+    <a href="https://evil.top/">Claim</a>
+
+    """
+  expect_mail(file, 1, """
+    SUSPICIOUS: 2 warnings.
+
+    MAIL 1
+      | From: help[@]sikapay[.]com
+
+    WARNINGS
+      [1] Unclear: some of this mail is damaged or in an unknown encoding, so the
+          customer may have seen something else.
+
+    MAIL 1, PART 1 (HTML)
+
+    MESSAGE (links are in «marks», followed by their warning's number)
+      | Hello
+
+    MAIL 1, PART 2 (HTML)
+
+    MESSAGE (links are in «marks», followed by their warning's number)
+      | «Claim»[2]
+
+    WARNINGS
+      [2] Link, on line 1 of the markup
+          Label:     Claim
+          True host: evil[.]top
+          Address:   https[:]//evil[.]top/
+          - Outside: evil[.]top is not one of the company's domains.
+
+    """)
+}
