@@ -1,4 +1,4 @@
-// Takes a mail file apart into its headers, its text and its other files.
+// Takes a mail file apart into its headers, its text, its other files and its attached mails.
 import extra/mime { Headers }
 import ./boundaries { Boundaries, Stretch }
 import ./encoding
@@ -26,6 +26,7 @@ pub data Part { kind: Kind, file_name: Text?, text: Text }
 pub data File { name: Text?, media_type: Text }
 
 pub data Mail {
+  parent: Size? = none,  // the position of the mail that it's attached to
   headers: List<Header> = [],
   senders: List<Sender> = [],
   has_unclear_sender: Bool = false,
@@ -49,15 +50,17 @@ pub fn has_headers(file: [u8]) -> Bool {
   not Headers.parse(bytes[..end]).fields().is_empty()
 }
 
+// Returns the mail and all that are attached to it, in file order. So each comes before its own
+// attachments, and those come before the next mail that's attached beside it.
 pub fn unpack(file: [u8]) -> List<Mail> {
   bytes = encoding.without_byte_order_mark(file)
   var mails = List<Mail>()
-  add_contents(edit mails, bytes, :mail)
+  add_contents(edit mails, bytes, :mail(none))
   mails
 }
 
 // What a stretch of a file holds. Either kind has headers and then a body.
-type Entity = mail | part(mail: Size)
+type Entity = mail(parent: Size?) | part(mail: Size)
 
 // The stretches that are still to be read are on a stack, so that they can nest to any depth.
 fn add_contents(edit mails: List<Mail>, file: [u8], whole: Entity) {
@@ -69,22 +72,35 @@ fn add_contents(edit mails: List<Mail>, file: [u8], whole: Entity) {
     written = file[body.start..body.end]
     id = match entity {
       :part(owner) => owner
-      :mail => {
-        mails.push(Mail.of(headers))
+      :mail(parent) => {
+        mails.push(Mail.of(headers, parent))
         mails.size - 1
       }
     }
 
-    if has_flaws(headers, written, is_mail: entity is :mail) { mails[id].is_damaged = true }
-    if not headers.content_type().starts_with("multipart/") {
-      mails[id].add_part(headers, written)
-      continue
+    if has_flaws(headers, written, is_mail: entity is :mail(_)) { mails[id].is_damaged = true }
+    match headers.content_type() {
+      "text/html" => mails[id].add_text(:html, headers, written)
+      "text/plain" => mails[id].add_text(:plain, headers, written)
+      "message/rfc822" | "message/global" => if headers.transfer_encoding() is :identity {
+        pending.push((:mail(id), body))
+      } else {
+        add_encoded_mail(edit mails, id, headers, written)
+      }
+      media_type if media_type.starts_with("multipart/") => {
+        parts = mails[id].split(headers, body, file, lines)
+        for part in reverse parts { pending.push((:part(id), part)) }
+        if parts.is_empty() { add_unsplit(edit mails, id, headers, written) }
+      }
+      else => mails[id].add_file(headers)
     }
-
-    parts = mails[id].split(headers, body, file, lines)
-    for part in reverse parts { pending.push((:part(id), part)) }
-    if parts.is_empty() { add_unsplit(edit mails, id, headers, written) }
   }
+}
+
+fn add_encoded_mail(edit mails: List<Mail>, parent: Size, headers: Headers, body: [u8]) {
+  unpacked = mail_text.unpack(body, headers.transfer_encoding())
+  if unpacked.is_damaged { mails[parent].is_damaged = true }
+  add_contents(edit mails, encoding.without_byte_order_mark(unpacked.bytes), :mail(parent))
 }
 
 fn Mail.split(
@@ -118,9 +134,10 @@ fn add_unsplit(edit mails: List<Mail>, id: Size, headers: Headers, body: [u8]) {
   }
 }
 
-fn Mail.of(headers: Headers) -> Mail {
+fn Mail.of(headers: Headers, parent: Size?) -> Mail {
   results = values_of(headers, "authentication-results")
   var mail = Mail {
+    parent,
     has_failed_dmarc: results.any(
       result => result.lower_ascii().words().list().join("").contains("dmarc=fail")
     ),
@@ -185,15 +202,9 @@ fn ends_in_blank_line(lines: [u8]) -> Bool {
   lines == "\n" or lines == "\r\n" or lines.ends_with("\n\n") or lines.ends_with("\n\r\n")
 }
 
-fn Mail.add_part(edit self, headers: Headers, body: [u8]) {
-  match headers.content_type() {
-    "text/html" => @add_text(:html, headers, body)
-    "text/plain" => @add_text(:plain, headers, body)
-    else => {
-      name = @file_name(headers)
-      @files.push(File { name, media_type: headers.content_type() })
-    }
-  }
+fn Mail.add_file(edit self, headers: Headers) {
+  name = @file_name(headers)
+  @files.push(File { name, media_type: headers.content_type() })
 }
 
 fn Mail.add_text(edit self, kind: Kind, headers: Headers, body: [u8]) {

@@ -128,3 +128,32 @@ test "a multipart with no parts is damage, and is read as plain text" {
   )
   expect mail.is_damaged and texts(mail) == ["--\n--c\none"]
 }
+
+const attached = "Content-Type: message/rfc822\n\n"
+
+test "an attached mail has its own damage, but its encoding is that of the mail it's in" {
+  expect unpack("{attached}To: a\nstray").map(mail => mail.is_damaged) == [false, true]
+
+  mails = unpack("Content-Transfer-Encoding: base64\n{attached}!{codec.base64("To: a\n\nHi")}")
+  expect mails.map(mail => mail.is_damaged) == [true, false] and texts(mails[1]) == ["Hi"]
+}
+
+test "an attached mail with no headers is still read" {
+  mails = unpack("{attached}{each("", "\n")}Go to evil.com")
+  expect mails[1].has_unclear_sender and texts(mails[1]) == ["Go to evil.com"]
+}
+
+test "mails and multiparts can nest to any depth" {
+  depth = 3000
+  var file = ""
+  for level in 0..depth {
+    file.add("{mixed.replace("=b", "=b{level}")}--b{level}\n{attached}")
+  }
+
+  file.add("To: a\n\nHi")
+  for level in reverse 0..depth { file.add("\n--b{level}--") }
+
+  mails = unpack(file)
+  expect mails.size == depth + 1 and not mails.any(mail => mail.is_damaged)
+  expect mails[depth].parent == depth - 1 and texts(mails[depth]) == ["Hi"]
+}

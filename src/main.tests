@@ -908,3 +908,65 @@ test "each part is read alone, even in a mail that's cut short" with scenarios {
 
     """)
 }
+
+test "an attached mail comes after the parts of the mail that it's in" with scenarios {
+  file = """
+    From: Kofi <kofi@gmail.com>
+    Subject: Fwd: Prize
+    Content-Type: multipart/mixed; boundary=b
+
+    --b
+    Content-Type: message/rfc822
+
+    From: "help@sikapay.com" <win@evil.top>
+    Subject: Prize
+    Content-Type: text/html
+
+    <p>Dial *170*1*1# to win</p>
+    --b
+    Content-Type: text/plain
+
+    Is this true?
+    --b--
+
+    """
+  expect_mail(file, 1, """
+    SUSPICIOUS: 3 warnings.
+
+    MAIL 1
+      | From: Kofi <kofi[@]gmail[.]com>
+      | Subject: Fwd: Prize
+
+    WARNINGS
+      [1] Sender
+          Name:      Kofi
+          Address:   kofi[@]gmail[.]com
+          - Outside: gmail[.]com is not one of the company's domains.
+
+    MAIL 1, PART 1 (plain text)
+
+    MESSAGE (links are in «marks», followed by their warning's number)
+      | Is this true?
+
+    MAIL 2 (attached to mail 1)
+      | From: "help[@]sikapay[.]com" <win[@]evil[.]top>
+      | Subject: Prize
+
+    WARNINGS
+      [2] Sender
+          Name:      help[@]sikapay[.]com
+          Address:   win[@]evil[.]top
+          - Outside: evil[.]top is not one of the company's domains.
+          - Disguised: it uses the company's name for an outside mailbox.
+
+    MAIL 2, PART 1 (HTML)
+
+    MESSAGE (links are in «marks», followed by their warning's number)
+      | Dial *170*1*1# to win
+
+    WARNINGS
+      [3] Phone: the text has the USSD code *170*1*1#, which can move money out of a
+          wallet.
+
+    """)
+}

@@ -73,8 +73,11 @@ fn topic_blocks(topic: Topic) -> List<Block> {
 
   match topic {
     :bare_message => []
-    :mail(number, headers) => [heading("MAIL {number}")]
-      + headers.map(header => header_line(header.name.title, as_shown(header)))
+    :mail(number, attached_to, headers) => {
+      origin = if attached_to is some(parent) { " (attached to mail {parent})" } else { "" }
+      [heading("MAIL {number}{origin}")]
+        + headers.map(header => header_line(header.name.title, as_shown(header)))
+    }
     :part(mail, number, kind, file_name) => {
       title = heading("MAIL {mail}, PART {number} ({kind.title})")
       if file_name is some(name) { [title, header_line("File", name)] } else { [title] }

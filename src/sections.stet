@@ -10,7 +10,7 @@ pub type Format = bare(Kind) | mail
 // What a section is about. Mails and their parts are numbered from 1.
 pub type Topic =
   | bare_message
-  | mail(number: Int, headers: List<Header>)
+  | mail(number: Int, attached_to: Int?, headers: List<Header>)
   | part(mail: Int, number: Int, kind: Kind, file_name: Text?)
 
 pub data Section { topic: Topic, message: Message, warnings: List<Warning> }
@@ -45,5 +45,9 @@ fn of_mails(mails: [Mail], domains: Domains) -> List<Section> {
 fn of_headers(number: Int, whole: Mail, domains: Domains) -> Section {
   subjects = message.read_subjects(whole.subjects(), domains)
   found = warnings.find_in_mail(whole, subjects, domains)
-  Section { topic: :mail(number, whole.headers), message: subjects, warnings: found }
+  Section {
+    topic: :mail(number, whole.parent.map(at => at + 1), whole.headers),
+    message: subjects,
+    warnings: found,
+  }
 }
