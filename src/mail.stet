@@ -179,8 +179,9 @@ fn has_flaws(headers: Headers, body: [u8], is_mail: Bool) -> Bool {
     if has_inner_break or not (is_header_line(line) or is_mbox_line) { return true }
   }
 
-  // With no blank line after the headers, the body may have been meant as more of them.
-  if not body.is_empty() and not ends_in_blank_line(headers.raw) { return true }
+  // With no blank line, it's unclear where the text begins. A mail may end with its headers.
+  is_over = if is_mail { body.is_empty() } else { body.is_empty() and headers.raw.is_empty() }
+  if not is_over and not ends_in_blank_line(headers.raw) { return true }
 
   for name in ["content-type", "content-transfer-encoding"] {
     values = values_of(headers, name).map(value => value.lower_ascii())
@@ -192,10 +193,12 @@ fn has_flaws(headers: Headers, body: [u8], is_mail: Bool) -> Bool {
   headers.content_type() == "text/plain" and not (declared.is_empty() or declared.contains("plain"))
 }
 
+// An address such as https://evil.com only looks like one.
 fn is_header_line(line: [u8]) -> Bool {
   if line.is_empty() or line[0].is_space() { return true }
   (name, value) = line.cut(':')
-  value is not none and name.trim().all(byte => byte is '!'..='~')
+  rest = value else return false
+  name.trim().all(byte => byte is '!'..='~') and not rest.starts_with("//")
 }
 
 fn ends_in_blank_line(lines: [u8]) -> Bool {

@@ -157,3 +157,8 @@ test "mails and multiparts can nest to any depth" {
   expect mails.size == depth + 1 and not mails.any(mail => mail.is_damaged)
   expect mails[depth].parent == depth - 1 and texts(mails[depth]) == ["Hi"]
 }
+
+test "text that's taken for a part's headers isn't passed over in silence" {
+  text = each("Note: dial *170*1#", "https://evil.top/\n\nHi", "From SikaPay: hi\n\nHi")
+  expect only_mail("{mixed}--b\n{text}\n--b--").is_damaged
+}
