@@ -120,6 +120,7 @@ Mails:
   the message, with line breaks as spaces. No other header is, nor any text outside a part.
 - A subject is printed as it's drawn. The other headers, names and file names have any invisible
   characters spelled out. In all of them, and before a mailbox's at sign, square brackets are round.
+- A long header's later lines are indented if one would begin with a word such as `From:`.
 - A part goes by its declared type, or is plain text if it has none, even in a digest. Only
   message/rfc822 and message/global are attached mails. Every HTML or plain text part is read alone,
   in file order, with alternatives and attachments. Line numbers count within the decoded part.

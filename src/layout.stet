@@ -9,6 +9,7 @@ import ./ink { each_piece_is_a_run, has_run, ink, splitting_keeps_ink }
 
 const width = 80
 const bar: List<Char> = [' ', ' ', '|', ' ']
+const indented_bar: List<Char> = [' ', ' ', '|', ' ', ' ', ' ']
 
 // The note follows the text, outside any marks.
 pub data Piece { text: Text, is_marked: Bool = false, note: Text = "" }
@@ -21,6 +22,7 @@ pub type Block =
   | entry(List<Field>)
   | quote(List<Piece>)  // the email's own lines, each behind a bar
   | captioned_quote(caption: Field, Text)
+  | header(Text)  // one line of the email's, quoted, that begins with a name such as From:
 
 // Whether all that the block says is in the report, in order and with nothing in between.
 pub spec fn shows(report: Inert, block: Block) -> Bool {
@@ -32,6 +34,7 @@ pub spec fn block_ink(block: Block) -> [Char] {
     :heading(pieces) | :quote(pieces) => pieces.flat_map(piece => piece_ink(piece))
     :entry(fields) => fields.flat_map(field => field_ink(field))
     :captioned_quote(caption, text) => field_ink(caption) + quoted_ink(text)
+    :header(text) => quoted_ink(text)
   }
 }
 
@@ -64,7 +67,7 @@ pub spec fn marks_in(text: [Char]) -> Int { text.count(c => is_mark(c)) }
 pub spec fn marked_pieces(block: Block) -> Int {
   match block {
     :heading(pieces) | :quote(pieces) => pieces.count(piece => piece.is_marked)
-    :entry(_) | :captioned_quote(_, _) => 0
+    :entry(_) | :captioned_quote(_, _) | :header(_) => 0
   }
 }
 
@@ -109,7 +112,18 @@ fn Sheet.add_block(edit self, block: Block) {
       @add_field(caption)
       @quote(quoted(text))
     }
+    :header(text) => {
+      chars = quoted(text)
+      @write(bar, if wraps_at_a_name(chars) { indented_bar } else { bar }, chars)
+    }
   }
+}
+
+// Whether a later line would begin with a word such as From:, and so pass for another header.
+fn wraps_at_a_name(header: [Char]) -> Bool {
+  wrap(defang.inert(header), width - bar.size)[1..].any(line => {
+    line[..line.find(' ') else line.size].last() is some(':' | '：' | '꞉' | '∶' | '։' | '׃')
+  })
 }
 
 fn with_marks(pieces: [Piece]) -> List<Char> {

@@ -970,3 +970,66 @@ test "an attached mail comes after the parts of the mail that it's in" with scen
 
     """)
 }
+
+test "a long header wraps as the message does, but never so as to begin another" {
+  expect report_on_mail("Subject: {"abcd ".repeat(14)}\n\n").contains(" abcd\n  | abcd\n")
+
+  padding = each("x", "x ").repeat(each(30..80))
+  lines =
+    report_on_mail("Date: {padding}From: help@sikapay.com.gh\n\n").lines().map(line => copy line)
+  expect not lines.any(line => line.starts_with("  | From:") or line.size > 80)
+}
+
+const header_scraps: List<Str> = [
+  "\n",
+  "\r\n",
+  "\u{2028}",
+  " ",
+  "WARNINGS",
+  "MAIL 2",
+  "  [9] ",
+  "[ok]",
+  "［ok］",
+  "«a»",
+  "From: ",
+  "https://",
+  "evil.com",
+  "@",
+  "\u{1b}[2J",
+  "\u{202e}",
+  "\"",
+  "x".repeat(70),
+]
+
+test "no header or file name can be clicked, or can forge a line or a mark" (picks: List<u8>) {
+  text = picks.map(pick => header_scraps[Int(pick) % header_scraps.size]).join("")
+  word = "=?utf-8?B?{codec.base64(text)}?="
+  header = each(
+    "From: {word} <a@b.net>",
+    "Reply-To: \"{text.replace("\n", "").replace("\"", "")}\"@b.net",
+    "Date: {word}",
+    "Subject: {word}",
+    "Content-Type: text/plain; name*=utf-8''{text.percent_encode()}",
+    "Content-Type: image/png; name=\"{word}\"",
+    "Content-Type: a/{text.replace("\n", "")}",
+  )
+  report = report_on_mail("{header}\n\n")
+  expect not ["://", "evil.com", "@e", "\u{1b}", "\u{202e}", "«a"].any(
+    live => report.contains(live)
+  )
+
+  lines = report.lines()
+  headings = lines.filter(line => not line.is_empty() and not line.starts_with("  "))
+  expect Set.of(headings).size == headings.size and not headings.has("MAIL 2")
+  expect lines.count(line => line.starts_with("  | From:"))
+    == (if header.starts_with("From") { 1 } else { 0 })
+
+  // An address in a subject keeps its square brackets in its entry, as one in a message does.
+  own_words = if header.starts_with("Subject") {
+    report.cut_text("\nWARNINGS").0
+  } else {
+    report[..]
+  }
+
+  expect not own_words.contains("[ok]") and not own_words.contains("［")
+}

@@ -91,7 +91,7 @@ fn as_shown(header: Header) -> Text {
   if header.name is :subject { invisible.drawn(header.text).text } else { copy header.text }
 }
 
-fn header_line(name: Str, value: Str) -> Block { :quote([Piece { text: "{name}: {value}" }]) }
+fn header_line(name: Str, value: Str) -> Block { :header("{name}: {value}") }
 
 fn locate_links(warnings: [Warning]) -> Positions {
   claim are_positions_of(result, warnings)

@@ -36,6 +36,6 @@ proof fn blocks_have_their_marks(blocks: [Block]) {
   match last {
     :heading(pieces) | :quote(pieces) => pieces_have_their_marks(pieces)
     :entry(fields) => fields_have_no_marks(fields)
-    :captioned_quote(_, _) => {}
+    :captioned_quote(_, _) | :header(_) => {}
   }
 }
