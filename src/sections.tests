@@ -1,0 +1,182 @@
+// These tests build whole mails, and compare their reports with those of their parts read bare.
+import codec
+import smtp
+import ./report
+
+fn report_on(file: [u8], format: Format) -> Text {
+  report.write(of_file(file, format, Domains.parse("sikapay.com"))).text()
+}
+
+// Several of these would change the others, if they were read together.
+table Sample | kind: Kind | text: Str {
+  link       | :html      | "<p>Café\n<a href=\"//evil.top/?a=1\">sikapay.com</a> <a href=//sikapay.com>b</a>"
+  relative   | :html      | "<a href=login>Go</a>"
+  base       | :html      | "<base href=//sikapay.com><a href=help>Help</a>"
+  styled     | :html      | "<style>a \{ display: none }</style>Hi<div hidden>there<!--"
+  outlook    | :html      | "<!--[if mso]>Dial *170*1#<![endif]--><a href=//evil.top>"
+  words      | :plain     | "<b>Dial</b> *170*1#\n--\nor see SíkaPay at www.evil.com"
+  empty      | :plain     | ""
+}
+
+table Transfer | header: Str {
+  plain        | ""
+  base64       | "Content-Transfer-Encoding: BASE64\n"
+  quoted       | "Content-Transfer-Encoding: quoted-printable\n"
+}
+
+fn Transfer.encode(self, bytes: [u8]) -> List<u8> {
+  match self {
+    :plain => copy bytes
+    :base64 => codec.base64_wrapped(bytes).into_bytes()
+    :quoted => smtp.quoted_printable(bytes).into_bytes()
+  }
+}
+
+type Body =
+  | text(Sample, Transfer, is_latin: Bool)
+  | picture
+  | multipart(first: Body, rest: List<Body>)
+  | attached(Body, Transfer)
+
+// Returns the body with its Content- headers. An attached mail's subject is its depth.
+fn Body.written(self, depth: Int) -> List<u8> {
+  match self {
+    :text(sample, transfer, is_latin) => concat([
+      "Content-Type: text/{sample.kind.name}; charset={if is_latin { "iso-8859-1" } else { "utf-8" }}\n",
+      "{transfer.header}\n",
+      transfer.encode(
+        if is_latin { sample.text.char_list().map(c => u8(Int(c))) } else { copy sample.text.bytes }
+      ),
+    ])
+    :picture => concat(["Content-Type: image/png; name=d{depth}\n\nevil.com"])
+    :multipart(first, rest) => concat([
+      "Content-Type: multipart/alternative; boundary={"b".repeat(depth + 1)}\n\nevil.com",
+      ([first] + rest).flat_map(part => concat([
+        "\n--{"b".repeat(depth + 1)}\n",
+        part.written(depth + 1),
+      ])),
+      "\n--{"b".repeat(depth + 1)}--\nevil.com",
+    ])
+    :attached(body, transfer) => concat([
+      "Content-Type: message/rfc822\n{transfer.header}\n",
+      transfer.encode(body.as_mail(depth + 1)),
+    ])
+  }
+}
+
+fn Body.as_mail(self, depth: Int) -> List<u8> {
+  concat(["Subject: d{depth}\nTo: a@evil.com\nFrom: a@d{depth}.net\n", @written(depth)])
+}
+
+// Returns what isn't a multipart, with its depth.
+fn Body.leaves(self, depth: Int) -> List<(Body, Int)> {
+  :multipart(first, rest) = self else return [(self, depth)]
+  ([first] + rest).flat_map(part => part.leaves(depth + 1))
+}
+
+// What the report should say after its verdict, worked out without reading the mail.
+data Model { words: Text = "", mails: Int = 0, warnings: Int = 0 }
+
+fn Model.add_mail(edit self, body: Body, depth: Int, origin: Str) {
+  @mails += 1
+  number = @mails
+  @words.add(" MAIL {number} {origin} | From: a[@]d{depth}[.]net | Subject: d{depth} WARNINGS")
+  @warn(
+    "Sender Address: a[@]d{depth}[.]net - Outside: d{depth}[.]net is not one of the company's domains."
+  )
+
+  leaves = body.leaves(depth)
+  for (leaf, level) in leaves {
+    if leaf is :picture {
+      @warn("Not checked: the file \"d{level}\" (image/png) was not opened.")
+    }
+  }
+
+  var parts = 0
+  for (leaf, _) in leaves {
+    :text(sample, _, _) = leaf else continue
+    parts += 1
+    @words.add(
+      " MAIL {number}, PART {parts} ({if sample.kind is :html { "HTML" } else { "plain text" }})"
+    )
+    @add_bare(report_on(sample.text, :bare(sample.kind)))
+  }
+
+  for (leaf, level) in leaves {
+    if leaf is :attached(inner, _) { @add_mail(inner, level + 1, "(attached to mail {number})") }
+  }
+}
+
+fn Model.warn(edit self, entry: Str) {
+  @warnings += 1
+  @words.add(" [{@warnings}] {entry}")
+}
+
+// Adds a bare report without its verdict, and with its warnings renumbered.
+fn Model.add_bare(edit self, bare: Str) {
+  (verdict, rest) = bare.cut('\n')
+  count = verdict.words().get(1)?.to_int() else 0
+  var text = copy (rest else "")
+  for number in reverse 1..=count { text = text.replace("[{number}]", "[{number + @warnings}]") }
+  @words.add(text)
+  @warnings += count
+}
+
+fn expect_as_modeled(body: Body) {
+  var model = Model {}
+  model.add_mail(body, 0, "")
+  expected = "SUSPICIOUS: {model.warnings.with_noun("warning", "warnings")}. {model.words}"
+  actual = report_on(body.as_mail(0).replace("\r", "").replace("\n", each("\n", "\r\n")), :mail)
+  expect actual.words().list().join(" ") == expected.words().list().join(" ")
+}
+
+test "each part is reported as it would be bare, however it's encoded or nested" (body: Body) {
+  expect_as_modeled(body)
+}
+
+test "so is every sample in every encoding, three mails deep" {
+  texts = Sample.all.flat_map(sample => Transfer.all.flat_map(transfer => [
+    Body.text(sample, transfer, true),
+    :text(sample, transfer, false),
+  ]))
+  var body = Body.picture
+  for transfer in Transfer.all {
+    body = :multipart(:attached(body, transfer), texts + [:attached(:picture, :plain), :picture])
+  }
+
+  expect_as_modeled(body)
+}
+
+const mail_scraps: List<Str> = [
+  "--a\n",
+  "--a--\n",
+  "--b\n",
+  "--b--\n",
+  "\n",
+  "\r",
+  " ",
+  "stray\n",
+  "From x\n",
+  "Content-Type: multipart/mixed; boundary=b\n",
+  "Content-Type: message/rfc822\n",
+  "Content-Type: text/html\n",
+  "Content-Type: image/png\n",
+  "From: a@sikapay.com\n",
+  "Content-Transfer-Encoding: base64\n",
+  "Content-Transfer-Encoding: quoted-printable\n",
+]
+
+test "a part that names an outside host is never clear, whatever is around it" (
+  before: List<u8>,
+  after: List<u8>,
+) {
+  file = concat([
+    "From: a@sikapay.com\nContent-Type: multipart/mixed; boundary=a\n\n",
+    before.first_items(8).flat_map(pick => copy mail_scraps[Int(pick) % mail_scraps.size].bytes),
+    "\n--a\n{each("", "\n")}www.evil.com\n",
+    after.first_items(8).flat_map(pick => copy mail_scraps[Int(pick) % mail_scraps.size].bytes),
+    "\n--a--\n",
+  ])
+  text = report_on(file, :mail)
+  expect text.contains("True host: www[.]evil[.]com") or text.contains("Unclear: some of this mail")
+}
