@@ -9,9 +9,9 @@ import ./defang { Inert }
 import ./domains { Domains }
 import ./encoding
 import ./mail
-import ./message
+import ./message { Message }
 import ./report
-import ./sections { Format }
+import ./sections { Format, Section }
 import ./warnings
 
 const exit_clear = 0
@@ -42,19 +42,58 @@ fn Options.format(self) -> Format {
 
 data Explanation { report: Inert, has_warnings: Bool }
 
-fn explain(file: [u8], domains: Domains, format: Format = :bare(:html)) -> Explanation {
-  // No link leaves the company without a warning in the report itself.
-  claim if format is :bare(kind)
-      and message.read_as(kind, encoding.decode(file), domains) returns email {
-    every id, link in email.links {
-      warnings.stays_with_company(link.destination, domains)
-        or (result.has_warnings and report.warns_of(result.report, id, email.links))
+fn Explanation.of(checked: [Section]) -> Explanation {
+  // The report has every section, and a warning in any of them counts.
+  claim result.report == report.write(checked)
+  claim result.has_warnings == any section in checked { section.warnings.size > 0 }
+  claim every section in checked {
+    every warning in section.warnings {
+      report.prints_warning(result.report, warning, section.message.links)
     }
   }
 
-  checked = sections.of_file(file, format, domains)
   has_warnings = checked.any(section => not section.warnings.is_empty())
   Explanation { report: report.write(checked), has_warnings }
+}
+
+fn explain(file: [u8], domains: Domains, format: Format = :bare(:html)) -> Explanation {
+  claim if sections.of_file(file, format, domains) returns checked {
+    result == Explanation.of(checked)
+  }
+
+  // No link leaves the company without a warning in the report itself, bare or in any mail's part.
+  claim if format is :bare(kind)
+      and message.read_as(kind, encoding.decode(file), domains) returns email {
+    explains_links(result, email, domains)
+  }
+
+  claim if format is :mail and mail.unpack(file) returns mails {
+    every whole in mails {
+      every part in whole.parts {
+        if message.read_as(part.kind, part.text, domains) returns email {
+          explains_links(result, email, domains)
+        }
+      }
+    }
+  }
+
+  // Nor is a mail called clear if it has an outside mailbox, or anything that wasn't checked.
+  claim if format is :mail and not result.has_warnings and mail.unpack(file) returns mails {
+    every whole in mails {
+      whole.files.is_empty()
+        and not (whole.is_damaged or whole.has_unclear_sender or whole.has_failed_dmarc)
+        and every sender in whole.senders { domains.trusts(sender.mailbox.host) }
+    }
+  }
+
+  Explanation.of(sections.of_file(file, format, domains))
+}
+
+spec fn explains_links(explanation: Explanation, email: Message, domains: Domains) -> Bool {
+  every id, link in email.links {
+    warnings.stays_with_company(link.destination, domains)
+      or (explanation.has_warnings and report.warns_of(explanation.report, id, email.links))
+  }
 }
 
 fn explain_within(

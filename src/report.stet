@@ -24,6 +24,21 @@ pub fn write(sections: [Section]) -> Inert {
     has_section(block => shows(result, block), section, warnings_in(sections[..at]))
   }
 
+  claim every at, section in sections {
+    every place, warning in section.warnings {
+      prints_warning(result, warning, section.message.links)
+    }
+  } by {
+    spec number = Number { value: warnings_in(sections[..at]) + place + 1 }
+    prove every block: Block {
+      if shows(result, block) and explains(block, number.value, warning, section.message.links) {
+        prints_warning(result, warning, section.message.links)
+      }
+    } by {
+      an_entry_prints_its_warning(result, block, number, warning, section.message.links)
+    }
+  }
+
   var blocks: List<Block> = [heading(verdict(sections.sum(section => section.warnings.size)))]
   var earlier = 0
   for at, section in sections {
@@ -70,13 +85,13 @@ fn section_blocks(section: Section, earlier: Int) -> List<Block> {
 
 fn topic_blocks(topic: Topic) -> List<Block> {
   claim every block in result { marked_pieces(block) == 0 }
+  claim has_topic(block => result.has(block), topic)
 
   match topic {
     :bare_message => []
     :mail(number, attached_to, headers) => {
       origin = if attached_to is some(parent) { " (attached to mail {parent})" } else { "" }
-      [heading("MAIL {number}{origin}")]
-        + headers.map(header => header_line(header.name.title, as_shown(header)))
+      [heading("MAIL {number}{origin}")] + headers.map(header => header_block(header))
     }
     :part(mail, number, kind, file_name) => {
       title = heading("MAIL {mail}, PART {number} ({kind.title})")
@@ -87,8 +102,9 @@ fn topic_blocks(topic: Topic) -> List<Block> {
 
 // A subject's invisible characters have been checked, as a message's are. Any others are left in,
 // to be spelled out.
-fn as_shown(header: Header) -> Text {
-  if header.name is :subject { invisible.drawn(header.text).text } else { copy header.text }
+fn header_block(header: Header) -> Block {
+  text = if header.name is :subject { invisible.drawn(header.text).text } else { copy header.text }
+  header_line(header.name.title, text)
 }
 
 fn header_line(name: Str, value: Str) -> Block { :header("{name}: {value}") }
@@ -274,31 +290,51 @@ spec fn pairs_of_marks(section: Section) -> Int {
 
 // Whether all of a section is printed, given which blocks are.
 spec fn has_section(is_printed: fn(Block) -> Bool, section: Section, earlier: Int) -> Bool {
-  message = section.message
+  has_topic(is_printed, section.topic)
+    and (section.topic is :mail(..) or has_page(is_printed, section, earlier))
+    and has_passages(is_printed, section.message.hidden)
+    and has_warnings(is_printed, section, earlier)
+    and has_other_links(is_printed, section)
+}
 
-  // All the visible text is printed, and each link in it is followed by its own warning's number.
-  has_page = section.topic is :mail(..) or any pieces: List<Piece> {
-    is_printed(:quote(pieces)) and is_marked_page(pieces, message.page, section.warnings, earlier)
+// All the visible text is printed, and each link in it is followed by its own warning's number.
+spec fn has_page(is_printed: fn(Block) -> Bool, section: Section, earlier: Int) -> Bool {
+  any pieces: List<Piece> {
+    is_printed(:quote(pieces))
+      and is_marked_page(pieces, section.message.page, section.warnings, earlier)
   }
+}
 
-  // So is every passage that can't be seen, of whatever kind.
-  has_passages = every passage in message.hidden {
+// So is every passage that can't be seen, of whatever kind.
+spec fn has_passages(is_printed: fn(Block) -> Bool, hidden: [Passage]) -> Bool {
+  every passage in hidden {
     any block: Block { is_printed(block) and quotes(block, passage) }
   }
+}
 
-  // Every warning is printed, and every link that has none is listed.
-  has_warnings = every at, warning in section.warnings {
+spec fn has_warnings(is_printed: fn(Block) -> Bool, section: Section, earlier: Int) -> Bool {
+  every at, warning in section.warnings {
     any block: Block {
-      is_printed(block) and explains(block, earlier + at + 1, warning, message.links)
+      is_printed(block) and explains(block, earlier + at + 1, warning, section.message.links)
     }
   }
+}
 
-  has_links = every id, link in message.links {
+// Every link that has no warning is listed.
+spec fn has_other_links(is_printed: fn(Block) -> Bool, section: Section) -> Bool {
+  every id, link in section.message.links {
     (any warning in section.warnings { warning.link == id })
       or any block: Block { is_printed(block) and accepts(block, link) }
   }
+}
 
-  has_page and has_passages and has_warnings and has_links
+// A mail's headers are printed, and so is a part's file name.
+spec fn has_topic(is_printed: fn(Block) -> Bool, topic: Topic) -> Bool {
+  match topic {
+    :bare_message | :part(_, _, _, none) => true
+    :mail(_, _, headers) => every header in headers { is_printed(header_block(header)) }
+    :part(_, _, _, some(name)) => is_printed(header_line("File", name))
+  }
 }
 
 // Whether the pieces are all of the page's text, with each link marked and given its own verdict.
@@ -353,14 +389,31 @@ spec fn explains(block: Block, number: Int, warning: Warning, links: [Link]) -> 
   }
 }
 
+// Whether the report prints this warning, under some number.
+pub spec fn prints_warning(report: Inert, warning: Warning, links: [Link]) -> Bool {
+  any block: Block {
+    shows(report, block) and any number: Number { explains(block, number.value, warning, links) }
+  }
+}
+
+spec data Number { value: Int }
+
 // Whether the report prints a warning about the link at this position.
 pub spec fn warns_of(report: Inert, id: Int, links: [Link]) -> Bool {
-  any block: Block {
-    shows(report, block) and any number: Int {
-      any warning: Warning {
-        warning.link == id and explains(block, number, warning, links)
-      }
-    }
+  any warning: Warning {
+    warning.link == id and prints_warning(report, warning, links)
+  }
+}
+
+proof fn an_entry_prints_its_warning(
+  report: Inert,
+  block: Block,
+  number: Number,
+  warning: Warning,
+  links: [Link],
+) {
+  claim if shows(report, block) and explains(block, number.value, warning, links) {
+    prints_warning(report, warning, links)
   }
 }
 

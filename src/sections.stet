@@ -17,6 +17,19 @@ pub data Section { topic: Topic, message: Message, warnings: List<Warning> }
 
 // The sections are in the order that they're printed.
 pub fn of_file(file: [u8], format: Format, domains: Domains) -> List<Section> {
+  claim every section in result {
+    warnings.warns_of_links(section.warnings, section.message, domains)
+  }
+
+  claim if format is :bare(kind) {
+    result.size == 1 and is_reading_of(result[0], kind, encoding.decode(file), domains)
+  }
+
+  // Nothing that was found in a mail is passed over.
+  claim if format is :mail and mail.unpack(file) returns mails {
+    every whole in mails { covers(result, whole, domains) }
+  }
+
   match format {
     :bare(kind) => [of_text(:bare_message, kind, encoding.decode(file), domains)]
     :mail => of_mails(mail.unpack(file), domains)
@@ -24,25 +37,56 @@ pub fn of_file(file: [u8], format: Format, domains: Domains) -> List<Section> {
 }
 
 pub fn of_text(take topic: Topic, kind: Kind, text: Str, domains: Domains) -> Section {
+  claim if topic is not :mail(..) { is_reading_of(result, kind, text, domains) }
+  claim warnings.warns_of_links(result.warnings, result.message, domains)
+
   email = message.read_as(kind, text, domains)
   found = warnings.find(email, domains)
   Section { topic, message: email, warnings: found }
 }
 
 fn of_mails(mails: [Mail], domains: Domains) -> List<Section> {
+  claim every section in result {
+    warnings.warns_of_links(section.warnings, section.message, domains)
+  }
+
+  claim every whole in mails { covers(result, whole, domains) }
+
   var sections = List<Section>()
-  for at, each_mail in mails {
-    sections.push(of_headers(at + 1, each_mail, domains))
-    for place, part in each_mail.parts {
-      topic = Topic.part(at + 1, place + 1, part.kind, part.file_name)
-      sections.push(of_text(topic, part.kind, part.text, domains))
+  for at, whole in mails {
+    invariant every done in mails[..at] { covers(sections, done, domains) }
+
+    sections.append(of_mail(at + 1, whole, domains))
+  }
+
+  sections
+}
+
+fn of_mail(number: Int, whole: Mail, domains: Domains) -> List<Section> {
+  claim every section in result {
+    warnings.warns_of_links(section.warnings, section.message, domains)
+  }
+
+  claim covers(result, whole, domains)
+
+  var sections: List<Section> = [of_headers(number, whole, domains)]
+  for at, part in whole.parts {
+    invariant sections.size == at + 1 and is_heading_of(sections[0], whole, domains)
+    invariant every done in 0..at {
+      is_reading_of(sections[done + 1], whole.parts[done].kind, whole.parts[done].text, domains)
     }
+
+    topic = Topic.part(number, at + 1, part.kind, part.file_name)
+    sections.push(of_text(topic, part.kind, part.text, domains))
   }
 
   sections
 }
 
 fn of_headers(number: Int, whole: Mail, domains: Domains) -> Section {
+  claim is_heading_of(result, whole, domains)
+  claim warnings.warns_of_links(result.warnings, result.message, domains)
+
   subjects = message.read_subjects(whole.subjects(), domains)
   found = warnings.find_in_mail(whole, subjects, domains)
   Section {
@@ -50,4 +94,25 @@ fn of_headers(number: Int, whole: Mail, domains: Domains) -> Section {
     message: subjects,
     warnings: found,
   }
+}
+
+// Whether the mail has a section with its headers and its warnings, and each part has its own.
+spec fn covers(sections: [Section], whole: Mail, domains: Domains) -> Bool {
+  (any section in sections { is_heading_of(section, whole, domains) })
+    and every part in whole.parts {
+      any section in sections { is_reading_of(section, part.kind, part.text, domains) }
+    }
+}
+
+spec fn is_heading_of(section: Section, whole: Mail, domains: Domains) -> Bool {
+  section.topic is :mail(_, _, headers)
+    and headers == whole.headers
+    and warnings.warns_of_mail(section.warnings, whole, domains)
+}
+
+// Whether the section is what that text gives by itself, be it bare or a part.
+spec fn is_reading_of(section: Section, kind: Kind, text: Str, domains: Domains) -> Bool {
+  section.topic is not :mail(..)
+    and identical(section.message, message.read_as(kind, text, domains))
+    and section.warnings == warnings.find(section.message, domains)
 }

@@ -22,13 +22,16 @@ pub fn find(message: Message, domains: Domains) -> List<Warning> {
     stays_with_company(link.destination, domains) or any warning in result { warning.link == id }
   }
 
-  general =
-    message_reasons(message, domains).map(reason => Warning { link: none, reasons: [reason] })
-  in_reading_order(link_warnings(message, domains), message.page) + general
+  in_reading_order(link_warnings(message, domains), message.page)
+    + general_warnings(message_reasons(message, domains))
 }
 
 // Returns a mail's own warnings, and not those of its parts.
 pub fn find_in_mail(mail: Mail, subjects: Message, domains: Domains) -> List<Warning> {
+  // No outside mailbox, unopened file or damage goes without a warning.
+  claim warns_of_mail(result, mail, domains)
+  claim warns_of_links(result, subjects, domains)
+
   // An outside mailbox has a warning anyway, so a dispute only matters for one of the company's.
   is_disputed =
     mail.senders.any(sender => sender.mailbox.is_disputed and domains.trusts(sender.mailbox.host))
@@ -36,15 +39,23 @@ pub fn find_in_mail(mail: Mail, subjects: Message, domains: Domains) -> List<War
   var reasons = List<Reason>()
   if mail.has_unclear_sender or is_disputed { reasons.push(:unclear_sender) }
   if mail.has_failed_dmarc { reasons.push(:failed_dmarc) }
-  for file in mail.files { reasons.push(:unopened_file(file)) }
+  reasons.append(mail.files.map(file => :unopened_file(file)))
   if mail.is_damaged { reasons.push(:damaged_mail) }
 
-  sender_warnings(mail.senders, domains)
-    + find(subjects, domains)
-    + reasons.map(reason => Warning { link: none, reasons: [reason] })
+  sender_warnings(mail.senders, domains) + find(subjects, domains) + general_warnings(reasons)
+}
+
+fn general_warnings(reasons: [Reason]) -> List<Warning> {
+  claim every reason in reasons { gives(result, reason) }
+
+  reasons.map(reason => Warning { link: none, reasons: [reason] })
 }
 
 fn sender_warnings(senders: [Sender], domains: Domains) -> List<Warning> {
+  claim every sender in senders {
+    domains.trusts(sender.mailbox.host) or gives(result, :outside(sender.mailbox.host))
+  }
+
   var found = List<Warning>()
   for sender in senders {
     host = sender.mailbox.host
@@ -120,6 +131,28 @@ fn message_reasons(message: Message, domains: Domains) -> List<Reason> {
   if passages > 0 { found.push(:hidden_text(passages)) }
   for oddity in message.oddities { found.push(:odd(oddity)) }
   found
+}
+
+pub spec fn warns_of_links(warnings: [Warning], message: Message, domains: Domains) -> Bool {
+  every id, link in message.links {
+    stays_with_company(link.destination, domains) or any warning in warnings { warning.link == id }
+  }
+}
+
+pub spec fn warns_of_mail(warnings: [Warning], mail: Mail, domains: Domains) -> Bool {
+  has_senders = every sender in mail.senders {
+    domains.trusts(sender.mailbox.host) or gives(warnings, :outside(sender.mailbox.host))
+  }
+
+  has_senders
+    and (every file in mail.files { gives(warnings, :unopened_file(file)) })
+    and (not mail.has_unclear_sender or gives(warnings, :unclear_sender))
+    and (not mail.has_failed_dmarc or gives(warnings, :failed_dmarc))
+    and (not mail.is_damaged or gives(warnings, :damaged_mail))
+}
+
+spec fn gives(warnings: [Warning], reason: Reason) -> Bool {
+  any warning in warnings { warning.reasons.has(reason) }
 }
 
 pub spec fn stays_with_company(destination: Destination, domains: Domains) -> Bool {
