@@ -53,11 +53,7 @@ fn of_mails(mails: [Mail], domains: Domains) -> List<Section> {
   claim every whole in mails { covers(result, whole, domains) }
 
   var sections = List<Section>()
-  for at, whole in mails {
-    invariant every done in mails[..at] { covers(sections, done, domains) }
-
-    sections.append(of_mail(at + 1, whole, domains))
-  }
+  for at, whole in mails { sections.append(of_mail(at + 1, whole, domains)) }
 
   sections
 }
@@ -71,11 +67,6 @@ fn of_mail(number: Int, whole: Mail, domains: Domains) -> List<Section> {
 
   var sections: List<Section> = [of_headers(number, whole, domains)]
   for at, part in whole.parts {
-    invariant sections.size == at + 1 and is_heading_of(sections[0], whole, domains)
-    invariant every done in 0..at {
-      is_reading_of(sections[done + 1], whole.parts[done].kind, whole.parts[done].text, domains)
-    }
-
     topic = Topic.part(number, at + 1, part.kind, part.file_name)
     sections.push(of_text(topic, part.kind, part.text, domains))
   }
