@@ -8,7 +8,7 @@ const binary_bytes = ascii_set_where(c => c is 0..=8 | 0x0e..=0x1a | 0x1c..=0x1f
 const base64_lines = ascii_set_where(c => c.is_letter() or c.is_digit() or "+/=\r\n".has(c))
 const min_base64_line = 60  // Mail apps write lines of 60 to 76 characters.
 
-const utf8_mark = "\u{feff}"
+pub const utf8_mark = "\u{feff}"
 
 // Where Windows-1252 differs from Unicode. HTML reads such numbers as Windows-1252.
 const windows_extras: List<Char> =

@@ -55,7 +55,14 @@ pub fn has_headers(file: [u8]) -> Bool {
 pub fn unpack(file: [u8]) -> List<Mail> {
   bytes = encoding.without_byte_order_mark(file)
   var mails = List<Mail>()
-  add_contents(edit mails, bytes, :mail(none))
+  if bytes.has('\n') or not bytes.has('\r') {
+    add_contents(edit mails, bytes, :mail(none))
+  } else {
+    // Only some apps take a carriage return alone for the end of a line.
+    add_contents(edit mails, bytes.replace("\r", "\n"), :mail(none))
+    mails[0].is_damaged = true
+  }
+
   mails
 }
 
@@ -173,7 +180,8 @@ fn values_of(headers: Headers, name: Str) -> List<Text> {
 
 // Whether apps could read a mail's or a part's headers in different ways.
 fn has_flaws(headers: Headers, body: [u8], is_mail: Bool) -> Bool {
-  for at, line in headers.raw.split('\n').list() {
+  lines = headers.raw.strip_prefix(encoding.utf8_mark) else headers.raw
+  for at, line in lines.split('\n').list() {
     is_mbox_line = is_mail and at == 0 and line.starts_with(mbox_line)
     has_inner_break = line.find_or_end('\r') < line.size - 1
     if has_inner_break or not (is_header_line(line) or is_mbox_line) { return true }

@@ -162,3 +162,12 @@ test "text that's taken for a part's headers isn't passed over in silence" {
   text = each("Note: dial *170*1#", "https://evil.top/\n\nHi", "From SikaPay: hi\n\nHi")
   expect only_mail("{mixed}--b\n{text}\n--b--").is_damaged
 }
+
+test "a mail whose lines end in carriage returns alone is damaged, but is still read" {
+  mail = only_mail("{mixed}--b\n\none\n--b--\n".replace("\n", "\r"))
+  expect mail.is_damaged and texts(mail) == ["one"]
+}
+
+test "an attached mail's byte order mark isn't damage" {
+  expect unpack("{attached}\u{feff}From: a@b.com\n\nHi") == unpack("{attached}From: a@b.com\n\nHi")
+}
