@@ -141,8 +141,10 @@ A mail's own warnings, in order:
 6. One "Unclear" for any damage, or for text in any other declared encoding or character set. All
    that can be read is still checked. These count as damage:
    - Broken base64 or quoted-printable, or bytes that aren't the UTF-8 that they're declared to be.
-   - A stray line among the headers, a type or a file name that can't be read, or two different
-     types or encodings for one part. The first is followed.
+   - A stray line among the headers, no blank line after them unless the mail ends there, or a
+     carriage return alone in them.
+   - A type or a file name that can't be read, or two different types or encodings for one part. The
+     first is followed.
    - A multipart that's encoded, or isn't closed. One with no parts is read as plain text.
    - A part after the closing boundary, which is still read, or a line outside the parts that an app
      could take for a boundary.
