@@ -543,9 +543,20 @@ const text_fragments: List<Str> = [
 
 test "plain text gets the report that it would as visible text" (picks: List<u8>) {
   text = picks.map(pick => text_fragments[Int(pick) % text_fragments.size]).join("")
-  markup = "<pre>{text.replace("&", "&amp;").replace("<", "&lt;")}"
+
+  // The tags would keep text that's all base64 from being taken for a file, so an unseen control
+  // byte stands in for that.
+  control = if encoding.is_other_file(text) { "<style>/*\u{1}*/</style>" } else { "" }
+  markup = "{control}<pre>{text.replace("&", "&amp;").replace("<", "&lt;")}"
   expect explain(text, Domains.parse("sikapay.com.gh"), :bare(:plain)).report.text()
     == report_on(markup)
+}
+
+test "text that's all base64 isn't passed as clear, with --text or in a mail" {
+  text = "/".repeat(60)
+  plain = explain(text, Domains.parse("sikapay.com.gh"), :bare(:plain)).report.text()
+  expect plain == report_on(text) and plain.contains("Not checked: ")
+  expect report_on_mail("From: a@sikapay.com.gh\n\n{text}").contains("[1] Not checked: ")
 }
 
 test "a mail is told by its file's name or by --mail" with scenarios {
