@@ -103,11 +103,12 @@ fn topic_blocks(topic: Topic) -> List<Block> {
 // A subject's invisible characters have been checked, as a message's are. Any others are left in,
 // to be spelled out.
 fn header_block(header: Header) -> Block {
-  claim if header.name is :subject {
-    result == :header("Subject: {invisible.drawn(header.text).text}")
-  } else {
-    result == :header("{header.name.title}: {header.text}")
-  }
+  claim result is :header(line)
+    and if header.name is :subject {
+      line.bytes == "Subject: ".bytes + invisible.drawn(header.text).text.bytes
+    } else {
+      line.bytes == header.name.title.bytes + ": ".bytes + header.text.bytes
+    }
 
   text = if header.name is :subject { invisible.drawn(header.text).text } else { copy header.text }
   header_line(header.name.title, text)
