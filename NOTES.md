@@ -1,23 +1,30 @@
 # Notes
 
 ## Open questions about the spec
-- **Does broken base64 in a picture or another file count as damage?** The ticket warns of "any
-  damage", but says that such a file is never opened. So it isn't decoded, and only gets its "Not
-  checked".
-- **Should "keeps its line breaks" keep a run of blank lines?** Plain text is laid out as a `pre` is,
-  so each run is printed as one blank line, and those at the start and the end are dropped.
+- **Should a repeat be left out even if it has a warning that the HTML lacks?** Only letters and
+  digits are compared, so a scam could put `<https://evil.top/>` or the stars of a USSD code in the
+  plain version alone, and be called clear. Rules 4, 5, 8 and 9 forbid that, so such a part is
+  printed in full. The cost is that a mail whose versions have different tracking links is still
+  printed twice.
+- **Should the words of a stand-in be printed if the HTML doesn't have them?** They're skipped, as
+  asked. So `[image: Send your PIN to 0551234567]` or `<tel:0551234567>` in a repeat isn't printed,
+  since neither gets a warning in plain text.
 
 ## Rules that must always hold
 1. A host is trusted only when it equals a listed domain or is a true subdomain of one.
 2. Text before an address's at sign is never taken for its host.
 3. Nothing in the report can be clicked, or can control my terminal.
 4. Every link that leaves the company's domains gets a warning, whether or not it can be seen.
-5. Hidden text is shown apart from the message, and none of the message's text is lost.
+5. Hidden text is shown apart from the message, and none of the message's text is lost. A repeat's
+   words are printed once, in its HTML version.
 6. An email can't forge the report's own lines or marks.
 7. A square bracket in the printed message is always the report's own.
-8. No part of a mail is passed over in silence: it's checked and printed, or it's warned of.
+8. No part of a mail is passed over in silence: it's checked and printed, it's checked and named as a
+   repeat, or it's warned of.
 9. Every rule that holds for bare HTML holds for each part, however it's encoded or nested.
 10. No header or file name can be clicked, or can forge the report's lines or marks.
+11. The HTML version of a message is always printed in full.
+12. Warnings are numbered from 1 with no gaps, and the verdict counts exactly those that are printed.
 
 ## Other rules
 Domains and hosts:
@@ -102,7 +109,8 @@ The report:
 Input:
 - A file whose name ends in `.eml`, in any case, is a mail, and so is any input with `--mail`. With
   `--text`, any input is plain text. Other input is HTML. The two options can't be given together.
-- Plain text keeps its line breaks, has no tags or entities, and is checked as visible text is.
+- Plain text keeps its line breaks, has no tags or entities, and is checked as visible text is. A run
+  of blank lines is printed as one, and those at the start and the end are dropped.
 - It's UTF-16 if it has a byte order mark, or else UTF-8 with stray bytes read as Windows-1252.
 - An empty email is an error, and so is a mail that doesn't begin with a header. An mbox's `From `
   line may come first.
@@ -127,6 +135,20 @@ Mails:
 - Base64 and quoted-printable are undone. A declared UTF-8 or Windows-1252 is followed, and US-ASCII
   and ISO-8859-1 are read as the latter. Otherwise the bytes are read as a bare file's are.
 
+Repeats:
+- A plain text part is a repeat if the next numbered part of its mail is HTML, neither has a file
+  name, and their visible text has the same letters and digits in the same order, even if that's
+  none. It gets only a heading, which names the HTML part. It adds no warnings, and keeps its number.
+- Letters and digits of any script count. A capital differs from its small letter, and an accent or
+  a vowel sign that's written after a letter counts with it.
+- Both sides skip pictures, anything from `[image:` to the next `]`, and an address in angle brackets
+  that begins with `http:`, `https:`, `mailto:` or `tel:` and has no space or line break. Those
+  openings have to be in small letters. The words in a form's field count, but not the report's own
+  name for it, such as "box".
+- A repeat is printed in full if it has a reason for a warning, a warned address or a hidden passage
+  that the HTML's warnings lack. An address may be that of a warned link or be in its label, and has
+  to match whole, apart from punctuation at its end. A USSD code may be one that a link dials.
+
 A mail's own warnings, in order:
 1. Each outside mailbox in From and then in Reply-To, even the customer's own. It's Outside, then
    Disguised if its display name uses the company's name as a label can, and then any Lookalike. A
@@ -137,7 +159,8 @@ A mail's own warnings, in order:
    A company mailbox also gets it if an app could read another there, as in the unquoted
    `win@evil.top <help@sikapay.com>`, or if it has an encoded word before its at sign.
 4. One "Forged" if any Authentication-Results has `dmarc=fail`, in any case. A pass changes nothing.
-5. "Not checked" for each other file, pictures too. It's never opened or saved.
+5. "Not checked" for each other file, pictures too. It's never opened or saved, so broken base64 in
+   it isn't damage.
 6. One "Unclear" for any damage, or for text in any other declared encoding or character set. All
    that can be read is still checked. These count as damage:
    - Broken base64 or quoted-printable, or bytes that aren't the UTF-8 that they're declared to be.
