@@ -36,6 +36,9 @@ pub data Nested { outer: Size, inner: Size }
 
 pub data Passage { concealment: Concealment, line: Int, content: Page = Page.new() }
 
+// A stretch of the page's text that describes a picture or a form's field.
+data StandIn { start: Size, end: Size, visible_words: Text }
+
 pub type Message {
   pub readonly base: Web?,
   pub readonly page: Page = Page.new(),
@@ -43,8 +46,20 @@ pub type Message {
   pub readonly nested: List<Nested> = [],  // in the order of the markup
   pub readonly hidden: List<Passage> = [],
   pub readonly oddities: List<Oddity> = [],
+  stand_ins: List<StandIn> = [],  // in order
 }
   claim every link in @links { follows_its_address(link, @base) }
+
+// Returns the visible text without our descriptions of pictures and of a form's fields.
+pub fn Message.own_text(self) -> Text {
+  var text = "", done = 0
+  for stand_in in @stand_ins {
+    text.add("{@page.text[done..stand_in.start]} {stand_in.visible_words}")
+    done = stand_in.end
+  }
+
+  text + @page.text[done..]
+}
 
 // Returns the text of each passage that only Outlook shows.
 pub fn Message.outlook_texts(self) -> List<Text> {
@@ -284,7 +299,12 @@ fn Reader.begin(edit self, element: Element, frame: Frame) {
 
   text = targets.stand_in(element.tag, is_in_link: frame.link is not none) else return
   match frame.style.box_concealment() {
-    none => @show(text, element.line, frame)
+    none => {
+      start = @message.page.text.size
+      @show(text, element.line, frame)
+      visible_words = targets.visible_words(element.tag)
+      @message.stand_ins.push(StandIn { start, end: @message.page.text.size, visible_words })
+    }
     some(concealment) => if text != targets.unnamed_image {
       @hide(text, concealment, element.line, frame.link)
     }

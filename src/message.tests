@@ -21,6 +21,17 @@ test "pictures are named, apart from specks" {
   expect shown("<img alt=Logo> <img src=a> <img width=1 height=1>") == "(image: Logo) (image)"
 }
 
+test "a message's own text has no pictures, and only the words of a form's fields" {
+  for (markup, words) in [
+    ("a<img alt='b) c'>d <img src=e><area alt=f><input type=IMAGE alt=g>", "a d"),
+    ("(image: a) (image) <img hidden alt=b>", "(image: a) (image)"),
+    ("<p>PIN<input type=password><p><input type=submit value='Send it'>", "PIN Send it"),
+    ("é<bdo dir=rtl><img alt='ɛ&#xe0068;'></bdo>ɔ", "é ɔ"),
+  ] {
+    expect email_of(markup).own_text().words().list().join(" ") == words
+  }
+}
+
 test "entities are decoded once, in the label and in the address" {
   expect links(`<a href="&#104;ttps&colon;//evil&period;com/?a&amp;amp;b">b&#x61;nk</a>`)
     == ["bank -> https://evil.com/?a&amp;b"]

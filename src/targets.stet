@@ -88,6 +88,15 @@ fn describe_input(tag: Tag) -> Text {
     "box"
   }
 
-  words = (tag.get("value") else tag.get("placeholder") else tag.get("alt") else "").trim()
+  words = input_words(tag)
   if words.is_empty() { "({kind})" } else { "({kind}: {words})" }
+}
+
+fn input_words(tag: Tag) -> Str {
+  (tag.get("value") else tag.get("placeholder") else tag.get("alt") else "").trim()
+}
+
+// Returns the part of an element's stand-in that a reader sees as text. A picture has none.
+pub fn visible_words(tag: Tag) -> Str {
+  if tag.name == "input" and input_kind(tag) != "image" { input_words(tag) } else { "" }
 }
