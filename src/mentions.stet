@@ -34,7 +34,7 @@ fn find_with(text: Str, is_also_host: fn(Str, Str) -> Bool) -> List<Mention> {
   var found = List<Mention>(), start = 0
   while start < text.size {
     word = unicode.split_prefix_where(text[start..], c => not ends_word(c)).0
-    end = start + word.size - unicode.split_suffix_where(word, c => is_trailing(c)).1.size
+    end = start + without_trailing(word).size
     find_in_word(text[..end], start, is_also_host, edit found)
     start += word.size
     start += unicode.split_prefix_where(text[start..], c => ends_word(c)).0.size
@@ -45,7 +45,10 @@ fn find_with(text: Str, is_also_host: fn(Str, Str) -> Bool) -> List<Mention> {
 
 fn ends_word(c: Char) -> Bool { c.is_space() or c is '<' | '>' | '"' | '“' | '”' | '«' | '»' }
 
-fn is_trailing(c: Char) -> Bool { c != '/' and unicode.is_punctuation_or_symbol(c) }
+// Punctuation at the end of a word is taken to be the sentence's, and not the address's.
+pub fn without_trailing(word: Str) -> Str {
+  unicode.split_suffix_where(word, c => c != '/' and unicode.is_punctuation_or_symbol(c)).0
+}
 
 // The word runs from `word_start` to the end of `text`.
 fn find_in_word(
