@@ -50,6 +50,8 @@ pub type Message {
 }
   claim every link in @links { follows_its_address(link, @base) }
 
+pub fn Message.empty() -> Message { Message { base: none } }
+
 // Returns the visible text without our descriptions of pictures and of a form's fields.
 pub fn Message.own_text(self) -> Text {
   var text = "", done = 0
@@ -141,7 +143,7 @@ pub fn read_subjects(subjects: [Str], domains: Domains) -> Message {
 }
 
 fn plain_reader() -> Reader {
-  Reader { sheet: StyleSheet.of(nesting.parse("")), message: Message { base: none } }
+  Reader { sheet: StyleSheet.of(nesting.parse("")), message: Message.empty() }
 }
 
 fn Reader.read_lines(take self, lines: [Str], domains: Domains) -> Message {

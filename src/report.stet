@@ -62,7 +62,7 @@ fn section_blocks(section: Section, earlier: Int) -> List<Block> {
   message = section.message
   warnings = section.warnings
   var blocks = topic_blocks(section.topic)
-  if section.topic is not :mail(..) {
+  if section.topic is :bare_message | :part(..) {
     blocks.push(:heading([
       Piece { text: "MESSAGE (links are in " },
       Piece { text: "marks", is_marked: true },
@@ -97,6 +97,9 @@ fn topic_blocks(topic: Topic) -> List<Block> {
       title = heading("MAIL {mail}, PART {number} ({kind.title})")
       if file_name is some(name) { [title, header_line("File", name)] } else { [title] }
     }
+    :repeat(mail, number) => [
+      heading("MAIL {mail}, PART {number} (plain text, same words as part {number + 1})"),
+    ]
   }
 }
 
@@ -290,15 +293,16 @@ fn shortened(value: Str) -> Text {
 
 spec fn warnings_in(sections: [Section]) -> Int { sections.sum(section => section.warnings.size) }
 
-// There's a pair for each stretch of a link, and one in the heading. A mail's headers have none.
+// There's a pair for each stretch of a link, and one in the heading. A mail's headers have none,
+// and nor has a repeat.
 spec fn pairs_of_marks(section: Section) -> Int {
-  if section.topic is :mail(..) { 0 } else { section.message.page.spans.size + 1 }
+  if section.topic is :mail(..) | :repeat(..) { 0 } else { section.message.page.spans.size + 1 }
 }
 
 // Whether all of a section is printed, given which blocks are.
 spec fn has_section(is_printed: fn(Block) -> Bool, section: Section, earlier: Int) -> Bool {
   has_topic(is_printed, section.topic)
-    and (section.topic is :mail(..) or has_page(is_printed, section, earlier))
+    and (section.topic is :mail(..) | :repeat(..) or has_page(is_printed, section, earlier))
     and has_passages(is_printed, section.message.hidden)
     and has_warnings(is_printed, section, earlier)
     and has_other_links(is_printed, section)
@@ -338,7 +342,7 @@ spec fn has_other_links(is_printed: fn(Block) -> Bool, section: Section) -> Bool
 // A mail's headers are printed, and so is a part's file name.
 spec fn has_topic(is_printed: fn(Block) -> Bool, topic: Topic) -> Bool {
   match topic {
-    :bare_message | :part(_, _, _, none) => true
+    :bare_message | :part(_, _, _, none) | :repeat(..) => true
     :mail(_, _, headers) => every header in headers { is_printed(header_block(header)) }
     :part(_, _, _, some(name)) => is_printed(header_line("File", name))
   }

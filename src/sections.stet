@@ -1,9 +1,11 @@
 // Checks each thing that the report has a section for.
 import ./domains { Domains }
 import ./encoding
+import ./findings
 import ./mail { Header, Mail }
 import ./message { Kind, Message }
 import ./warnings { Warning }
+import ./wording
 
 pub type Format = bare(Kind) | mail
 
@@ -12,6 +14,7 @@ pub type Topic =
   | bare_message
   | mail(number: Int, attached_to: Int?, headers: List<Header>)
   | part(mail: Int, number: Int, kind: Kind, file_name: Text?)
+  | repeat(mail: Int, number: Int)  // plain text with the same words as the next part
 
 pub data Section { topic: Topic, message: Message, warnings: List<Warning> }
 
@@ -68,10 +71,23 @@ fn of_mail(number: Int, whole: Mail, domains: Domains) -> List<Section> {
   var sections: List<Section> = [of_headers(number, whole, domains)]
   for at, part in whole.parts {
     topic = Topic.part(number, at + 1, part.kind, part.file_name)
-    sections.push(of_text(topic, part.kind, part.text, domains))
+    section = of_text(topic, part.kind, part.text, domains)
+    if is_repeat(sections[at], section, domains) {
+      sections[at] = Section { topic: :repeat(number, at), message: Message.empty(), warnings: [] }
+    }
+
+    sections.push(section)
   }
 
   sections
+}
+
+// The same words aren't enough, since leaving a part out must never lose a warning.
+fn is_repeat(section: Section, next: Section, domains: Domains) -> Bool {
+  section.topic is :part(_, _, :plain, none)
+    and next.topic is :part(_, _, :html, none)
+    and wording.is_same(section.message, next.message)
+    and findings.are_all_in(section, next, domains)
 }
 
 fn of_headers(number: Int, whole: Mail, domains: Domains) -> Section {

@@ -9,13 +9,22 @@ fn report_on(file: [u8], format: Format) -> Text {
 
 // Several of these would change the others, if they were read together.
 table Sample | kind: Kind | text: Str {
+  twin       | :plain     | "*Café* sikapay.com\n<https://evil.top/?a=1> [image: a] b"
   link       | :html      | "<p>Café\n<a href=\"//evil.top/?a=1\">sikapay.com</a> <a href=//sikapay.com>b</a>"
+  false_twin | :plain     | "Go <https://evil.top/>"
   relative   | :html      | "<a href=login>Go</a>"
   base       | :html      | "<base href=//sikapay.com><a href=help>Help</a>"
   styled     | :html      | "<style>a \{ display: none }</style>Hi<div hidden>there<!--"
   outlook    | :html      | "<!--[if mso]>Dial *170*1#<![endif]--><a href=//evil.top>"
   words      | :plain     | "<b>Dial</b> *170*1#\n--\nor see SíkaPay at www.evil.com"
   empty      | :plain     | ""
+}
+
+// false_twin has the same words as relative, but also a link of its own.
+table repeats(sample: Sample, next: Sample?) -> Bool {
+  :twin  | some(:link)    => true
+  :empty | some(:outlook) => true
+  _      | _              => false
 }
 
 table Transfer | header: Str {
@@ -92,12 +101,17 @@ fn Model.add_mail(edit self, body: Body, depth: Int, origin: Str) {
     }
   }
 
-  var parts = 0
-  for (leaf, _) in leaves {
-    :text(sample, _, _) = leaf else continue
-    parts += 1
+  samples =
+    leaves.filter_map(((leaf, _)) => if leaf is :text(sample, _, _) { some(sample) } else { none })
+  for at, sample in samples {
+    part = at + 1
+    if repeats(sample, samples.get(at + 1)) {
+      @words.add(" MAIL {number}, PART {part} (plain text, same words as part {part + 1})")
+      continue
+    }
+
     @words.add(
-      " MAIL {number}, PART {parts} ({if sample.kind is :html { "HTML" } else { "plain text" }})"
+      " MAIL {number}, PART {part} ({if sample.kind is :html { "HTML" } else { "plain text" }})"
     )
     @add_bare(report_on(sample.text, :bare(sample.kind)))
   }
@@ -145,6 +159,77 @@ test "so is every sample in every encoding, three mails deep" {
   }
 
   expect_as_modeled(body)
+}
+
+test "a repeat's HTML is the next part of its own mail, whatever else comes between" {
+  (twin, link) = (Body.text(:twin, :quoted, true), Body.text(:link, :base64, false))
+  expect_as_modeled(
+    each(
+      Body.multipart(twin, [:picture, :attached(link, :plain), :multipart(link, [])]),
+      :multipart(twin, [:attached(link, :plain)]),
+      :multipart(:attached(twin, :plain), [link]),
+      :multipart(twin, [twin, link, link, twin, link, twin]),
+    )
+  )
+}
+
+fn two_versions(plain: Str, markup: Str, plain_name: Str = "") -> Text {
+  """
+    From: a@sikapay.com
+    Content-Type: multipart/alternative; boundary=b
+
+    --b
+    Content-Type: text/plain{plain_name}
+
+    {plain}
+    --b
+    Content-Type: text/html
+
+    {markup}
+    --b--
+    """
+}
+
+test "plain text with a file name isn't a repeat" {
+  expect report_on(two_versions("Hi", "Hi"), :mail).contains("same words")
+  expect not report_on(two_versions("Hi", "Hi", "; name=a.txt"), :mail).contains("same words")
+}
+
+// Each has the same words in both versions. If it's a trick, only the plain one gets its warning.
+table Pair    | plain: Str                    | markup: Str                      | is_trick: Bool {
+  word        | "*Pay*"                       | "<b>Pay</b>"                     | false
+  ours        | "Help <https://sikapay.com/>" | "Help"                           | false
+  link        | "Go <https://evil.top/a>"     | "<a href=//evil.top/a>Go</a>"    | false
+  code        | "Dial <tel:*170*1#>"          | "<a href=tel:*170*1%23>Dial</a>" | false
+  picture     | "[image: a]"                  | "<img alt=www.b.net>"            | false
+  hidden      | ""                            | "<p hidden>Win</p>"              | false
+  other_path  | "Go <https://evil.top/b>"     | "<a href=//evil.top/c>Go</a>"    | true
+  mailbox     | "<mailto:a@c.net>"            | ""                               | true
+  in_stand_in | "[image: www.d.net]"          | ""                               | true
+  dotted      | "e.net"                       | "e net"                          | true
+  starred     | "*170*2#"                     | "170 2"                          | true
+  smuggled    | "\u{e0068}"                   | ""                               | true
+}
+
+test "the HTML is always printed in full, and so is plain text with a trick" (pairs: List<Pair>) {
+  // The lines are short, since the model doesn't wrap them again when a number grows.
+  plain = pairs.map(pair => pair.plain).join("\n")
+  markup = pairs.map(pair => pair.markup).join("<br>")
+
+  var model = Model { words: "MAIL 1 | From: a[@]sikapay[.]com MAIL 1, PART 1 (plain text" }
+  if pairs.any(pair => pair.is_trick) {
+    model.words.add(")")
+    model.add_bare(report_on(plain, :bare(:plain)))
+  } else {
+    model.words.add(", same words as part 2)")
+  }
+
+  model.words.add(" MAIL 1, PART 2 (HTML)")
+  model.add_bare(report_on(markup, :bare(:html)))
+
+  (verdict, rest) = report_on(two_versions(plain, markup), :mail).cut('\n')
+  expect (verdict.words().get(1)?.to_int() else 0) == model.warnings
+  expect (rest else "").words().list() == model.words.words().list()
 }
 
 const mail_scraps: List<Str> = [
