@@ -1,6 +1,8 @@
 // explain-links --domains LIST [--mail | --text] [EMAIL]
 //
 // Reads an email and the company's real domains, and prints the report.
+part proofs/main
+
 import cli
 import io
 import system
@@ -8,7 +10,8 @@ import tasks
 import ./defang { Inert }
 import ./domains { Domains }
 import ./encoding
-import ./mail
+import ./findings
+import ./mail { Mail, Part }
 import ./message { Message }
 import ./report
 import ./sections { Format, Section }
@@ -62,6 +65,7 @@ fn explain(file: [u8], domains: Domains, format: Format = :bare(:html)) -> Expla
   }
 
   // No link leaves the company without a warning in the report itself, bare or in any mail's part.
+  // For one in a repeat, that's the warning on the same address in the HTML.
   claim if format is :bare(kind)
       and message.read_as(kind, encoding.decode(file), domains) returns email {
     explains_links(result, email, domains)
@@ -69,11 +73,16 @@ fn explain(file: [u8], domains: Domains, format: Format = :bare(:html)) -> Expla
 
   claim if format is :mail and mail.unpack(file) returns mails {
     every whole in mails {
-      every part in whole.parts {
-        if message.read_as(part.kind, part.text, domains) returns email {
-          explains_links(result, email, domains)
-        }
+      every at in 0..whole.parts.size { explains_part(result, whole.parts, at, domains) }
+    }
+  } by {
+    spec checked = sections.of_file(file, format, domains)
+    prove every whole: Mail {
+      if sections.covers(checked, whole, domains) {
+        every at in 0..whole.parts.size { explains_part(result, whole.parts, at, domains) }
       }
+    } by {
+      a_covered_mail_is_explained(result, checked, whole, domains)
     }
   }
 
@@ -93,6 +102,38 @@ spec fn explains_links(explanation: Explanation, email: Message, domains: Domain
   every id, link in email.links {
     warnings.stays_with_company(link.destination, domains)
       or (explanation.has_warnings and report.warns_of(explanation.report, id, email.links))
+  }
+}
+
+spec fn explains_part(explanation: Explanation, parts: [Part], at: Int, domains: Domains) -> Bool {
+  opaque
+  part = parts.get(at) else return false
+  if not (message.read_as(part.kind, part.text, domains) returns _) { return false }
+  email = message.read_as(part.kind, part.text, domains)
+  explains_links(explanation, email, domains)
+    or (parts.get(at + 1) is some(next)
+      and sections.are_versions(part, next)
+      and message.read_as(:html, next.text, domains) returns _
+      and explains_repeated_links(
+        explanation,
+        email,
+        message.read_as(:html, next.text, domains),
+        domains,
+      ))
+}
+
+spec fn explains_repeated_links(
+  explanation: Explanation,
+  plain: Message,
+  html: Message,
+  domains: Domains,
+) -> Bool {
+  every link in plain.links {
+    warnings.stays_with_company(link.destination, domains)
+      or (explanation.has_warnings and any id, twin in html.links {
+        findings.repeats_address(twin, link, domains)
+          and report.warns_of(explanation.report, id, html.links)
+      })
   }
 }
 

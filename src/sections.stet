@@ -2,7 +2,7 @@
 import ./domains { Domains }
 import ./encoding
 import ./findings
-import ./mail { Header, Mail }
+import ./mail { Header, Mail, Part }
 import ./message { Kind, Message }
 import ./warnings { Warning }
 import ./wording
@@ -40,7 +40,8 @@ pub fn of_file(file: [u8], format: Format, domains: Domains) -> List<Section> {
 }
 
 pub fn of_text(take topic: Topic, kind: Kind, text: Str, domains: Domains) -> Section {
-  claim if topic is not :mail(..) { is_reading_of(result, kind, text, domains) }
+  claim if topic is :bare_message | :part(..) { is_reading_of(result, kind, text, domains) }
+  claim result.topic == topic
   claim warnings.warns_of_links(result.warnings, result.message, domains)
 
   email = message.read_as(kind, text, domains)
@@ -56,7 +57,11 @@ fn of_mails(mails: [Mail], domains: Domains) -> List<Section> {
   claim every whole in mails { covers(result, whole, domains) }
 
   var sections = List<Section>()
-  for at, whole in mails { sections.append(of_mail(at + 1, whole, domains)) }
+  for at, whole in mails {
+    invariant every past in 0..at { covers(sections, mails[past], domains) }
+
+    sections.append(of_mail(at + 1, whole, domains))
+  }
 
   sections
 }
@@ -70,6 +75,19 @@ fn of_mail(number: Int, whole: Mail, domains: Domains) -> List<Section> {
 
   var sections: List<Section> = [of_headers(number, whole, domains)]
   for at, part in whole.parts {
+    invariant sections.size == at + 1 and is_heading_of(sections[0], whole, domains)
+    invariant sections[at].topic is :mail(..)
+      or (at > 0
+        and sections[at].topic is :part(_, _, kind, name)
+        and kind == whole.parts[at - 1].kind
+        and name == whole.parts[at - 1].file_name
+        and is_reading_of(sections[at], kind, whole.parts[at - 1].text, domains))
+    invariant every past in 0..at {
+      is_reading_of(sections[past + 1], whole.parts[past].kind, whole.parts[past].text, domains)
+        or (past + 1 < at
+          and replaces(sections[past + 2], whole.parts[past], whole.parts[past + 1], domains))
+    }
+
     topic = Topic.part(number, at + 1, part.kind, part.file_name)
     section = of_text(topic, part.kind, part.text, domains)
     if is_repeat(sections[at], section, domains) {
@@ -103,12 +121,36 @@ fn of_headers(number: Int, whole: Mail, domains: Domains) -> Section {
   }
 }
 
-// Whether the mail has a section with its headers and its warnings, and each part has its own.
-spec fn covers(sections: [Section], whole: Mail, domains: Domains) -> Bool {
+// Whether the mail has a section with its headers and its warnings, and each part has its own,
+// unless it's a repeat.
+pub spec fn covers(sections: [Section], whole: Mail, domains: Domains) -> Bool {
   (any section in sections { is_heading_of(section, whole, domains) })
-    and every part in whole.parts {
-      any section in sections { is_reading_of(section, part.kind, part.text, domains) }
+    and every at in 0..whole.parts.size {
+      any section in sections { accounts_for(section, whole.parts, at, domains) }
     }
+}
+
+pub spec fn accounts_for(section: Section, parts: [Part], at: Int, domains: Domains) -> Bool {
+  0 <= at < parts.size
+    and (is_reading_of(section, parts[at].kind, parts[at].text, domains)
+      or (at + 1 < parts.size and replaces(section, parts[at], parts[at + 1], domains)))
+}
+
+// Whether the section is the next part's, and says all that the part's own would.
+spec fn replaces(section: Section, part: Part, next: Part, domains: Domains) -> Bool {
+  opaque
+  if not (message.read_as(:plain, part.text, domains) returns _) { return false }
+  plain = message.read_as(:plain, part.text, domains)
+  are_versions(part, next)
+    and is_reading_of(section, :html, next.text, domains)
+    and wording.is_same(plain, section.message) returns _
+    and wording.is_same(plain, section.message)
+    and warnings.find(plain, domains) returns _
+    and findings.loses_nothing(plain, warnings.find(plain, domains), section, domains)
+}
+
+pub spec fn are_versions(part: Part, next: Part) -> Bool {
+  part.kind is :plain and next.kind is :html and part.file_name is none and next.file_name is none
 }
 
 spec fn is_heading_of(section: Section, whole: Mail, domains: Domains) -> Bool {
@@ -118,8 +160,10 @@ spec fn is_heading_of(section: Section, whole: Mail, domains: Domains) -> Bool {
 }
 
 // Whether the section is what that text gives by itself, be it bare or a part.
-spec fn is_reading_of(section: Section, kind: Kind, text: Str, domains: Domains) -> Bool {
-  section.topic is not :mail(..)
+pub spec fn is_reading_of(section: Section, kind: Kind, text: Str, domains: Domains) -> Bool {
+  section.topic is :bare_message | :part(..)
+    and message.read_as(kind, text, domains) returns _
     and identical(section.message, message.read_as(kind, text, domains))
+    and warnings.find(section.message, domains) returns _
     and section.warnings == warnings.find(section.message, domains)
 }

@@ -151,7 +151,7 @@ pub spec fn warns_of_mail(warnings: [Warning], mail: Mail, domains: Domains) -> 
     and (not mail.is_damaged or gives(warnings, :damaged_mail))
 }
 
-spec fn gives(warnings: [Warning], reason: Reason) -> Bool {
+pub spec fn gives(warnings: [Warning], reason: Reason) -> Bool {
   any warning in warnings { warning.reasons.has(reason) }
 }
 
