@@ -57,11 +57,7 @@ fn of_mails(mails: [Mail], domains: Domains) -> List<Section> {
   claim every whole in mails { covers(result, whole, domains) }
 
   var sections = List<Section>()
-  for at, whole in mails {
-    invariant every past in 0..at { covers(sections, mails[past], domains) }
-
-    sections.append(of_mail(at + 1, whole, domains))
-  }
+  for at, whole in mails { sections.append(of_mail(at + 1, whole, domains)) }
 
   sections
 }
