@@ -1467,3 +1467,26 @@ test "a repeat is printed if leaving it out would lose a warning" {
   expect report.starts_with("SUSPICIOUS: 1 warning.") and report.contains(warning)
   expect report.contains("PART 1 (plain text)\n") and report.contains("PART 2 (HTML)\n")
 }
+
+test "a mail that's read as HTML doesn't lose its addresses in silence" with scenarios {
+  markup = """
+    From: SikaPay <win@evil.top>
+    Subject: Locked
+
+    Log in <https://evil.top/> or dial *170*1*1#
+    """
+  expect_suspicious(markup, """
+    SUSPICIOUS: 2 warnings.
+
+    MESSAGE (links are in «marks», followed by their warning's number)
+      | From: SikaPay Subject: Locked Log in or dial *170*1*1#
+
+    WARNINGS
+      [1] Phone: the text has the USSD code *170*1*1#, which can move money out of a
+          wallet.
+
+      [2] Not checked: an address in angle brackets was read as a tag, so it isn't
+          shown. If this isn't HTML, check it again with --mail or --text.
+
+    """)
+}
