@@ -530,3 +530,29 @@ test "a mail's own warnings are in order" {
     :damaged_mail,
   ]
 }
+
+const bracketed_addresses: List<Str> = [
+  "win@evil.top", "Win.Big+1@EVIL.zone", "win@evil", "www.evil.top", "evil.top/a?b",
+  "http://evil.top", "HTTPS://evil.top/a", "Mailto:win", "TEL:0551234567", "tel:*170*1#",
+]
+
+const places_for_text: List<Str> = [
+  "",
+  "Hi ",
+  "<p>",
+  "<table>",
+  "<svg>",
+  "<select>",
+  "<a href=//sikapay.com>",
+  "<!--[if mso]>",
+]
+
+test "an address in angle brackets is shown or warned of, wherever it is" (picks: List<u8>) {
+  before = picks.map(pick => places_for_text[Int(pick) % places_for_text.size]).join("")
+  address = each(bracketed_addresses)
+  ours = Domains.parse("sikapay.com")
+  email = messages.read("{before}<{address}>", ours)
+  texts = [copy email.page.text] + email.hidden.map(passage => copy passage.content.text)
+  expect texts.any(text => text.contains(address))
+    or find(email, ours).any(warning => warning.reasons[0].explanation().starts_with("Not checked"))
+}
