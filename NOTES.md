@@ -117,6 +117,9 @@ Input:
 - HTML or plain text that holds a whole mail file with encoded parts gets a warning that says so,
   even if it's a mail's part. So does a PDF, a text that's all base64, and one with binary control
   bytes, such as a picture.
+- HTML gets one "Not checked", after its other warnings, if an opening tag's name has a dot or an at
+  sign, or begins with `http:`, `https:`, `mailto:` or `tel:`, in any case. That goes for a mail's
+  part and for Outlook's markup too. It's left out if there's the warning about encoded parts.
 - A file that needs more than 60 seconds or 2 GB, with all its parts and attached mails, gets no
   report, and exit code 2. Only one that's tangled on purpose should come near that.
 

@@ -97,6 +97,7 @@ data Reader {
   sheet: StyleSheet,
   message: Message,
   is_in_passage: Bool = false,  // Nothing has been shown since the last hidden text.
+  has_address_as_tag: Bool = false,
 }
 
 pub table Kind | title: Str {
@@ -129,6 +130,11 @@ pub fn read(markup: Str, domains: Domains) -> Message {
   if disputes.buried_tags(markup) is some(elements) {
     reader.note(:disputed_markup)
     for element in elements { _ = reader.add_link(element) }
+  }
+
+  // This warning comes last. The one for encoded parts already gives its advice.
+  if reader.has_address_as_tag and not reader.message.oddities.has(:packed_mail) {
+    reader.note(:address_as_tag)
   }
 
   reader.add_mentions(domains)
@@ -290,6 +296,7 @@ fn Reader.add_link(edit self, element: Element) -> Size? {
 
 fn Reader.begin(edit self, element: Element, frame: Frame) {
   if targets.runs_code(element.tag) { @note(:script) }
+  if tags.is_address(element.tag.name) { @has_address_as_tag = true }
 
   // A style can put these on show, but not in the head, which isn't told apart here.
   if frame.name is "script" | "style" | "title" and frame.is_displayed() { @note(:unclear_style) }

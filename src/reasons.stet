@@ -14,6 +14,7 @@ pub type Oddity =
   | script
   | broken_words
   | backwards_text
+  | address_as_tag
 
 pub type Reason =
   | outside(Host)
@@ -90,6 +91,7 @@ pub fn Reason.explanation(self) -> Text {
       "Disguised: some text is stored backwards, and turned around when it is shown."
     :odd(:packed_mail) => "Not checked: this looks like a whole mail file, whose parts are still encoded. Check it again with --mail."
     :odd(:other_file) => "Not checked: this doesn't look like HTML or plain text. It may be a picture, a PDF or an encoded file. Save the message as HTML, and check that."
+    :odd(:address_as_tag) => "Not checked: an address in angle brackets was read as a tag, so it isn't shown. If this isn't HTML, check it again with --mail or --text."
     :odd(:disputed_markup) => "Unclear: mail apps can read this markup in different ways, so the customer may have seen something else. Every link that an app could find is listed."
     :odd(:unclear_style) => "Unclear: a style that this tool can't follow may hide or add text, so the customer may have seen something else."
     :mailbox_names_company => "Disguised: it uses the company's name for an outside mailbox."

@@ -2,6 +2,11 @@
 
 pub fn is_heading(name: Str) -> Bool { name is "h1" | "h2" | "h3" | "h4" | "h5" | "h6" }
 
+// Whether it's really an address in angle brackets, as <win@evil.top> and <https://evil.top/> are.
+pub fn is_address(name: Str) -> Bool {
+  name.has('.') or name.has('@') or name.cut(':') is ("http" | "https" | "mailto" | "tel", some(_))
+}
+
 // These take lines of their own, and end an open paragraph.
 pub fn is_block(name: Str) -> Bool {
   is_heading(name)

@@ -556,3 +556,19 @@ test "an address in angle brackets is shown or warned of, wherever it is" (picks
   expect texts.any(text => text.contains(address))
     or find(email, ours).any(warning => warning.reasons[0].explanation().starts_with("Not checked"))
 }
+
+test "that's one warning, after the others, unless there's the one for encoded parts" {
+  expect reasons_for("<a@b.net><tel:1><script></script>P&shy;IN<select><style><b></style>")
+    == [:odd(:script), :odd(:broken_words), :odd(:disputed_markup), :odd(:address_as_tag)]
+  expect reasons_for("From: <a@b.net>\nContent-Transfer-Encoding: base64\n") == [:odd(:packed_mail)]
+}
+
+test "other tags, and addresses that aren't opening tags, don't get it" {
+  markup = each(
+    "<o:p><x-tel:a><telephone><http><b title=a@b.net>",
+    "</a@b.net>",
+    "&lt;help@sikapay.com>",
+    "<!-- <a@b.net> --><title><a@b.net></title>",
+  )
+  expect reasons_for(markup) == []
+}
