@@ -1490,3 +1490,38 @@ test "a mail that's read as HTML doesn't lose its addresses in silence" with sce
 
     """)
 }
+
+test "a second mail in the file isn't dropped in silence" with scenarios {
+  file = """
+    From a@b Sat Jan  9 10:00:00 2027
+    From: help@sikapay.com
+    Content-Type: multipart/mixed; boundary=b
+
+    --b
+
+    Hello
+    --b--
+
+    From a@b Sat Jan  9 10:05:00 2027
+    From: win@evil.top
+
+    Log in at https://evil.top/
+
+    """
+  expect_mail(file, 1, """
+    SUSPICIOUS: 1 warning.
+
+    MAIL 1
+      | From: help[@]sikapay[.]com
+
+    WARNINGS
+      [1] Not checked: another mail seems to follow this one, and was not read. Save
+          each mail in its own file, and check that.
+
+    MAIL 1, PART 1 (plain text)
+
+    MESSAGE (links are in «marks», followed by their warning's number)
+      | Hello
+
+    """)
+}
