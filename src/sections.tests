@@ -265,3 +265,22 @@ test "a part that names an outside host is never clear, whatever is around it" (
   text = report_on(file, :mail)
   expect text.contains("True host: www[.]evil[.]com") or text.contains("Unclear: some of this mail")
 }
+
+const first_lines: List<Str> = [
+  "From a@b Sat Jan  9 10:05:00 2027\nFrom: a@b.net",
+  "Received: by mx\nFROM:a@b.net",
+  "\u{feff}from: a@b.net",
+]
+
+// A first mail that isn't a multipart takes the second for more of its text, or of its file.
+test "a mail that's joined to any other is printed or warned of" (body: Body) {
+  second = "{each(first_lines)}\n\nJackpot"
+  file = concat([body.as_mail(0), "\n", second]).replace("\r", "").replace("\n", each("\n", "\r\n"))
+  report = report_on(file, :mail).words().list().join(" ")
+  signs = ["Jackpot", "another mail seems to follow", "this mail is damaged"]
+  expect signs.any(sign => report.contains(sign)) or body.ends_in_picture()
+}
+
+fn Body.ends_in_picture(self) -> Bool {
+  self is :picture or (self is :attached(inner, _) and inner.ends_in_picture())
+}
