@@ -164,7 +164,9 @@ A mail's own warnings, in order:
 4. One "Forged" if any Authentication-Results has `dmarc=fail`, in any case. A pass changes nothing.
 5. "Not checked" for each other file, pictures too. It's never opened or saved, so broken base64 in
    it isn't damage.
-6. One "Unclear" for any damage, or for text in any other declared encoding or character set. All
+6. One "Not checked" if the text that's skipped after any of its closing boundaries has a line that
+   begins with `From ` or `From:`, in any case, even after a byte order mark. That text isn't printed.
+7. One "Unclear" for any damage, or for text in any other declared encoding or character set. All
    that can be read is still checked. These count as damage:
    - Broken base64 or quoted-printable, or bytes that aren't the UTF-8 that they're declared to be.
    - A stray line among the headers, no blank line after them unless the mail ends there, or a

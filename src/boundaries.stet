@@ -8,7 +8,7 @@ pub type Boundaries { lines: Map<List<u8>, List<Stretch>> }
 
 pub data Split {
   parts: List<Stretch> = [],
-  outside: List<Stretch> = [],  // before the first boundary, or after a closing one
+  outside: List<Stretch> = [],  // before the first boundary, and then after each closing one
   is_closed: Bool = false,      // The last boundary is a closing one, and no other is.
 }
 

@@ -33,6 +33,7 @@ pub data Mail {
   has_failed_dmarc: Bool = false,
   parts: List<Part> = [],
   files: List<File> = [],
+  has_second_mail: Bool = false,  // in the text that's skipped after a closing boundary
   is_damaged: Bool = false,
 }
 
@@ -127,7 +128,22 @@ fn Mail.split(
   )
   is_encoded = headers.transfer_encoding() is not :identity
   if split.parts.is_empty() or not split.is_closed or has_stray or is_encoded { @is_damaged = true }
+
+  // With no parts, the whole body is read, and so nothing is skipped.
+  if not split.parts.is_empty()
+      and split.outside[1..].any(text => has_from_line(file[text.start..text.end])) {
+    @has_second_mail = true
+  }
+
   take split.parts
+}
+
+// A file that was joined to another can still have its byte order mark.
+fn has_from_line(text: [u8]) -> Bool {
+  text.replace("\r", "\n").split('\n').any(line => {
+    opening = (line.strip_prefix(encoding.utf8_mark) else line).first_items(mbox_line.size)
+    opening.equals_no_case_ascii(mbox_line) or opening.equals_no_case_ascii("From:")
+  })
 }
 
 // Reads what it can of a multipart that has no parts as it's written.

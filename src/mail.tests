@@ -131,6 +131,24 @@ test "a multipart with no parts is damage, and is read as plain text" {
 
 const attached = "Content-Type: message/rfc822\n\n"
 
+test "a From line is a second mail only if it's skipped after a closing boundary" {
+  closed = "--b\n\na\n--b--\n"
+  line = each("From a", "fROM:", "a\rFrom: b")
+  expect only_mail("{mixed}{closed}{line}").has_second_mail
+  expect only_mail("{mixed.replace("=b", "=c")}--c\n{mixed}{closed}{line}\n--c--").has_second_mail
+  expect unpack("{attached}{mixed}{closed}{line}").map(mail => mail.has_second_mail)
+    == [false, true]
+
+  expect not only_mail(
+    each("{mixed}{line}\n{closed}", "{mixed}--b\n\n{line}\n--b--", "{mixed}--b--\n{line}")
+  ).has_second_mail
+}
+
+test "a line that's only like one isn't" {
+  line = each("From", "Fromage", " From a", ">From a", "Sent From: a")
+  expect not only_mail("{mixed}--b\n\na\n--b--\n{line}\n").has_second_mail
+}
+
 test "an attached mail has its own damage, but its encoding is that of the mail it's in" {
   expect unpack("{attached}To: a\nstray").map(mail => mail.is_damaged) == [false, true]
 

@@ -90,6 +90,7 @@ fn explain(file: [u8], domains: Domains, format: Format = :bare(:html)) -> Expla
   claim if format is :mail and not result.has_warnings and mail.unpack(file) returns mails {
     every whole in mails {
       whole.files.is_empty()
+        and not whole.has_second_mail
         and not (whole.is_damaged or whole.has_unclear_sender or whole.has_failed_dmarc)
         and every sender in whole.senders { domains.trusts(sender.mailbox.host) }
     }

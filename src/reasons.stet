@@ -45,6 +45,7 @@ pub type Reason =
   | unclear_sender
   | failed_dmarc
   | unopened_file(File)
+  | second_mail
   | damaged_mail
 
 pub fn Reason.explanation(self) -> Text {
@@ -98,6 +99,7 @@ pub fn Reason.explanation(self) -> Text {
     :unclear_sender => "Unclear: the sender or the reply address can't be told for certain."
     :failed_dmarc => "Forged: a mail server says that the sender failed its DMARC check."
     :unopened_file(file) => "Not checked: {describe_file(file)} was not opened."
+    :second_mail => "Not checked: another mail seems to follow this one, and was not read. Save each mail in its own file, and check that."
     :damaged_mail => "Unclear: some of this mail is damaged or in an unknown encoding, so the customer may have seen something else."
   }
 }

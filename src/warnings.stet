@@ -28,7 +28,7 @@ pub fn find(message: Message, domains: Domains) -> List<Warning> {
 
 // Returns a mail's own warnings, and not those of its parts.
 pub fn find_in_mail(mail: Mail, subjects: Message, domains: Domains) -> List<Warning> {
-  // No outside mailbox, unopened file or damage goes without a warning.
+  // No outside mailbox, unopened file, second mail or damage goes without a warning.
   claim warns_of_mail(result, mail, domains)
   claim warns_of_links(result, subjects, domains)
 
@@ -40,6 +40,7 @@ pub fn find_in_mail(mail: Mail, subjects: Message, domains: Domains) -> List<War
   if mail.has_unclear_sender or is_disputed { reasons.push(:unclear_sender) }
   if mail.has_failed_dmarc { reasons.push(:failed_dmarc) }
   reasons.append(mail.files.map(file => :unopened_file(file)))
+  if mail.has_second_mail { reasons.push(:second_mail) }
   if mail.is_damaged { reasons.push(:damaged_mail) }
 
   sender_warnings(mail.senders, domains) + find(subjects, domains) + general_warnings(reasons)
@@ -148,6 +149,7 @@ pub spec fn warns_of_mail(warnings: [Warning], mail: Mail, domains: Domains) -> 
     and (every file in mail.files { gives(warnings, :unopened_file(file)) })
     and (not mail.has_unclear_sender or gives(warnings, :unclear_sender))
     and (not mail.has_failed_dmarc or gives(warnings, :failed_dmarc))
+    and (not mail.has_second_mail or gives(warnings, :second_mail))
     and (not mail.is_damaged or gives(warnings, :damaged_mail))
 }
 

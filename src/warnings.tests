@@ -531,6 +531,14 @@ test "a mail's own warnings are in order" {
   ]
 }
 
+test "a second mail is one warning, after those for the files" {
+  first = "From: a@sikapay.com\nContent-Type: multipart/mixed; boundary=b\n\n"
+    + "--b\nContent-Type: a/b\n\n--b--\n"
+  expect mail_reasons(first.repeat(3))
+    == List.filled(3, Reason.unopened_file(mails.File { name: none, media_type: "a/b" }))
+      + [:second_mail, :damaged_mail]
+}
+
 const bracketed_addresses: List<Str> = [
   "win@evil.top", "Win.Big+1@EVIL.zone", "win@evil", "www.evil.top", "evil.top/a?b",
   "http://evil.top", "HTTPS://evil.top/a", "Mailto:win", "TEL:0551234567", "tel:*170*1#",
