@@ -395,3 +395,8 @@ test "one verdict counts the warnings of every section, and their numbers run on
   expect report.lines().filter_map(line => line.strip_prefix("  [")?.cut(']').0)
     == ["1", "2", "3", "ok"]
 }
+
+test "an outside address that touches a link has its own marks, with no space added" {
+  expect report_on("Go to evil.top<a href=//sikapay.com>Help</a>https://evil.top/login")
+    .contains("| Go to «evil[.]top»[1]«Help»[ok]«https[:]//evil[.]top/login»[2]\n")
+}
