@@ -580,3 +580,45 @@ test "other tags, and addresses that aren't opening tags, don't get it" {
   )
   expect reasons_for(markup) == []
 }
+
+const loose_words: List<Str> = [
+  "",
+  "or",
+  "evil.top",
+  "(www.evil.zone)",
+  "evil.zone/a",
+  "https://evil.top/a?b",
+  "https://evil.top|",
+  "https://evil.top|a",
+  "win@evil.top",
+  "sikapay-help.zone",
+  "see sikapay.com/?to=www.evil.top",
+  "a.net, b.net",
+  "whatsapp://send",
+]
+
+// None of these makes a company address of the word that it's in.
+const plain_labels: List<Str> = ["Help", "é", "Log in", "<img alt=Logo>", "<b>1</b>", ".", "/"]
+
+// Lists each address in the text that has a warning, as it's marked, with its reasons.
+fn warned_addresses(markup: Str) -> List<(Text, List<Reason>)> {
+  ours = Domains.parse("sikapay.com")
+  email = messages.read(markup, ours)
+  find(email, ours).filter_map(warning => {
+    link = email.links[try warning.link]
+    if link.role is :spelled_out { some((copy link.label, copy warning.reasons)) } else { none }
+  })
+}
+
+test "an address beside a link is warned of as it would be with a space between them" (
+  picks: List<(u8, u8)>,
+) {
+  var pieces = List<Text>()
+  for at, (word, label) in picks {
+    pieces.push(loose_words[Int(word) % loose_words.size])
+    pieces.push("<a href=//sikapay.com/{at}>{plain_labels[Int(label) % plain_labels.size]}</a>")
+  }
+
+  pieces.push(each(loose_words))
+  expect warned_addresses(pieces.join("")) == warned_addresses(pieces.join(" "))
+}
