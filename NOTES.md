@@ -62,6 +62,9 @@ Links:
   lookalike and its ending is all in one case. That skips the files' endings that README.md lists.
   If such a name is malformed, or is under or above a listed domain, an address later in its word is
   read in its place, so sikapay.zone/evil.com gets a warning even if sikapay.zone is listed.
+- An address that touches either end of a link gets the warning and the marks that it would with a
+  space between them, unless the whole word is a company address that needs none. No space is
+  printed. The link's label still shows any host that the whole word names.
 - Each address in text that only Outlook shows is checked by itself, even inside a link. It's its
   own label, and comes after all the other links. The passage is printed with no marks.
 - Each of Outlook's passages is read by itself, as it's printed. So an address or a code that's split

@@ -29,6 +29,33 @@ pub fn find(text: Str, domains: Domains) -> List<Mention> {
   find_with(text, (name, after) => is_unusual_host(name, after, domains))
 }
 
+// Reads just the words that have an edge inside them, as if there were a space at each edge. The
+// edges are in order, with no repeats.
+pub fn find_apart(text: Str, edges: [Size], domains: Domains) -> List<Mention> {
+  var pieces = List<(Size, Size)>()
+  for at, edge in edges {
+    (from, to) = (edges.get(at - 1) else 0, edges.get(at + 1) else text.size)
+    before = unicode.split_suffix_where(text[from..edge], c => not ends_word(c)).1
+    after = unicode.split_prefix_where(text[edge..to], c => not ends_word(c)).0
+    if not before.is_empty() and not after.is_empty() {
+      pieces.extend([(edge - before.size, edge), (edge, edge + after.size)])
+    }
+  }
+
+  pieces.dedup()
+  pieces.flat_map(((start, end)) => {
+    find(text[start..end], domains)
+      .map(found => Mention { ..found, start: start + found.start, end: start + found.end })
+  })
+}
+
+// Returns those of the mentions that share some text with `other`.
+pub fn overlapping(mentions: [Mention], other: Mention) -> [Mention] {
+  first = mentions.partition_point(mention => mention.end <= other.start)
+  after_last = mentions.partition_point(mention => mention.start < other.end)
+  mentions[first..after_last]
+}
+
 // `is_also_host` is asked about each name that isn't a likely host, with the rest of its word.
 fn find_with(text: Str, is_also_host: fn(Str, Str) -> Bool) -> List<Mention> {
   var found = List<Mention>(), start = 0

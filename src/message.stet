@@ -8,7 +8,7 @@ import ./domains { Domains }
 import ./encoding
 import ./host { Host }
 import ./invisible
-import ./mentions
+import ./mentions { Mention }
 import ./nesting { Document, Element }
 import ./page { Page, Span }
 import ./reasons { Oddity }
@@ -16,6 +16,7 @@ import ./style { Concealment, Style }
 import ./stylesheet { StyleSheet }
 import ./tags
 import ./targets { Role }
+import ./warnings
 
 const condition_gaps = ascii_set("[()!&| \t\r\n")
 
@@ -414,27 +415,54 @@ fn is_usual_condition(condition: Str) -> Bool {
 
 // An address in the text belongs to the label of each link that it overlaps, or else is a link.
 fn Reader.add_mentions(edit self, domains: Domains) {
-  var added = List<Span>()
-  spans = @message.page.spans
-  for mention in mentions.find(@message.page.text, domains) {
-    first = spans.partition_point(span => span.end <= mention.start)
-    after_last = spans.partition_point(span => span.start < mention.end)
-    for span in spans[first..after_last] {
+  in_words = mentions.find(@message.page.text, domains)
+  var loose = suspect_pieces(@message.page, in_words, domains)
+    .filter(piece => @message.page.spans_over(piece.start, piece.end).is_empty())
+
+  var others = List<Mention>()
+  for mention in in_words {
+    spans = @message.page.spans_over(mention.start, mention.end)
+    for span in spans {
       for host in mention.destination.hosts() {
         @message.links[span.link].label_hosts.push_unique(host)
       }
     }
 
-    if first == after_last {
-      added.push(Span { start: mention.start, end: mention.end, link: @message.links.size })
-      written = @message.page.text[mention.start..mention.end]
-      @message.links.push(Link {
-        role: :spelled_out,
-        line: none,
-        written,
-        destination: mention.destination,
-      })
-    }
+    if spans.is_empty() and mentions.overlapping(loose, mention).is_empty() { others.push(mention) }
+  }
+
+  loose.append(others)
+  loose.sort_by_int(mention => mention.start)
+  @add_spelled_out(loose)
+}
+
+// A link's edge can end a word for a reader, as in <a>Help</a>https://evil.top. Returns the
+// addresses that then need a warning, apart from pieces of one that doesn't.
+fn suspect_pieces(page: Page, in_words: [Mention], domains: Domains) -> List<Mention> {
+  pieces = mentions.find_apart(page.text, page.edges(), domains)
+    .filter(piece => not warnings.is_harmless(piece.destination, domains))
+  harmless = in_words.filter(whole => {
+    not mentions.overlapping(pieces, whole).is_empty()
+      and warnings.is_harmless(whole.destination, domains)
+  })
+
+  pieces.filter(piece => {
+    not mentions.overlapping(harmless, piece)
+      .any(whole => whole.start <= piece.start and piece.end <= whole.end)
+  })
+}
+
+fn Reader.add_spelled_out(edit self, loose: [Mention]) {
+  var added = List<Span>()
+  for mention in loose {
+    added.push(Span { start: mention.start, end: mention.end, link: @message.links.size })
+    written = @message.page.text[mention.start..mention.end]
+    @message.links.push(Link {
+      role: :spelled_out,
+      line: none,
+      written,
+      destination: mention.destination,
+    })
   }
 
   @message.page.add_spans(added)

@@ -45,6 +45,21 @@ pub fn Page.touching_link(self) -> Size? {
   if last.end == @text.size and not @wants_space and @wanted_breaks == 0 { last.link } else { none }
 }
 
+// Returns each position where a link begins or ends, in order.
+pub fn Page.edges(self) -> List<Size> {
+  var edges = List<Size>()
+  for span in @spans { edges.extend([span.start, span.end]) }
+  edges.dedup()
+  edges
+}
+
+// Returns the spans that have some of the text from `start` to `end`.
+pub fn Page.spans_over(self, start: Size, end: Size) -> [Span] {
+  first = @spans.partition_point(span => span.end <= start)
+  after_last = @spans.partition_point(span => span.start < end)
+  @spans[first..after_last]
+}
+
 // Marks more of the text as links. The new spans mustn't overlap the old.
 pub fn Page.add_spans(edit self, spans: [Span]) {
   @spans.extend(spans)

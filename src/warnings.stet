@@ -166,6 +166,12 @@ pub spec fn stays_with_company(destination: Destination, domains: Domains) -> Bo
   }
 }
 
+// Whether an address that's written in the text would get no warning.
+pub fn is_harmless(destination: Destination, domains: Domains) -> Bool {
+  link = Link { role: :spelled_out, line: none, written: "", destination }
+  not leaves(link, domains) and address_tricks(link, domains).is_empty()
+}
+
 fn link_reasons(link: Link, domains: Domains) -> List<Reason> {
   claim if result.is_empty() { stays_with_company(link.destination, domains) }
 

@@ -622,3 +622,21 @@ test "an address beside a link is warned of as it would be with a space between 
   pieces.push(each(loose_words))
   expect warned_addresses(pieces.join("")) == warned_addresses(pieces.join(" "))
 }
+
+test "a company address needs no warning, wherever a link begins or ends in it" {
+  address = each("https://www.sikapay.com/a.co?b", "help@sikapay.com.gh", "app.sikapay.com")
+  at = each(1..address.size)
+  expect reasons_for("({address[..at]}<a href=//sikapay.com>{address[at..]}</a>).") == []
+}
+
+test "but one that needs a warning doesn't let off the address in it" {
+  expect reasons_for("<a href=//sikapay.com>https://sikapay.com/go?to=</a>https://evil.top")
+    == [outside("evil.top")]
+  expect reasons_for("https://evil.top<a href=//sikapay.com>@sikapay.com</a>")
+    == [outside("evil.top")]
+}
+
+test "a label still shows the host of the whole word" {
+  expect reasons_for("https://evil.co<a href=//sikapay.com>m</a>")
+    == [outside("evil.co"), :label_shows(host_of("evil.com"))]
+}
