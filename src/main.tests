@@ -1525,3 +1525,60 @@ test "a second mail in the file isn't dropped in silence" with scenarios {
 
     """)
 }
+
+test "an outside address is warned of beside a link, or anywhere in its label" with scenarios {
+  markup = """
+    <p><a href="https://sikapay.com/">Help</a>https://evil.top/login</p>
+    <p>Go to evil.top<a href="https://sikapay.com/">Terms</a></p>
+    <p><a href="https://sikapay.com/">https://evil.top|Log in</a></p>
+    <p>https://sikapay<a href="https://sikapay.com/">.com</a></p>
+    """
+  expect_suspicious(markup, """
+    SUSPICIOUS: 3 warnings.
+
+    MESSAGE (links are in «marks», followed by their warning's number)
+      | «Help»[ok]«https[:]//evil[.]top/login»[1]
+      |
+      | Go to «evil[.]top»[2]«Terms»[ok]
+      |
+      | «https[:]//evil[.]top|Log in»[3]
+      |
+      | https[:]//sikapay«[.]com»[ok]
+
+    WARNINGS
+      [1] Address in the text
+          Label:     https[:]//evil[.]top/login
+          True host: evil[.]top
+          Address:   https[:]//evil[.]top/login
+          - Outside: evil[.]top is not one of the company's domains.
+
+      [2] Address in the text
+          Label:     evil[.]top
+          True host: evil[.]top
+          Address:   http[:]//evil[.]top/
+          - Outside: evil[.]top is not one of the company's domains.
+
+      [3] Link, on line 3 of the markup
+          Label:     https[:]//evil[.]top|Log in
+          True host: sikapay[.]com
+          Address:   https[:]//sikapay[.]com/
+          - Disguised: the label shows evil[.]top, but the link goes somewhere else.
+
+    LINKS WITH NO WARNING
+      [ok] Link, on line 1 of the markup
+           Label:     Help
+           True host: sikapay[.]com
+           Address:   https[:]//sikapay[.]com/
+
+      [ok] Link, on line 2 of the markup
+           Label:     Terms
+           True host: sikapay[.]com
+           Address:   https[:]//sikapay[.]com/
+
+      [ok] Link, on line 4 of the markup
+           Label:     [.]com
+           True host: sikapay[.]com
+           Address:   https[:]//sikapay[.]com/
+
+    """)
+}
