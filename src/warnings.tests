@@ -640,3 +640,46 @@ test "a label still shows the host of the whole word" {
   expect reasons_for("https://evil.co<a href=//sikapay.com>m</a>")
     == [outside("evil.co"), :label_shows(host_of("evil.com"))]
 }
+
+const word_scraps: List<Str> = ["Go", "é", "1", " ", "|", "(", "/", "?a=", "https://sikapay.com/"]
+const address_endings: List<Str> = ["", "/a", "|Log in", "^", ":99999", ":a", "...now", "%|", ",a"]
+
+test "a label with an outside web address anywhere in it shows that host" (picks: List<u8>) {
+  before = picks.map(pick => word_scraps[Int(pick) % word_scraps.size]).join("")
+  address = each("https://evil.top", "HTTP://EVIL.top", "http://sikapay.com@evil.top")
+  found = link_to("//sikapay.com", before + address + each(address_endings))
+  expect found.any(reason => reason is :label_shows(host) and host.name.starts_with("evil.top"))
+}
+
+// Each has an outside web address, and is warned of when it's in no link.
+const suspect_words: List<Str> = [
+  "evil.top",
+  "www.evil.zone",
+  "https://evil.top/a",
+  "https://evil.top|Go",
+  "Goftp://evil.top",
+  "https://sikapay.com.zone|Go",
+  "https://sikapay.com|www.evil.top",
+  "sikapay.com/?to=www.evil.top",
+  "Gohttps://sikapay.com/?to=www.evil.top",
+  "sikapay.com/?to=https%3A%2F%2Fevil.top",
+]
+
+test "an outside web address is never made clear by links around it or in it" (cuts: List<u8>) {
+  word = each(suspect_words)
+  edges = ([0, word.size] + cuts.first_items(4).map(cut => Int(cut) % word.size)).sorted()
+  linked = each("every", "odd", "even")
+  var markup = ""
+  for at in 1..edges.size {
+    piece = word[edges[at - 1]..edges[at]]
+    is_link = linked == "every" or (linked == "odd") == (at % 2 == 1)
+    markup.add(if is_link { "<a href=//sikapay.com/{at}>{piece}</a>" } else { copy piece })
+  }
+
+  expect reasons_for(word) != [] and reasons_for(markup) != []
+}
+
+test "nor by a link beside the one that it's in" {
+  (link, beside) = ("<a href=//sikapay.com>{each(suspect_words)}</a>", "<a href=#>Terms</a>")
+  expect reasons_for(each(link + beside, beside + link)) != []
+}
