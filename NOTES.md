@@ -48,6 +48,8 @@ Links:
 - A link to a trusted host still gets one if it's a form, has text before an at sign, carries an
   outside address, is inside a link that leaves the company, or has a label that shows an outside
   host or has hidden text.
+- A label shows each outside host that follows a web scheme and a slash, anywhere in it. That host
+  begins after any at sign, ends at punctuation such as a bar, and needs a dot unless it's an IP address.
 - An address is carried if its scheme is anywhere in the path, or if a field of the query or the
   fragment begins with its scheme or //. So is a field's value that begins with `www.`, in capitals
   or not, and a field with no = counts as a value. Each can be inside others, or be escaped. A

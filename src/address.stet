@@ -103,7 +103,7 @@ fn add_hosts_in_path(edit hosts: List<Host>, path: Str) {
 fn path_in(field: Str) -> Str { split_before(split_before(field, path_ends).0, slashes).1 }
 
 // Returns where each web scheme begins. One can end a word, as in /gohttp:, but /news: isn't ws.
-fn scheme_starts(path: Str) -> List<Int> {
+pub fn scheme_starts(path: Str) -> List<Int> {
   var starts = List<Int>()
   for at, byte in path.bytes {
     if byte != ':' { continue }

@@ -20,6 +20,7 @@ const file_endings: List<Text> = [
   "pdf", "doc", "docx", "xls", "xlsx", "csv", "txt", "png", "jpg", "jpeg", "gif", "htm", "html",
 ]
 
+const slashes = ascii_set("/\\")
 const host_ends = ascii_set("/\\?#")
 
 pub data Mention { start: Size, end: Size, destination: Destination }
@@ -54,6 +55,27 @@ pub fn overlapping(mentions: [Mention], other: Mention) -> [Mention] {
   first = mentions.partition_point(mention => mention.end <= other.start)
   after_last = mentions.partition_point(mention => mention.start < other.end)
   mentions[first..after_last]
+}
+
+// Returns the host after each web scheme and its slashes, whatever comes before or after those, as
+// in Gohttps://evil.top|now. A name with no dot is nowhere on the web.
+pub fn hosts_after_schemes(text: Str) -> List<Host> {
+  address.scheme_starts(text).filter_map(start => {
+    after_scheme = try text[start..].cut(':').1
+    rest = after_scheme.trim_start_chars(slashes)
+    if rest.size == after_scheme.size { return none }
+
+    authority = unicode.split_prefix_where(rest.cut_in(host_ends).0, c => not ends_word(c)).0
+    host = try Host.parse(leading_name(authority.cut_last('@').1 else authority))
+    if host.is_ip_address or host.name.has('.') { host } else { none }
+  })
+}
+
+// Returns the name or the IPv6 address that the text begins with, up to any other punctuation.
+pub fn leading_name(text: Str) -> Str {
+  if text.starts_with("[") and text.find(']') is some(end) { return text[..end + 1] }
+  name = unicode.split_prefix_where(text, c => is_name_char(c) or c == '%').0
+  without_trailing(name.cut_text("..").0)
 }
 
 // `is_also_host` is asked about each name that isn't a likely host, with the rest of its word.

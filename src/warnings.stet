@@ -197,7 +197,7 @@ fn destination_reasons(destination: Destination, domains: Domains) -> List<Reaso
 
 // Returns the ways in which a link's label misleads.
 fn label_tricks(link: Link, domains: Domains) -> List<Reason> {
-  var found: List<Reason> = link.label_hosts
+  var found: List<Reason> = (link.label_hosts + more_label_hosts(link, domains))
     .filter(shown => not goes_to(link, shown, domains))
     .map(shown => :label_shows(shown))
 
@@ -212,6 +212,17 @@ fn label_tricks(link: Link, domains: Domains) -> List<Reason> {
   if not found.is_empty() and link.label_pieces > 1 { found.push(:split_label(link.label_pieces)) }
   if link.has_hidden_text { found.push(:hidden_in_label) }
   found
+}
+
+// Returns the outside hosts that follow a scheme in the label, and aren't among its `label_hosts`.
+fn more_label_hosts(link: Link, domains: Domains) -> List<Host> {
+  if link.role is :spelled_out { return [] }  // Its label is only its own address.
+
+  // The host that a browser reads can run on, as evil.top,now does.
+  known = Set.of(link.label_hosts.map(host => copy mentions.leading_name(host.name)))
+  Set.of(mentions.hosts_after_schemes(link.label))
+    .keys()
+    .filter(host => not domains.trusts(host) and not known.has(host.name))
 }
 
 // Whether the link keeps the promise of a label that shows this host.

@@ -683,3 +683,20 @@ test "nor by a link beside the one that it's in" {
   (link, beside) = ("<a href=//sikapay.com>{each(suspect_words)}</a>", "<a href=#>Terms</a>")
   expect reasons_for(each(link + beside, beside + link)) != []
 }
+
+test "a scheme in a label shows its host once, and only if that's outside" {
+  expect link_to("//sikapay.com", each("https://[::1]|a", "https://[::1]"))
+    == [:label_shows(host_of("[::1]"))]
+  expect link_to("//sikapay.com", "https://%65vil.top|a https:\\\\evil.top")
+    == [:label_shows(host_of("evil.top"))]
+  expect link_to("//sikapay.com", "https://evil.top,a") == [:label_shows(host_of("evil.top,a"))]
+
+  label = each("https://sikapay.com|a", "ahttps://sikapay.com-", "https://evil.top@sikapay.com")
+  expect link_to("//sikapay.com", label) == []
+  expect reasons_for("<a href=//sikapay.com>https://sikapay</a>.com") == []
+}
+
+test "that takes no reason away from an outside link" {
+  expect link_to("//evil.top", "SikaPay https://evil.top|a")
+    == [outside("evil.top"), :label_names_company]
+}
