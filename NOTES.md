@@ -25,6 +25,7 @@
 10. No header or file name can be clicked, or can forge the report's lines or marks.
 11. The HTML version of a message is always printed in full.
 12. Warnings are numbered from 1 with no gaps, and the verdict counts exactly those that are printed.
+13. An outside web address in the visible text is never made clear by a link around it or beside it.
 
 ## Other rules
 Domains and hosts:
@@ -50,6 +51,8 @@ Links:
   host or has hidden text.
 - A label shows each outside host that follows a web scheme and a slash, anywhere in it. That host
   begins after any at sign, ends at punctuation such as a bar, and needs a dot unless it's an IP address.
+- If a link has no other warning, its label also shows an outside host that an address in it carries,
+  that's in a malformed address or an app's, or that's run together with the text beside the link.
 - An address is carried if its scheme is anywhere in the path, or if a field of the query or the
   fragment begins with its scheme or //. So is a field's value that begins with `www.`, in capitals
   or not, and a field with no = counts as a value. Each can be inside others, or be escaped. A

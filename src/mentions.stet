@@ -57,6 +57,22 @@ pub fn overlapping(mentions: [Mention], other: Mention) -> [Mention] {
   mentions[first..after_last]
 }
 
+// Returns the outside hosts that a mention in the text names or carries. If it's malformed, or
+// isn't a web address, what follows its scheme is read again by itself.
+pub fn outside_hosts(text: Str, mention: Mention, domains: Domains) -> List<Host> {
+  written = text[mention.start..mention.end]
+  hosts = match mention.destination {
+    :web(web) => [web.host] + web.carried_hosts()
+    :malformed | :app(_) => hosts_after_schemes(written)
+      + written.split_text("://")[1..].flat_map(rest => {
+        find(rest, domains).flat_map(inner => outside_hosts(rest, inner, domains))
+      })
+    else => mention.destination.hosts()
+  }
+
+  hosts.filter(host => not domains.trusts(host))
+}
+
 // Returns the host after each web scheme and its slashes, whatever comes before or after those, as
 // in Gohttps://evil.top|now. A name with no dot is nowhere on the web.
 pub fn hosts_after_schemes(text: Str) -> List<Host> {

@@ -27,8 +27,9 @@ pub data Link {
   destination: Destination,
   without_base: Destination? = none,  // where it would go with no base, if that's different
   label: Text = "",
-  label_pieces: Int = 0,         // how many runs of text, with tags between them, make up the label
+  label_pieces: Int = 0,  // how many runs of text, with tags between them, make up the label
   label_hosts: List<Host> = [],  // spelled out by the label, with any text it touches
+  buried_hosts: List<Host> = [],  // outside ones that its words would be warned of with no link
   has_hidden_text: Bool = false,
 }
 
@@ -416,10 +417,13 @@ fn is_usual_condition(condition: Str) -> Bool {
 // An address in the text belongs to the label of each link that it overlaps, or else is a link.
 fn Reader.add_mentions(edit self, domains: Domains) {
   in_words = mentions.find(@message.page.text, domains)
-  var loose = suspect_pieces(@message.page, in_words, domains)
-    .filter(piece => @message.page.spans_over(piece.start, piece.end).is_empty())
+  var loose = List<Mention>(), handled = List<Mention>()
+  for piece in suspect_pieces(@message.page, in_words, domains) {
+    is_loose = @message.page.spans_over(piece.start, piece.end).is_empty()
+    if is_loose { loose.push(piece) }
+    if is_loose or @bury(piece, domains) { handled.push(piece) }
+  }
 
-  var others = List<Mention>()
   for mention in in_words {
     spans = @message.page.spans_over(mention.start, mention.end)
     for span in spans {
@@ -428,12 +432,22 @@ fn Reader.add_mentions(edit self, domains: Domains) {
       }
     }
 
-    if spans.is_empty() and mentions.overlapping(loose, mention).is_empty() { others.push(mention) }
+    if not mentions.overlapping(handled, mention).is_empty() { continue }
+    if spans.is_empty() { loose.push(mention) } else { _ = @bury(mention, domains) }
   }
 
-  loose.append(others)
   loose.sort_by_int(mention => mention.start)
   @add_spelled_out(loose)
+}
+
+// Gives an address's outside hosts to the links that cover it, and returns whether it has any.
+fn Reader.bury(edit self, mention: Mention, domains: Domains) -> Bool {
+  hosts = mentions.outside_hosts(@message.page.text, mention, domains)
+  for span in @message.page.spans_over(mention.start, mention.end) {
+    @message.links[span.link].buried_hosts.extend(hosts)
+  }
+
+  not hosts.is_empty()
 }
 
 // A link's edge can end a word for a reader, as in <a>Help</a>https://evil.top. Returns the

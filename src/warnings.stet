@@ -175,9 +175,13 @@ pub fn is_harmless(destination: Destination, domains: Domains) -> Bool {
 fn link_reasons(link: Link, domains: Domains) -> List<Reason> {
   claim if result.is_empty() { stays_with_company(link.destination, domains) }
 
-  destination_reasons(link.destination, domains)
+  found = destination_reasons(link.destination, domains)
     + label_tricks(link, domains)
     + address_tricks(link, domains)
+  if not found.is_empty() { return found }
+
+  // A link never makes an outside address clear.
+  Set.of(link.buried_hosts).keys().map(host => :label_shows(host))
 }
 
 fn destination_reasons(destination: Destination, domains: Domains) -> List<Reason> {

@@ -700,3 +700,12 @@ test "that takes no reason away from an outside link" {
   expect link_to("//evil.top", "SikaPay https://evil.top|a")
     == [outside("evil.top"), :label_names_company]
 }
+
+test "a link isn't blamed for the address in the next, and one with a warning gets no more" {
+  expect reasons_for("<a href=//sikapay.com>Help</a><a href=//evil.top>https://evil.top/a</a>")
+    == [outside("evil.top")]
+
+  address = "https://sikapay.com/?to=www.evil.top"
+  expect link_to(address, address) == [:forwards_to(host_of("www.evil.top"))]
+  expect link_to("//sikapay.com", address) == [:label_shows(host_of("www.evil.top"))]
+}
