@@ -709,3 +709,12 @@ test "a link isn't blamed for the address in the next, and one with a warning ge
   expect link_to(address, address) == [:forwards_to(host_of("www.evil.top"))]
   expect link_to("//sikapay.com", address) == [:label_shows(host_of("www.evil.top"))]
 }
+
+test "nor by a link that gives a name to a picture of no size in it" {
+  word = each(suspect_words)
+  at = each(0..word.size)
+  (before, speck, after) = (word[..at], "<img width=0>", word[at..])
+  expect reasons_for("{before}<a href=//sikapay.com>{speck}</a>{after}") != []
+  expect reasons_for("<a href=//sikapay.com>{before}{speck}{after}</a>") != []
+  expect link_to("//sikapay.com", "sikapay.com{speck} Help{speck}") == []
+}
