@@ -52,7 +52,8 @@ Links:
 - A label shows each outside host that follows a web scheme and a slash, anywhere in it. That host
   begins after any at sign, ends at punctuation such as a bar, and needs a dot unless it's an IP address.
 - If a link has no other warning, its label also shows an outside host that an address in it carries,
-  that's in a malformed address or an app's, or that's run together with the text beside the link.
+  that's in a malformed address or an app's, that's run together with the text beside the link, or
+  that's split by a picture of no size in the link.
 - An address is carried if its scheme is anywhere in the path, or if a field of the query or the
   fragment begins with its scheme or //. So is a field's value that begins with `www.`, in capitals
   or not, and a field with no = counts as a value. Each can be inside others, or be escaped. A

@@ -100,6 +100,7 @@ data Reader {
   message: Message,
   is_in_passage: Bool = false,  // Nothing has been shown since the last hidden text.
   has_address_as_tag: Bool = false,
+  specks: List<Span> = [],  // the names of pictures that would have none outside a link
 }
 
 pub table Kind | title: Str {
@@ -140,6 +141,7 @@ pub fn read(markup: Str, domains: Domains) -> Message {
   }
 
   reader.add_mentions(domains)
+  reader.bury_around_specks(domains)
   reader.add_outlook_mentions(domains)
   reader.fill_labels()
   take reader.message
@@ -314,7 +316,11 @@ fn Reader.begin(edit self, element: Element, frame: Frame) {
       start = @message.page.text.size
       @show(text, element.line, frame)
       visible_words = targets.visible_words(element.tag)
-      @message.stand_ins.push(StandIn { start, end: @message.page.text.size, visible_words })
+      end = @message.page.text.size
+      @message.stand_ins.push(StandIn { start, end, visible_words })
+      if frame.link is some(link) and targets.stand_in(element.tag, is_in_link: false) is none {
+        @specks.push(Span { start: end - text.size, end, link })
+      }
     }
     some(concealment) => if text != targets.unnamed_image {
       @hide(text, concealment, element.line, frame.link)
@@ -448,6 +454,28 @@ fn Reader.bury(edit self, mention: Mention, domains: Domains) -> Bool {
   }
 
   not hosts.is_empty()
+}
+
+// A speck's name splits an address that a reader sees whole, so the text is read again without
+// them.
+fn Reader.bury_around_specks(edit self, domains: Domains) {
+  if @specks.is_empty() { return }
+
+  var text = "", done = 0, places = List<Size>()
+  for speck in @specks {
+    text.add(@message.page.text[done..speck.start])
+    places.push(text.size)
+    done = speck.end
+  }
+
+  text.add(@message.page.text[done..])
+  for mention in mentions.find(text, domains) {
+    first = places.partition_point(place => place <= mention.start)
+    if places.get(first) is some(place) and place < mention.end {
+      hosts = mentions.outside_hosts(text, mention, domains)
+      @message.links[@specks[first].link].buried_hosts.append(hosts)
+    }
+  }
 }
 
 // A link's edge can end a word for a reader, as in <a>Help</a>https://evil.top. Returns the
