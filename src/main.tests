@@ -1582,3 +1582,104 @@ test "an outside address is warned of beside a link, or anywhere in its label" w
 
     """)
 }
+
+test "a plain version is printed if it has words that the HTML lacks" with scenarios {
+  file = """
+    From: help@sikapay.com
+    Content-Type: multipart/mixed; boundary=b
+
+    --b
+    Content-Type: text/plain; charset=utf-8
+
+    Hello
+    [image: Send your PIN to 0551234567]
+    --b
+    Content-Type: text/html; charset=utf-8
+
+    <p>Hello</p><img src="cid:1" alt="Logo">
+    --b
+    Content-Type: text/plain; charset=utf-8
+
+    Call us <tel:0551234567>
+    --b
+    Content-Type: text/html; charset=utf-8
+
+    <p>Call us</p>
+    --b
+    Content-Type: text/plain; charset=utf-8
+
+    Thanks ⓟⓘⓝ ⑤
+    --b
+    Content-Type: text/html; charset=utf-8
+
+    <p>Thanks</p>
+    --b
+    Content-Type: text/plain; charset=utf-8
+
+    [image: Our logo]
+    [image: ]
+    Help <https://sikapay.com/help?a=1&b=2>
+    --b
+    Content-Type: text/html; charset=utf-8
+
+    <img src="cid:1" alt="Our logo"><p><a href="https://sikapay.com/help?a=1&amp;b=2">Help</a></p>
+    --b--
+    Sent from the list
+
+    """
+  expect_mail(file, 0, """
+    No warnings. That doesn't prove who sent the message.
+
+    MAIL 1
+      | From: help[@]sikapay[.]com
+
+    MAIL 1, PART 1 (plain text)
+
+    MESSAGE (links are in «marks», followed by their warning's number)
+      | Hello
+      | (image: Send your PIN to 0551234567)
+
+    MAIL 1, PART 2 (HTML)
+
+    MESSAGE (links are in «marks», followed by their warning's number)
+      | Hello
+      |
+      | (image: Logo)
+
+    MAIL 1, PART 3 (plain text)
+
+    MESSAGE (links are in «marks», followed by their warning's number)
+      | Call us <tel[:]0551234567>
+
+    MAIL 1, PART 4 (HTML)
+
+    MESSAGE (links are in «marks», followed by their warning's number)
+      | Call us
+
+    MAIL 1, PART 5 (plain text)
+
+    MESSAGE (links are in «marks», followed by their warning's number)
+      | Thanks ⓟⓘⓝ ⑤
+
+    MAIL 1, PART 6 (HTML)
+
+    MESSAGE (links are in «marks», followed by their warning's number)
+      | Thanks
+
+    MAIL 1, PART 7 (plain text, same words as part 8)
+
+    MAIL 1, PART 8 (HTML)
+
+    MESSAGE (links are in «marks», followed by their warning's number)
+      | (image: Our logo)
+      |
+      | «Help»[ok]
+
+    LINKS WITH NO WARNING
+      [ok] Link, on line 1 of the markup
+           Label:     Help
+           True host: sikapay[.]com
+           Address:   https[:]//sikapay[.]com/help?a=1&b=2
+
+    """)
+}
