@@ -284,3 +284,32 @@ test "a mail that's joined to any other is printed or warned of" (body: Body) {
 fn Body.ends_in_picture(self) -> Bool {
   self is :picture or (self is :attached(inner, _) and inner.ends_in_picture())
 }
+
+// Each * is a word. A reader of the plain version sees every one of these.
+const plain_places: List<Str> = [
+  "*", "[image: *]", "<tel:*>", "<https://sikapay.com/*>", "<https://sikapay.com/*/../>",
+  "<mailto:*@sikapay.com>",
+]
+
+const html_places: List<Str> = [
+  "",
+  "*",
+  "<img alt=Logo>",
+  "<img alt=*>",
+  "<img src=*>",
+  "[image: *]",
+  "&lt;tel:*>",
+  "<a href=tel:*>-</a>",
+  "<a href=https://sikapay.com/*>-</a>",
+  "<a href=https://sikapay.com/*/../>-</a>",
+  "<a href=https://sikapay.com/ title=*>-</a>",
+  "<a href=mailto:*@sikapay.com>-</a>",
+]
+
+const odd_words: List<Str> = ["PIN", "055", "ɛɔ", "ⓅⒾⓝ", "⓪⑤❺", "🄿🅘🅽", "🇵🇮🇳", "⒫⒤⒩", "㉑➀"]
+
+test "leaving out a repeat loses none of its words" {
+  word = each(odd_words)
+  mail = two_versions(each(plain_places).replace("*", word), each(html_places).replace("*", word))
+  expect report_on(mail, :mail).contains(word)
+}
