@@ -1,22 +1,20 @@
 # Notes
 
 ## Open questions about the spec
-- **Should a repeat be left out even if it has a warning that the HTML lacks?** Only letters and
-  digits are compared, so a scam could put `<https://evil.top/>` or the stars of a USSD code in the
-  plain version alone, and be called clear. Rules 4, 5, 8 and 9 forbid that, so such a part is
-  printed in full. The cost is that a mail whose versions have different tracking links is still
-  printed twice.
-- **Should the words of a stand-in be printed if the HTML doesn't have them?** They're skipped, as
-  asked. So `[image: Send your PIN to 0551234567]` or `<tel:0551234567>` in a repeat isn't printed,
-  since neither gets a warning in plain text.
+- **Should a repeat be printed if one of its addresses is over 240 characters?** It's left out if the
+  HTML links to that address, as asked. But an entry cuts the address short, so any words at its far
+  end aren't printed. Printing it would bring back most mail with tracking links twice.
+- **Should a company address let off an outside one that a link sets apart in it?** It does, as
+  asked. So `www.evil.top` is clear right after a link whose label is `https://sikapay.com/`, just as
+  those words are with no link.
 
 ## Rules that must always hold
 1. A host is trusted only when it equals a listed domain or is a true subdomain of one.
 2. Text before an address's at sign is never taken for its host.
 3. Nothing in the report can be clicked, or can control my terminal.
 4. Every link that leaves the company's domains gets a warning, whether or not it can be seen.
-5. Hidden text is shown apart from the message, and none of the message's text is lost. A repeat's
-   words are printed once, in its HTML version.
+5. Hidden text is shown apart from the message, and none of the message's text is lost. Leaving
+   out a repeat loses none of its words: they're printed once, in its HTML version.
 6. An email can't forge the report's own lines or marks.
 7. A square bracket in the printed message is always the report's own.
 8. No part of a mail is passed over in silence: it's checked and printed, it's checked and named as a
@@ -152,11 +150,16 @@ Repeats:
   name, and their visible text has the same letters and digits in the same order, even if that's
   none. It gets only a heading, which names the HTML part. It adds no warnings, and keeps its number.
 - Letters and digits of any script count. A capital differs from its small letter, and an accent or
-  a vowel sign that's written after a letter counts with it.
+  a vowel sign that's written after a letter counts with it. Circled, boxed and bracketed ones such as
+  ⓟ, ⑤, ⒜ and a flag's two letters count, and differ from the plain ones.
 - Both sides skip pictures, anything from `[image:` to the next `]`, and an address in angle brackets
   that begins with `http:`, `https:`, `mailto:` or `tel:` and has no space or line break. Those
   openings have to be in small letters. The words in a form's field count, but not the report's own
   name for it, such as "box".
+- The plain text is printed in full unless each of its skipped pieces has no letters or digits, or
+  exactly those of a picture's description, a link's address or a skipped piece in the HTML's visible
+  message. The opening `[image:` doesn't count. An address counts as it's printed, and as it's
+  written unless its path has `..` in it, since the report drops the name before that.
 - A repeat is printed in full if it has a reason for a warning, a warned address or a hidden passage
   that the HTML's warnings lack. An address may be that of a warned link or be in its label, and has
   to match whole, apart from punctuation at its end. A USSD code may be one that a link dials.

@@ -231,6 +231,11 @@ fn tidy_path(path: Str) -> Text {
   if path.is_empty() { "/" } else { url.remove_dot_segments(path.replace("\\", "/")) }
 }
 
+// Whether the path may have a .. in it, which takes the name before it out of the address.
+pub fn steps_back(written: Str) -> Bool {
+  without_padding(written).cut_in(path_ends).0.lower_ascii().replace("%2e", ".").contains("..")
+}
+
 fn split_before(text: Str, ends: AsciiSet) -> (Str, Str) {
   claim result.0.bytes + result.1.bytes == text.bytes
   claim every byte in result.0.bytes { not ends.has(byte) }

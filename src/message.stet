@@ -39,7 +39,7 @@ pub data Nested { outer: Size, inner: Size }
 pub data Passage { concealment: Concealment, line: Int, content: Page = Page.new() }
 
 // A stretch of the page's text that describes a picture or a form's field.
-data StandIn { start: Size, end: Size, visible_words: Text }
+data StandIn { start: Size, end: Size, words: Text, is_picture: Bool }
 
 pub type Message {
   pub readonly base: Web?,
@@ -58,11 +58,19 @@ pub fn Message.empty() -> Message { Message { base: none } }
 pub fn Message.own_text(self) -> Text {
   var text = "", done = 0
   for stand_in in @stand_ins {
-    text.add("{@page.text[done..stand_in.start]} {stand_in.visible_words}")
+    text.add("{@page.text[done..stand_in.start]} ")
+    if not stand_in.is_picture { text.add(stand_in.words) }
     done = stand_in.end
   }
 
   text + @page.text[done..]
+}
+
+// Returns the description of each picture that can be seen, as it's drawn.
+pub fn Message.picture_descriptions(self) -> List<Text> {
+  @stand_ins.filter_map(stand_in => {
+    if stand_in.is_picture { some(invisible.drawn(stand_in.words).text) } else { none }
+  })
 }
 
 // Returns the text of each passage that only Outlook shows.
@@ -315,9 +323,9 @@ fn Reader.begin(edit self, element: Element, frame: Frame) {
     none => {
       start = @message.page.text.size
       @show(text, element.line, frame)
-      visible_words = targets.visible_words(element.tag)
       end = @message.page.text.size
-      @message.stand_ins.push(StandIn { start, end, visible_words })
+      (words, is_picture) = (targets.stand_in_words(element.tag), targets.is_picture(element.tag))
+      @message.stand_ins.push(StandIn { start, end, words, is_picture })
       if frame.link is some(link) and targets.stand_in(element.tag, is_in_link: false) is none {
         @specks.push(Span { start: end - text.size, end, link })
       }

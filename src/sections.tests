@@ -10,7 +10,7 @@ fn report_on(file: [u8], format: Format) -> Text {
 // Several of these would change the others, if they were read together.
 table Sample | kind: Kind | text: Str {
   twin       | :plain     | "*Café* sikapay.com\n<https://evil.top/?a=1> [image: a] b"
-  link       | :html      | "<p>Café\n<a href=\"//evil.top/?a=1\">sikapay.com</a> <a href=//sikapay.com>b</a>"
+  link       | :html      | "<p>Café\n<a href=\"//evil.top/?a=1\">sikapay.com</a> <img alt=a><a href=//sikapay.com>b</a>"
   false_twin | :plain     | "Go <https://evil.top/>"
   relative   | :html      | "<a href=login>Go</a>"
   base       | :html      | "<base href=//sikapay.com><a href=help>Help</a>"
@@ -195,23 +195,35 @@ test "plain text with a file name isn't a repeat" {
   expect not report_on(two_versions("Hi", "Hi", "; name=a.txt"), :mail).contains("same words")
 }
 
-// Each has the same words in both versions. If it's a trick, only the plain one gets its warning.
-table Pair    | plain: Str                    | markup: Str                      | is_trick: Bool {
-  word        | "*Pay*"                       | "<b>Pay</b>"                     | false
-  ours        | "Help <https://sikapay.com/>" | "Help"                           | false
-  link        | "Go <https://evil.top/a>"     | "<a href=//evil.top/a>Go</a>"    | false
-  code        | "Dial <tel:*170*1#>"          | "<a href=tel:*170*1%23>Dial</a>" | false
-  picture     | "[image: a]"                  | "<img alt=www.b.net>"            | false
-  hidden      | ""                            | "<p hidden>Win</p>"              | false
-  other_path  | "Go <https://evil.top/b>"     | "<a href=//evil.top/c>Go</a>"    | true
-  mailbox     | "<mailto:a@c.net>"            | ""                               | true
-  in_stand_in | "[image: www.d.net]"          | ""                               | true
-  dotted      | "e.net"                       | "e net"                          | true
-  starred     | "*170*2#"                     | "170 2"                          | true
-  smuggled    | "\u{e0068}"                   | ""                               | true
+// Each has the same words in both versions. If it's a trick, only the plain one gets its warning,
+// or has the letters of its skipped piece.
+table Pair    | plain: Str                     | markup: Str                        | is_trick: Bool {
+  word        | "*Pay*"                        | "<b>Pay</b>"                       | false
+  ours        | "Help <https://sikapay.com/a>" | "<a href=//sikapay.com/a>Help</a>" | false
+  link        | "Go <https://evil.top/a>"      | "<a href=//evil.top/a>Go</a>"      | false
+  code        | "Dial <tel:*170*3#>"           | "<a href=tel:*170*3#>Dial</a>"     | false
+  picture     | "[image: www b net]"           | "<img alt=www.b.net>"              | false
+  hidden      | ""                             | "<p hidden>Win</p>"                | false
+  no_link     | "Help <https://sikapay.com/>"  | "Help"                             | true
+  escaped     | "Dial <tel:*170*1#>"           | "<a href=tel:*170*1%23>Dial</a>"   | true
+  other_alt   | "[image: a]"                   | "<img alt=www.b.net>"              | true
+  other_path  | "Go <https://evil.top/b>"      | "<a href=//evil.top/c>Go</a>"      | true
+  split_path  | "Go <https://evil.top/de>"     | "<a href=//evil.top/d/e>Go</a>"    | true
+  mailbox     | "<mailto:a@c.net>"             | ""                                 | true
+  in_stand_in | "[image: www.d.net]"           | ""                                 | true
+  dotted_alt  | "[image: www.f.net]"           | "<img alt='www f net'>"            | true
+  dotted      | "e.net"                        | "e net"                            | true
+  starred     | "*170*2#"                      | "170 2"                            | true
+  smuggled    | "\u{e0068}"                    | ""                                 | true
 }
 
 test "the HTML is always printed in full, and so is plain text with a trick" (pairs: List<Pair>) {
+  expect_pairs_as_modeled(pairs)
+}
+
+test "that holds for each pair by itself" { expect_pairs_as_modeled([each(Pair.all)]) }
+
+fn expect_pairs_as_modeled(pairs: [Pair]) {
   // The lines are short, since the model doesn't wrap them again when a number grows.
   plain = pairs.map(pair => pair.plain).join("\n")
   markup = pairs.map(pair => pair.markup).join("<br>")

@@ -96,7 +96,10 @@ fn input_words(tag: Tag) -> Str {
   (tag.get("value") else tag.get("placeholder") else tag.get("alt") else "").trim()
 }
 
-// Returns the part of an element's stand-in that a reader sees as text. A picture has none.
-pub fn visible_words(tag: Tag) -> Str {
-  if tag.name == "input" and input_kind(tag) != "image" { input_words(tag) } else { "" }
+// Returns the email's own words in an element's stand-in.
+pub fn stand_in_words(tag: Tag) -> Str {
+  if tag.name == "input" { input_words(tag) } else { tag.get("alt") else "" }
 }
+
+// Whether an element with a stand-in is a picture, whose words a reader doesn't see as text.
+pub fn is_picture(tag: Tag) -> Bool { tag.name != "input" or input_kind(tag) == "image" }

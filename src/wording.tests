@@ -43,7 +43,8 @@ test "addresses in angle brackets and stand-ins are skipped on both sides" {
     "[image: a\n[b <tel:1]",
     "[image:]",
   )
-  expect matches("a{added}b] c>", "abc") and matches("abc", escaped("a{added}b] c>"))
+  expect matches("a{added}b] c>", escaped("abc{added}"))
+    and matches("abc", escaped("a{added}b] c>"))
 }
 
 test "nothing else in brackets is" {
@@ -68,25 +69,64 @@ test "nothing else in brackets is" {
 }
 
 test "a picture is skipped, whatever its description" {
-  expect matches(each("a b", "a [image: Logo] b"), "a <img alt='{each("", "x) y", "x] y")}'> b")
+  description = each("", "x) y", "x] y")
+  plain = each("a b", "a [image: {description.replace("]", "")}] b")
+  expect matches(plain, "a <img alt='{description}'> b")
   expect not matches("a Logo b", "a <img alt=Logo> b")
 }
 
+test "a skipped piece has to have just the letters and digits of something that the HTML shows" {
+  for (piece, markup) in [
+    ("[image: Our logo!]", "<img alt='Ou&shy;r, logo'>"),
+    ("[image: Pay]", "<input type=image alt=Pay>"),
+    ("[image: tel 1]", "<a href=tel:1>-</a>"),
+    ("<tel:1>", "<img alt=tel1>"),
+    ("<tel:1>", "[image: tel 1]"),
+    ("<https://A.com:080>", "<a href=https://A.com:080>-</a>"),
+    ("<https://a.com/b>", "<base href=//a.com><a href=b>-</a>"),
+  ] {
+    expect matches(piece, markup) and not matches(piece, "<div hidden>{markup}")
+    expect not matches(piece, "<!--[if mso]>{markup}<![endif]-->")
+  }
+
+  expect not matches(
+    each(
+      "[image: Our]",
+      "[image: Our logo 2]",
+      "[image: our logo]",
+      "[image: Our logo ⑤]",
+      "<tel:>",
+    ),
+    "<img alt='Our logo'><img alt=2>",
+  )
+  expect not matches("<tel:1>", "<a href=tel:1></a>")
+  expect matches(each("[image:]", "[image: * ]"), "")
+}
+
+test "a circled or boxed letter or digit counts, and isn't the plain one" {
+  letter = each("①", "ⓟ", "⓿", "❶", "➓", "㉑", "㊿", "🄰", "🅐", "🆉", "🇿", "🔟")
+  expect matches(letter, letter) and not matches(letter, each("", "p", "1"))
+  expect not matches("", letter)
+}
+
 // The rule as it's worded, with no care for speed.
-fn slowly_without_additions(text: Str) -> Text {
-  if text.is_empty() { return "" }
-  if text.starts_with("[image:") and text.cut(']') is (_, some(after)) {
-    return slowly_without_additions(after)
+fn slowly_split_additions(text: Str) -> (Text, List<Text>) {
+  if text.is_empty() { return ("", []) }
+  if text.strip_prefix("[image:") is some(rest) and rest.cut(']') is (inside, some(after)) {
+    (kept, additions) = slowly_split_additions(after)
+    return (kept, [copy inside] + additions)
   }
 
   if text.cut('>') is (inside, some(after))
       and inside.cut(':') is ("<http" | "<https" | "<mailto" | "<tel", some(_))
       and not (inside.has(' ') or inside.has('\n')) {
-    return slowly_without_additions(after)
+    (kept, additions) = slowly_split_additions(after)
+    return (kept, [copy inside[1..]] + additions)
   }
 
   first = text.first_chars(1)
-  first + slowly_without_additions(text[first.size..])
+  (kept, additions) = slowly_split_additions(text[first.size..])
+  (first + kept, additions)
 }
 
 const scraps: List<Str> = [
@@ -95,5 +135,5 @@ const scraps: List<Str> = [
 
 test "what's skipped agrees with a slow model" (picks: List<u8>) {
   text = picks.map(pick => scraps[Int(pick) % scraps.size]).join("")
-  expect without_additions(text) == slowly_without_additions(text)
+  expect split_additions(text) == slowly_split_additions(text)
 }
