@@ -592,7 +592,7 @@ const loose_words: List<Str> = [
   "https://evil.top|a",
   "win@evil.top",
   "sikapay-help.zone",
-  "see sikapay.com/?to=www.evil.top",
+  "see sikapay.com/?to=www.evil.top/",
   "a.net, b.net",
   "whatsapp://send",
 ]
@@ -627,6 +627,11 @@ test "a company address needs no warning, wherever a link begins or ends in it" 
   address = each("https://www.sikapay.com/a.co?b", "help@sikapay.com.gh", "app.sikapay.com")
   at = each(1..address.size)
   expect reasons_for("({address[..at]}<a href=//sikapay.com>{address[at..]}</a>).") == []
+}
+
+test "it's the whole word that decides, even if a piece of it would be warned of" {
+  expect reasons_for("sikapay.com/?to=www.evil.top<a href=//sikapay.com>Help.1</a>") == []
+  expect reasons_for("<a href=//sikapay.com>https://sikapay.com/</a>www.evil.top") == []
 }
 
 test "but one that needs a warning doesn't let off the address in it" {
