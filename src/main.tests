@@ -1683,3 +1683,44 @@ test "a plain version is printed if it has words that the HTML lacks" with scena
 
     """)
 }
+
+test "boxes that are stacked get their own lines" with scenarios {
+  markup = """
+    <div style="display:inline-block;width:100%">Go to evil.top</div><div style="display:inline-block;width:100%">Thanks</div>
+    <div style="display:flex;flex-direction:column"><span>Write to help@sikapay.com</span><span>Goodbye</span></div>
+    <fieldset><legend>Your</legend>wallet</fieldset>
+    <p>Or <span style="display:inline-block">evil</span><span style="display:inline-block">.com</span><o:p></o:p></p>
+    """
+  expect_suspicious(markup, """
+    SUSPICIOUS: 2 warnings.
+
+    MESSAGE (links are in «marks», followed by their warning's number)
+      | Go to «evil[.]top»[1]
+      | Thanks
+      | Write to «help[@]sikapay[.]com»[ok]
+      | Goodbye
+      | Your
+      | wallet
+      |
+      | Or «evil[.]com»[2]
+
+    WARNINGS
+      [1] Address in the text
+          Label:     evil[.]top
+          True host: evil[.]top
+          Address:   http[:]//evil[.]top/
+          - Outside: evil[.]top is not one of the company's domains.
+
+      [2] Address in the text
+          Label:     evil[.]com
+          True host: evil[.]com
+          Address:   http[:]//evil[.]com/
+          - Outside: evil[.]com is not one of the company's domains.
+
+    LINKS WITH NO WARNING
+      [ok] Address in the text
+           Label:     help[@]sikapay[.]com
+           Address:   help[@]sikapay[.]com
+
+    """)
+}
