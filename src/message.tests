@@ -278,3 +278,41 @@ test "in plain text, invisible characters only affect their own line" {
   expect email.page.text == "ab\nwww.evil.com" and email.links.size == 1
   expect email.hidden.map(passage => (passage.line, copy passage.content.text)) == [(2, "hi")]
 }
+
+// A browser draws each of these on its own lines, or else in line with its neighbors.
+table Shape | opening: Str                                  | closing: Str    | is_stacked: Bool {
+  wide      | "<i style='display:inline-block;width:100%'>" | "</i>"          | true
+  by_rule   | "<span class=wide>"                           | "</span>"       | true
+  legend    | "<legend>"                                    | "</legend>"     | true
+  column    | "<span style='display:flex;flex-direction:column'>" | "</span>" | true
+  half      | "<i style='display:inline-block;width:50%'>"  | "</i>"          | false
+  inline    | "<i style='width:100%'>"                      | "</i>"          | false
+  not_flex  | "<span style='flex-direction:column'>"        | "</span>"       | false
+}
+
+type Turn = into(Shape) | out | word
+
+test "a box that's stacked reads as a div does, and any other as a span" (turns: List<Turn>) {
+  var markup = "<style>.wide \{ display: inline-block; width: 100% }</style>"
+  var model = "", open = List<(Shape, Str)>()
+  for at, turn in turns {
+    match turn {
+      :into(shape) => {
+        name = if shape.is_stacked or open.last()?.0 == :column { "div" } else { "span" }
+        markup.add(shape.opening)
+        model.add("<{name}>")
+        open.push((shape, name))
+      }
+      :out => if open.pop() is some((shape, name)) {
+        markup.add(shape.closing)
+        model.add("</{name}>")
+      }
+      :word => {
+        markup.add("w{at}")
+        model.add("w{at}")
+      }
+    }
+  }
+
+  expect shown(markup) == shown(model)
+}
