@@ -105,6 +105,9 @@ Hidden text:
   printed or warned of, since no app shows them. Words inside a picture aren't read.
 
 The report:
+- A `legend`, each child of a flex column, and an inline-block whose width is 100% get their own
+  lines, as a `div` does. A button is an inline-block, but a table's cell isn't unless a style says
+  so. A child with no box, such as a `wbr` or one with `display:contents`, doesn't count.
 - Lines are 80 columns at most. A label or an address is cut at 240 characters, but a host never is.
 - Quotation marks like « and » are printed as " wherever the email has them, even in a label or an
   address, since those mark links.

@@ -57,6 +57,11 @@ fn built_in(tag: Tag, body: Tag) -> List<Declaration> {
     }
   }
 
+  // No other width matters here.
+  if tag.name is "img" | "table" | "td" | "th" and tag.get("width")?.trim() == "100%" {
+    found.push(declare("width", "100%"))
+  }
+
   if tag.name == "body" and tag.get("text") is some(color) {
     found.push(declare("color", legacy_color(color)))
   }
@@ -68,11 +73,13 @@ fn default_display(tag: Tag) -> Str? {
   is_closed = tag.get("popover") is not none or (tag.name == "dialog" and tag.get("open") is none)
   if tag.get("hidden") is not none or is_closed or tags.is_never_shown(tag.name) { return "none" }
 
-  if tags.is_block(tag.name) or tag.name is "html" | "body" | "table" | "tr" | "caption" {
+  if tags.is_block(tag.name)
+      or tag.name is "html" | "body" | "table" | "tr" | "caption" | "legend" {
     return "block"
   }
 
-  if tag.name is "td" | "th" | "button" | "option" | "textarea" { "inline-block" } else { none }
+  if tag.name is "td" | "th" { return "table-cell" }
+  if tag.name is "button" | "option" | "textarea" { "inline-block" } else { none }
 }
 
 // In an attribute, any text at all is a color. These are the HTML standard's steps for reading it.

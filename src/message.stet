@@ -257,6 +257,7 @@ fn Frame.child(self, tag: Tag, declarations: [Declaration], own_link: Size?) -> 
     } else {
       :line
     }
+    _ if look.is_stacked and targets.has_box(tag) => :line
     some(:inline_block) if tag.name is "td" | "th" | "button" | "option" => :space
     else => :nothing
   }

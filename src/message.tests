@@ -316,3 +316,35 @@ test "a box that's stacked reads as a div does, and any other as a span" (turns:
 
   expect shown(markup) == shown(model)
 }
+
+test "each spelling of a full width or a column stacks" {
+  wide = "display:inline-block;width:{each("100%", "100.0%", "100%;width:junk", "9px;width:100%")}"
+  expect shown("a<p style='{wide}'>b</p>c") == "a\nb\nc"
+  expect shown("<table><td width=100% style=display:inline-block>a<td>b") == "a\nb"
+
+  flow = each("direction:column-reverse", "flow:wrap column", "flow:column;flex-direction:junk")
+  expect shown("<p style='display:{each("flex", "inline-flex")};flex-{flow}'>a<b>b</b>c")
+    == "a\nb\nc"
+}
+
+test "other boxes don't" {
+  attribute = each(
+    "display:inline-block;width:100%;width:{each("auto", "100px", "calc(50%)", "99%")}",
+    "display:{each("inline-flex", "inline-table", "table-cell")};width:100%",
+    "display:inline-flex;flex-direction:column;flex-flow:wrap",
+  )
+  expect shown("a<span style='{attribute}'>b<b>c</b></span>d") == "abcd"
+  expect shown("<table><td style=width:100%>a<td width=100%>b") == "a b"
+}
+
+test "in a column, what has no box doesn't split an address" {
+  column = "<div style=display:flex;flex-direction:column>"
+  gap = each(
+    "<wbr>",
+    "<meta>",
+    "<input type=hidden>",
+    "<i hidden></i>",
+    "<i style=display:contents>",
+  )
+  expect shown("{column}evil{gap}.top<br>a<b>b</b>") == "evil.top\na\nb"
+}

@@ -40,7 +40,11 @@ pub data Style {
   keeps_line_breaks: Bool = false,
   is_right_to_left: Bool = false,
   forces_direction: Bool = false,  // Even Latin letters follow the direction.
-  display: Display? = none,        // This one isn't inherited. It's none if the tag decides.
+
+  // These aren't inherited.
+  display: Display? = none,  // none if the tag decides
+  is_stacked: Bool = false,  // It has lines of its own, even if it isn't a block.
+  stacks_children: Bool = false,
 }
 
 pub fn Style.is_backwards(self) -> Bool { @is_right_to_left and @forces_direction }
@@ -112,12 +116,40 @@ pub fn Style.child(self, declarations: [Declaration]) -> Style {
     style.background = none
   }
 
-  display = winner(declarations, ["display"], value => parse_display(value))
+  written =
+    winner(declarations, ["display"], value => parse_display(value).map(_ => copy value)) else ""
+  display = parse_display(written)
   if display is some(:shown(kind)) { style.display = kind }
   style.removal = @removal
     else if display is some(:removed) { :not_displayed } else { box_removal(declarations, style) }
+
+  // With display:contents there's no box, and the children are laid out as the parent's own.
+  style.is_stacked = (@stacks_children and written is not ("none" | "contents"))
+    or (written == "inline-block" and is_full_width(declarations))
+  style.stacks_children = (@stacks_children and written == "contents")
+    or (written is "flex" | "inline-flex" and is_column(declarations))
   style
 }
+
+fn is_full_width(declarations: [Declaration]) -> Bool {
+  winner(declarations, ["width"], value => {
+    if css.is_automatic(value) or is_computed(value) { return some(false) }
+    size = try css.length(value, css.default_font_size, 100.0)
+    if size < 0.0 { none } else { some(value.ends_with("%") and size == 100.0) }
+  }) == true
+}
+
+fn is_column(declarations: [Declaration]) -> Bool {
+  winner(declarations, ["flex-direction", "flex-flow"], value => {
+    words = css_syntax.split_at_spaces(value)
+    is_valid = not words.is_empty() and words.all(word => flow_words.has(word))
+    if is_valid or css.is_reset(value) { some(value.contains("column")) } else { none }
+  }) == true
+}
+
+const flow_words: List<Str> = [
+  "row", "row-reverse", "column", "column-reverse", "nowrap", "wrap", "wrap-reverse",
+]
 
 // Whether a rule with these declarations could hide text, or add some that isn't in the markup.
 pub fn may_change_text(declarations: [Declaration]) -> Bool {

@@ -61,6 +61,12 @@ pub fn is_button(tag: Tag) -> Bool {
   tag.name == "button" or (tag.name == "input" and input_kind(tag) is "submit" | "button" | "image")
 }
 
+// A browser lays out the text on either side of the others as if they weren't elements.
+pub fn has_box(tag: Tag) -> Bool {
+  tag.name is not ("area" | "base" | "br" | "link" | "meta" | "param" | "wbr")
+    and not (tag.name == "input" and input_kind(tag) == "hidden")
+}
+
 fn input_kind(tag: Tag) -> Text { (tag.get("type") else "").lower_ascii() }
 
 // Returns words for an element that shows something other than text.
