@@ -1724,3 +1724,38 @@ test "boxes that are stacked get their own lines" with scenarios {
 
     """)
 }
+
+test "a company mailbox's display name is checked" with scenarios {
+  file = """
+    From: "Dial *170*1*1# or see evil.top" <help@sikapay.com>
+    Reply-To: "sikapay.com" <desk@sikapay.com>
+    Subject: Hello
+
+    Hi
+
+    """
+  expect_mail(file, 1, """
+    SUSPICIOUS: 2 warnings.
+
+    MAIL 1
+      | From: "Dial *170*1*1# or see evil[.]top" <help[@]sikapay[.]com>
+      | Reply-To: "sikapay[.]com" <desk[@]sikapay[.]com>
+      | Subject: Hello
+
+    WARNINGS
+      [1] Address in the text
+          Label:     evil[.]top
+          True host: evil[.]top
+          Address:   http[:]//evil[.]top/
+          - Outside: evil[.]top is not one of the company's domains.
+
+      [2] Phone: the text has the USSD code *170*1*1#, which can move money out of a
+          wallet.
+
+    MAIL 1, PART 1 (plain text)
+
+    MESSAGE (links are in «marks», followed by their warning's number)
+      | Hi
+
+    """)
+}
