@@ -325,3 +325,42 @@ test "leaving out a repeat loses none of its words" {
   mail = two_versions(each(plain_places).replace("*", word), each(html_places).replace("*", word))
   expect report_on(mail, :mail).contains(word)
 }
+
+const header_phrases: List<Str> = [
+  "Help",
+  "SikaPay",
+  "evil.top",
+  "win@evil.top",
+  "sikapay.com",
+  "help@sikapay.com",
+  "*170*1#",
+  "sikapay.com/?to=www.evil.top",
+  "SíkaPay",
+  "P\u{200b}IN",
+  "\u{e0068}",
+  "<b>",
+]
+
+fn encoded_phrases(picks: [u8]) -> Text {
+  words = picks.first_items(4).map(pick => header_phrases[Int(pick) % header_phrases.size])
+  "=?utf-8?B?{codec.base64(words.join(" "))}?="
+}
+
+// Returns a mail's own warnings, and then its links that have none.
+fn entries_of(headers: Str) -> (Text, Text) {
+  own = report_on("{headers}\n\n", :mail).cut_text("\nMAIL 1, PART").0
+  (warned, accepted) = own.cut_text("\nLINKS WITH NO WARNING")
+  (warned.cut_text("\nWARNINGS").1?.cut_text("\nHIDDEN TEXT").0 else "", accepted else "")
+}
+
+test "a company mailbox's name gets a first subject's warnings, but no [ok]" (
+  name_picks: List<u8>,
+  subject_picks: List<u8>,
+) {
+  (name, subject) = (encoded_phrases(name_picks), "Subject: {encoded_phrases(subject_picks)}")
+  from = "From: a@sikapay.com"
+  senders = each("From: {name} <a@sikapay.com>", "{from}\nReply-To: {name} <b@sikapay.com>")
+  (warned, accepted) = entries_of("{senders}\n{subject}")
+  expect warned == entries_of("{from}\nSubject: {name}\n{subject}").0
+  expect accepted == entries_of("{from}\n{subject}").1
+}
