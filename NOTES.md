@@ -172,7 +172,9 @@ A mail's own warnings, in order:
    Disguised if its display name uses the company's name as a label can, and then any Lookalike. A
    company mailbox gets no entry and no [ok], since it can be forged. A display name or a comment is
    never the mailbox, and a comment isn't a display name.
-2. Those of the subjects, which are checked as plain text but printed without marks.
+2. Those of the subjects, which are checked as plain text but printed without marks. Each company
+   mailbox's display name is checked as a subject that comes before them, but gets no [ok]. It only
+   counts as a line if it has a warning.
 3. One "Unclear" unless there's one From with one mailbox, and all of From and Reply-To can be read.
    A company mailbox also gets it if an app could read another there, as in the unquoted
    `win@evil.top <help@sikapay.com>`, or if it has an encoded word before its at sign.

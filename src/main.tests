@@ -631,6 +631,12 @@ test "a subject is checked as plain text, but printed with no marks" {
   expect report.contains("HIDDEN TEXT\n  Written in invisible characters, on line 2:\n  | h\n")
 }
 
+test "a display name counts as a line before the subject only if it has a warning" {
+  (name, line) = each(("SikaPay", 1), ("evil.top", 2))
+  expect report_on_mail("From: {name} <a@sikapay.com.gh>\nSubject: a\u{e0068}\n\n")
+    .contains("invisible characters, on line {line}:")
+}
+
 test "a subject isn't taken for a file in base64" {
   expect report_on_mail("From: a@sikapay.com.gh\nSubject: {"A1".repeat(35)}\n\n")
     .starts_with("No w")

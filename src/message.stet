@@ -109,6 +109,7 @@ data Reader {
   is_in_passage: Bool = false,  // Nothing has been shown since the last hidden text.
   has_address_as_tag: Bool = false,
   specks: List<Span> = [],  // the names of pictures that would have none outside a link
+  names_end: Size = 0,      // in the page's text, if that begins with display names
 }
 
 pub table Kind | title: Str {
@@ -155,20 +156,23 @@ pub fn read(markup: Str, domains: Domains) -> Message {
   take reader.message
 }
 
-// A subject is plain text, but is never taken for a file in some other format.
-pub fn read_subjects(subjects: [Str], domains: Domains) -> Message {
-  plain_reader().read_lines(subjects, domains)
+// A subject is plain text, but is never taken for a file in some other format. Display names are
+// read as the first subjects.
+pub fn read_subjects(names: [Str], subjects: [Str], domains: Domains) -> Message {
+  plain_reader().read_lines(names + subjects, domains, names: names.size)
 }
 
 fn plain_reader() -> Reader {
   Reader { sheet: StyleSheet.of(nesting.parse("")), message: Message.empty() }
 }
 
-fn Reader.read_lines(take self, lines: [Str], domains: Domains) -> Message {
+// `names` is how many of the first lines are display names.
+fn Reader.read_lines(take self, lines: [Str], domains: Domains, names: Size = 0) -> Message {
   // Each line is drawn by itself, since a change of direction ends with its line.
   for at, line in lines {
     @show(line, at + 1, Frame {})
     @message.page.add_break()
+    if at < names { @names_end = @message.page.text.size }
   }
 
   @add_mentions(domains)
@@ -452,7 +456,7 @@ fn Reader.add_mentions(edit self, domains: Domains) {
   }
 
   loose.sort_by_int(mention => mention.start)
-  @add_spelled_out(loose)
+  @add_spelled_out(loose, domains)
 }
 
 // Gives an address's outside hosts to the links that cover it, and returns whether it has any.
@@ -503,9 +507,14 @@ fn suspect_pieces(page: Page, in_words: [Mention], domains: Domains) -> List<Men
   })
 }
 
-fn Reader.add_spelled_out(edit self, loose: [Mention]) {
+fn Reader.add_spelled_out(edit self, loose: [Mention], domains: Domains) {
   var added = List<Span>()
   for mention in loose {
+    // A mailbox can be forged, so nothing in its name gets an [ok].
+    if mention.start < @names_end and warnings.is_harmless(mention.destination, domains) {
+      continue
+    }
+
     added.push(Span { start: mention.start, end: mention.end, link: @message.links.size })
     written = @message.page.text[mention.start..mention.end]
     @message.links.push(Link {

@@ -1,6 +1,7 @@
 import ./lookalike { Imitation }
 import ./mail as mails
 import ./message as messages
+import ./sections
 
 fn warnings_for(markup: Str, list: Str = "sikapay.com.gh\nsikapay.com") -> List<Warning> {
   ours = Domains.parse(list)
@@ -464,16 +465,26 @@ test "a comment or a title isn't checked, since no message shows it" {
 }
 
 fn mail_reasons(headers: Str) -> List<Reason> {
-  ours = Domains.parse("sikapay.com")
-  whole = mails.unpack("{headers}\n\n")[0]
-  find_in_mail(whole, messages.read_subjects(whole.subjects(), ours), ours)
+  sections.of_file("{headers}\n\n", :mail, Domains.parse("sikapay.com"))[0].warnings
     .flat_map(warning => copy warning.reasons)
 }
 
-test "a company mailbox has no warning, whatever its name says" {
-  name = each("", "SikaPay", `"win@evil.top"`, "(win@evil.top)", "=?utf-8?Q?win=40evil.top?=")
-  expect mail_reasons("From: {name} <a@mail.SikaPay.com>\nReply-To: b@sikapay.com, c@sikapay.com")
-    == []
+test "a company mailbox has no warning of its own, whatever its name says" {
+  in_name: List<Reason> = [:mails_outside(host_of("evil.top"))]
+  for (name, reasons) in [
+    (`"win@evil.top"`, copy in_name),
+    ("=?utf-8?Q?win=40evil.top?=", copy in_name),
+    ("", []),
+    ("SikaPay", []),
+    ("(win@evil.top)", []),
+  ] {
+    expect mail_reasons("From: {name} <a@mail.SikaPay.com>\nReply-To: b@sikapay.com, c@sikapay.com")
+      == reasons
+  }
+}
+
+test "an outside mailbox's name isn't searched" {
+  expect mail_reasons(`From: "*170*1# b.net" <a@evil.top>`) == [outside("evil.top")]
 }
 
 test "every outside mailbox has one, with those in From first" {
@@ -504,10 +515,12 @@ test "a sender that can't be told gets one warning" {
     "From: a@sikapay.com\nFrom: a@sikapay.com",
     "From: a@sikapay.com\nFrom:",
     "From: a@sikapay.com\nReply-To: desk",
-    "From: win@evil.top <a@sikapay.com>",
+    "From: win@evil <a@sikapay.com>",
     "From: <>\nReply-To: <",
   )
   expect mail_reasons(headers) == [:unclear_sender]
+  expect mail_reasons("From: win@evil.top <a@sikapay.com>")
+    == [:mails_outside(host_of("evil.top")), :unclear_sender]
 }
 
 test "a mail's own warnings are in order" {
