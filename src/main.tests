@@ -1765,3 +1765,24 @@ test "a company mailbox's display name is checked" with scenarios {
 
     """)
 }
+
+test "a listed domain before a label's at sign is a disguise" with scenarios {
+  markup = """
+    <a href="https://evil.top/">https://sikapay.com.gh@evil.top</a>
+    """
+  expect_suspicious(markup, """
+    SUSPICIOUS: 1 warning.
+
+    MESSAGE (links are in «marks», followed by their warning's number)
+      | «https[:]//sikapay[.]com[.]gh[@]evil[.]top»[1]
+
+    WARNINGS
+      [1] Link, on line 1 of the markup
+          Label:     https[:]//sikapay[.]com[.]gh[@]evil[.]top
+          True host: evil[.]top
+          Address:   https[:]//evil[.]top/
+          - Outside: evil[.]top is not one of the company's domains.
+          - Disguised: the label uses the company's name for a link that leaves it.
+
+    """)
+}
