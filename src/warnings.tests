@@ -736,3 +736,15 @@ test "nor by a link that gives a name to a picture of no size in it" {
   expect reasons_for("<a href=//sikapay.com>{before}{speck}{after}</a>") != []
   expect link_to("//sikapay.com", "sikapay.com{speck} Help{speck}") == []
 }
+
+fn disguises(reasons: [Reason]) -> List<Reason> {
+  reasons.filter(reason => reason.explanation().starts_with("Disguised"))
+}
+
+test "an outside link whose label begins like the company's address has just one disguise" {
+  opening = each("", "https://", "Go to HTTP://www.", "(")
+  domain = each("sikapay.com", "SikaPay.com.gh")
+  rest = each("", ":443@evil.top", "@evil.top", "-login@evil.top/a", ".a@evil.top", "@a@evil.top")
+  address = each("//evil.top", "//other.top", "mailto:a@evil.top")
+  expect disguises(link_to(address, opening + domain + rest)).size == 1
+}
