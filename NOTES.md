@@ -52,6 +52,8 @@ Links:
 - If a link has no other warning, its label also shows an outside host that an address in it carries,
   that's in a malformed address or an app's, that's run together with the text beside the link, or
   that's split by a picture of no size in the link.
+- A listed domain before an at sign, in the same word of a label, uses the company's name. An outside
+  link gets that reason if it has no other "Disguised".
 - An address is carried if its scheme is anywhere in the path, or if a field of the query or the
   fragment begins with its scheme or //. So is a field's value that begins with `www.`, in capitals
   or not, and a field with no = counts as a value. Each can be inside others, or be escaped. A

@@ -100,6 +100,22 @@ pub fn names_company(text: Str, domains: Domains) -> Bool {
   domains.names.any(domain => has_name(words, skeleton(brand_of(domain))))
 }
 
+// Whether a word has a listed domain before an at sign, as https://sikapay.com@evil.top has.
+pub fn has_domain_before_at(text: Str, domains: Domains) -> Bool {
+  text.words().any(word => {
+    (front, some(_)) = word.cut_last('@') else return false
+    names =
+      unicode.split_where(front, c => c is not ('.' | '-') and unicode.is_punctuation_or_symbol(c))
+    names.any(name => {
+      spelled = Host.parse(name)?.name else name.lower_ascii()
+      domains.names.any(domain => between_dots(spelled).contains(between_dots(domain)))
+    })
+  })
+}
+
+// A domain is as plain to see in my-sikapay.com-login as it is between dots.
+fn between_dots(name: Str) -> Text { ".{name.replace("-", ".")}." }
+
 // Returns each word or run of words that looks like the company's name, but is spelled with other
 // characters.
 pub fn counterfeit_words(text: Str, domains: Domains) -> List<Text> {

@@ -175,9 +175,13 @@ pub fn is_harmless(destination: Destination, domains: Domains) -> Bool {
 fn link_reasons(link: Link, domains: Domains) -> List<Reason> {
   claim if result.is_empty() { stays_with_company(link.destination, domains) }
 
+  tricks = address_tricks(link, domains)
+  has_disguised_address = tricks.any(
+    trick => trick is :decoy_before_at(_) | :redirected_by_base | :outside_without_base(_)
+  )
   found = destination_reasons(link.destination, domains)
-    + label_tricks(link, domains)
-    + address_tricks(link, domains)
+    + label_tricks(link, has_disguised_address, domains)
+    + tricks
   if not found.is_empty() { return found }
 
   // A link never makes an outside address clear.
@@ -200,17 +204,18 @@ fn destination_reasons(destination: Destination, domains: Domains) -> List<Reaso
 }
 
 // Returns the ways in which a link's label misleads.
-fn label_tricks(link: Link, domains: Domains) -> List<Reason> {
+fn label_tricks(link: Link, has_disguised_address: Bool, domains: Domains) -> List<Reason> {
   var found: List<Reason> = (link.label_hosts + more_label_hosts(link, domains))
     .filter(shown => not goes_to(link, shown, domains))
     .map(shown => :label_shows(shown))
 
   is_outside = link.destination.hosts().any(host => not domains.trusts(host))
-  if link.role is :link
-      and link.label_hosts.is_empty()
-      and is_outside
-      and lookalike.names_company(link.label, domains) {
-    found.push(:label_names_company)
+  if link.role is :link and is_outside {
+    is_disguised = has_disguised_address or not found.is_empty()
+    if (link.label_hosts.is_empty() and lookalike.names_company(link.label, domains))
+        or (not is_disguised and lookalike.has_domain_before_at(link.label, domains)) {
+      found.push(:label_names_company)
+    }
   }
 
   if not found.is_empty() and link.label_pieces > 1 { found.push(:split_label(link.label_pieces)) }

@@ -748,3 +748,21 @@ test "an outside link whose label begins like the company's address has just one
   address = each("//evil.top", "//other.top", "mailto:a@evil.top")
   expect disguises(link_to(address, opening + domain + rest)).size == 1
 }
+
+test "that's the company's name, unless the address is itself disguised" {
+  label = "https://sikapay.com@evil.top"
+  expect disguises(link_to("//evil.top", label)) == [:label_names_company]
+  expect disguises(link_to(label, label)) == [:decoy_before_at("sikapay.com")]
+  expect disguises(reasons_for("<base href=//evil.top><a href=a>{label}")) == [:redirected_by_base]
+  expect disguises(reasons_for(label)) == [:decoy_before_at("sikapay.com")]
+}
+
+test "nothing else before an at sign counts, nor a listed domain after one" {
+  label = each(
+    "sikapay@evil.top",
+    "notsikapay.com@evil.top",
+    "sikapay.community@evil.top",
+    "https://evil.top/?u=a@sikapay.com",
+  )
+  expect link_to("//evil.top", label) == [outside("evil.top")]
+}
