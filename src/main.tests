@@ -1786,3 +1786,29 @@ test "a listed domain before a label's at sign is a disguise" with scenarios {
 
     """)
 }
+
+test "a long address doesn't split its warning's number" with scenarios {
+  text = "See <https://evil.top/aaaaaaaaaaaaaaaaaaaaaaaaaaaaaaaaaaaaaaaaaaaaaaaaaa> now\n"
+  expected = """
+    SUSPICIOUS: 1 warning.
+
+    MESSAGE (links are in «marks», followed by their warning's number)
+      | See
+      | <«https[:]//evil[.]top/aaaaaaaaaaaaaaaaaaaaaaaaaaaaaaaaaaaaaaaaaaaaaaaaaa
+      | »[1]> now
+
+    WARNINGS
+      [1] Address in the text
+          Label:     https[:]//evil[.]top/aaaaaaaaaaaaaaaaaaaaaaaaaaaaaaaaaaaaaaaaaa
+                     aaaaaaaa
+          True host: evil[.]top
+          Address:   https[:]//evil[.]top/aaaaaaaaaaaaaaaaaaaaaaaaaaaaaaaaaaaaaaaaaa
+                     aaaaaaaa
+          - Outside: evil[.]top is not one of the company's domains.
+
+    """
+  with_tool(() => {
+    expect run_command("-d both --text", input: text)
+      == CommandResult { exit_code: 1, stdout: expected }
+  })
+}
