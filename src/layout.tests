@@ -24,3 +24,15 @@ test "no line is longer, even where a number is cut and gains brackets" {
   expect lines.all(line => unicode.display_width(line) <= 80)
   expect lines[1..].all(line => line.starts_with("    "))
 }
+
+test "a link's closing mark and its verdict are on one line, wherever the cut falls" {
+  note = each("[1]", "[ok]", "[1234]")
+  text = each("a", "a.", "语").repeat(each(1..160))
+  link = Piece { text, is_marked: true, note }
+  lines = render([:quote([Piece { text: "See <" }, link, link, Piece { text: "> now" }])])
+    .text()
+    .lines()
+    .map(line => copy line)
+  expect lines.sum(line => line.count("»{note}")) == 2
+  expect lines.all(line => line.starts_with("  | ") and unicode.display_width(line) <= 80)
+}
