@@ -111,6 +111,7 @@ The report:
   lines, as a `div` does. A button is an inline-block, but a table's cell isn't unless a style says
   so. A child with no box, such as a `wbr` or one with `display:contents`, doesn't count.
 - Lines are 80 columns at most. A label or an address is cut at 240 characters, but a host never is.
+- Where a line would break between a » and the end of its [1] or [ok], it breaks just before the ».
 - Quotation marks like « and » are printed as " wherever the email has them, even in a label or an
   address, since those mark links.
 - The email's square brackets, with ［］, ⟦⟧, 〚〛 and ⁅⁆, are printed as round ones in the message,

@@ -229,7 +229,7 @@ fn wrap(text: Inert, room: Int) -> List<List<Char>> {
       invariant lines.flat_map(done => ink(done)) + ink(line)
         == words[..at].flat_map(done => ink(done)) + ink(word[..place])
 
-      if used + unicode.char_width(c) > room {
+      if used + unbroken_width(word[place..]) > room {
         lines.push(replace(edit line, []))
         used = if c is '.' | ':' { 2 } else { 0 }  // for brackets, once it's cut from its number
       }
@@ -241,4 +241,10 @@ fn wrap(text: Inert, room: Int) -> List<List<Char>> {
 
   lines.push(line)
   lines
+}
+
+// Returns the width of the first character, or of all of a »[1], which is never cut.
+fn unbroken_width(rest: [Char]) -> Int {
+  has_note = rest[0] == '»' and rest.get(1) == '['
+  if has_note and rest.find(']') is some(end) { end + 1 } else { unicode.char_width(rest[0]) }
 }
