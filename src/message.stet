@@ -459,13 +459,12 @@ fn Reader.add_mentions(edit self, domains: Domains) {
   @add_spelled_out(loose, domains)
 }
 
-// Gives an address's outside hosts to the links that cover it, and returns whether it has any.
+// Gives an address's outside hosts to the first link over it, and returns whether it has any.
+// Giving them to each link could take the square of a word's length.
 fn Reader.bury(edit self, mention: Mention, domains: Domains) -> Bool {
   hosts = mentions.outside_hosts(@message.page.text, mention, domains)
-  for span in @message.page.spans_over(mention.start, mention.end) {
-    @message.links[span.link].buried_hosts.extend(hosts)
-  }
-
+  id = @message.page.spans_over(mention.start, mention.end)[0].link
+  @message.links[id].buried_hosts.extend(hosts)
   not hosts.is_empty()
 }
 

@@ -26,3 +26,15 @@ test "$code" = 1
 test "$(head -n 1 out)" = 'SUSPICIOUS: 2 warnings.'
 grep -qF 'True host: evil[.]zone' out
 grep -qF 'the USSD code *170*6#' out
+
+# Addresses that touch links, and then one word with a great many links and hosts in it.
+yes '<p>Go to sikapay.com.gh<a href="//sikapay.com.gh/">/help</a>, or <b>call</b>.' | head -n 150000 > touching.html
+seq 50000 | sed 's|.*|<a href=//sikapay.com.gh/&>x://sikapay.com.gh,h&.t</a>op,|' | tr -d '\n' >> touching.html
+echo ' <a href="//sikapay.com.gh/">Help</a>https://evil.top/login' >> touching.html
+
+code=0
+"$PROGRAM" --domains ours touching.html > out || code=$?
+test "$code" = 1
+test "$(head -n 1 out)" = 'SUSPICIOUS: 2 warnings.'
+grep -qF 'the label shows h50000[.]top' out
+grep -qF 'True host: evil[.]top' out
