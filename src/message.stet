@@ -483,7 +483,12 @@ fn Reader.bury_around_specks(edit self, domains: Domains) {
   text.add(@message.page.text[done..])
   for mention in mentions.find(text, domains) {
     first = places.partition_point(place => place <= mention.start)
-    if places.get(first) is some(place) and place < mention.end {
+    place = places.get(first) else break
+
+    // A speck also keeps the punctuation before it from ending the word.
+    if place < mention.end
+        or (place > mention.end
+          and mentions.without_trailing(text[mention.end..place]).is_empty()) {
       hosts = mentions.outside_hosts(text, mention, domains)
       @message.links[@specks[first].link].buried_hosts.append(hosts)
     }

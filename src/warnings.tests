@@ -734,6 +734,7 @@ test "nor by a link that gives a name to a picture of no size in it" {
   (before, speck, after) = (word[..at], "<img width=0>", word[at..])
   expect reasons_for("{before}<a href=//sikapay.com>{speck}</a>{after}") != []
   expect reasons_for("<a href=//sikapay.com>{before}{speck}{after}</a>") != []
+  expect link_to("//sikapay.com", "evil.top{each("。", "-")}{speck}") != []
   expect link_to("//sikapay.com", "sikapay.com{speck} Help{speck}") == []
 }
 
