@@ -1,4 +1,7 @@
 # Reviews
+Since these reviews, bugs 1 and 4 have been fixed, and so has bug 5 apart from `display:table-cell`
+boxes. So have the gaps about a mail that's piped in, the words in a repeat's stand-ins and circled
+letters, and a display name. Bugs 2, 3, 6 and 7 and the other gaps are still open.
 
 ## 2027-01-09, at 2aa2377
 I read the code, and ran the built program with examples/domains.txt on about 250 handwritten
