@@ -379,8 +379,14 @@ test "any ending makes an address before a slash, or in one case after a lookali
   path = each("", "/", "/login?a=1")
   found =
     reasons_for("Pay at ({name.text}.{ending}{path}).").filter(reason => reason is :outside(_))
-  is_address = path != "" or (name.is_lookalike and is_one_case)
+  is_lookalike = name.is_lookalike or rest.replace("l", "i").contains("sikapay")
+  is_address = path != "" or (is_lookalike and is_one_case)
   expect found == if is_address { [outside("{name.text}.{ending}")] } else { [] }
+}
+
+test "the ending itself can make a name a lookalike" {
+  name = each("evil.qqsikapay", "evil.qqslkapay")
+  expect reasons_for("Pay at {name}").has(outside(name))
 }
 
 test "a file's ending, one letter or a number doesn't" {
