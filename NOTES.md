@@ -48,12 +48,13 @@ Links:
   outside address, is inside a link that leaves the company, or has a label that shows an outside
   host or has hidden text.
 - A label shows each outside host that follows a web scheme and a slash, anywhere in it. That host
-  begins after any at sign, ends at punctuation such as a bar, and needs a dot unless it's an IP address.
-- If a link has no other warning, its label also shows an outside host that an address in it carries,
-  that's in a malformed address or an app's, that's run together with the text beside the link, or
-  that's split by a picture of no size in the link.
-- A listed domain before an at sign, in the same word of a label, uses the company's name. An outside
-  link gets that reason if it has no other "Disguised".
+  begins after any at sign, ends at punctuation such as a bar, and needs a dot unless it's an IP
+  address.
+- If a link has no other warning, its label also shows an outside host that an address in it
+  carries, that's in a malformed address or an app's, that's run together with the text beside the
+  link, or that's split by a picture of no size in the link.
+- A listed domain before an at sign, in the same word of a label, uses the company's name. An
+  outside link gets that reason if it has no other "Disguised".
 - An address is carried if its scheme is anywhere in the path, or if a field of the query or the
   fragment begins with its scheme or //. So is a field's value that begins with `www.`, in capitals
   or not, and a field with no = counts as a value. Each can be inside others, or be escaped. A
@@ -156,16 +157,16 @@ Repeats:
   name, and their visible text has the same letters and digits in the same order, even if that's
   none. It gets only a heading, which names the HTML part. It adds no warnings, and keeps its number.
 - Letters and digits of any script count. A capital differs from its small letter, and an accent or
-  a vowel sign that's written after a letter counts with it. Circled, boxed and bracketed ones such as
-  ⓟ, ⑤, ⒜ and a flag's two letters count, and differ from the plain ones.
+  a vowel sign that's written after a letter counts with it. Circled, boxed and bracketed ones such
+  as ⓟ, ⑤, ⒜ and a flag's two letters count, and differ from the plain ones.
 - Both sides skip pictures, anything from `[image:` to the next `]`, and an address in angle brackets
   that begins with `http:`, `https:`, `mailto:` or `tel:` and has no space or line break. Those
   openings have to be in small letters. The words in a form's field count, but not the report's own
   name for it, such as "box".
 - The plain text is printed in full unless each of its skipped pieces has no letters or digits, or
-  exactly those of a picture's description, a link's address or a skipped piece in the HTML's visible
-  message. The opening `[image:` doesn't count. An address counts as it's printed, and as it's
-  written unless its path has `..` in it, since the report drops the name before that.
+  exactly those of a picture's description, a link's address or a skipped piece in the HTML's
+  visible message. The opening `[image:` doesn't count. An address counts as it's printed, and as
+  it's written unless its path has `..` in it, since the report drops the name before that.
 - A repeat is printed in full if it has a reason for a warning, a warned address or a hidden passage
   that the HTML's warnings lack. An address may be that of a warned link or be in its label, and has
   to match whole, apart from punctuation at its end. A USSD code may be one that a link dials.
@@ -185,7 +186,8 @@ A mail's own warnings, in order:
 5. "Not checked" for each other file, pictures too. It's never opened or saved, so broken base64 in
    it isn't damage.
 6. One "Not checked" if the text that's skipped after any of its closing boundaries has a line that
-   begins with `From ` or `From:`, in any case, even after a byte order mark. That text isn't printed.
+   begins with `From ` or `From:`, in any case, even after a byte order mark. That text isn't
+   printed.
 7. One "Unclear" for any damage, or for text in any other declared encoding or character set. All
    that can be read is still checked. These count as damage:
    - Broken base64 or quoted-printable, or bytes that aren't the UTF-8 that they're declared to be.
