@@ -1812,3 +1812,252 @@ test "a long address doesn't split its warning's number" with scenarios {
       == CommandResult { exit_code: 1, stdout: expected }
   })
 }
+
+test "a label shows a host that it carries, that a speck splits or that it runs into"
+    with scenarios {
+  markup = """
+    <p><a href="https://sikapay.com/a">https://sikapay.com/?to=www.evil.top</a></p>
+    <p><a href="https://sikapay.com/b">bad<img width=0>.top</a></p>
+    <p><a href="https://sikapay.com/c">Help</a>win.top</p>
+    """
+  expect_suspicious(markup, """
+    SUSPICIOUS: 4 warnings.
+
+    MESSAGE (links are in «marks», followed by their warning's number)
+      | «https[:]//sikapay[.]com/?to=www[.]evil[.]top»[1]
+      |
+      | «bad(image)[.]top»[2]
+      |
+      | «Help»[3]«win[.]top»[4]
+
+    WARNINGS
+      [1] Link, on line 1 of the markup
+          Label:     https[:]//sikapay[.]com/?to=www[.]evil[.]top
+          True host: sikapay[.]com
+          Address:   https[:]//sikapay[.]com/a
+          - Disguised: the label shows www[.]evil[.]top, but the link goes somewhere
+            else.
+
+      [2] Link, on line 2 of the markup
+          Label:     bad(image)[.]top
+          True host: sikapay[.]com
+          Address:   https[:]//sikapay[.]com/b
+          - Disguised: the label shows bad[.]top, but the link goes somewhere else.
+
+      [3] Link, on line 3 of the markup
+          Label:     Help
+          True host: sikapay[.]com
+          Address:   https[:]//sikapay[.]com/c
+          - Disguised: the label shows helpwin[.]top, but the link goes somewhere
+            else.
+
+      [4] Address in the text
+          Label:     win[.]top
+          True host: win[.]top
+          Address:   http[:]//win[.]top/
+          - Outside: win[.]top is not one of the company's domains.
+
+    """)
+}
+
+test "a display name's address is warned of, while a subject's gets its [ok]" with scenarios {
+  file = """
+    From: "sikapay.com or evil.top" <help@sikapay.com>
+    Reply-To: SikaPay <desk@sikapay.com>
+    Subject: See sikapay.com.gh\u{e0068}\u{e0069}
+
+    Hi
+
+    """
+  expect_mail(file, 1, """
+    SUSPICIOUS: 2 warnings.
+
+    MAIL 1
+      | From: "sikapay[.]com or evil[.]top" <help[@]sikapay[.]com>
+      | Reply-To: SikaPay <desk[@]sikapay[.]com>
+      | Subject: See sikapay[.]com[.]gh
+
+    WARNINGS
+      [1] Address in the text
+          Label:     evil[.]top
+          True host: evil[.]top
+          Address:   http[:]//evil[.]top/
+          - Outside: evil[.]top is not one of the company's domains.
+
+      [2] Hidden: the message conceals 1 passage of text, shown below.
+
+    HIDDEN TEXT
+      Written in invisible characters, on line 2:
+      | hi
+
+    LINKS WITH NO WARNING
+      [ok] Address in the text
+           Label:     sikapay[.]com[.]gh
+           True host: sikapay[.]com[.]gh
+           Address:   http[:]//sikapay[.]com[.]gh/
+
+    MAIL 1, PART 1 (plain text)
+
+    MESSAGE (links are in «marks», followed by their warning's number)
+      | Hi
+
+    """)
+}
+
+test "styles from a sheet, an attribute and a tag stack and hide text together" with scenarios {
+  markup = """
+    <style>@media (max-width:480px)\{.c\{width:100%!important}} .n\{color:#fff}</style>
+    <div class=c style="display:inline-block;width:50%">One</div><div class=c style="display:inline-block;width:50%">Two</div>
+    <div style="display:flex;flex-flow:column"><i style="display:contents">Th<wbr>ree<b>Four</b></i></div>
+    <table><tr><td width="100%">Five<td bgcolor=navy class=n>Six<td class=n>Seven</table>
+    <p style="position:absolute;left:-600px">Eight</p>
+    """
+  expect_suspicious(markup, """
+    SUSPICIOUS: 1 warning.
+
+    MESSAGE (links are in «marks», followed by their warning's number)
+      | One
+      | Two
+      | Three
+      | Four
+      | Five Six
+
+    WARNINGS
+      [1] Hidden: the message conceals 2 passages of text, shown below.
+
+    HIDDEN TEXT
+      Colored like its background, on line 4:
+      | Seven
+      Moved off the screen, on line 5:
+      | Eight
+
+    """)
+}
+
+test "each of a link's disguises is named, in order" with scenarios {
+  markup = """
+    <a href="https://sikapay.com&#64;s&#x456;kapay.net/"><b>sika</b>pay.com</a>
+    """
+  expect_suspicious(markup, """
+    SUSPICIOUS: 1 warning.
+
+    MESSAGE (links are in «marks», followed by their warning's number)
+      | «sikapay[.]com»[1]
+
+    WARNINGS
+      [1] Link, on line 1 of the markup
+          Label:     sikapay[.]com
+          True host: xn--skapay-pvf[.]net
+          Address:   https[:]//xn--skapay-pvf[.]net/
+          - Outside: xn--skapay-pvf[.]net is not one of the company's domains.
+          - Disguised: the label shows sikapay[.]com, but the link goes somewhere
+            else.
+          - Disguised: the label is split into 2 pieces, which can keep filters from
+            reading it.
+          - Disguised: the address begins with "sikapay[.]com", but what comes
+            before an at sign is not the host.
+          - Lookalike: the host imitates sikapay[.]com[.]gh with characters that
+            look alike.
+          - Lookalike: the host can be displayed as sіkapay[.]net, with і (Cyrillic
+            U+0456).
+
+    """)
+}
+
+test "a form that takes its address from the base is warned of, and so is the base" with scenarios {
+  markup = """
+    <base href="https://evil.top/a/">
+    <form action="pin">PIN <input type=password> <input type=submit value=Send></form>
+    """
+  expect_suspicious(markup, """
+    SUSPICIOUS: 2 warnings.
+
+    MESSAGE (links are in «marks», followed by their warning's number)
+      | PIN (password box) «(button: Send)»[1]
+
+    WARNINGS
+      [1] Form, on line 2 of the markup
+          Label:     (button: Send)
+          True host: evil[.]top
+          Address:   https[:]//evil[.]top/a/pin
+          - Outside: evil[.]top is not one of the company's domains.
+          - Form: it sends on whatever the customer types in, such as a PIN.
+          - Disguised: the link gets its destination from the message's base
+            address.
+
+      [2] Base address, on line 1 of the markup
+          True host: evil[.]top
+          Address:   https[:]//evil[.]top/a/
+          - Outside: evil[.]top is not one of the company's domains.
+
+    """)
+}
+
+test "a repeat may have a field's words, but not a path that the report would drop" with scenarios {
+  file = """
+    From: help@sikapay.com
+    Content-Type: multipart/mixed; boundary=b
+
+    --b
+
+    [image: Logo] Name Ama
+    --b
+    Content-Type: text/html
+
+    <img alt=Logo> Name <input value=Ama>
+    --b
+
+    Help <https://sikapay.com/PIN/../>
+    --b
+    Content-Type: text/html
+
+    <a href="https://sikapay.com/PIN/../">Help</a>
+    --b--
+
+    """
+  expect_mail(file, 0, """
+    No warnings. That doesn't prove who sent the message.
+
+    MAIL 1
+      | From: help[@]sikapay[.]com
+
+    MAIL 1, PART 1 (plain text, same words as part 2)
+
+    MAIL 1, PART 2 (HTML)
+
+    MESSAGE (links are in «marks», followed by their warning's number)
+      | (image: Logo) Name (box: Ama)
+
+    MAIL 1, PART 3 (plain text)
+
+    MESSAGE (links are in «marks», followed by their warning's number)
+      | Help <«https[:]//sikapay[.]com/PIN/.[.]/»[ok]>
+
+    LINKS WITH NO WARNING
+      [ok] Address in the text
+           Label:     https[:]//sikapay[.]com/PIN/.[.]/
+           True host: sikapay[.]com
+           Address:   https[:]//sikapay[.]com/
+
+    MAIL 1, PART 4 (HTML)
+
+    MESSAGE (links are in «marks», followed by their warning's number)
+      | «Help»[ok]
+
+    LINKS WITH NO WARNING
+      [ok] Link, on line 1 of the markup
+           Label:     Help
+           True host: sikapay[.]com
+           Address:   https[:]//sikapay[.]com/
+
+    """)
+}
+
+test "a list with a shared ending is refused, and its line is named" with scenarios {
+  with_tool(() => {
+    write_file("list", "sikapay.com\ncom.gh\n")
+    problem = "can't use the list of domains: line 2: anyone can register a name under that ending"
+    expect run_command("-d list", input: "<p>Hello</p>\n")
+      == CommandResult { exit_code: 2, stderr: "explain-links: {problem}\n" }
+  })
+}
