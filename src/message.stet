@@ -38,8 +38,16 @@ pub data Nested { outer: Size, inner: Size }
 
 pub data Passage { concealment: Concealment, line: Int, content: Page = Page.new() }
 
-// A stretch of the page's text that describes a picture or a form's field.
-data StandIn { start: Size, end: Size, words: Text, is_picture: Bool }
+// A stretch of the page's text that's our own description of something that isn't text.
+data StandIn { start: Size, end: Size, object: Object }
+
+type Object =
+  | picture(description: Text)
+  | speck(link: Size)  // a picture of no size, which is named only because it's in this link
+  | field(words: Text)
+
+// Where a speck's name was cut out of the text.
+pub data Speck { place: Size, link: Size }
 
 pub type Message {
   pub readonly base: Web?,
@@ -56,10 +64,31 @@ pub fn Message.empty() -> Message { Message { base: none } }
 
 // Returns the visible text without our descriptions of pictures and of a form's fields.
 pub fn Message.own_text(self) -> Text {
+  @replace_stand_ins((stand_in, _) => {
+    if stand_in.object is :field(words) { " {words}" } else { " " }
+  })
+}
+
+pub fn Message.has_specks(self) -> Bool { @stand_ins.any(stand_in => stand_in.object is :speck(_)) }
+
+// Returns the visible text without the specks' names, and the specks in order.
+pub fn Message.without_specks(self) -> (Text, List<Speck>) {
+  var specks = List<Speck>()
+  text = @replace_stand_ins((stand_in, place) => {
+    :speck(link) = stand_in.object else return copy @page.text[stand_in.start..stand_in.end]
+    specks.push(Speck { place, link })
+    ""
+  })
+
+  (text, specks)
+}
+
+// `replacement` is given each stand-in, and its place in the new text.
+fn Message.replace_stand_ins(self, replacement: fn(StandIn, Size) -> Text) -> Text {
   var text = "", done = 0
   for stand_in in @stand_ins {
-    text.add("{@page.text[done..stand_in.start]} ")
-    if not stand_in.is_picture { text.add(stand_in.words) }
+    text.add(@page.text[done..stand_in.start])
+    text.add(replacement(stand_in, text.size))
     done = stand_in.end
   }
 
@@ -69,7 +98,7 @@ pub fn Message.own_text(self) -> Text {
 // Returns the description of each picture that can be seen, as it's drawn.
 pub fn Message.picture_descriptions(self) -> List<Text> {
   @stand_ins.filter_map(stand_in => {
-    if stand_in.is_picture { some(invisible.drawn(stand_in.words).text) } else { none }
+    if stand_in.object is :picture(words) { some(invisible.drawn(words).text) } else { none }
   })
 }
 
@@ -108,8 +137,7 @@ data Reader {
   message: Message,
   is_in_passage: Bool = false,  // Nothing has been shown since the last hidden text.
   has_address_as_tag: Bool = false,
-  specks: List<Span> = [],  // the names of pictures that would have none outside a link
-  names_end: Size = 0,      // in the page's text, if that begins with display names
+  names_end: Size = 0,  // in the page's text, if that begins with display names
 }
 
 pub table Kind | title: Str {
@@ -326,19 +354,24 @@ fn Reader.begin(edit self, element: Element, frame: Frame) {
   text = targets.stand_in(element.tag, is_in_link: frame.link is not none) else return
   match frame.style.box_concealment() {
     none => {
-      start = @message.page.text.size
+      size_before = @message.page.text.size
       @show(text, element.line, frame)
+
+      // The space or the line break in front of it is the email's own.
       end = @message.page.text.size
-      (words, is_picture) = (targets.stand_in_words(element.tag), targets.is_picture(element.tag))
-      @message.stand_ins.push(StandIn { start, end, words, is_picture })
-      if frame.link is some(link) and targets.stand_in(element.tag, is_in_link: false) is none {
-        @specks.push(Span { start: end - text.size, end, link })
-      }
+      start = end - @message.page.text[size_before..].trim_start().size
+      @message.stand_ins.push(StandIn { start, end, object: object_of(element.tag, frame.link) })
     }
     some(concealment) => if text != targets.unnamed_image {
       @hide(text, concealment, element.line, frame.link)
     }
   }
+}
+
+fn object_of(tag: Tag, link: Size?) -> Object {
+  if link is some(id) and targets.is_speck(tag) { return :speck(id) }
+  words = targets.stand_in_words(tag)
+  if targets.is_picture(tag) { :picture(words) } else { :field(words) }
 }
 
 fn Reader.add_gap(edit self, frame: Frame) {
@@ -471,26 +504,19 @@ fn Reader.bury(edit self, mention: Mention, domains: Domains) -> Bool {
 // A speck's name splits an address that a reader sees whole, so the text is read again without
 // them.
 fn Reader.bury_around_specks(edit self, domains: Domains) {
-  if @specks.is_empty() { return }
+  if not @message.has_specks() { return }
 
-  var text = "", done = 0, places = List<Size>()
-  for speck in @specks {
-    text.add(@message.page.text[done..speck.start])
-    places.push(text.size)
-    done = speck.end
-  }
-
-  text.add(@message.page.text[done..])
+  (text, specks) = @message.without_specks()
   for mention in mentions.find(text, domains) {
-    first = places.partition_point(place => place <= mention.start)
-    place = places.get(first) else break
+    first = specks.partition_point(speck => speck.place <= mention.start)
+    place = specks.get(first)?.place else break
 
     // A speck also keeps the punctuation before it from ending the word.
     if place < mention.end
         or (place > mention.end
           and mentions.without_trailing(text[mention.end..place]).is_empty()) {
       hosts = mentions.outside_hosts(text, mention, domains)
-      @message.links[@specks[first].link].buried_hosts.append(hosts)
+      @message.links[specks[first].link].buried_hosts.append(hosts)
     }
   }
 }

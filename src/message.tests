@@ -32,6 +32,12 @@ test "a message's own text has no pictures, and only the words of a form's field
   }
 }
 
+test "a speck's name is cut out of the text, and the space before it is kept" {
+  email = email_of("<img alt=a>b <a href=#><img width=0>c<img>d<p><img height=1></a>e")
+  expect email.without_specks()
+    == ("(image: a)b c(image)d\n\ne", [Speck { place: 12, link: 0 }, Speck { place: 23, link: 0 }])
+}
+
 test "entities are decoded once, in the label and in the address" {
   expect links(`<a href="&#104;ttps&colon;//evil&period;com/?a&amp;amp;b">b&#x61;nk</a>`)
     == ["bank -> https://evil.com/?a&amp;b"]

@@ -80,9 +80,14 @@ pub fn stand_in(tag: Tag, is_in_link: Bool) -> Text? {
 
 fn describe_image(tag: Tag, is_in_link: Bool) -> Text? {
   if tag.get("alt") is some(alt) and not alt.is_blank() { return "(image: {alt.trim()})" }
+  if is_in_link or not is_speck(tag) { unnamed_image } else { none }
+}
 
-  is_speck = ["width", "height"].any(side => appearance.is_single_pixel(tag.get(side) else ""))
-  if is_in_link or not is_speck { unnamed_image } else { none }
+// Whether it's a picture with no description and no size to speak of.
+pub fn is_speck(tag: Tag) -> Bool {
+  tag.name is "img" | "area"
+    and (tag.get("alt") else "").is_blank()
+    and ["width", "height"].any(side => appearance.is_single_pixel(tag.get(side) else ""))
 }
 
 fn describe_input(tag: Tag) -> Text {
