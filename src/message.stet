@@ -8,6 +8,7 @@ import ./domains { Domains }
 import ./encoding
 import ./host { Host }
 import ./invisible
+import ./matching
 import ./mentions { Mention }
 import ./nesting { Document, Element }
 import ./page { Page, Span }
@@ -28,10 +29,25 @@ pub data Link {
   without_base: Destination? = none,  // where it would go with no base, if that's different
   label: Text = "",
   label_pieces: Int = 0,  // how many runs of text, with tags between them, make up the label
-  label_hosts: List<Host> = [],  // spelled out by the label, with any text it touches
-  buried_hosts: List<Host> = [],  // outside ones that its words would be warned of with no link
+  label_hosts: List<LabelHost> = [],
   has_hidden_text: Bool = false,
 }
+
+// An address that's only written in the text is its own label.
+fn Link.spelled_out(text: Str, mention: Mention) -> Link {
+  written = text[mention.start..mention.end]
+  Link { role: :spelled_out, line: none, written, destination: mention.destination, label: written }
+}
+
+// A host that a link's label shows.
+pub data LabelHost { host: Host, clue: Clue }
+
+// How a label shows a host. The first two promise that the link goes there. The last only counts if
+// the link has no other warning, so that a link never makes an outside address clear.
+pub type Clue =
+  | named         // in an address that the label has any part of, read as a whole word
+  | after_scheme  // outside, and after a scheme in the label, as in https://evil.top|Go
+  | covered       // outside, and in words that would be warned of if the link weren't over them
 
 // One link that's directly inside another. Both are positions in the message's links.
 pub data Nested { outer: Size, inner: Size }
@@ -178,9 +194,7 @@ pub fn read(markup: Str, domains: Domains) -> Message {
   }
 
   reader.add_mentions(domains)
-  reader.bury_around_specks(domains)
   reader.add_outlook_mentions(domains)
-  reader.fill_labels()
   take reader.message
 }
 
@@ -204,7 +218,6 @@ fn Reader.read_lines(take self, lines: [Str], domains: Domains, names: Size = 0)
   }
 
   @add_mentions(domains)
-  @fill_labels()
   take @message
 }
 
@@ -466,75 +479,11 @@ fn is_usual_condition(condition: Str) -> Bool {
   })
 }
 
-// An address in the text belongs to the label of each link that it overlaps, or else is a link.
 fn Reader.add_mentions(edit self, domains: Domains) {
-  in_words = mentions.find(@message.page.text, domains)
-  var loose = List<Mention>(), handled = List<Mention>()
-  for piece in suspect_pieces(@message.page, in_words, domains) {
-    is_loose = @message.page.spans_over(piece.start, piece.end).is_empty()
-    if is_loose { loose.push(piece) }
-    if is_loose or @bury(piece, domains) { handled.push(piece) }
-  }
-
-  for mention in in_words {
-    spans = @message.page.spans_over(mention.start, mention.end)
-    for span in spans {
-      for host in mention.destination.hosts() {
-        @message.links[span.link].label_hosts.push_unique(host)
-      }
-    }
-
-    if not mentions.overlapping(handled, mention).is_empty() { continue }
-    if spans.is_empty() { loose.push(mention) } else { _ = @bury(mention, domains) }
-  }
-
-  loose.sort_by_int(mention => mention.start)
-  @add_spelled_out(loose, domains)
-}
-
-// Gives an address's outside hosts to the first link over it, and returns whether it has any.
-// Giving them to each link could take the square of a word's length.
-fn Reader.bury(edit self, mention: Mention, domains: Domains) -> Bool {
-  hosts = mentions.outside_hosts(@message.page.text, mention, domains)
-  id = @message.page.spans_over(mention.start, mention.end)[0].link
-  @message.links[id].buried_hosts.extend(hosts)
-  not hosts.is_empty()
-}
-
-// A speck's name splits an address that a reader sees whole, so the text is read again without
-// them.
-fn Reader.bury_around_specks(edit self, domains: Domains) {
-  if not @message.has_specks() { return }
-
-  (text, specks) = @message.without_specks()
-  for mention in mentions.find(text, domains) {
-    first = specks.partition_point(speck => speck.place <= mention.start)
-    place = specks.get(first)?.place else break
-
-    // A speck also keeps the punctuation before it from ending the word.
-    if place < mention.end
-        or (place > mention.end
-          and mentions.without_trailing(text[mention.end..place]).is_empty()) {
-      hosts = mentions.outside_hosts(text, mention, domains)
-      @message.links[specks[first].link].buried_hosts.append(hosts)
-    }
-  }
-}
-
-// A link's edge can end a word for a reader, as in <a>Help</a>https://evil.top. Returns the
-// addresses that then need a warning, apart from pieces of one that doesn't.
-fn suspect_pieces(page: Page, in_words: [Mention], domains: Domains) -> List<Mention> {
-  pieces = mentions.find_apart(page.text, page.edges(), domains)
-    .filter(piece => not warnings.is_harmless(piece.destination, domains))
-  harmless = in_words.filter(whole => {
-    not mentions.overlapping(pieces, whole).is_empty()
-      and warnings.is_harmless(whole.destination, domains)
-  })
-
-  pieces.filter(piece => {
-    not mentions.overlapping(harmless, piece)
-      .any(whole => whole.start <= piece.start and piece.end <= whole.end)
-  })
+  @fill_labels()
+  var matches = matching.find(@message, domains)
+  for id, edit link in @message.links { swap(edit link.label_hosts, edit matches.label_hosts[id]) }
+  @add_spelled_out(matches.loose, domains)
 }
 
 fn Reader.add_spelled_out(edit self, loose: [Mention], domains: Domains) {
@@ -546,13 +495,7 @@ fn Reader.add_spelled_out(edit self, loose: [Mention], domains: Domains) {
     }
 
     added.push(Span { start: mention.start, end: mention.end, link: @message.links.size })
-    written = @message.page.text[mention.start..mention.end]
-    @message.links.push(Link {
-      role: :spelled_out,
-      line: none,
-      written,
-      destination: mention.destination,
-    })
+    @message.links.push(Link.spelled_out(@message.page.text, mention))
   }
 
   @message.page.add_spans(added)
@@ -562,14 +505,7 @@ fn Reader.add_spelled_out(edit self, loose: [Mention], domains: Domains) {
 fn Reader.add_outlook_mentions(edit self, domains: Domains) {
   for text in @message.outlook_texts() {
     for mention in mentions.find(text, domains) {
-      written = text[mention.start..mention.end]
-      @message.links.push(Link {
-        role: :spelled_out,
-        line: none,
-        written,
-        destination: mention.destination,
-        label: written,
-      })
+      @message.links.push(Link.spelled_out(text, mention))
     }
   }
 }

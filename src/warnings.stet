@@ -182,10 +182,7 @@ fn link_reasons(link: Link, domains: Domains) -> List<Reason> {
   found = destination_reasons(link.destination, domains)
     + label_tricks(link, has_disguised_address, domains)
     + tricks
-  if not found.is_empty() { return found }
-
-  // A link never makes an outside address clear.
-  Set.of(link.buried_hosts).keys().map(host => :label_shows(host))
+  if found.is_empty() { covered_hosts(link) } else { found }
 }
 
 fn destination_reasons(destination: Destination, domains: Domains) -> List<Reason> {
@@ -205,14 +202,13 @@ fn destination_reasons(destination: Destination, domains: Domains) -> List<Reaso
 
 // Returns the ways in which a link's label misleads.
 fn label_tricks(link: Link, has_disguised_address: Bool, domains: Domains) -> List<Reason> {
-  var found: List<Reason> = (link.label_hosts + more_label_hosts(link, domains))
-    .filter(shown => not goes_to(link, shown, domains))
-    .map(shown => :label_shows(shown))
+  var found = broken_promises(link, domains)
 
   is_outside = link.destination.hosts().any(host => not domains.trusts(host))
   if link.role is :link and is_outside {
     is_disguised = has_disguised_address or not found.is_empty()
-    if (link.label_hosts.is_empty() and lookalike.names_company(link.label, domains))
+    names_host = link.label_hosts.any(shown => shown.clue is :named)
+    if (not names_host and lookalike.names_company(link.label, domains))
         or (not is_disguised and lookalike.has_domain_before_at(link.label, domains)) {
       found.push(:label_names_company)
     }
@@ -223,15 +219,18 @@ fn label_tricks(link: Link, has_disguised_address: Bool, domains: Domains) -> Li
   found
 }
 
-// Returns the outside hosts that follow a scheme in the label, and aren't among its `label_hosts`.
-fn more_label_hosts(link: Link, domains: Domains) -> List<Host> {
-  if link.role is :spelled_out { return [] }  // Its label is only its own address.
+fn broken_promises(link: Link, domains: Domains) -> List<Reason> {
+  link.label_hosts
+    .filter(
+      shown => shown.clue is :named | :after_scheme and not goes_to(link, shown.host, domains)
+    )
+    .map(shown => :label_shows(shown.host))
+}
 
-  // The host that a browser reads can run on, as evil.top,now does.
-  known = Set.of(link.label_hosts.map(host => copy mentions.leading_name(host.name)))
-  Set.of(mentions.hosts_after_schemes(link.label))
-    .keys()
-    .filter(host => not domains.trusts(host) and not known.has(host.name))
+// A link never makes an outside address clear, so these are the reasons of one that has no others.
+fn covered_hosts(link: Link) -> List<Reason> {
+  covered = link.label_hosts.filter(shown => shown.clue is :covered)
+  Set.of(covered).keys().map(shown => :label_shows(shown.host))
 }
 
 // Whether the link keeps the promise of a label that shows this host.
