@@ -11,7 +11,7 @@ import ./invisible
 import ./matching
 import ./mentions { Mention }
 import ./nesting { Document, Element }
-import ./page { Page, Span }
+import ./page { Gap, Page, Span }
 import ./reasons { Oddity }
 import ./style { Concealment, Style }
 import ./stylesheet { StyleSheet }
@@ -57,7 +57,7 @@ pub data Passage { concealment: Concealment, line: Int, content: Page = Page.new
 // A stretch of the page's text that's our own description of something that isn't text.
 data StandIn { start: Size, end: Size, object: Object }
 
-type Object =
+pub type Object =
   | picture(description: Text)
   | speck(link: Size)  // a picture of no size, which is named only because it's in this link
   | field(words: Text)
@@ -73,10 +73,11 @@ pub type Message {
   pub readonly hidden: List<Passage> = [],
   pub readonly oddities: List<Oddity> = [],
   stand_ins: List<StandIn> = [],  // in order
+  is_in_passage: Bool = false,    // Nothing has been shown since the last hidden text.
 }
   claim every link in @links { follows_its_address(link, @base) }
 
-pub fn Message.empty() -> Message { Message { base: none } }
+pub fn Message.new(take base: Web? = none) -> Message { Message { base } }
 
 // Returns the visible text without our descriptions of pictures and of a form's fields.
 pub fn Message.own_text(self) -> Text {
@@ -125,6 +126,122 @@ pub fn Message.outlook_texts(self) -> List<Text> {
   })
 }
 
+// The methods from here on build a message, in the order of its text.
+
+pub fn Message.note(edit self, oddity: Oddity) { @oddities.push_unique(oddity) }
+
+// Adds a tag's link, and returns its position.
+pub fn Message.add_link(edit self, role: Role, written: Str, line: Int) -> Size {
+  claim result < @links.size and @links[result].role == role and @links[result].written == written
+
+  // Links that touch and share an address are one link to the reader.
+  if role is :link and @page.touching_link() is some(last) {
+    if @links[last].role is :link and @links[last].written == written { return last }
+  }
+
+  alone = address.resolve(written)
+  destination = if role is :base { alone } else { address.resolve(written, @base) }
+  id = @links.size
+  @links.push(Link {
+    role,
+    line,
+    written,
+    destination,
+    without_base: if alone == destination { none } else { some(alone) },
+  })
+
+  id
+}
+
+pub fn Message.add_nested(edit self, pair: Nested) { @nested.push(pair) }
+
+// Adds a line of plain text. Each is drawn by itself, since a change of direction ends with its
+// line.
+pub fn Message.add_line(edit self, written: Str, line: Int) {
+  @show(written, line, link: none, keeps_line_breaks: false)
+  @add_break()
+}
+
+pub fn Message.add_break(edit self) { @page.add_break() }
+
+pub fn Message.add_gap(edit self, gap: Gap) { @page.add_gap(gap) }
+
+// Adds text that can be seen, apart from any that's written in invisible characters.
+pub fn Message.show(edit self, written: Str, line: Int, link: Size?, keeps_line_breaks: Bool) {
+  drawn = invisible.drawn(written)
+  if drawn.has_broken_word { @note(:broken_words) }
+  if drawn.has_reversal { @note(:backwards_text) }
+
+  @add_to_page(drawn.text, link, keeps_line_breaks)
+  if not drawn.smuggled.is_empty() { @hide(drawn.smuggled, :invisible_letters, line, link) }
+}
+
+fn Message.add_to_page(edit self, text: Str, link: Size?, keeps_line_breaks: Bool) {
+  size_before = @page.text.size
+  for at, line in text.split('\n').list() {
+    if at > 0 and keeps_line_breaks { @page.add_break() } else if at > 0 { @page.add_space() }
+    @page.add(line, link)
+  }
+
+  if @page.text.size == size_before { return @add_hidden_space() }
+  @is_in_passage = false
+  if link is some(id) { @links[id].label_pieces += 1 }
+}
+
+// Records that the page's text from this position on describes the object.
+pub fn Message.mark_stand_in(edit self, from: Size, take object: Object) {
+  // The space or the line break in front of it is the email's own.
+  end = @page.text.size
+  @stand_ins.push(StandIn { start: end - @page.text[from..].trim_start().size, end, object })
+}
+
+pub fn Message.hide(edit self, written: Str, concealment: Concealment, line: Int, link: Size?) {
+  drawn = invisible.drawn(written)
+  text = drawn.text + drawn.smuggled
+  if page.is_blank(text) { return @add_hidden_space() }
+  if not (@is_in_passage and @hidden.last()?.concealment == concealment) {
+    @hidden.push(Passage { concealment, line })
+  }
+
+  @is_in_passage = true
+  @hidden[@hidden.size - 1].content.add(text)
+  if link is some(id) and not concealment.is_routine { @links[id].has_hidden_text = true }
+}
+
+pub fn Message.add_hidden_space(edit self) {
+  if edit @hidden.last() is some(passage) { passage.content.add_space() }
+}
+
+// Call this once, when all the tags' links have their text.
+pub fn Message.fill_labels(edit self) {
+  for span in @page.spans {
+    edit label = @links[span.link].label
+    if not label.is_empty() { label.push(' ') }
+    label.add(@page.text[span.start..span.end].replace("\n", " "))
+  }
+}
+
+// There's a list for each link.
+pub fn Message.set_label_hosts(edit self, take lists: List<List<LabelHost>>) {
+  for id, hosts in take lists { @links[id].label_hosts = hosts }
+}
+
+// Makes a link of each of these addresses in the page's text, which no link is over yet.
+pub fn Message.add_spelled_out(edit self, loose: [Mention]) {
+  var added = List<Span>()
+  for mention in loose {
+    added.push(Span { start: mention.start, end: mention.end, link: @links.size })
+    @links.push(Link.spelled_out(@page.text, mention))
+  }
+
+  @page.add_spans(added)
+}
+
+// Makes a link of each of these addresses in some other text, which is printed with no marks.
+pub fn Message.add_unmarked(edit self, text: Str, addresses: [Mention]) {
+  for mention in addresses { @links.push(Link.spelled_out(text, mention)) }
+}
+
 // Whether a tag's destination is the one that its whole address gives. A base has no base itself.
 spec fn follows_its_address(link: Link, base: Web?) -> Bool {
   link.role is :spelled_out
@@ -134,8 +251,6 @@ spec fn follows_its_address(link: Link, base: Web?) -> Bool {
       link.destination,
     )
 }
-
-type Gap = nothing | space | line | paragraph
 
 // An open element, and what it passes on to its contents.
 data Frame {
@@ -148,13 +263,7 @@ data Frame {
 
 fn Frame.is_displayed(self) -> Bool { @style.removal is none }
 
-data Reader {
-  sheet: StyleSheet,
-  message: Message,
-  is_in_passage: Bool = false,  // Nothing has been shown since the last hidden text.
-  has_address_as_tag: Bool = false,
-  names_end: Size = 0,  // in the page's text, if that begins with display names
-}
+data Reader { sheet: StyleSheet, message: Message, has_address_as_tag: Bool = false }
 
 pub table Kind | title: Str {
   html         | "HTML"
@@ -166,62 +275,57 @@ pub fn read_as(kind: Kind, text: Str, domains: Domains) -> Message {
   match kind {
     :html => read(text, domains)
     :plain => {
-      var reader = plain_reader()
-      reader.note_other_formats(text)
-      reader.read_lines(text.replace("\r\n", "\n").replace("\r", "\n").lines(), domains)
+      var email = Message.new()
+      email.note_other_formats(text)
+      for at, line in text.replace("\r\n", "\n").replace("\r", "\n").lines() {
+        email.add_line(line, at + 1)
+      }
+
+      email.add_mentions(domains)
+      email
     }
   }
 }
 
 pub fn read(markup: Str, domains: Domains) -> Message {
   document = nesting.parse(markup)
-  var reader = Reader {
-    sheet: StyleSheet.of(document),
-    message: Message { base: find_base(document) },
-  }
+  var reader = Reader { sheet: StyleSheet.of(document), message: Message.new(find_base(document)) }
 
-  reader.note_other_formats(markup)
-  if reader.sheet.is_unclear { reader.note(:unclear_style) }
+  reader.message.note_other_formats(markup)
+  if reader.sheet.is_unclear { reader.message.note(:unclear_style) }
   reader.walk(document, Frame {})
   if disputes.buried_tags(markup) is some(elements) {
-    reader.note(:disputed_markup)
+    reader.message.note(:disputed_markup)
     for element in elements { _ = reader.add_link(element) }
   }
 
   // This warning comes last. The one for encoded parts already gives its advice.
   if reader.has_address_as_tag and not reader.message.oddities.has(:packed_mail) {
-    reader.note(:address_as_tag)
+    reader.message.note(:address_as_tag)
   }
 
-  reader.add_mentions(domains)
-  reader.add_outlook_mentions(domains)
+  reader.message.add_mentions(domains)
   take reader.message
 }
 
 // A subject is plain text, but is never taken for a file in some other format. Display names are
 // read as the first subjects.
 pub fn read_subjects(names: [Str], subjects: [Str], domains: Domains) -> Message {
-  plain_reader().read_lines(names + subjects, domains, names: names.size)
-}
-
-fn plain_reader() -> Reader {
-  Reader { sheet: StyleSheet.of(nesting.parse("")), message: Message.empty() }
-}
-
-// `names` is how many of the first lines are display names.
-fn Reader.read_lines(take self, lines: [Str], domains: Domains, names: Size = 0) -> Message {
-  // Each line is drawn by itself, since a change of direction ends with its line.
-  for at, line in lines {
-    @show(line, at + 1, Frame {})
-    @message.page.add_break()
-    if at < names { @names_end = @message.page.text.size }
+  var email = Message.new(), names_end = 0
+  for at, line in names + subjects {
+    email.add_line(line, at + 1)
+    if at < names.size { names_end = email.page.text.size }
   }
 
-  @add_mentions(domains)
-  take @message
+  // A mailbox can be forged, so nothing in its name gets an [ok].
+  email.add_spelled_out(mentions.find(email.page.text, domains).filter(mention => {
+    mention.start >= names_end or not warnings.is_harmless(mention.destination, domains)
+  }))
+
+  email
 }
 
-fn Reader.note_other_formats(edit self, text: Str) {
+fn Message.note_other_formats(edit self, text: Str) {
   if encoding.is_packed_mail(text) { @note(:packed_mail) }
   if encoding.is_other_file(text) { @note(:other_file) }
 }
@@ -249,10 +353,10 @@ fn Reader.walk(edit self, document: Document, outside: Frame) {
 
         path.push(id)
         declarations = cascade.declarations_for(document.elements, path, @sheet)
-        if style.is_unclear(declarations) { @note(:unclear_style) }
+        if style.is_unclear(declarations) { @message.note(:unclear_style) }
         parent = parent_of(element.tag.name, frames)
         if link_of.get(id) is some(inner) and parent.link is some(outer) {
-          @message.nested.push(Nested { outer, inner })
+          @message.add_nested(Nested { outer, inner })
         }
 
         frame = parent.child(element.tag, declarations, link_of.get(id))
@@ -271,8 +375,6 @@ fn Reader.walk(edit self, document: Document, outside: Frame) {
     }
   }
 }
-
-fn Reader.note(edit self, oddity: Oddity) { @message.oddities.push_unique(oddity) }
 
 // What's in a table but in none of its cells is moved out of it, and so escapes the table's style.
 fn parent_of(name: Str, frames: [Frame]) -> read Frame {
@@ -330,38 +432,21 @@ fn Reader.add_link(edit self, element: Element) -> Size? {
   }
 
   (role, written) = try targets.target_of(element.tag)
-
-  // Links that touch and share an address are one link to the reader.
-  if role is :link and @message.page.touching_link() is some(last) {
-    if @message.links[last].role is :link and @message.links[last].written == written {
-      return last
-    }
-  }
-
-  alone = address.resolve(written)
-  destination = if role is :base { alone } else { address.resolve(written, @message.base) }
-  id = @message.links.size
-  @message.links.push(Link {
-    role,
-    line: element.line,
-    written,
-    destination,
-    without_base: if alone == destination { none } else { some(alone) },
-  })
-
-  id
+  @message.add_link(role, written, element.line)
 }
 
 fn Reader.begin(edit self, element: Element, frame: Frame) {
-  if targets.runs_code(element.tag) { @note(:script) }
+  if targets.runs_code(element.tag) { @message.note(:script) }
   if tags.is_address(element.tag.name) { @has_address_as_tag = true }
 
   // A style can put these on show, but not in the head, which isn't told apart here.
-  if frame.name is "script" | "style" | "title" and frame.is_displayed() { @note(:unclear_style) }
+  if frame.name is "script" | "style" | "title" and frame.is_displayed() {
+    @message.note(:unclear_style)
+  }
 
   @add_gap(frame)
   if element.tag.name == "br" {
-    if frame.style.removal is none { @message.page.add_break() } else { @add_hidden_space() }
+    if frame.style.removal is none { @message.add_break() } else { @message.add_hidden_space() }
   }
 
   text = targets.stand_in(element.tag, is_in_link: frame.link is not none) else return
@@ -369,14 +454,10 @@ fn Reader.begin(edit self, element: Element, frame: Frame) {
     none => {
       size_before = @message.page.text.size
       @show(text, element.line, frame)
-
-      // The space or the line break in front of it is the email's own.
-      end = @message.page.text.size
-      start = end - @message.page.text[size_before..].trim_start().size
-      @message.stand_ins.push(StandIn { start, end, object: object_of(element.tag, frame.link) })
+      @message.mark_stand_in(size_before, object_of(element.tag, frame.link))
     }
     some(concealment) => if text != targets.unnamed_image {
-      @hide(text, concealment, element.line, frame.link)
+      @message.hide(text, concealment, element.line, frame.link)
     }
   }
 }
@@ -388,67 +469,21 @@ fn object_of(tag: Tag, link: Size?) -> Object {
 }
 
 fn Reader.add_gap(edit self, frame: Frame) {
-  if frame.gap is not :nothing { @add_hidden_space() }
-  if frame.style.removal is not none { return }
-  match frame.gap {
-    :nothing => {}
-    :space => @message.page.add_space()
-    :line => @message.page.end_line()
-    :paragraph => @message.page.end_paragraph()
-  }
+  if frame.gap is not :nothing { @message.add_hidden_space() }
+  if frame.is_displayed() { @message.add_gap(frame.gap) }
 }
 
 fn Reader.add_text(edit self, text: Str, line: Int, frame: Frame) {
   concealment = frame.style.concealment() else return @show(text, line, frame)
-  @hide(text, concealment, line, frame.link)
+  @message.hide(text, concealment, line, frame.link)
 
   takes_room = concealment is :invisible | :transparent | :blended
-  if takes_room and text.char_list().any(c => c.is_space()) { @message.page.add_space() }
+  if takes_room and text.char_list().any(c => c.is_space()) { @message.add_gap(:space) }
 }
 
 fn Reader.show(edit self, written: Str, line: Int, frame: Frame) {
-  drawn = invisible.drawn(
-    if frame.style.is_backwards() { "{invisible.backwards}{written}" } else { copy written }
-  )
-  if drawn.has_broken_word { @note(:broken_words) }
-  if drawn.has_reversal { @note(:backwards_text) }
-
-  @add_to_page(drawn.text, frame)
-  if not drawn.smuggled.is_empty() { @hide(drawn.smuggled, :invisible_letters, line, frame.link) }
-}
-
-fn Reader.add_to_page(edit self, text: Str, frame: Frame) {
-  size_before = @message.page.text.size
-  for at, line in text.split('\n').list() {
-    if at > 0 and frame.style.keeps_line_breaks {
-      @message.page.add_break()
-    } else if at > 0 {
-      @message.page.add_space()
-    }
-
-    @message.page.add(line, frame.link)
-  }
-
-  if @message.page.text.size == size_before { return @add_hidden_space() }
-  @is_in_passage = false
-  if frame.link is some(id) { @message.links[id].label_pieces += 1 }
-}
-
-fn Reader.hide(edit self, written: Str, concealment: Concealment, line: Int, link: Size?) {
-  drawn = invisible.drawn(written)
-  text = drawn.text + drawn.smuggled
-  if page.is_blank(text) { return @add_hidden_space() }
-  if not (@is_in_passage and @message.hidden.last()?.concealment == concealment) {
-    @message.hidden.push(Passage { concealment, line })
-  }
-
-  @is_in_passage = true
-  @message.hidden[@message.hidden.size - 1].content.add(text)
-  if link is some(id) and not concealment.is_routine { @message.links[id].has_hidden_text = true }
-}
-
-fn Reader.add_hidden_space(edit self) {
-  if edit @message.hidden.last() is some(passage) { passage.content.add_space() }
+  text = if frame.style.is_backwards() { "{invisible.backwards}{written}" } else { copy written }
+  @message.show(text, line, frame.link, frame.style.keeps_line_breaks)
 }
 
 // Outlook shows the markup inside <!--[if mso]> … <![endif]-->, so its links are real.
@@ -467,8 +502,8 @@ fn Reader.add_comment(edit self, text: Str, line: Int, parent: Frame) {
 }
 
 fn Reader.hide_comment(edit self, text: Str, line: Int) {
-  @add_hidden_space()
-  @hide(text, :comment, line, none)
+  @message.add_hidden_space()
+  @message.hide(text, :comment, line, none)
 }
 
 // Whether it only names apps and their versions, as [if (gte mso 9)|(IE) does.
@@ -479,41 +514,10 @@ fn is_usual_condition(condition: Str) -> Bool {
   })
 }
 
-fn Reader.add_mentions(edit self, domains: Domains) {
+fn Message.add_mentions(edit self, domains: Domains) {
   @fill_labels()
-  var matches = matching.find(@message, domains)
-  for id, edit link in @message.links { swap(edit link.label_hosts, edit matches.label_hosts[id]) }
-  @add_spelled_out(matches.loose, domains)
-}
-
-fn Reader.add_spelled_out(edit self, loose: [Mention], domains: Domains) {
-  var added = List<Span>()
-  for mention in loose {
-    // A mailbox can be forged, so nothing in its name gets an [ok].
-    if mention.start < @names_end and warnings.is_harmless(mention.destination, domains) {
-      continue
-    }
-
-    added.push(Span { start: mention.start, end: mention.end, link: @message.links.size })
-    @message.links.push(Link.spelled_out(@message.page.text, mention))
-  }
-
-  @message.page.add_spans(added)
-}
-
-// Outlook's text has no marks and is in no label, so each address in it is a link by itself.
-fn Reader.add_outlook_mentions(edit self, domains: Domains) {
-  for text in @message.outlook_texts() {
-    for mention in mentions.find(text, domains) {
-      @message.links.push(Link.spelled_out(text, mention))
-    }
-  }
-}
-
-fn Reader.fill_labels(edit self) {
-  for span in @message.page.spans {
-    edit label = @message.links[span.link].label
-    if not label.is_empty() { label.push(' ') }
-    label.add(@message.page.text[span.start..span.end].replace("\n", " "))
-  }
+  matches = matching.find(self, domains)
+  @set_label_hosts(matches.label_hosts)
+  @add_spelled_out(matches.loose)
+  for text in @outlook_texts() { @add_unmarked(text, mentions.find(text, domains)) }
 }

@@ -2,6 +2,9 @@
 
 pub data Span { start: Size, end: Size, link: Size }
 
+// What sets a box apart from the text around it. Gaps that meet don't add up.
+pub type Gap = nothing | space | line | paragraph
+
 // The spans are in order, and don't overlap.
 pub type Page {
   pub readonly text: Text = "",
@@ -31,10 +34,14 @@ fn is_space(c: Char) -> Bool { c.is_space() or c == '\u{2800}' }
 
 pub fn Page.add_space(edit self) { @wants_space = true }
 
-// Starts a new line, unless one has just been started.
-pub fn Page.end_line(edit self) { @wanted_breaks = max(@wanted_breaks, 1) }
-
-pub fn Page.end_paragraph(edit self) { @wanted_breaks = 2 }
+pub fn Page.add_gap(edit self, gap: Gap) {
+  match gap {
+    :nothing => {}
+    :space => @add_space()
+    :line => @wanted_breaks = max(@wanted_breaks, 1)
+    :paragraph => @wanted_breaks = 2
+  }
+}
 
 // Starts a new line, but never leaves more than one blank.
 pub fn Page.add_break(edit self) { @wanted_breaks = min(@wanted_breaks + 1, 2) }

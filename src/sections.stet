@@ -87,7 +87,7 @@ fn of_mail(number: Int, whole: Mail, domains: Domains) -> List<Section> {
     topic = Topic.part(number, at + 1, part.kind, part.file_name)
     section = of_text(topic, part.kind, part.text, domains)
     if is_repeat(sections[at], section, domains) {
-      sections[at] = Section { topic: :repeat(number, at), message: Message.empty(), warnings: [] }
+      sections[at] = Section { topic: :repeat(number, at), message: Message.new(), warnings: [] }
     }
 
     sections.push(section)
