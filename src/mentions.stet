@@ -30,6 +30,12 @@ pub fn find(text: Str, domains: Domains) -> List<Mention> {
   find_with(text, (name, after) => is_unusual_host(name, after, domains))
 }
 
+// Reads one stretch of the text by itself. The mentions' positions are in the whole text.
+pub fn find_between(text: Str, start: Size, end: Size, domains: Domains) -> List<Mention> {
+  find(text[start..end], domains)
+    .map(found => Mention { ..found, start: start + found.start, end: start + found.end })
+}
+
 // Reads just the words that have an edge inside them, as if there were a space at each edge. The
 // edges are in order, with no repeats.
 pub fn find_apart(text: Str, edges: [Size], domains: Domains) -> List<Mention> {
@@ -44,10 +50,7 @@ pub fn find_apart(text: Str, edges: [Size], domains: Domains) -> List<Mention> {
   }
 
   pieces.dedup()
-  pieces.flat_map(((start, end)) => {
-    find(text[start..end], domains)
-      .map(found => Mention { ..found, start: start + found.start, end: start + found.end })
-  })
+  pieces.flat_map(((start, end)) => find_between(text, start, end, domains))
 }
 
 // Returns those of the mentions that share some text with `other`.

@@ -17,7 +17,6 @@ import ./style { Concealment, Style }
 import ./stylesheet { StyleSheet }
 import ./tags
 import ./targets { Role }
-import ./warnings
 
 const condition_gaps = ascii_set("[()!&| \t\r\n")
 
@@ -306,23 +305,6 @@ pub fn read(markup: Str, domains: Domains) -> Message {
 
   reader.message.add_mentions(domains)
   take reader.message
-}
-
-// A subject is plain text, but is never taken for a file in some other format. Display names are
-// read as the first subjects.
-pub fn read_subjects(names: [Str], subjects: [Str], domains: Domains) -> Message {
-  var email = Message.new(), names_end = 0
-  for at, line in names + subjects {
-    email.add_line(line, at + 1)
-    if at < names.size { names_end = email.page.text.size }
-  }
-
-  // A mailbox can be forged, so nothing in its name gets an [ok].
-  email.add_spelled_out(mentions.find(email.page.text, domains).filter(mention => {
-    mention.start >= names_end or not warnings.is_harmless(mention.destination, domains)
-  }))
-
-  email
 }
 
 fn Message.note_other_formats(edit self, text: Str) {

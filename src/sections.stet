@@ -2,6 +2,7 @@
 import ./domains { Domains }
 import ./encoding
 import ./findings
+import ./header_text
 import ./mail { Header, Mail, Part }
 import ./message { Kind, Message }
 import ./warnings { Warning }
@@ -108,25 +109,13 @@ fn of_headers(number: Int, whole: Mail, domains: Domains) -> Section {
   claim is_heading_of(result, whole, domains)
   claim warnings.warns_of_links(result.warnings, result.message, domains)
 
-  subjects = message.read_subjects(suspect_names(whole, domains), whole.subjects(), domains)
-  found = warnings.find_in_mail(whole, subjects, domains)
+  header_words = header_text.read(whole, domains)
+  found = warnings.find_in_mail(whole, header_words, domains)
   Section {
     topic: :mail(number, whole.parent.map(at => at + 1), whole.headers),
-    message: subjects,
+    message: header_words,
     warnings: found,
   }
-}
-
-// Returns the display names of the company's mailboxes. An outside mailbox has a warning anyway,
-// and a name with nothing to warn of is left out, so that the subjects' lines still count from 1.
-fn suspect_names(whole: Mail, domains: Domains) -> List<Str> {
-  whole.senders.filter_map(sender => {
-    name = sender.mailbox.name[..]
-    is_suspect = not name.is_empty()
-      and domains.trusts(sender.mailbox.host)
-      and not warnings.find(message.read_subjects([name], [], domains), domains).is_empty()
-    if is_suspect { some(name) } else { none }
-  })
 }
 
 // Whether the mail has a section with its headers and its warnings, and each part has its own,

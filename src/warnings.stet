@@ -27,10 +27,10 @@ pub fn find(message: Message, domains: Domains) -> List<Warning> {
 }
 
 // Returns a mail's own warnings, and not those of its parts.
-pub fn find_in_mail(mail: Mail, subjects: Message, domains: Domains) -> List<Warning> {
+pub fn find_in_mail(mail: Mail, header_words: Message, domains: Domains) -> List<Warning> {
   // No outside mailbox, unopened file, second mail or damage goes without a warning.
   claim warns_of_mail(result, mail, domains)
-  claim warns_of_links(result, subjects, domains)
+  claim warns_of_links(result, header_words, domains)
 
   // An outside mailbox has a warning anyway, so a dispute only matters for one of the company's.
   is_disputed =
@@ -43,7 +43,7 @@ pub fn find_in_mail(mail: Mail, subjects: Message, domains: Domains) -> List<War
   if mail.has_second_mail { reasons.push(:second_mail) }
   if mail.is_damaged { reasons.push(:damaged_mail) }
 
-  sender_warnings(mail.senders, domains) + find(subjects, domains) + general_warnings(reasons)
+  sender_warnings(mail.senders, domains) + find(header_words, domains) + general_warnings(reasons)
 }
 
 fn general_warnings(reasons: [Reason]) -> List<Warning> {
