@@ -13,6 +13,7 @@ import ./encoding
 import ./findings
 import ./mail { Mail, Part }
 import ./message { Message }
+import ./reading
 import ./report
 import ./sections { Format, Section }
 import ./warnings
@@ -67,7 +68,7 @@ fn explain(file: [u8], domains: Domains, format: Format = :bare(:html)) -> Expla
   // No link leaves the company without a warning in the report itself, bare or in any mail's part.
   // For one in a repeat, that's the warning on the same address in the HTML.
   claim if format is :bare(kind)
-      and message.read_as(kind, encoding.decode(file), domains) returns email {
+      and reading.read_as(kind, encoding.decode(file), domains) returns email {
     explains_links(result, email, domains)
   }
 
@@ -109,16 +110,16 @@ spec fn explains_links(explanation: Explanation, email: Message, domains: Domain
 spec fn explains_part(explanation: Explanation, parts: [Part], at: Int, domains: Domains) -> Bool {
   opaque
   part = parts.get(at) else return false
-  if not (message.read_as(part.kind, part.text, domains) returns _) { return false }
-  email = message.read_as(part.kind, part.text, domains)
+  if not (reading.read_as(part.kind, part.text, domains) returns _) { return false }
+  email = reading.read_as(part.kind, part.text, domains)
   explains_links(explanation, email, domains)
     or (parts.get(at + 1) is some(next)
       and sections.are_versions(part, next)
-      and message.read_as(:html, next.text, domains) returns _
+      and reading.read_as(:html, next.text, domains) returns _
       and explains_repeated_links(
         explanation,
         email,
-        message.read_as(:html, next.text, domains),
+        reading.read_as(:html, next.text, domains),
         domains,
       ))
 }

@@ -7,12 +7,23 @@ import ./message { Clue, LabelHost, Link, Message }
 import ./page { Page }
 import ./warnings
 
-pub data Matches {
+data Matches {
   label_hosts: List<List<LabelHost>>,  // for each link
   loose: List<Mention> = [],           // the addresses that no link is over, in order
 }
 
-pub fn find(message: Message, domains: Domains) -> Matches {
+// Gives each link its label and the hosts that it shows, and adds the addresses that are in none.
+pub fn add_addresses(edit message: Message, domains: Domains) {
+  message.fill_labels()
+  Matches { label_hosts, loose } = Matches.of(message, domains)
+  message.set_label_hosts(label_hosts)
+  message.add_spelled_out(loose)
+
+  // Outlook's text has no marks and is in no label, so each address in it is a link by itself.
+  for text in message.outlook_texts() { message.add_unmarked(text, mentions.find(text, domains)) }
+}
+
+fn Matches.of(message: Message, domains: Domains) -> Matches {
   addresses = mentions.find(message.page.text, domains)
   var matches = Matches { label_hosts: List.filled(message.links.size, []) }
   matches.add_named(addresses, message.page)

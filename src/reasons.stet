@@ -4,17 +4,7 @@ import ./host { Host }
 import ./layout
 import ./lookalike { Imitation }
 import ./mail { File }
-
-// Something about the whole message that's noticed while its markup is read.
-pub type Oddity =
-  | packed_mail
-  | other_file
-  | disputed_markup
-  | unclear_style
-  | script
-  | broken_words
-  | backwards_text
-  | address_as_tag
+import ./message { Oddity }
 
 pub type Reason =
   | outside(Host)

@@ -5,6 +5,7 @@ import ./findings
 import ./header_text
 import ./mail { Header, Mail, Part }
 import ./message { Kind, Message }
+import ./reading
 import ./warnings { Warning }
 import ./wording
 
@@ -45,7 +46,7 @@ pub fn of_text(take topic: Topic, kind: Kind, text: Str, domains: Domains) -> Se
   claim result.topic == topic
   claim warnings.warns_of_links(result.warnings, result.message, domains)
 
-  email = message.read_as(kind, text, domains)
+  email = reading.read_as(kind, text, domains)
   found = warnings.find(email, domains)
   Section { topic, message: email, warnings: found }
 }
@@ -136,8 +137,8 @@ pub spec fn accounts_for(section: Section, parts: [Part], at: Int, domains: Doma
 // Whether the section is the next part's, and says all that the part's own would.
 spec fn replaces(section: Section, part: Part, next: Part, domains: Domains) -> Bool {
   opaque
-  if not (message.read_as(:plain, part.text, domains) returns _) { return false }
-  plain = message.read_as(:plain, part.text, domains)
+  if not (reading.read_as(:plain, part.text, domains) returns _) { return false }
+  plain = reading.read_as(:plain, part.text, domains)
   are_versions(part, next)
     and is_reading_of(section, :html, next.text, domains)
     and wording.is_same(plain, section.message) returns _
@@ -159,8 +160,8 @@ spec fn is_heading_of(section: Section, whole: Mail, domains: Domains) -> Bool {
 // Whether the section is what that text gives by itself, be it bare or a part.
 pub spec fn is_reading_of(section: Section, kind: Kind, text: Str, domains: Domains) -> Bool {
   section.topic is :bare_message | :part(..)
-    and message.read_as(kind, text, domains) returns _
-    and identical(section.message, message.read_as(kind, text, domains))
+    and reading.read_as(kind, text, domains) returns _
+    and identical(section.message, reading.read_as(kind, text, domains))
     and warnings.find(section.message, domains) returns _
     and section.warnings == warnings.find(section.message, domains)
 }

@@ -1,7 +1,8 @@
 import ./domains { Domains }
 import ./message { Message }
+import ./reading
 
-fn email_of(markup: Str) -> Message { message.read(markup, Domains.parse("sikapay.com")) }
+fn email_of(markup: Str) -> Message { reading.read_as(:html, markup, Domains.parse("sikapay.com")) }
 
 const body = "<div id=d><b class='x y'>secret</b></div>"
 

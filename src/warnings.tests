@@ -1,11 +1,11 @@
 import ./lookalike { Imitation }
 import ./mail as mails
-import ./message as messages
+import ./reading
 import ./sections
 
 fn warnings_for(markup: Str, list: Str = "sikapay.com.gh\nsikapay.com") -> List<Warning> {
   ours = Domains.parse(list)
-  find(messages.read(markup, ours), ours)
+  find(reading.read_as(:html, markup, ours), ours)
 }
 
 fn reasons_for(markup: Str) -> List<Reason> {
@@ -578,7 +578,7 @@ test "an address in angle brackets is shown or warned of, wherever it is" (picks
   before = picks.map(pick => places_for_text[Int(pick) % places_for_text.size]).join("")
   address = each(bracketed_addresses)
   ours = Domains.parse("sikapay.com")
-  email = messages.read("{before}<{address}>", ours)
+  email = reading.read_as(:html, "{before}<{address}>", ours)
   texts = [copy email.page.text] + email.hidden.map(passage => copy passage.content.text)
   expect texts.any(text => text.contains(address))
     or find(email, ours).any(warning => warning.reasons[0].explanation().starts_with("Not checked"))
@@ -622,7 +622,7 @@ const plain_labels: List<Str> = ["Help", "é", "Log in", "<img alt=Logo>", "<b>1
 // Lists each address in the text that has a warning, as it's marked, with its reasons.
 fn warned_addresses(markup: Str) -> List<(Text, List<Reason>)> {
   ours = Domains.parse("sikapay.com")
-  email = messages.read(markup, ours)
+  email = reading.read_as(:html, markup, ours)
   find(email, ours).filter_map(warning => {
     link = email.links[try warning.link]
     if link.role is :spelled_out { some((copy link.label, copy warning.reasons)) } else { none }

@@ -1,8 +1,9 @@
 import ./domains { Domains }
+import ./reading
 
 fn matches(plain: Str, markup: Str) -> Bool {
   ours = Domains.parse("sikapay.com")
-  is_same(message.read_as(:plain, plain, ours), message.read_as(:html, markup, ours))
+  is_same(reading.read_as(:plain, plain, ours), reading.read_as(:html, markup, ours))
 }
 
 test "only letters and digits are compared" {

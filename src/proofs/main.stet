@@ -48,7 +48,7 @@ proof fn a_printed_section_explains_its_part(
 
   if not sections.accounts_for(section, parts, at, domains) { return }
   part = parts[at]
-  email = message.read_as(part.kind, part.text, domains)
+  email = reading.read_as(part.kind, part.text, domains)
   if sections.is_reading_of(section, part.kind, part.text, domains) {
     prove warnings.warns_of_links(section.warnings, email, domains)
     prove explains_links(explanation, email, domains)
@@ -58,7 +58,7 @@ proof fn a_printed_section_explains_its_part(
     prove sections.is_reading_of(section, :html, parts[at + 1].text, domains)
     prove warnings.warns_of_links(found, email, domains)
     prove findings.loses_nothing(email, found, section, domains)
-    html = message.read_as(:html, parts[at + 1].text, domains)
+    html = reading.read_as(:html, parts[at + 1].text, domains)
     prove identical(section.message.links, html.links)
     prove is_printed(explanation, Section { ..section, message: html })
     prove explains_repeated_links(explanation, email, html, domains)

@@ -1,4 +1,6 @@
-fn email_of(markup: Str) -> Message { read(markup, Domains.parse("sikapay.com")) }
+import ./message { Speck }
+
+fn email_of(markup: Str) -> Message { read_as(:html, markup, Domains.parse("sikapay.com")) }
 
 fn shown(markup: Str) -> Text { email_of(markup).page.text }
 
