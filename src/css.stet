@@ -45,6 +45,18 @@ fn longhands(take shorthand: Declaration) -> List<Declaration> {
   })
 }
 
+// Returns the strongest value for any of `properties`. As in a browser, one that can't be read
+// doesn't count, so display:none;display:junk is still hidden.
+pub fn winner<T>(declarations: [Declaration], properties: [Str], read: fn(Str) -> T?) -> T? {
+  for declaration in reverse declarations {
+    if properties.has(declaration.property) and read(declaration.value) is some(value) {
+      return value
+    }
+  }
+
+  none
+}
+
 // Whether it's one of the values that any property can have.
 pub fn is_reset(value: Str) -> Bool { value is "inherit" | "initial" | "revert" | "unset" }
 
@@ -52,6 +64,15 @@ pub fn is_reset(value: Str) -> Bool { value is "inherit" | "initial" | "revert" 
 pub fn is_automatic(value: Str) -> Bool {
   is_reset(value)
     or value is "auto" | "none" | "normal" | "fit-content" | "max-content" | "min-content"
+}
+
+// Whether the value comes from a variable or a sum.
+pub fn is_computed(value: Str) -> Bool {
+  has_call(value, ["var", "env", "attr", "calc", "min", "max", "clamp", "mix", "light-dark"])
+}
+
+pub fn has_call(value: Str, names: [Str]) -> Bool {
+  value.has('(') and names.any(name => value.contains("{name}("))
 }
 
 // Whether a box with this overflow cuts off what doesn't fit.

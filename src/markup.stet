@@ -1,6 +1,7 @@
 // Walks an email's HTML, and adds its text and its tags' links to a message.
 import html { Tag }
 import ./address { Web }
+import ./boxes { Display }
 import ./cascade
 import ./css { Declaration }
 import ./disputes
@@ -21,6 +22,7 @@ data Frame {
   style: Style = Style {},
   link: Size? = none,
   form: Size? = none,
+  container: Display = :inline,  // the box that its children are laid out in
   gap: Gap = :nothing,
 }
 
@@ -112,21 +114,15 @@ fn Frame.child(self, tag: Tag, declarations: [Declaration], own_link: Size?) -> 
     result.link == @link
   }
 
-  var look = @style.child(declarations)
+  display = Display.of(declarations)
+  var look = @style.child(declarations, display)
   if tag.name == "title" and @style.removal is none and look.removal is not none {
     look.removal = :title
   }
 
-  gap: Gap = match look.display {
-    some(:block) => if tags.is_heading(tag.name) or tag.name is "p" | "blockquote" | "hr" {
-      :paragraph
-    } else {
-      :line
-    }
-    _ if look.is_stacked and targets.has_box(tag) => :line
-    some(:inline_block) if tag.name is "td" | "th" | "button" | "option" => :space
-    else => :nothing
-  }
+  // With display:contents there's no box, and the children are laid out as the parent's own.
+  container = if display is :contents { @container } else { display }
+  gap = boxes.gap_around(tag, display, @container)
 
   // A form's label is its buttons, and not all that's in it.
   (link, form) = if tag.name == "form" {
@@ -137,7 +133,7 @@ fn Frame.child(self, tag: Tag, declarations: [Declaration], own_link: Size?) -> 
     (own_link else @link, @form)
   }
 
-  Frame { name: tag.name, style: look, link, form, gap }
+  Frame { name: tag.name, style: look, link, form, container, gap }
 }
 
 // Returns the position of the element's link, if it has one.

@@ -1,7 +1,8 @@
 // Works out whether an element's text can be seen, from the declarations that apply to it.
 import colors { Color }
 import html/css_syntax
-import ./css { Declaration }
+import ./boxes { Display }
+import ./css { Declaration, has_call, is_computed, winner }
 
 // At or beyond these, a reader wouldn't notice the text, let alone read it.
 const tiny_pixels = 3.0
@@ -26,8 +27,6 @@ pub table Concealment | is_routine: Bool | description: Str {
   outlook_only        | true             | "Shown only by Outlook"
 }
 
-pub type Display = inline | inline_block | block
-
 // What an element's contents inherit.
 pub data Style {
   removal: Concealment? = none,  // Nothing inside the element can undo this.
@@ -40,11 +39,6 @@ pub data Style {
   keeps_line_breaks: Bool = false,
   is_right_to_left: Bool = false,
   forces_direction: Bool = false,  // Even Latin letters follow the direction.
-
-  // These aren't inherited.
-  display: Display? = none,  // none if the tag decides
-  is_stacked: Bool = false,  // It has lines of its own, even if it isn't a block.
-  stacks_children: Bool = false,
 }
 
 pub fn Style.is_backwards(self) -> Bool { @is_right_to_left and @forces_direction }
@@ -81,82 +75,62 @@ fn luminance(color: Color) -> F64 {
 fn light(channel: u8) -> F64 { colors.srgb_to_linear(F64(channel) / 255.0) }
 
 // Returns the style of a child. Its `declarations` go from the weakest to the strongest.
-pub fn Style.child(self, declarations: [Declaration]) -> Style {
-  var style = Style { ..self, display: none }
-  for declaration in declarations {
-    style.font_size = font_size(declaration, @font_size) else continue
-  }
+pub fn Style.child(self, declarations: [Declaration], display: Display) -> Style {
+  var style = copy self
+  style.apply_font(declarations)
+  style.apply_direction(declarations)
+  style.apply_colors(declarations)
+  style.apply_visibility(declarations)
+  style.removal = @removal else box_removal(declarations, display, style)
+  style
+}
 
-  style.color = winner(declarations, ["-webkit-text-fill-color"], value => colors.parse(value))
-    else winner(declarations, ["color"], value => text_color(value, @color))
-    else @color
-  style.opacity *= winner(declarations, ["opacity"], value => opacity(value)) else 1.0
-  style.opacity *= winner(declarations, ["filter"], value => filter_opacity(value)) else 1.0
-  style.is_invisible =
-    winner(declarations, ["visibility"], value => is_hidden(value)) else @is_invisible
-  style.has_flat_lines = has_flat_lines(declarations, style)
-  style.keeps_line_breaks = winner(
+fn Style.apply_font(edit self, declarations: [Declaration]) {
+  inherited = @font_size
+  for declaration in declarations { @font_size = font_size(declaration, inherited) else continue }
+
+  @has_flat_lines = has_flat_lines(declarations, self)
+  @keeps_line_breaks = winner(
     declarations,
     ["white-space"],
     value => some(value.starts_with("pre")),
   ) else @keeps_line_breaks
+}
 
-  style.is_right_to_left =
+fn Style.apply_direction(edit self, declarations: [Declaration]) {
+  @is_right_to_left =
     winner(declarations, ["direction"], value => some(value == "rtl")) else @is_right_to_left
-  if keyword(declarations, ["unicode-bidi"]).ends_with("override") { style.forces_direction = true }
+  if keyword(declarations, ["unicode-bidi"]).ends_with("override") { @forces_direction = true }
+}
 
-  fill = winner(
-    declarations,
-    ["background", "background-color"],
-    value => fill_color(value, style.color),
-  )
-  if fill is some(color) { style.background = painted_over(@background, color) }
+fn Style.apply_colors(edit self, declarations: [Declaration]) {
+  @color = winner(declarations, ["-webkit-text-fill-color"], value => colors.parse(value))
+    else winner(declarations, ["color"], value => text_color(value, @color))
+    else @color
+
+  fill =
+    winner(declarations, ["background", "background-color"], value => fill_color(value, @color))
+  if fill is some(color) { @background = painted_over(@background, color) }
   if winner(declarations, ["background", "background-image"], value => some(is_picture(value)))
       == true {
-    style.background = none
+    @background = none
   }
-
-  written =
-    winner(declarations, ["display"], value => parse_display(value).map(_ => copy value)) else ""
-  display = parse_display(written)
-  if display is some(:shown(kind)) { style.display = kind }
-  style.removal = @removal
-    else if display is some(:removed) { :not_displayed } else { box_removal(declarations, style) }
-
-  // With display:contents there's no box, and the children are laid out as the parent's own.
-  style.is_stacked = (@stacks_children and written is not ("none" | "contents"))
-    or (written == "inline-block" and is_full_width(declarations))
-  style.stacks_children = (@stacks_children and written == "contents")
-    or (written is "flex" | "inline-flex" and is_column(declarations))
-  style
 }
 
-fn is_full_width(declarations: [Declaration]) -> Bool {
-  winner(declarations, ["width"], value => {
-    if css.is_automatic(value) or is_computed(value) { return some(false) }
-    size = try css.length(value, css.default_font_size, 100.0)
-    if size < 0.0 { none } else { some(value.ends_with("%") and size == 100.0) }
-  }) == true
+fn Style.apply_visibility(edit self, declarations: [Declaration]) {
+  @opacity *= winner(declarations, ["opacity"], value => opacity(value)) else 1.0
+  @opacity *= winner(declarations, ["filter"], value => filter_opacity(value)) else 1.0
+  @is_invisible = winner(declarations, ["visibility"], value => is_hidden(value)) else @is_invisible
 }
-
-fn is_column(declarations: [Declaration]) -> Bool {
-  winner(declarations, ["flex-direction", "flex-flow"], value => {
-    words = css_syntax.split_at_spaces(value)
-    is_valid = not words.is_empty() and words.all(word => flow_words.has(word))
-    if is_valid or css.is_reset(value) { some(value.contains("column")) } else { none }
-  }) == true
-}
-
-const flow_words: List<Str> = [
-  "row", "row-reverse", "column", "column-reverse", "nowrap", "wrap", "wrap-reverse",
-]
 
 // Whether a rule with these declarations could hide text, or add some that isn't in the markup.
 pub fn may_change_text(declarations: [Declaration]) -> Bool {
   in_a_block = [Declaration { property: "display", value: "block" }] + declarations
   adds_text =
     keyword(declarations, ["content"]).trim_chars(empty_content) is not ("" | "none" | "normal")
-  adds_text or is_unclear(declarations) or Style {}.child(in_a_block).concealment() is not none
+  adds_text
+    or is_unclear(declarations)
+    or Style {}.child(in_a_block, Display.of(in_a_block)).concealment() is not none
 }
 
 const empty_content = ascii_set("\"' ")
@@ -179,15 +153,6 @@ pub fn is_unclear(declarations: [Declaration]) -> Bool {
   })
 }
 
-// Whether the value comes from a variable or a sum.
-fn is_computed(value: Str) -> Bool {
-  has_call(value, ["var", "env", "attr", "calc", "min", "max", "clamp", "mix", "light-dark"])
-}
-
-fn has_call(value: Str, names: [Str]) -> Bool {
-  value.has('(') and names.any(name => value.contains("{name}("))
-}
-
 fn can_hide(property: Str, declarations: [Declaration]) -> Bool {
   match property {
     "width" | "height" | "max-width" | "max-height" | "line-height" => clips(declarations)
@@ -198,33 +163,6 @@ fn can_hide(property: Str, declarations: [Declaration]) -> Bool {
     "left" | "right" | "top" | "bottom" => true
     "overflow" | "overflow-x" | "overflow-y" | "clip" | "clip-path" => true
     else => false
-  }
-}
-
-// Returns the strongest value for any of `properties`. As in a browser, one that can't be read
-// doesn't count, so display:none;display:junk is still hidden.
-fn winner<T>(declarations: [Declaration], properties: [Str], read: fn(Str) -> T?) -> T? {
-  for declaration in reverse declarations {
-    if properties.has(declaration.property) and read(declaration.value) is some(value) {
-      return value
-    }
-  }
-
-  none
-}
-
-type Showing = removed | shown(Display?)
-
-fn parse_display(value: Str) -> Showing? {
-  match value {
-    "none" => :removed
-    "inline" | "contents" | "initial" | "unset" => :shown(:inline)
-    "inline-block" | "inline-flex" | "inline-grid" | "inline-table" | "table-cell" =>
-      :shown(:inline_block)
-    "block" | "flex" | "grid" | "flow-root" | "list-item" | "table" | "table-row" => :shown(:block)
-    "inherit" | "revert" | "table-row-group" | "table-header-group" | "table-footer-group" =>
-      :shown(none)
-    else => none
   }
 }
 
@@ -302,8 +240,9 @@ fn mix(under: u8, over: u8, alpha: u8) -> u8 {
   u8((Int(under) * (255 - alpha) + Int(over) * alpha) / 255)
 }
 
-// Finds the tricks that shrink an element's box or move it away.
-fn box_removal(declarations: [Declaration], style: Style) -> Concealment? {
+// Finds the tricks that remove an element's box, shrink it or move it away.
+fn box_removal(declarations: [Declaration], display: Display, style: Style) -> Concealment? {
+  if display is :removed { return :not_displayed }
   if is_empty_shape(calls(declarations, "clip-path")) { return :clipped }
   if winner(declarations, ["zoom"], value => css.fraction(value)) is some(zoom)
       and 0.0 < zoom < tiny_scale {
@@ -319,7 +258,7 @@ fn box_removal(declarations: [Declaration], style: Style) -> Concealment? {
   if (is_placed or position == "relative") and offsets.any(is_far) { return :off_screen }
 
   floats = choice(declarations, "float", ["none", "left", "right"]) is "left" | "right"
-  has_own_box = is_placed or floats or style.display is some(:block | :inline_block)
+  has_own_box = is_placed or floats or display.has_own_box
   if has_own_box { block_removal(declarations, style) } else { none }
 }
 

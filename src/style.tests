@@ -2,7 +2,8 @@
 fn hidden_by(nested: [Str]) -> Concealment? {
   var style = Style {}
   for attribute in nested {
-    style = style.child(css.declarations("display:block;{attribute}"))
+    declarations = css.declarations("display:block;{attribute}")
+    style = style.child(declarations, Display.of(declarations))
   }
 
   style.concealment()
