@@ -102,7 +102,7 @@ fn of_mail(number: Int, whole: Mail, domains: Domains) -> List<Section> {
 fn is_repeat(section: Section, next: Section, domains: Domains) -> Bool {
   section.topic is :part(_, _, :plain, none)
     and next.topic is :part(_, _, :html, none)
-    and wording.is_same(section.message, next.message)
+    and wording.is_repeated_in(section.message, next.message)
     and findings.are_all_in(section, next, domains)
 }
 
@@ -141,8 +141,8 @@ spec fn replaces(section: Section, part: Part, next: Part, domains: Domains) -> 
   plain = reading.read_as(:plain, part.text, domains)
   are_versions(part, next)
     and is_reading_of(section, :html, next.text, domains)
-    and wording.is_same(plain, section.message) returns _
-    and wording.is_same(plain, section.message)
+    and wording.is_repeated_in(plain, section.message) returns _
+    and wording.is_repeated_in(plain, section.message)
     and warnings.find(plain, domains) returns _
     and findings.loses_nothing(plain, warnings.find(plain, domains), section, domains)
 }

@@ -1,4 +1,6 @@
-// Compares the words of two versions of a message, apart from what apps add to the plain one.
+// Compares the words of a message's plain version with those of its HTML. Both sides skip the
+// pieces that apps add to a plain version, which are addresses in angle brackets and stand-ins for
+// pictures.
 import unicode
 import ./address
 import ./message { Link, Message }
@@ -9,18 +11,19 @@ const picture_opening = "[image:"
 // A message's text has no other kind of space or line break.
 const address_ends = ascii_set("> \n")
 
-// What's skipped in the plain version has to be in the HTML too, or its words would be lost.
-pub fn is_same(plain: Message, html: Message) -> Bool {
-  (plain_text, plain_additions) = split_additions(plain.own_text())
-  (html_text, html_additions) = split_additions(html.own_text())
+// Whether the HTML has all the words of the plain version. The plain version's skipped pieces have
+// to be in the HTML too, or their words would be lost, but the HTML may have pieces of its own.
+pub fn is_repeated_in(plain: Message, html: Message) -> Bool {
+  (plain_text, plain_skipped) = split_skipped(plain.own_text())
+  (html_text, html_skipped) = split_skipped(html.own_text())
   if letters_and_digits(plain_text) != letters_and_digits(html_text) { return false }
 
   visible_links = Set.of(html.page.spans.map(span => span.link)).keys()
-  printed = html_additions
+  printed = html_skipped
     + html.picture_descriptions()
     + visible_links.flat_map(id => spellings_of(html.links[id]))
   known = Set.of(printed.map(text => letters_and_digits(text)) + [""])
-  plain_additions.all(addition => known.has(letters_and_digits(addition)))
+  plain_skipped.all(piece => known.has(letters_and_digits(piece)))
 }
 
 // Returns a link's address as it's printed, and as it's written unless that has more to say.
@@ -29,14 +32,13 @@ fn spellings_of(link: Link) -> List<Text> {
   if address.steps_back(link.written) { [web.text()] } else { [web.text(), link.written] }
 }
 
-// Returns the text without its addresses in angle brackets and its stand-ins for pictures, and then
-// what's inside each of those.
-fn split_additions(text: Str) -> (Text, List<Text>) {
+// Returns the text without its skipped pieces, and then what's inside each of those.
+fn split_skipped(text: Str) -> (Text, List<Text>) {
   // These two keep a great many openings that are never closed from being slow.
   last_bracket = text.find_last(']') else 0
   var unclosed_until = 0
 
-  var kept = "", additions = List<Text>(), done = 0
+  var kept = "", skipped = List<Text>(), done = 0
   for at, byte in text.bytes {
     if at < done or byte is not ('<' | '[') { continue }
 
@@ -44,12 +46,12 @@ fn split_additions(text: Str) -> (Text, List<Text>) {
     if rest.starts_with(picture_opening) and at < last_bracket {
       kept.add(text[done..at])
       done = at + rest.find_or_end(']') + 1
-      additions.push(text[at + picture_opening.size..done - 1])
+      skipped.push(text[at + picture_opening.size..done - 1])
     } else if at >= unclosed_until and address_openings.any(opening => rest.starts_with(opening)) {
       end = at + rest.cut_in(address_ends).0.size
       if text.get(end) == '>' {
         kept.add(text[done..at])
-        additions.push(text[at + 1..end])
+        skipped.push(text[at + 1..end])
         done = end + 1
       } else {
         unclosed_until = end
@@ -57,7 +59,7 @@ fn split_additions(text: Str) -> (Text, List<Text>) {
     }
   }
 
-  (kept + text[done..], additions)
+  (kept + text[done..], skipped)
 }
 
 // An accent or a vowel sign is part of the letter before it.

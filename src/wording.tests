@@ -3,7 +3,7 @@ import ./reading
 
 fn matches(plain: Str, markup: Str) -> Bool {
   ours = Domains.parse("sikapay.com")
-  is_same(reading.read_as(:plain, plain, ours), reading.read_as(:html, markup, ours))
+  is_repeated_in(reading.read_as(:plain, plain, ours), reading.read_as(:html, markup, ours))
 }
 
 test "only letters and digits are compared" {
@@ -111,23 +111,23 @@ test "a circled or boxed letter or digit counts, and isn't the plain one" {
 }
 
 // The rule as it's worded, with no care for speed.
-fn slowly_split_additions(text: Str) -> (Text, List<Text>) {
+fn slowly_split_skipped(text: Str) -> (Text, List<Text>) {
   if text.is_empty() { return ("", []) }
   if text.strip_prefix("[image:") is some(rest) and rest.cut(']') is (inside, some(after)) {
-    (kept, additions) = slowly_split_additions(after)
-    return (kept, [copy inside] + additions)
+    (kept, skipped) = slowly_split_skipped(after)
+    return (kept, [copy inside] + skipped)
   }
 
   if text.cut('>') is (inside, some(after))
       and inside.cut(':') is ("<http" | "<https" | "<mailto" | "<tel", some(_))
       and not (inside.has(' ') or inside.has('\n')) {
-    (kept, additions) = slowly_split_additions(after)
-    return (kept, [copy inside[1..]] + additions)
+    (kept, skipped) = slowly_split_skipped(after)
+    return (kept, [copy inside[1..]] + skipped)
   }
 
   first = text.first_chars(1)
-  (kept, additions) = slowly_split_additions(text[first.size..])
-  (first + kept, additions)
+  (kept, skipped) = slowly_split_skipped(text[first.size..])
+  (first + kept, skipped)
 }
 
 const scraps: List<Str> = [
@@ -136,5 +136,5 @@ const scraps: List<Str> = [
 
 test "what's skipped agrees with a slow model" (picks: List<u8>) {
   text = picks.map(pick => scraps[Int(pick) % scraps.size]).join("")
-  expect split_additions(text) == slowly_split_additions(text)
+  expect split_skipped(text) == slowly_split_skipped(text)
 }
