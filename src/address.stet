@@ -8,8 +8,8 @@ import ./host { Host }
 const edge_bytes = ascii_set_where(c => c <= ' ')
 const scheme_bytes = ascii_set_where(c => c is 'a'..='z' | 'A'..='Z' | '0'..='9' | '+' | '-' | '.')
 const letters = ascii_set_where(c => c.is_letter())
-const slashes = ascii_set("/\\")
-const authority_ends = ascii_set("/\\?#")
+pub const slashes = ascii_set("/\\")
+pub const authority_ends = ascii_set("/\\?#")
 const path_ends = ascii_set("?#")
 
 pub type Destination =

@@ -1,7 +1,7 @@
 // Finds the addresses that are spelled out in visible text. In a link, one is a promise about where
 // it goes. Elsewhere, a mail app makes it a link or the customer types it in.
 import unicode
-import ./address { Destination }
+import ./address { Destination, authority_ends, slashes }
 import ./domains { Domains, is_within }
 import ./host { Host }
 import ./lookalike
@@ -19,9 +19,6 @@ const common_endings: Set<Text> = Set.of(
 const file_endings: List<Text> = [
   "pdf", "doc", "docx", "xls", "xlsx", "csv", "txt", "png", "jpg", "jpeg", "gif", "htm", "html",
 ]
-
-const slashes = ascii_set("/\\")
-const host_ends = ascii_set("/\\?#")
 
 pub data Mention { start: Size, end: Size, destination: Destination }
 
@@ -84,7 +81,7 @@ pub fn hosts_after_schemes(text: Str) -> List<Host> {
     rest = after_scheme.trim_start_chars(slashes)
     if rest.size == after_scheme.size { return none }
 
-    authority = unicode.split_prefix_where(rest.cut_in(host_ends).0, c => not ends_word(c)).0
+    authority = unicode.split_prefix_where(rest.cut_in(authority_ends).0, c => not ends_word(c)).0
     host = try Host.parse(leading_name(authority.cut_last('@').1 else authority))
     if host.is_ip_address or host.name.has('.') { host } else { none }
   })
@@ -131,7 +128,7 @@ fn find_in_word(
       text[start..],
       c => unicode.is_punctuation_or_symbol(c),
     ).0.size
-    front = text[start..].cut_in(host_ends).0
+    front = text[start..].cut_in(authority_ends).0
     front_end = start + front.size
 
     if front.ends_with(":") and text[front_end..].starts_with("//") {
