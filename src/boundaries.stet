@@ -28,6 +28,8 @@ pub fn Boundaries.of(file: [u8]) -> Boundaries {
 
 // A part that comes after a closing boundary still counts, since some apps show it.
 pub fn Boundaries.split(self, body: Stretch, boundary: [u8]) -> Split {
+  if boundary.is_empty() { return Split {} }
+
   closings = @within(body, concat([boundary, "--"])).map(line => (line, true))
   var lines = @within(body, boundary).map(line => (line, false)) + closings
   lines.sort_by_int(((line, _)) => line.start)
@@ -57,11 +59,9 @@ fn Boundaries.within(self, body: Stretch, boundary: [u8]) -> [Stretch] {
   ]
 }
 
-// Whether text that's outside the parts has a line that an app could take for a boundary: one that
-// only begins like it, or that fits another reading of the Content-Type, such as a second boundary.
-pub fn has_stray_boundary(outside: [u8], boundary: [u8], content_type: [u8]) -> Bool {
-  outside.replace("\r", "\n").split('\n').any(line => {
-    rest = line.trim().strip_prefix("--") else return false
-    not rest.is_empty() and (rest.starts_with(boundary) or content_type.contains(rest))
-  })
+// Whether an app could take a line that's outside the parts for a boundary. It may only begin like
+// one, or fit another reading of the Content-Type, such as a second boundary.
+pub fn is_stray(line: [u8], boundary: [u8], content_type: [u8]) -> Bool {
+  rest = line.trim().strip_prefix("--") else return false
+  not rest.is_empty() and (rest.starts_with(boundary) or content_type.contains(rest))
 }

@@ -1,6 +1,6 @@
 // Takes a mail file apart into its headers, its text, its other files and its attached mails.
 import extra/mime { Headers }
-import ./boundaries { Boundaries, Stretch }
+import ./boundaries { Boundaries, Split, Stretch }
 import ./encoding
 import ./mail_text
 import ./mailboxes { Mailbox }
@@ -96,9 +96,14 @@ fn add_contents(edit mails: List<Mail>, file: [u8], whole: Entity) {
         add_encoded_mail(edit mails, id, headers, written)
       }
       media_type if media_type.starts_with("multipart/") => {
-        parts = mails[id].split(headers, body, file, lines)
-        for part in reverse parts { pending.push((:part(id), part)) }
-        if parts.is_empty() { add_unsplit(edit mails, id, headers, written) }
+        parameter = mails[id].parameter(headers, "content-type", "boundary")
+        boundary = parameter.trim_end()
+        split = lines.split(body, boundary)
+        if is_broken(split, boundary, headers, file) { mails[id].is_damaged = true }
+        if skips_a_mail(split, file) { mails[id].has_second_mail = true }
+
+        for part in reverse split.parts { pending.push((:part(id), part)) }
+        if split.parts.is_empty() { add_unsplit(edit mails, id, headers, written) }
       }
       else => mails[id].add_file(headers)
     }
@@ -111,39 +116,32 @@ fn add_encoded_mail(edit mails: List<Mail>, parent: Size, headers: Headers, body
   add_contents(edit mails, encoding.without_byte_order_mark(unpacked.bytes), :mail(parent))
 }
 
-fn Mail.split(
-  edit self,
-  headers: Headers,
-  body: Stretch,
-  file: [u8],
-  lines: Boundaries,
-) -> List<Stretch> {
-  parameter = @parameter(headers, "content-type", "boundary")
-  boundary = parameter.trim_end()
-  split = if boundary.is_empty() { boundaries.Split {} } else { lines.split(body, boundary) }
-
+// Whether apps could split a multipart in different ways.
+fn is_broken(split: Split, boundary: Str, headers: Headers, file: [u8]) -> Bool {
   declared = headers.get("content-type") else []
-  has_stray = split.outside.any(
-    text => boundaries.has_stray_boundary(file[text.start..text.end], boundary, declared)
-  )
-  is_encoded = headers.transfer_encoding() is not :identity
-  if split.parts.is_empty() or not split.is_closed or has_stray or is_encoded { @is_damaged = true }
+  split.parts.is_empty()
+    or not split.is_closed
+    or headers.transfer_encoding() is not :identity
+    or has_line(split.outside, file, line => boundaries.is_stray(line, boundary, declared))
+}
 
-  // With no parts, the whole body is read, and so nothing is skipped.
-  if not split.parts.is_empty()
-      and split.outside[1..].any(text => has_from_line(file[text.start..text.end])) {
-    @has_second_mail = true
-  }
+// Whether another mail seems to begin after a closing boundary. With no parts, the whole body is
+// read, and so nothing is skipped.
+fn skips_a_mail(split: Split, file: [u8]) -> Bool {
+  not split.parts.is_empty() and has_line(split.outside[1..], file, is_from_line)
+}
 
-  take split.parts
+// Some apps end a line at a carriage return alone, so this does too.
+fn has_line(stretches: [Stretch], file: [u8], is_wanted: fn([u8]) -> Bool) -> Bool {
+  stretches.any(text => {
+    file[text.start..text.end].replace("\r", "\n").split('\n').any(line => is_wanted(line))
+  })
 }
 
 // A file that was joined to another can still have its byte order mark.
-fn has_from_line(text: [u8]) -> Bool {
-  text.replace("\r", "\n").split('\n').any(line => {
-    opening = (line.strip_prefix(encoding.utf8_mark) else line).first_items(mbox_line.size)
-    opening.equals_no_case_ascii(mbox_line) or opening.equals_no_case_ascii("From:")
-  })
+fn is_from_line(line: [u8]) -> Bool {
+  opening = (line.strip_prefix(encoding.utf8_mark) else line).first_items(mbox_line.size)
+  opening.equals_no_case_ascii(mbox_line) or opening.equals_no_case_ascii("From:")
 }
 
 // Reads what it can of a multipart that has no parts as it's written.
