@@ -1,3 +1,5 @@
+import ./helpers { picked }
+
 fn shown(text: Str) -> Text { inert(text.char_list()).text() }
 
 test "addresses are broken up" {
@@ -43,6 +45,6 @@ test "only brackets are added to printable text" (bytes: List<u8>) {
 // The layout measures lines after one pass, and a second mustn't make them longer.
 test "text that's already inert is left alone" (picks: List<u8>) {
   alphabet = "a1.:@。 [,\u{1b}".char_list()
-  once = shown(Text.from_chars(picks.map(pick => alphabet[Int(pick) % alphabet.size])))
+  once = shown(Text.from_chars(picks.map(pick => picked(alphabet, pick))))
   expect shown(once) == once
 }

@@ -1,4 +1,5 @@
 import codec
+import ./helpers { join_picked }
 
 // Lists each mailbox as name -> host.
 fn read_as_lines(value: Str) -> List<Text> {
@@ -103,7 +104,7 @@ const scraps: List<Str> = [
 ]
 
 test "with no quotes or comments, an outside mailbox can't go unnoticed" (picks: List<u8>) {
-  value = picks.first_items(9).map(pick => scraps[Int(pick) % scraps.size]).join("")
+  value = join_picked(scraps, picks.first_items(9))
   list = parse(value)
   is_noticed = list.is_malformed
     or list.mailboxes.any(mailbox => mailbox.is_disputed or mailbox.host.name != "sikapay.com")
@@ -111,5 +112,5 @@ test "with no quotes or comments, an outside mailbox can't go unnoticed" (picks:
 }
 
 test "any text can be parsed" (front: Text, back: Text, picks: List<u8>) {
-  _ = parse(front + picks.map(pick => scraps[Int(pick) % scraps.size]).join(back))
+  _ = parse(front + join_picked(scraps, picks, back))
 }

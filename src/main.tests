@@ -2,19 +2,16 @@
 import codec
 import sim
 import server/scenarios { CommandResult, run_command, start_command, write_file }
+import ./helpers { company_list, join_picked, picked, report_on }
 
 fn with_tool(scene: fn()) {
   files = [
     ("ours", "sikapay.com.gh\n"),
-    ("both", "sikapay.com.gh\nsikapay.com\n"),
+    ("both", company_list),
     ("wrong", "https://sikapay.com.gh\n"),
     ("mail", "<p>Hello"),
   ]
   scenarios.run(main, autostart: false, files: files.map(x => (x.0, x.1.bytes)), scene)
-}
-
-fn report_on(markup: Str) -> Text {
-  explain(markup, Domains.parse("sikapay.com.gh")).report.text()
 }
 
 test "a message with a warning" with scenarios {
@@ -142,7 +139,7 @@ test "markup that's tangled on purpose is stopped" {
   }
 }
 
-const fragments: List<Text> = [
+const fragments: List<Str> = [
   "<a href='",
   "<a href=https://evil.com>",
   "</a>",
@@ -188,7 +185,7 @@ test "no markup gets a live address or a line of its own into the report" (
   picks: List<u8>,
   noise: Text,
 ) {
-  markup = picks.map(pick => copy fragments[Int(pick) % fragments.size]).join("") + noise
+  markup = join_picked(fragments, picks) + noise
   text = report_on(markup)
   expect not ["://", "evil.com", "sikapay.com", "mailto:e", "\u{1b}", "\u{202e}"].any(
     live => text.contains(live)
@@ -438,7 +435,7 @@ fn expect_every_link_checked(gaps: [Text]) {
 }
 
 test "all of the email is checked, whatever seems to end it" (picks: List<u8>) with scenarios {
-  expect_every_link_checked(picks.map(pick => copy boundaries[Int(pick) % boundaries.size]))
+  expect_every_link_checked(picks.map(pick => copy picked(boundaries, pick)))
 }
 
 test "that holds for each of those in one email, and after a long gap" with scenarios {
@@ -542,21 +539,20 @@ const text_fragments: List<Str> = [
 ]
 
 test "plain text gets the report that it would as visible text" (picks: List<u8>) {
-  text = picks.map(pick => text_fragments[Int(pick) % text_fragments.size]).join("")
+  text = join_picked(text_fragments, picks)
 
   // The tags would keep text that's all base64 from being taken for a file, so an unseen control
   // byte stands in for that.
   control = if encoding.is_other_file(text) { "<style>/*\u{1}*/</style>" } else { "" }
   markup = "{control}<pre>{text.replace("&", "&amp;").replace("<", "&lt;")}"
-  expect explain(text, Domains.parse("sikapay.com.gh"), :bare(:plain)).report.text()
-    == report_on(markup)
+  expect report_on(text, :bare(:plain)) == report_on(markup)
 }
 
 test "text that's all base64 isn't passed as clear, with --text or in a mail" {
   text = "/".repeat(60)
-  plain = explain(text, Domains.parse("sikapay.com.gh"), :bare(:plain)).report.text()
+  plain = report_on(text, :bare(:plain))
   expect plain == report_on(text) and plain.contains("Not checked: ")
-  expect report_on_mail("From: a@sikapay.com.gh\n\n{text}").contains("[1] Not checked: ")
+  expect report_on("From: a@sikapay.com.gh\n\n{text}", :mail).contains("[1] Not checked: ")
 }
 
 test "a mail is told by its file's name or by --mail" with scenarios {
@@ -609,13 +605,10 @@ fn expect_mail(file: Str, exit_code: Int, expected: Str) {
   })
 }
 
-fn report_on_mail(file: [u8]) -> Text {
-  explain(file, Domains.parse("sikapay.com.gh"), :mail).report.text()
-}
-
 test "a subject is checked as plain text, but printed with no marks" {
-  report = report_on_mail(
-    "From: a@sikapay.com.gh\nSubject: =?utf-8?Q?<b>evil=2Ecom?=\nSubject: P\u{200b}IN\u{e0068}\n\n"
+  report = report_on(
+    "From: a@sikapay.com.gh\nSubject: =?utf-8?Q?<b>evil=2Ecom?=\nSubject: P\u{200b}IN\u{e0068}\n\n",
+    :mail,
   )
   expect report.starts_with("""
     SUSPICIOUS: 3 warnings.
@@ -633,12 +626,12 @@ test "a subject is checked as plain text, but printed with no marks" {
 
 test "a display name counts as a line before the subject only if it has a warning" {
   (name, line) = each(("SikaPay", 1), ("evil.top", 2))
-  expect report_on_mail("From: {name} <a@sikapay.com.gh>\nSubject: a\u{e0068}\n\n")
+  expect report_on("From: {name} <a@sikapay.com.gh>\nSubject: a\u{e0068}\n\n", :mail)
     .contains("invisible characters, on line {line}:")
 }
 
 test "a subject isn't taken for a file in base64" {
-  expect report_on_mail("From: a@sikapay.com.gh\nSubject: {"A1".repeat(35)}\n\n")
+  expect report_on("From: a@sikapay.com.gh\nSubject: {"A1".repeat(35)}\n\n", :mail)
     .starts_with("No w")
 }
 
@@ -989,11 +982,11 @@ test "an attached mail comes after the parts of the mail that it's in" with scen
 }
 
 test "a long header wraps as the message does, but never so as to begin another" {
-  expect report_on_mail("Subject: {"abcd ".repeat(14)}\n\n").contains(" abcd\n  | abcd\n")
+  expect report_on("Subject: {"abcd ".repeat(14)}\n\n", :mail).contains(" abcd\n  | abcd\n")
 
   padding = each("x", "x ").repeat(each(30..80))
   lines =
-    report_on_mail("Date: {padding}From: help@sikapay.com.gh\n\n").lines().map(line => copy line)
+    report_on("Date: {padding}From: help@sikapay.com.gh\n\n", :mail).lines().map(line => copy line)
   expect not lines.any(line => line.starts_with("  | From:") or line.size > 80)
 }
 
@@ -1019,7 +1012,7 @@ const header_scraps: List<Str> = [
 ]
 
 test "no header or file name can be clicked, or can forge a line or a mark" (picks: List<u8>) {
-  text = picks.map(pick => header_scraps[Int(pick) % header_scraps.size]).join("")
+  text = join_picked(header_scraps, picks)
   word = "=?utf-8?B?{codec.base64(text)}?="
   header = each(
     "From: {word} <a@b.net>",
@@ -1030,7 +1023,7 @@ test "no header or file name can be clicked, or can forge a line or a mark" (pic
     "Content-Type: image/png; name=\"{word}\"",
     "Content-Type: a/{text.replace("\n", "")}",
   )
-  report = report_on_mail("{header}\n\n")
+  report = report_on("{header}\n\n", :mail)
   expect not ["://", "evil.com", "@e", "\u{1b}", "\u{202e}", "«a"].any(
     live => report.contains(live)
   )
@@ -1457,7 +1450,7 @@ test "a repeat is printed if leaving it out would lose a warning" {
     ("Dial *170*1*1#", "Dial 170 1 1", "USSD code *170*1*1#"),
     ("Hi\u{e0068}\u{e0069}", "Hi", "invisible characters, on line 1:\n  | hi"),
   )
-  report = report_on_mail("""
+  file = """
     From: help@sikapay.com.gh
     Content-Type: multipart/alternative; boundary=b
 
@@ -1469,7 +1462,8 @@ test "a repeat is printed if leaving it out would lose a warning" {
 
     {markup}
     --b--
-    """)
+    """
+  report = report_on(file, :mail)
   expect report.starts_with("SUSPICIOUS: 1 warning.") and report.contains(warning)
   expect report.contains("PART 1 (plain text)\n") and report.contains("PART 2 (HTML)\n")
 }

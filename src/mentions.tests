@@ -1,3 +1,5 @@
+import ./helpers { picked }
+
 fn mentions_in(text: Str) -> List<Mention> { find(text, Domains.parse("sikapay.com")) }
 
 // Lists each mention as its text, and then its hosts.
@@ -87,7 +89,7 @@ test "each address is found, whatever its case and its neighbors" (
   var text = "", expected = List<Text>()
   for (part, is_shouted, pick) in parts {
     written = if is_shouted { part.text.upper_ascii() } else { copy part.text }
-    text.add(written + separators[Int(pick) % separators.size])
+    text.add(written + picked(separators, pick))
     if part.host is some(host) { expected.push("{written} {host}") }
   }
 

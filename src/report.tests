@@ -1,12 +1,11 @@
 // These tests read the finished report, since that's all that staff see.
 import ./domains { Domains }
+import ./helpers { picked, report_on }
 import ./sections as checks
 
 fn section_for(markup: Str) -> Section {
   checks.of_text(:bare_message, :html, markup, Domains.parse("sikapay.com"))
 }
-
-fn report_on(markup: Str) -> Text { write([section_for(markup)]).text() }
 
 test "each link and each passage is printed in its place" {
   markup = """
@@ -153,9 +152,7 @@ const raw_fragments: List<Str> = [
 fn soup(fragments: [Str], picks: [u8]) -> Text {
   var markup = ""
   for at, pick in picks {
-    markup.add(
-      fragments[Int(pick) % fragments.size].replace("//*", "//h{at}x").replace("*", "w{at}x")
-    )
+    markup.add(picked(fragments, pick).replace("//*", "//h{at}x").replace("*", "w{at}x"))
   }
 
   markup

@@ -1,11 +1,7 @@
 // These tests build whole mails, and compare their reports with those of their parts read bare.
 import codec
 import smtp
-import ./report
-
-fn report_on(file: [u8], format: Format) -> Text {
-  report.write(of_file(file, format, Domains.parse("sikapay.com"))).text()
-}
+import ./helpers { join_picked, report_on }
 
 // Several of these would change the others, if they were read together.
 table Sample | kind: Kind | text: Str {
@@ -269,9 +265,9 @@ test "a part that names an outside host is never clear, whatever is around it" (
 ) {
   file = concat([
     "From: a@sikapay.com\nContent-Type: multipart/mixed; boundary=a\n\n",
-    before.first_items(8).flat_map(pick => copy mail_scraps[Int(pick) % mail_scraps.size].bytes),
+    join_picked(mail_scraps, before.first_items(8)),
     "\n--a\n{each("", "\n")}www.evil.com\n",
-    after.first_items(8).flat_map(pick => copy mail_scraps[Int(pick) % mail_scraps.size].bytes),
+    join_picked(mail_scraps, after.first_items(8)),
     "\n--a--\n",
   ])
   text = report_on(file, :mail)
@@ -342,8 +338,8 @@ const header_phrases: List<Str> = [
 ]
 
 fn encoded_phrases(picks: [u8]) -> Text {
-  words = picks.first_items(4).map(pick => header_phrases[Int(pick) % header_phrases.size])
-  "=?utf-8?B?{codec.base64(words.join(" "))}?="
+  words = join_picked(header_phrases, picks.first_items(4), " ")
+  "=?utf-8?B?{codec.base64(words)}?="
 }
 
 // Returns a mail's own warnings, and then its links that have none.

@@ -1,3 +1,4 @@
+import ./helpers { join_picked, picked }
 import ./lookalike { Imitation }
 import ./mail as mails
 import ./reading
@@ -332,10 +333,7 @@ fn code_warning(code: Str) -> Text {
 test "each different USSD code has one warning, after the links' and before the rest" (
   keys: List<(Key, u8)>,
 ) {
-  markup = keys.map(((key, pick)) => {
-    inline_wrappers[Int(pick) % inline_wrappers.size].replace("_", key.text)
-  })
-
+  markup = keys.map(((key, pick)) => picked(inline_wrappers, pick).replace("_", key.text))
   found = warnings_for("S1kaPay {markup.join("")} <a href=//evil.com>Go</a>")
   expect found.map(warning => warning.reasons[0].explanation())
     == [outside("evil.com").explanation()]
@@ -447,11 +445,7 @@ const outlook_places: List<Str> = [
 test "words that only Outlook shows get the warnings that visible words would" (
   parts: List<(u8, u8)>,
 ) {
-  words = parts
-    .map(((phrase, gap)) => {
-      "{phrases[Int(phrase) % phrases.size]}{phrase_gaps[Int(gap) % phrase_gaps.size]}"
-    })
-    .join("")
+  words = parts.map(((phrase, gap)) => picked(phrases, phrase) + picked(phrase_gaps, gap)).join("")
   expect reasons_for(each(outlook_places).replace("*", words)) == reasons_for(words)
 }
 
@@ -575,7 +569,7 @@ const places_for_text: List<Str> = [
 ]
 
 test "an address in angle brackets is shown or warned of, wherever it is" (picks: List<u8>) {
-  before = picks.map(pick => places_for_text[Int(pick) % places_for_text.size]).join("")
+  before = join_picked(places_for_text, picks)
   address = each(bracketed_addresses)
   ours = Domains.parse("sikapay.com")
   email = reading.read_as(:html, "{before}<{address}>", ours)
@@ -634,8 +628,8 @@ test "an address beside a link is warned of as it would be with a space between 
 ) {
   var pieces = List<Text>()
   for at, (word, label) in picks {
-    pieces.push(loose_words[Int(word) % loose_words.size])
-    pieces.push("<a href=//sikapay.com/{at}>{plain_labels[Int(label) % plain_labels.size]}</a>")
+    pieces.push(picked(loose_words, word))
+    pieces.push("<a href=//sikapay.com/{at}>{picked(plain_labels, label)}</a>")
   }
 
   pieces.push(each(loose_words))
@@ -669,7 +663,7 @@ const word_scraps: List<Str> = ["Go", "é", "1", " ", "|", "(", "/", "?a=", "htt
 const address_endings: List<Str> = ["", "/a", "|Log in", "^", ":99999", ":a", "...now", "%|", ",a"]
 
 test "a label with an outside web address anywhere in it shows that host" (picks: List<u8>) {
-  before = picks.map(pick => word_scraps[Int(pick) % word_scraps.size]).join("")
+  before = join_picked(word_scraps, picks)
   address = each("https://evil.top", "HTTP://EVIL.top", "http://sikapay.com@evil.top")
   found = link_to("//sikapay.com", before + address + each(address_endings))
   expect found.any(reason => reason is :label_shows(host) and host.name.starts_with("evil.top"))

@@ -1,4 +1,5 @@
 import ./domains { Domains }
+import ./helpers { join_picked }
 import ./reading
 
 fn matches(plain: Str, markup: Str) -> Bool {
@@ -135,6 +136,6 @@ const scraps: List<Str> = [
 ]
 
 test "what's skipped agrees with a slow model" (picks: List<u8>) {
-  text = picks.map(pick => scraps[Int(pick) % scraps.size]).join("")
+  text = join_picked(scraps, picks)
   expect split_skipped(text) == slowly_split_skipped(text)
 }
