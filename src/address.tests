@@ -131,7 +131,7 @@ test "an address is found however many others carry it" (layers: Layers) {
   expect carried_by(layers, "evil.com{each(tails)}") == Set.of(["evil.com"])
 }
 
-test "and none is made up where they all stay with one host" (layers: Layers) {
+test "no carried address is made up where all the layers stay with one host" (layers: Layers) {
   expect carried_by(layers, "a.com{each(tails)}").is_empty()
 }
 

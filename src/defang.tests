@@ -20,7 +20,7 @@ test "an IP address is broken up, whatever its numbers" (a: u8, b: u8, c: u8, d:
   expect shown("{a}.{b}.{c}.{d}:80/") == "{a}[.]{b}[.]{c}[.]{d}[:]80/"
 }
 
-test "so is one with East Asian dots, or an IPv6 address that has only digits" {
+test "an IP address with East Asian dots, or an IPv6 one with only digits, is broken up" {
   dot = each("。", "．", "｡")
   expect shown("203{dot}0{dot}113{dot}7") == "203[{dot}]0[{dot}]113[{dot}]7"
   expect shown("[2001:4860:4860:1:2:3:4:8888]") == "[2001:4860:4860[:]1[:]2[:]3[:]4[:]8888]"

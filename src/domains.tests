@@ -9,7 +9,7 @@ test "a listed domain and its subdomains are trusted" {
   )
 }
 
-test "nothing else is" {
+test "a host that's outside every listed domain isn't trusted" {
   name = each(
     "notsikapay.com.gh",
     "my-sikapay.com.gh",

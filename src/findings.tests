@@ -27,7 +27,7 @@ test "a link is covered by one with the same address" {
   expect not is_covered("Go <{target}>.", each("Go", "<a href=//sikapay.com>Go</a>"))
 }
 
-test "but not by one that's only like it" {
+test "a link isn't covered by one whose address is only like its own" {
   for (plain, target) in [
     ("https://evil.top/", "https://other.top/"),
     ("https://a.evil.top/", "https://evil.top/"),

@@ -144,7 +144,7 @@ test "a From line is a second mail only if it's skipped after a closing boundary
   ).has_second_mail
 }
 
-test "a line that's only like one isn't" {
+test "a line that's only like a From line isn't a second mail" {
   line = each("From", "Fromage", " From a", ">From a", "Sent From: a")
   expect not only_mail("{mixed}--b\n\na\n--b--\n{line}\n").has_second_mail
 }

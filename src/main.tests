@@ -14,7 +14,7 @@ fn with_tool(scene: fn()) {
   scenarios.run(main, autostart: false, files: files.map(x => (x.0, x.1.bytes)), scene)
 }
 
-test "a message with a warning" with scenarios {
+test "a message with a warning gets its report and exit code 1" with scenarios {
   markup = """
     <p>Hello <a href="https://sikapay.com.gh@evil.com/a.php">Ama</a>.
     <p>Get <a href="https://sikapay.com.gh/help">help</a>
@@ -49,7 +49,7 @@ test "a message with a warning" with scenarios {
   })
 }
 
-test "a message with none" with scenarios {
+test "a message with no warning gets exit code 0" with scenarios {
   with_tool(() => {
     result = run_command("-d ours mail")
     expect result.exit_code == 0 and result.stdout.starts_with("No warnings.")
@@ -220,7 +220,7 @@ test "an email that's packed in another form isn't passed as clear" (words: Text
   expect report_on(encoding.decode(file)).contains("Not checked: ")
 }
 
-test "ordinary text isn't taken for one" {
+test "ordinary text isn't taken for a file in another format" {
   text = each("Hello", "Thank\nyou", "Ref QUJD{"x".repeat(80)}", "a\tb\r\n\u{b}\u{c}", "See %PDF-1")
   expect report_on(text).starts_with("No warnings")
 }
@@ -438,7 +438,7 @@ test "all of the email is checked, whatever seems to end it" (picks: List<u8>) w
   expect_every_link_checked(picks.map(pick => copy picked(boundaries, pick)))
 }
 
-test "that holds for each of those in one email, and after a long gap" with scenarios {
+test "all of an email is checked if it has every seeming end in it, and a long gap" with scenarios {
   expect_every_link_checked(boundaries.map(gap => copy gap) + [" ".repeat(100_000)])
 }
 
@@ -1153,7 +1153,7 @@ test "a repeat may have stand-ins and addresses, and the HTML may be nested" wit
     """)
 }
 
-test "an empty part is a repeat, and so is one in an attached mail" with scenarios {
+test "an empty plain version is a repeat, and an attached mail can have one too" with scenarios {
   file = """
     From: kofi@gmail.com
     Content-Type: multipart/mixed; boundary=m
@@ -1807,8 +1807,7 @@ test "a long address doesn't split its warning's number" with scenarios {
   })
 }
 
-test "a label shows a host that it carries, that a speck splits or that it runs into"
-    with scenarios {
+test "a label shows a host that is carried, split by a speck or run into" with scenarios {
   markup = """
     <p><a href="https://sikapay.com/a">https://sikapay.com/?to=www.evil.top</a></p>
     <p><a href="https://sikapay.com/b">bad<img width=0>.top</a></p>

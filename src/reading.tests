@@ -335,7 +335,7 @@ test "each spelling of a full width or a column stacks" {
     == "a\nb\nc"
 }
 
-test "other boxes don't" {
+test "a box with any other width, display or direction doesn't stack" {
   attribute = each(
     "display:inline-block;width:100%;width:{each("auto", "100px", "calc(50%)", "99%")}",
     "display:{each("inline-flex", "inline-table", "table-cell")};width:100%",

@@ -292,7 +292,7 @@ fn expect_as_modeled(parts: [Part]) {
 
 test "the whole report agrees with a model" (parts: List<Part>) { expect_as_modeled(parts) }
 
-test "so does a long one, with over a hundred warnings and passages" {
+test "a report with over a hundred warnings and passages agrees with the model" {
   one_of_each: List<Part> = Target.all.flat_map(target => [
     Part.link(target),
     :unlabeled_link(target),

@@ -144,7 +144,7 @@ test "each part is reported as it would be bare, however it's encoded or nested"
   expect_as_modeled(body)
 }
 
-test "so is every sample in every encoding, three mails deep" {
+test "every sample is reported as it would be bare, in every encoding and three mails deep" {
   texts = Sample.all.flat_map(sample => Transfer.all.flat_map(transfer => [
     Body.text(sample, transfer, true),
     :text(sample, transfer, false),
@@ -217,7 +217,9 @@ test "the HTML is always printed in full, and so is plain text with a trick" (pa
   expect_pairs_as_modeled(pairs)
 }
 
-test "that holds for each pair by itself" { expect_pairs_as_modeled([each(Pair.all)]) }
+test "each pair of versions by itself is printed as the model says" {
+  expect_pairs_as_modeled([each(Pair.all)])
+}
 
 fn expect_pairs_as_modeled(pairs: [Pair]) {
   // The lines are short, since the model doesn't wrap them again when a number grows.

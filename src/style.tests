@@ -137,7 +137,7 @@ test "each spelling hides text, and a value that a browser would drop doesn't un
   expect hidden_by(["opacity:0;opacity:1px"]) == :transparent
 }
 
-test "a value that a browser would accept does undo it" {
+test "a later value that a browser would accept undoes the hiding" {
   attribute = each(
     "margin-left:-9999px;margin:0 auto",
     "margin:0 0 0 -9999px;margin-left:auto",

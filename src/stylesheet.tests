@@ -23,7 +23,7 @@ test "a rule hides what it selects" {
   expect hides(css_text) and not is_unclear(css_text)
 }
 
-test "so does one that follows an import" {
+test "a rule that follows an import hides what it selects" {
   css_text = `@import "a{"; @font-face{src:url(a)} .y{opacity:0}`
   expect hides(css_text) and is_unclear(css_text)
 }
@@ -104,7 +104,7 @@ test "whatever hides text is a warning when it's put where it can't be followed"
   expect is_unclear("@keyframes a\{to\{{plain}}} div\{animation:a 0s forwards}")
 }
 
-test "so is an effect that isn't worked out" {
+test "an effect that isn't worked out is a warning" {
   rule = each(
     "color:light-dark(white,white)",
     "clip-path:polygon(0 0,0 0,0 0)",
@@ -117,7 +117,7 @@ test "so is an effect that isn't worked out" {
   expect is_unclear("div\{{rule}}")
 }
 
-test "so is a sheet that's loaded, and markup's own text that a style puts on show" {
+test "a sheet that's loaded is a warning, and so is markup that a style puts on show" {
   markup = each(
     "<link rel='Alternate StyleSheet' href=//a.com/a.css>",
     "<style>@\\69mport 'data:text/css,b\{opacity:0}';</style>",
@@ -130,7 +130,7 @@ test "so is a sheet that's loaded, and markup's own text that a style puts on sh
   expect email.page.text == if markup.contains("Call") { "Call 0244" } else { "" }
 }
 
-test "the sums and effects of honest mail aren't" {
+test "the sums and effects of honest mail get no warning" {
   css_text = each(
     `div{width:calc(100% - 20px);border-color:var(--a)}`,
     `div{transform:rotate(5deg) translate(-50%,-50%);filter:drop-shadow(0 0 2px red)}`,

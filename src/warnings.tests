@@ -26,7 +26,7 @@ test "a link that stays with the company has no warning" {
   expect reasons_for("<base href=https://sikapay.com><a href=help>Help</a>") == []
 }
 
-test "every other kind of destination has one" {
+test "each kind of destination outside the company has a warning" {
   expect link_to("https://evil.com") == [outside("evil.com")]
   expect link_to("mailto:help@sikapay.com?bcc=a@evil.com") == [:mails_outside(host_of("evil.com"))]
   expect link_to("tel:*170*1%23") == [:dials_code]
@@ -225,7 +225,7 @@ test "nothing that begins in raw text swallows a link that follows it" {
   expect reasons_for(markup).has(outside("evil.com"))
 }
 
-test "nor does a tag that holds no raw text where it stands" {
+test "a tag that holds no raw text where it stands doesn't swallow a link" {
   (opening, ending) = each(
     ("<svg>", "<p>"),
     ("<svg><g><desc></g>", "<p>"),
@@ -236,7 +236,7 @@ test "nor does a tag that holds no raw text where it stands" {
   expect reasons_for(markup).has(outside("evil.com"))
 }
 
-test "nor does anything else that apps end in different places" {
+test "a noscript, CDATA or a frameset doesn't swallow a link" {
   markup = each(
     "<noscript>{each(swallowers)}</NoScript><a href=//evil.com></a>",
     "<div><svg></div><![CDATA[><a href=//evil&period;com></a>]]>",
@@ -341,7 +341,7 @@ test "each different USSD code has one warning, after the links' and before the 
       + [Reason.counterfeit_name("S1kaPay").explanation()]
 }
 
-test "a menu's own code, a sum or a phone number isn't one" {
+test "a menu's own code, a sum or a phone number isn't warned of as a USSD code" {
   expect reasons_for(each("*170#", "**170#", "*#06#", "170*1#", "2*3*4 #1", "055 123 4567")) == []
 }
 
@@ -387,7 +387,7 @@ test "the ending itself can make a name a lookalike" {
   expect reasons_for("Pay at {name}").has(outside(name))
 }
 
-test "a file's ending, one letter or a number doesn't" {
+test "a file's ending, one letter or a number doesn't make a name an address" {
   ending = each("pdf doc docx xls xlsx csv txt png jpg jpeg gif htm html q mp3 50".words().list())
   written = each(copy ending, ending.upper_ascii(), ending[..1].upper_ascii() + ending[1..])
   expect reasons_for("See {each("SikaPay-bill", "a")}.{written}{each("", "/b")}") == []
@@ -397,7 +397,7 @@ test "a file's ending doesn't let off a name with www or com in it" {
   expect reasons_for("www.evil.pdf") == [outside("www.evil.pdf")]
 }
 
-test "such an address is read in a label, and at the start of a link under a base" {
+test "an uncommon ending is read in a label, and at the start of a link under a base" {
   host = host_of("evil.zone")
   expect link_to("//sikapay.com", "evil.zone/login") == [:label_shows(host)]
   expect reasons_for("<base href=//sikapay.com><a href=evil.zone/login>Go</a>")
@@ -469,7 +469,7 @@ fn mail_reasons(headers: Str) -> List<Reason> {
     .flat_map(warning => copy warning.reasons)
 }
 
-test "a company mailbox has no warning of its own, whatever its name says" {
+test "a company mailbox is warned of only for what its display name says" {
   in_name: List<Reason> = [:mails_outside(host_of("evil.top"))]
   for (name, reasons) in [
     (`"win@evil.top"`, copy in_name),
@@ -487,7 +487,7 @@ test "an outside mailbox's name isn't searched" {
   expect mail_reasons(`From: "*170*1# b.net" <a@evil.top>`) == [outside("evil.top")]
 }
 
-test "every outside mailbox has one, with those in From first" {
+test "every outside mailbox has a warning, with those in From first" {
   expect mail_reasons("Reply-To: a@a.net, b@sikapay.com\nFrom: c@c.net\nReply-To: c@c.net")
     == [outside("c.net"), outside("a.net"), outside("c.net")]
 }
@@ -578,13 +578,13 @@ test "an address in angle brackets is shown or warned of, wherever it is" (picks
     or find(email, ours).any(warning => warning.reasons[0].explanation().starts_with("Not checked"))
 }
 
-test "that's one warning, after the others, unless there's the one for encoded parts" {
+test "addresses that are read as tags make one last warning, unless parts are still encoded" {
   expect reasons_for("<a@b.net><tel:1><script></script>P&shy;IN<select><style><b></style>")
     == [:odd(:script), :odd(:broken_words), :odd(:disputed_markup), :odd(:address_as_tag)]
   expect reasons_for("From: <a@b.net>\nContent-Transfer-Encoding: base64\n") == [:odd(:packed_mail)]
 }
 
-test "other tags, and addresses that aren't opening tags, don't get it" {
+test "only an opening tag that's named like an address is warned of as one" {
   markup = each(
     "<o:p><x-tel:a><telephone><http><b title=a@b.net>",
     "</a@b.net>",
@@ -642,19 +642,19 @@ test "a company address needs no warning, wherever a link begins or ends in it" 
   expect reasons_for("({address[..at]}<a href=//sikapay.com>{address[at..]}</a>).") == []
 }
 
-test "it's the whole word that decides, even if a piece of it would be warned of" {
+test "a whole company address lets off a piece of it that a link sets apart" {
   expect reasons_for("sikapay.com/?to=www.evil.top<a href=//sikapay.com>Help.1</a>") == []
   expect reasons_for("<a href=//sikapay.com>https://sikapay.com/</a>www.evil.top") == []
 }
 
-test "but one that needs a warning doesn't let off the address in it" {
+test "a company address that needs a warning doesn't let off a piece of it" {
   expect reasons_for("<a href=//sikapay.com>https://sikapay.com/go?to=</a>https://evil.top")
     == [outside("evil.top")]
   expect reasons_for("https://evil.top<a href=//sikapay.com>@sikapay.com</a>")
     == [outside("evil.top")]
 }
 
-test "a label still shows the host of the whole word" {
+test "a label shows the host of the whole word that it's part of" {
   expect reasons_for("https://evil.co<a href=//sikapay.com>m</a>")
     == [outside("evil.co"), :label_shows(host_of("evil.com"))]
 }
@@ -697,7 +697,7 @@ test "an outside web address is never made clear by links around it or in it" (c
   expect reasons_for(word) != [] and reasons_for(markup) != []
 }
 
-test "nor by a link beside the one that it's in" {
+test "an outside web address in a label isn't made clear by a link beside it" {
   (link, beside) = ("<a href=//sikapay.com>{each(suspect_words)}</a>", "<a href=#>Terms</a>")
   expect reasons_for(each(link + beside, beside + link)) != []
 }
@@ -714,7 +714,7 @@ test "a scheme in a label shows its host once, and only if that's outside" {
   expect reasons_for("<a href=//sikapay.com>https://sikapay</a>.com") == []
 }
 
-test "that takes no reason away from an outside link" {
+test "a host after a scheme doesn't stop a label from using the company's name" {
   expect link_to("//evil.top", "SikaPay https://evil.top|a")
     == [outside("evil.top"), :label_names_company]
 }
@@ -728,7 +728,7 @@ test "a link isn't blamed for the address in the next, and one with a warning ge
   expect link_to("//sikapay.com", address) == [:label_shows(host_of("www.evil.top"))]
 }
 
-test "nor by a link that gives a name to a picture of no size in it" {
+test "an outside web address isn't made clear by a link that names a speck in it" {
   word = each(suspect_words)
   at = each(0..word.size)
   (before, speck, after) = (word[..at], "<img width=0>", word[at..])
@@ -750,7 +750,7 @@ test "an outside link whose label begins like the company's address has just one
   expect disguises(link_to(address, opening + domain + rest)).size == 1
 }
 
-test "that's the company's name, unless the address is itself disguised" {
+test "a listed domain before an at sign is the disguise, unless the address has its own" {
   label = "https://sikapay.com@evil.top"
   expect disguises(link_to("//evil.top", label)) == [:label_names_company]
   expect disguises(link_to(label, label)) == [:decoy_before_at("sikapay.com")]
@@ -758,7 +758,7 @@ test "that's the company's name, unless the address is itself disguised" {
   expect disguises(reasons_for(label)) == [:decoy_before_at("sikapay.com")]
 }
 
-test "nothing else before an at sign counts, nor a listed domain after one" {
+test "a label's at sign is a disguise only with a listed domain before it" {
   label = each(
     "sikapay@evil.top",
     "notsikapay.com@evil.top",

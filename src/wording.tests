@@ -49,7 +49,7 @@ test "addresses in angle brackets and stand-ins are skipped on both sides" {
     and matches("abc", escaped("a{added}b] c>"))
 }
 
-test "nothing else in brackets is" {
+test "nothing else in brackets is skipped" {
   text = each(
     "<https://a.com b>",
     "<https://a.com\nb>",
