@@ -4,7 +4,7 @@ import sim
 import server/scenarios { CommandResult, run_command, start_command, write_file }
 import ./helpers { company_list, join_picked, picked, report_on }
 
-fn with_tool(scene: fn()) {
+pub fn with_tool(scene: fn()) {
   files = [
     ("ours", "sikapay.com.gh\n"),
     ("both", company_list),
@@ -12,6 +12,25 @@ fn with_tool(scene: fn()) {
     ("mail", "<p>Hello"),
   ]
   scenarios.run(main, autostart: false, files: files.map(x => (x.0, x.1.bytes)), scene)
+}
+
+pub fn expect_suspicious(markup: Str, expected: Str) {
+  with_tool(() => {
+    expect run_command("-d both", input: "{markup}\n")
+      == CommandResult { exit_code: 1, stdout: expected }
+  })
+}
+
+pub fn expect_mail(file: Str, exit_code: Int, expected: Str) {
+  with_tool(() => {
+    write_file("REFUND.EML", file)
+    expect run_command(each("-d both --mail", "-d both REFUND.EML"), input: file)
+      == CommandResult { exit_code, stdout: expected }
+  })
+}
+
+pub fn utf16(text: Str) -> List<u8> {
+  "\u{feff}{text}".to_utf16().flat_map(unit => unit.le_bytes().list())
 }
 
 test "a message with a warning gets its report and exit code 1" with scenarios {
@@ -60,10 +79,6 @@ test "a warning that's about no link sets the exit code too" with scenarios {
   with_tool(() => {
     expect run_command("-d ours", input: "Hi<p hidden>x").exit_code == 1
   })
-}
-
-fn utf16(text: Str) -> List<u8> {
-  "\u{feff}{text}".to_utf16().flat_map(unit => unit.le_bytes().list())
 }
 
 test "links are found in files that Windows saved as UTF-16" with scenarios {
@@ -223,13 +238,6 @@ test "an email that's packed in another form isn't passed as clear" (words: Text
 test "ordinary text isn't taken for a file in another format" {
   text = each("Hello", "Thank\nyou", "Ref QUJD{"x".repeat(80)}", "a\tb\r\n\u{b}\u{c}", "See %PDF-1")
   expect report_on(text).starts_with("No warnings")
-}
-
-fn expect_suspicious(markup: Str, expected: Str) {
-  with_tool(() => {
-    expect run_command("-d both", input: "{markup}\n")
-      == CommandResult { exit_code: 1, stdout: expected }
-  })
 }
 
 test "a USSD code in the text is a warning" with scenarios {
@@ -594,14 +602,6 @@ test "a mail with no headers gets no verdict, and nor do both options together" 
 
     both = run_command("-d both --mail --text", input: "From: help@sikapay.com\n\nHello")
     expect both.exit_code == 2 and both.stdout == "" and both.stderr.contains("--mail and --text")
-  })
-}
-
-fn expect_mail(file: Str, exit_code: Int, expected: Str) {
-  with_tool(() => {
-    write_file("REFUND.EML", file)
-    expect run_command(each("-d both --mail", "-d both REFUND.EML"), input: file)
-      == CommandResult { exit_code, stdout: expected }
   })
 }
 

@@ -1,25 +1,9 @@
-import ./helpers { join_picked, picked }
+import ./helpers {
+  host_of, join_picked, link_to, mail_reasons, outside, picked, reasons_for, warnings_for,
+}
 import ./lookalike { Imitation }
 import ./mail as mails
 import ./reading
-import ./sections
-
-fn warnings_for(markup: Str, list: Str = "sikapay.com.gh\nsikapay.com") -> List<Warning> {
-  ours = Domains.parse(list)
-  find(reading.read_as(:html, markup, ours), ours)
-}
-
-fn reasons_for(markup: Str) -> List<Reason> {
-  warnings_for(markup).flat_map(warning => copy warning.reasons)
-}
-
-fn link_to(address: Str, label: Str = "Click") -> List<Reason> {
-  reasons_for("<a href='{address}'>{label}</a>")
-}
-
-fn host_of(name: Str) -> Host { Host.parse(name) else panic("not a host") }
-
-fn outside(name: Str) -> Reason { :outside(host_of(name)) }
 
 test "a link that stays with the company has no warning" {
   expect link_to(each("https://help.sikapay.com.gh/a", "mailto:help@sikapay.com", "#top")) == []
@@ -462,11 +446,6 @@ test "Outlook's addresses and codes come after the visible ones, and a code isn'
 
 test "a comment or a title isn't checked, since no message shows it" {
   expect reasons_for(each("<!--_-->", "<title>_</title>").replace("_", "evil.com *170*1#")) == []
-}
-
-fn mail_reasons(headers: Str) -> List<Reason> {
-  sections.of_file("{headers}\n\n", :mail, Domains.parse("sikapay.com"))[0].warnings
-    .flat_map(warning => copy warning.reasons)
 }
 
 test "a company mailbox is warned of only for what its display name says" {
