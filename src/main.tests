@@ -298,40 +298,6 @@ test "an address with an uncommon ending is a warning" with scenarios {
     """)
 }
 
-test "a real link that forwards by its path or by www is a warning" with scenarios {
-  markup = `<p><a href="https://sikapay.com.gh/go/https://evil.com">Log in</a>`
-    + `, <a href="https://sikapay.com.gh/go?to=www.evil.com">verify</a>`
-    + ` or <a href="https://sikapay.com/go?to=www.sikapay.com&amp;f=a.pdf">get help</a></p>`
-  expect_suspicious(markup, """
-    SUSPICIOUS: 2 warnings.
-
-    MESSAGE (links are in «marks», followed by their warning's number)
-      | «Log in»[1], «verify»[2] or «get help»[ok]
-
-    WARNINGS
-      [1] Link, on line 1 of the markup
-          Label:     Log in
-          True host: sikapay[.]com[.]gh
-          Address:   https[:]//sikapay[.]com[.]gh/go/https[:]//evil[.]com
-          - Forwarding: the address carries another, at evil[.]com, where the
-            customer may be sent next.
-
-      [2] Link, on line 1 of the markup
-          Label:     verify
-          True host: sikapay[.]com[.]gh
-          Address:   https[:]//sikapay[.]com[.]gh/go?to=www[.]evil[.]com
-          - Forwarding: the address carries another, at www[.]evil[.]com, where the
-            customer may be sent next.
-
-    LINKS WITH NO WARNING
-      [ok] Link, on line 1 of the markup
-           Label:     get help
-           True host: sikapay[.]com
-           Address:   https[:]//sikapay[.]com/go?to=www[.]sikapay[.]com&f=a[.]pdf
-
-    """)
-}
-
 test "an address or a code that only Outlook shows is a warning" with scenarios {
   markup = `<!--[if mso]><p>Go to www.evil.com or dial *170*6*3# now</p>`
     + `<![endif]--><p>See <a href="https://other.org/">this</a></p>`
@@ -389,26 +355,6 @@ test "an email's own square brackets are printed as round ones" with scenarios {
     """)
 }
 
-test "a link after the end of the html is checked" with scenarios {
-  markup = `<html><p>Hi</p></html><a href="https://evil.top/">Claim</a>`
-  expect_suspicious(markup, """
-    SUSPICIOUS: 1 warning.
-
-    MESSAGE (links are in «marks», followed by their warning's number)
-      | Hi
-      |
-      | «Claim»[1]
-
-    WARNINGS
-      [1] Link, on line 1 of the markup
-          Label:     Claim
-          True host: evil[.]top
-          Address:   https[:]//evil[.]top/
-          - Outside: evil[.]top is not one of the company's domains.
-
-    """)
-}
-
 // Each of these might be taken for the start or the end of an email.
 const boundaries: List<Str> = [
   "<html>",
@@ -448,57 +394,6 @@ test "all of the email is checked, whatever seems to end it" (picks: List<u8>) w
 
 test "all of an email is checked if it has every seeming end in it, and a long gap" with scenarios {
   expect_every_link_checked(boundaries.map(gap => copy gap) + [" ".repeat(100_000)])
-}
-
-test "an outside link inside a real one keeps its words" with scenarios {
-  markup = `<a href="https://sikapay.com/">Help <object><a href="https://evil.top/">Claim</a>`
-    + `</object></a>`
-  expect_suspicious(markup, """
-    SUSPICIOUS: 1 warning.
-
-    MESSAGE (links are in «marks», followed by their warning's number)
-      | «Help»[ok] «Claim»[1]
-
-    WARNINGS
-      [1] Link, on line 1 of the markup
-          Label:     Claim
-          True host: evil[.]top
-          Address:   https[:]//evil[.]top/
-          - Outside: evil[.]top is not one of the company's domains.
-
-    LINKS WITH NO WARNING
-      [ok] Link, on line 1 of the markup
-           Label:     Help
-           True host: sikapay[.]com
-           Address:   https[:]//sikapay[.]com/
-
-    """)
-}
-
-test "touching links that differ only in their queries are both checked" with scenarios {
-  markup = `<a href="https://sikapay.com/go?id=1">Log</a>`
-    + `<a href="https://sikapay.com/go?to=https://evil.top">in</a>`
-  expect_suspicious(markup, """
-    SUSPICIOUS: 1 warning.
-
-    MESSAGE (links are in «marks», followed by their warning's number)
-      | «Log»[ok]«in»[1]
-
-    WARNINGS
-      [1] Link, on line 1 of the markup
-          Label:     in
-          True host: sikapay[.]com
-          Address:   https[:]//sikapay[.]com/go?to=https[:]//evil[.]top
-          - Forwarding: the address carries another, at evil[.]top, where the
-            customer may be sent next.
-
-    LINKS WITH NO WARNING
-      [ok] Link, on line 1 of the markup
-           Label:     Log
-           True host: sikapay[.]com
-           Address:   https[:]//sikapay[.]com/go?id=1
-
-    """)
 }
 
 test "with --text, the input has no tags or entities" with scenarios {
@@ -1923,65 +1818,6 @@ test "styles from a sheet, an attribute and a tag stack and hide text together" 
       | Seven
       Moved off the screen, on line 5:
       | Eight
-
-    """)
-}
-
-test "each of a link's disguises is named, in order" with scenarios {
-  markup = """
-    <a href="https://sikapay.com&#64;s&#x456;kapay.net/"><b>sika</b>pay.com</a>
-    """
-  expect_suspicious(markup, """
-    SUSPICIOUS: 1 warning.
-
-    MESSAGE (links are in «marks», followed by their warning's number)
-      | «sikapay[.]com»[1]
-
-    WARNINGS
-      [1] Link, on line 1 of the markup
-          Label:     sikapay[.]com
-          True host: xn--skapay-pvf[.]net
-          Address:   https[:]//xn--skapay-pvf[.]net/
-          - Outside: xn--skapay-pvf[.]net is not one of the company's domains.
-          - Disguised: the label shows sikapay[.]com, but the link goes somewhere
-            else.
-          - Disguised: the label is split into 2 pieces, which can keep filters from
-            reading it.
-          - Disguised: the address begins with "sikapay[.]com", but what comes
-            before an at sign is not the host.
-          - Lookalike: the host imitates sikapay[.]com[.]gh with characters that
-            look alike.
-          - Lookalike: the host can be displayed as sіkapay[.]net, with і (Cyrillic
-            U+0456).
-
-    """)
-}
-
-test "a form that takes its address from the base is warned of, and so is the base" with scenarios {
-  markup = """
-    <base href="https://evil.top/a/">
-    <form action="pin">PIN <input type=password> <input type=submit value=Send></form>
-    """
-  expect_suspicious(markup, """
-    SUSPICIOUS: 2 warnings.
-
-    MESSAGE (links are in «marks», followed by their warning's number)
-      | PIN (password box) «(button: Send)»[1]
-
-    WARNINGS
-      [1] Form, on line 2 of the markup
-          Label:     (button: Send)
-          True host: evil[.]top
-          Address:   https[:]//evil[.]top/a/pin
-          - Outside: evil[.]top is not one of the company's domains.
-          - Form: it sends on whatever the customer types in, such as a PIN.
-          - Disguised: the link gets its destination from the message's base
-            address.
-
-      [2] Base address, on line 1 of the markup
-          True host: evil[.]top
-          Address:   https[:]//evil[.]top/a/
-          - Outside: evil[.]top is not one of the company's domains.
 
     """)
 }

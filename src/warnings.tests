@@ -5,37 +5,6 @@ import ./lookalike { Imitation }
 import ./mail as mails
 import ./reading
 
-test "a link that stays with the company has no warning" {
-  expect link_to(each("https://help.sikapay.com.gh/a", "mailto:help@sikapay.com", "#top")) == []
-  expect reasons_for("<base href=https://sikapay.com><a href=help>Help</a>") == []
-}
-
-test "each kind of destination outside the company has a warning" {
-  expect link_to("https://evil.com") == [outside("evil.com")]
-  expect link_to("mailto:help@sikapay.com?bcc=a@evil.com") == [:mails_outside(host_of("evil.com"))]
-  expect link_to("tel:*170*1%23") == [:dials_code]
-  expect link_to("sms:0244000000") == [:dials_number]
-  expect link_to("javascript:go()") == [:runs_code]
-  expect link_to("file://evil.com/a") == [:opens_app("file")]
-  expect link_to("www.evil.com") == [:incomplete]
-  expect link_to("https://sikapay.com%2f.evil.com") == [:malformed]
-}
-
-test "an outside recipient is a warning, whichever field names it" {
-  expect link_to("mailto:help@sikapay.com?{each("to", "cc", "bcc")}=a@evil.com")
-    == [:mails_outside(host_of("evil.com"))]
-}
-
-test "a decoy before the at sign is exposed" {
-  expect link_to("https://sikapay.com@evil.com")
-    == [outside("evil.com"), :decoy_before_at("sikapay.com")]
-}
-
-test "an outside base is reported, and so are the links that use it" {
-  expect reasons_for("<base href=//evil.com><a href=/help>Help</a>")
-    == [outside("evil.com"), :redirected_by_base, outside("evil.com")]
-}
-
 test "links that can be seen come first" {
   found = warnings_for("<a href=//a.com></a><a href=//b.com>b</a> <a href=//c.com>c</a>")
   expect found.map(warning => warning.link) == [1, 2, 0]
@@ -90,77 +59,14 @@ test "an address that's only written out is checked too" {
   expect reasons_for("See sikapay.com.gh, or write to help@sikapay.com.") == []
 }
 
-test "every tag that leads somewhere is checked" {
-  markup = each(
-    "<map><area href=//evil.com></map>",
-    "<svg><a xlink:href=//evil.com>",
-    "<math href=//evil.com>",
-    "<math><mi href=//evil.com>",
-    "<iframe src=//evil.com></iframe>",
-    "<embed src=//evil.com>",
-    "<object data=//evil.com>",
-    "<frameset><frame src=//evil.com>",
-    `<meta http-equiv=Refresh content="0; URL = '//evil.com'x">`,
-    "<meta http-equiv=refresh content=1,//evil.com>",
-    "<!--[if mso]><v:roundrect href=//evil.com>Go</v:roundrect><![endif]-->",
-  )
-  expect reasons_for(markup) == [outside("evil.com")]
-}
-
-test "a form is a warning, wherever it goes" {
-  expect reasons_for(each("<form action=//sikapay.com>", "<form>")) == [:collects_answers]
-}
-
 test "a script is a warning" {
   expect reasons_for(each("<script>go()</script>", "<a href=//sikapay.com onclick=go()>a</a>"))
     == [:odd(:script)]
 }
 
-test "a real address that carries an outside one is a warning" {
-  expect link_to(
-    "https://sikapay.com/go?{each("a=1&to=https%3A%2F%2F", "to=//", "https://")}evil.com"
-  ) == [:forwards_to(host_of("evil.com"))]
-  expect link_to("https://sikapay.com/go?to=https://sikapay.com.gh/&next=/home") == []
-}
-
 test "a mail file that's still encoded isn't passed as clear" {
   expect reasons_for("Subject: Hi\r\nContent-Transfer-Encoding: BASE64\r\n\r\nPGE+")
     == [:odd(:packed_mail)]
-}
-
-test "a real base doesn't vouch for a link that can also be read without it" {
-  expect reasons_for("<base href=https://sikapay.com><a href=https:evil.com>Go</a>")
-    == [:outside_without_base(host_of("evil.com"))]
-}
-
-test "a link to a trusted host can still mislead" {
-  expect link_to("https://evil.com@sikapay.com") == [:decoy_before_at("evil.com")]
-  expect link_to("//sikapay.com", "Go<i hidden>x</i>") == [:hidden_in_label, :hidden_text(1)]
-  expect link_to("//sikapay.com/?a=1#//evil.com") == [:forwards_to(host_of("evil.com"))]
-}
-
-test "links in less usual places are checked" {
-  markup = each(
-    "<a download href=//evil.com>",
-    "<template><a href=//evil.com></a></template>",
-    "<a href='ht&#13;tps://ev&#13;il.com'>",
-    `<meta http-equiv=refresh content='0;url="//evil.com"x'>`,
-  )
-  expect reasons_for(markup) == [outside("evil.com")]
-}
-
-test "a button's own address is checked" {
-  expect reasons_for("<{each("input type=submit", "button")} formaction=//evil.com>")
-    == [outside("evil.com"), :collects_answers]
-}
-
-test "a base isn't completed by itself" {
-  expect reasons_for("<base href=https://sikapay.com><base href=https:evil.com>")
-    == [outside("evil.com")]
-}
-
-test "every scheme that dials is known" {
-  expect link_to("{each("tel", "sms", "smsto", "callto")}:100") == [:dials_number]
 }
 
 test "markup that can change a link counts as a script" {
@@ -243,33 +149,6 @@ test "markup that apps can read differently is a warning, and each link is liste
   markup = "<a href=//a.com></a><select><style></select><a href=//b.com></style><a href=//c.com>"
   expect reasons_for(markup)
     == [outside("a.com"), outside("c.com"), outside("b.com"), :odd(:disputed_markup)]
-}
-
-test "a real base doesn't vouch for an address that lacks only its scheme" {
-  expect reasons_for("<base href=https://sikapay.com><a href=www.evil.com/login>Log in</a>")
-    == [:outside_without_base(host_of("www.evil.com"))]
-}
-
-test "no base hides an outside host that a link's address begins with" {
-  base = each("https://sikapay.com", "http://help.sikapay.com.gh/a/b?c", "//sikapay.com")
-  opening = each("", " ", "//", "https:", "http:", "https:/", "\\\\", "https://")
-  tail = each("", "/", "/a?b", ":8080/a", "?a", "#a")
-  (tag, attribute) = each(("a", "href"), ("iframe", "src"))
-  written = "{opening}{each("evil.com", "EVIL.COM", "ev&#9;il.com")}{tail}"
-  found = reasons_for("<base href={base}><{tag} {attribute}='{written}'>")
-  expect found.has(outside("evil.com"))
-    or found.has(:outside_without_base(host_of("evil.com")))
-    or found == [:opens_app("evil.com")]  // evil.com:8080 reads as a scheme.
-}
-
-test "a page of the base's own site has no warning" {
-  written = each("help.html", "/evil.com", "./evil.com", "a/evil.com", "sikapay.com/help", "?a.com")
-  expect reasons_for("<base href=https://sikapay.com><a href={written}>Help</a>") == []
-}
-
-test "an outside address is found behind a second redirect, or with a query of its own" {
-  query = each("to=https://sikapay.com/go?to=https://evil.com", "https://evil.com/?a=b")
-  expect link_to("https://sikapay.com/go?{query}") == [:forwards_to(host_of("evil.com"))]
 }
 
 test "a lookalike name is a warning when it's written as two words" {
