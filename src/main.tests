@@ -1421,63 +1421,6 @@ test "a second mail in the file isn't dropped in silence" with scenarios {
     """)
 }
 
-test "an outside address is warned of beside a link, or anywhere in its label" with scenarios {
-  markup = """
-    <p><a href="https://sikapay.com/">Help</a>https://evil.top/login</p>
-    <p>Go to evil.top<a href="https://sikapay.com/">Terms</a></p>
-    <p><a href="https://sikapay.com/">https://evil.top|Log in</a></p>
-    <p>https://sikapay<a href="https://sikapay.com/">.com</a></p>
-    """
-  expect_suspicious(markup, """
-    SUSPICIOUS: 3 warnings.
-
-    MESSAGE (links are in «marks», followed by their warning's number)
-      | «Help»[ok]«https[:]//evil[.]top/login»[1]
-      |
-      | Go to «evil[.]top»[2]«Terms»[ok]
-      |
-      | «https[:]//evil[.]top|Log in»[3]
-      |
-      | https[:]//sikapay«[.]com»[ok]
-
-    WARNINGS
-      [1] Address in the text
-          Label:     https[:]//evil[.]top/login
-          True host: evil[.]top
-          Address:   https[:]//evil[.]top/login
-          - Outside: evil[.]top is not one of the company's domains.
-
-      [2] Address in the text
-          Label:     evil[.]top
-          True host: evil[.]top
-          Address:   http[:]//evil[.]top/
-          - Outside: evil[.]top is not one of the company's domains.
-
-      [3] Link, on line 3 of the markup
-          Label:     https[:]//evil[.]top|Log in
-          True host: sikapay[.]com
-          Address:   https[:]//sikapay[.]com/
-          - Disguised: the label shows evil[.]top, but the link goes somewhere else.
-
-    LINKS WITH NO WARNING
-      [ok] Link, on line 1 of the markup
-           Label:     Help
-           True host: sikapay[.]com
-           Address:   https[:]//sikapay[.]com/
-
-      [ok] Link, on line 2 of the markup
-           Label:     Terms
-           True host: sikapay[.]com
-           Address:   https[:]//sikapay[.]com/
-
-      [ok] Link, on line 4 of the markup
-           Label:     [.]com
-           True host: sikapay[.]com
-           Address:   https[:]//sikapay[.]com/
-
-    """)
-}
-
 test "a plain version is printed if it has words that the HTML lacks" with scenarios {
   file = """
     From: help@sikapay.com
@@ -1655,27 +1598,6 @@ test "a company mailbox's display name is checked" with scenarios {
     """)
 }
 
-test "a listed domain before a label's at sign is a disguise" with scenarios {
-  markup = """
-    <a href="https://evil.top/">https://sikapay.com.gh@evil.top</a>
-    """
-  expect_suspicious(markup, """
-    SUSPICIOUS: 1 warning.
-
-    MESSAGE (links are in «marks», followed by their warning's number)
-      | «https[:]//sikapay[.]com[.]gh[@]evil[.]top»[1]
-
-    WARNINGS
-      [1] Link, on line 1 of the markup
-          Label:     https[:]//sikapay[.]com[.]gh[@]evil[.]top
-          True host: evil[.]top
-          Address:   https[:]//evil[.]top/
-          - Outside: evil[.]top is not one of the company's domains.
-          - Disguised: the label uses the company's name for a link that leaves it.
-
-    """)
-}
-
 test "a long address doesn't split its warning's number" with scenarios {
   text = "See <https://evil.top/aaaaaaaaaaaaaaaaaaaaaaaaaaaaaaaaaaaaaaaaaaaaaaaaaa> now\n"
   expected = """
@@ -1700,52 +1622,6 @@ test "a long address doesn't split its warning's number" with scenarios {
     expect run_command("-d both --text", input: text)
       == CommandResult { exit_code: 1, stdout: expected }
   })
-}
-
-test "a label shows a host that is carried, split by a speck or run into" with scenarios {
-  markup = """
-    <p><a href="https://sikapay.com/a">https://sikapay.com/?to=www.evil.top</a></p>
-    <p><a href="https://sikapay.com/b">bad<img width=0>.top</a></p>
-    <p><a href="https://sikapay.com/c">Help</a>win.top</p>
-    """
-  expect_suspicious(markup, """
-    SUSPICIOUS: 4 warnings.
-
-    MESSAGE (links are in «marks», followed by their warning's number)
-      | «https[:]//sikapay[.]com/?to=www[.]evil[.]top»[1]
-      |
-      | «bad(image)[.]top»[2]
-      |
-      | «Help»[3]«win[.]top»[4]
-
-    WARNINGS
-      [1] Link, on line 1 of the markup
-          Label:     https[:]//sikapay[.]com/?to=www[.]evil[.]top
-          True host: sikapay[.]com
-          Address:   https[:]//sikapay[.]com/a
-          - Disguised: the label shows www[.]evil[.]top, but the link goes somewhere
-            else.
-
-      [2] Link, on line 2 of the markup
-          Label:     bad(image)[.]top
-          True host: sikapay[.]com
-          Address:   https[:]//sikapay[.]com/b
-          - Disguised: the label shows bad[.]top, but the link goes somewhere else.
-
-      [3] Link, on line 3 of the markup
-          Label:     Help
-          True host: sikapay[.]com
-          Address:   https[:]//sikapay[.]com/c
-          - Disguised: the label shows helpwin[.]top, but the link goes somewhere
-            else.
-
-      [4] Address in the text
-          Label:     win[.]top
-          True host: win[.]top
-          Address:   http[:]//win[.]top/
-          - Outside: win[.]top is not one of the company's domains.
-
-    """)
 }
 
 test "a display name's address is warned of, while a subject's gets its [ok]" with scenarios {

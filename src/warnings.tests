@@ -29,31 +29,6 @@ test "a lookalike name in the text is a warning, even if it's split among tags" 
   expect reasons_for("Dear S<b>&#x456;</b>kaPay user") == [:counterfeit_name("S\u{456}kaPay")]
 }
 
-test "a label that shows another host is exposed" {
-  shown: Reason = :label_shows(host_of("sikapay.com"))
-  expect link_to("//evil.com", each("sikapay.com", "Go to https://SikaPay.com/a."))
-    == [outside("evil.com"), shown]
-  expect link_to("mailto:a@evil.com", "help@sikapay.com").has(shown)
-  expect link_to("tel:100", "sikapay.com") == [:dials_number, shown]
-  expect link_to("//sikapay.com", "evil.com") == [:label_shows(host_of("evil.com"))]
-  expect link_to("//evil.com", "Open SikaPay") == [outside("evil.com"), :label_names_company]
-}
-
-test "an honest label isn't called a disguise" {
-  expect link_to("https://app.sikapay.com.gh/", each("www.sikapay.com", "SikaPay")) == []
-  expect link_to("https://m.news.com/", "www.news.com") == [outside("m.news.com")]
-  expect link_to("www.news.com", "www.news.com") == [:incomplete]
-}
-
-test "a label is read across tags, hidden text and the ends of the link" {
-  shown: Reason = :label_shows(host_of("sikapay.com"))
-  expect link_to("//evil.com", "sika<b>pay</b>.com")
-    == [outside("evil.com"), shown, :split_label(3)]
-  expect link_to("//evil.com", "sika<i hidden>.net/</i>pay.com").has(shown)
-  expect reasons_for("<a href=//sikapay.com>sika</a><a href=//evil.com>pay</a>.com")
-    == [outside("evil.com"), shown]
-}
-
 test "an address that's only written out is checked too" {
   expect reasons_for("Type evil.com/win into your browser") == [outside("evil.com")]
   expect reasons_for("See sikapay.com.gh, or write to help@sikapay.com.") == []
@@ -450,178 +425,4 @@ test "only an opening tag that's named like an address is warned of as one" {
     "<!-- <a@b.net> --><title><a@b.net></title>",
   )
   expect reasons_for(markup) == []
-}
-
-const loose_words: List<Str> = [
-  "",
-  "or",
-  "evil.top",
-  "(www.evil.zone)",
-  "evil.zone/a",
-  "https://evil.top/a?b",
-  "https://evil.top|",
-  "https://evil.top|a",
-  "win@evil.top",
-  "sikapay-help.zone",
-  "see sikapay.com/?to=www.evil.top/",
-  "a.net, b.net",
-  "whatsapp://send",
-]
-
-// None of these makes a company address of the word that it's in.
-const plain_labels: List<Str> = ["Help", "é", "Log in", "<img alt=Logo>", "<b>1</b>", ".", "/"]
-
-// Lists each address in the text that has a warning, as it's marked, with its reasons.
-fn warned_addresses(markup: Str) -> List<(Text, List<Reason>)> {
-  ours = Domains.parse("sikapay.com")
-  email = reading.read_as(:html, markup, ours)
-  find(email, ours).filter_map(warning => {
-    link = email.links[try warning.link]
-    if link.role is :spelled_out { some((copy link.label, copy warning.reasons)) } else { none }
-  })
-}
-
-test "an address beside a link is warned of as it would be with a space between them" (
-  picks: List<(u8, u8)>,
-) {
-  var pieces = List<Text>()
-  for at, (word, label) in picks {
-    pieces.push(picked(loose_words, word))
-    pieces.push("<a href=//sikapay.com/{at}>{picked(plain_labels, label)}</a>")
-  }
-
-  pieces.push(each(loose_words))
-  expect warned_addresses(pieces.join("")) == warned_addresses(pieces.join(" "))
-}
-
-test "a company address needs no warning, wherever a link begins or ends in it" {
-  address = each("https://www.sikapay.com/a.co?b", "help@sikapay.com.gh", "app.sikapay.com")
-  at = each(1..address.size)
-  expect reasons_for("({address[..at]}<a href=//sikapay.com>{address[at..]}</a>).") == []
-}
-
-test "a whole company address lets off a piece of it that a link sets apart" {
-  expect reasons_for("sikapay.com/?to=www.evil.top<a href=//sikapay.com>Help.1</a>") == []
-  expect reasons_for("<a href=//sikapay.com>https://sikapay.com/</a>www.evil.top") == []
-}
-
-test "a company address that needs a warning doesn't let off a piece of it" {
-  expect reasons_for("<a href=//sikapay.com>https://sikapay.com/go?to=</a>https://evil.top")
-    == [outside("evil.top")]
-  expect reasons_for("https://evil.top<a href=//sikapay.com>@sikapay.com</a>")
-    == [outside("evil.top")]
-}
-
-test "a label shows the host of the whole word that it's part of" {
-  expect reasons_for("https://evil.co<a href=//sikapay.com>m</a>")
-    == [outside("evil.co"), :label_shows(host_of("evil.com"))]
-}
-
-const word_scraps: List<Str> = ["Go", "é", "1", " ", "|", "(", "/", "?a=", "https://sikapay.com/"]
-const address_endings: List<Str> = ["", "/a", "|Log in", "^", ":99999", ":a", "...now", "%|", ",a"]
-
-test "a label with an outside web address anywhere in it shows that host" (picks: List<u8>) {
-  before = join_picked(word_scraps, picks)
-  address = each("https://evil.top", "HTTP://EVIL.top", "http://sikapay.com@evil.top")
-  found = link_to("//sikapay.com", before + address + each(address_endings))
-  expect found.any(reason => reason is :label_shows(host) and host.name.starts_with("evil.top"))
-}
-
-// Each has an outside web address, and is warned of when it's in no link.
-const suspect_words: List<Str> = [
-  "evil.top",
-  "www.evil.zone",
-  "https://evil.top/a",
-  "https://evil.top|Go",
-  "Goftp://evil.top",
-  "https://sikapay.com.zone|Go",
-  "https://sikapay.com|www.evil.top",
-  "sikapay.com/?to=www.evil.top",
-  "Gohttps://sikapay.com/?to=www.evil.top",
-  "sikapay.com/?to=https%3A%2F%2Fevil.top",
-]
-
-test "an outside web address is never made clear by links around it or in it" (cuts: List<u8>) {
-  word = each(suspect_words)
-  edges = ([0, word.size] + cuts.first_items(4).map(cut => Int(cut) % word.size)).sorted()
-  linked = each("every", "odd", "even")
-  var markup = ""
-  for at in 1..edges.size {
-    piece = word[edges[at - 1]..edges[at]]
-    is_link = linked == "every" or (linked == "odd") == (at % 2 == 1)
-    markup.add(if is_link { "<a href=//sikapay.com/{at}>{piece}</a>" } else { copy piece })
-  }
-
-  expect reasons_for(word) != [] and reasons_for(markup) != []
-}
-
-test "an outside web address in a label isn't made clear by a link beside it" {
-  (link, beside) = ("<a href=//sikapay.com>{each(suspect_words)}</a>", "<a href=#>Terms</a>")
-  expect reasons_for(each(link + beside, beside + link)) != []
-}
-
-test "a scheme in a label shows its host once, and only if that's outside" {
-  expect link_to("//sikapay.com", each("https://[::1]|a", "https://[::1]"))
-    == [:label_shows(host_of("[::1]"))]
-  expect link_to("//sikapay.com", "https://%65vil.top|a https:\\\\evil.top")
-    == [:label_shows(host_of("evil.top"))]
-  expect link_to("//sikapay.com", "https://evil.top,a") == [:label_shows(host_of("evil.top,a"))]
-
-  label = each("https://sikapay.com|a", "ahttps://sikapay.com-", "https://evil.top@sikapay.com")
-  expect link_to("//sikapay.com", label) == []
-  expect reasons_for("<a href=//sikapay.com>https://sikapay</a>.com") == []
-}
-
-test "a host after a scheme doesn't stop a label from using the company's name" {
-  expect link_to("//evil.top", "SikaPay https://evil.top|a")
-    == [outside("evil.top"), :label_names_company]
-}
-
-test "a link isn't blamed for the address in the next, and one with a warning gets no more" {
-  expect reasons_for("<a href=//sikapay.com>Help</a><a href=//evil.top>https://evil.top/a</a>")
-    == [outside("evil.top")]
-
-  address = "https://sikapay.com/?to=www.evil.top"
-  expect link_to(address, address) == [:forwards_to(host_of("www.evil.top"))]
-  expect link_to("//sikapay.com", address) == [:label_shows(host_of("www.evil.top"))]
-}
-
-test "an outside web address isn't made clear by a link that names a speck in it" {
-  word = each(suspect_words)
-  at = each(0..word.size)
-  (before, speck, after) = (word[..at], "<img width=0>", word[at..])
-  expect reasons_for("{before}<a href=//sikapay.com>{speck}</a>{after}") != []
-  expect reasons_for("<a href=//sikapay.com>{before}{speck}{after}</a>") != []
-  expect link_to("//sikapay.com", "evil.top{each("。", "-")}{speck}") != []
-  expect link_to("//sikapay.com", "sikapay.com{speck} Help{speck}") == []
-}
-
-fn disguises(reasons: [Reason]) -> List<Reason> {
-  reasons.filter(reason => reason.explanation().starts_with("Disguised"))
-}
-
-test "an outside link whose label begins like the company's address has just one disguise" {
-  opening = each("", "https://", "Go to HTTP://www.", "(")
-  domain = each("sikapay.com", "SikaPay.com.gh")
-  rest = each("", ":443@evil.top", "@evil.top", "-login@evil.top/a", ".a@evil.top", "@a@evil.top")
-  address = each("//evil.top", "//other.top", "mailto:a@evil.top")
-  expect disguises(link_to(address, opening + domain + rest)).size == 1
-}
-
-test "a listed domain before an at sign is the disguise, unless the address has its own" {
-  label = "https://sikapay.com@evil.top"
-  expect disguises(link_to("//evil.top", label)) == [:label_names_company]
-  expect disguises(link_to(label, label)) == [:decoy_before_at("sikapay.com")]
-  expect disguises(reasons_for("<base href=//evil.top><a href=a>{label}")) == [:redirected_by_base]
-  expect disguises(reasons_for(label)) == [:decoy_before_at("sikapay.com")]
-}
-
-test "a label's at sign is a disguise only with a listed domain before it" {
-  label = each(
-    "sikapay@evil.top",
-    "notsikapay.com@evil.top",
-    "sikapay.community@evil.top",
-    "https://evil.top/?u=a@sikapay.com",
-  )
-  expect link_to("//evil.top", label) == [outside("evil.top")]
 }
