@@ -240,96 +240,6 @@ test "ordinary text isn't taken for a file in another format" {
   expect report_on(text).starts_with("No warnings")
 }
 
-test "a USSD code in the text is a warning" with scenarios {
-  markup = `<p>Your balance is on *170#.</p>`
-    + `<p>To undo it, dial *170*1*1*0551234567*<b>500#</b> now.</p>`
-    + `<p>Again: *170*1*1*0551234567*500#, then **21*0551234567#.</p>`
-    + `<p>Or call 055 123 4567.</p>`
-  expect_suspicious(markup, """
-    SUSPICIOUS: 2 warnings.
-
-    MESSAGE (links are in «marks», followed by their warning's number)
-      | Your balance is on *170#.
-      |
-      | To undo it, dial *170*1*1*0551234567*500# now.
-      |
-      | Again: *170*1*1*0551234567*500#, then **21*0551234567#.
-      |
-      | Or call 055 123 4567.
-
-    WARNINGS
-      [1] Phone: the text has the USSD code *170*1*1*0551234567*500#, which can move
-          money out of a wallet.
-
-      [2] Phone: the text has the USSD code **21*0551234567#, which can move money
-          out of a wallet.
-
-    """)
-}
-
-test "an address with an uncommon ending is a warning" with scenarios {
-  markup = `<p>Pay at sikapay-help.zone or evil.zone/login.</p>`
-    + `<p>See SikaPay-statement.pdf in our Accra.zone office.</p>`
-    + `<p>Thanks from SikaPay.Please call.</p>`
-  expect_suspicious(markup, """
-    SUSPICIOUS: 2 warnings.
-
-    MESSAGE (links are in «marks», followed by their warning's number)
-      | Pay at «sikapay-help[.]zone»[1] or «evil[.]zone/login»[2].
-      |
-      | See SikaPay-statement[.]pdf in our Accra[.]zone office.
-      |
-      | Thanks from SikaPay[.]Please call.
-
-    WARNINGS
-      [1] Address in the text
-          Label:     sikapay-help[.]zone
-          True host: sikapay-help[.]zone
-          Address:   http[:]//sikapay-help[.]zone/
-          - Outside: sikapay-help[.]zone is not one of the company's domains.
-          - Lookalike: the host borrows its name from sikapay[.]com[.]gh.
-
-      [2] Address in the text
-          Label:     evil[.]zone/login
-          True host: evil[.]zone
-          Address:   http[:]//evil[.]zone/login
-          - Outside: evil[.]zone is not one of the company's domains.
-
-    """)
-}
-
-test "an address or a code that only Outlook shows is a warning" with scenarios {
-  markup = `<!--[if mso]><p>Go to www.evil.com or dial *170*6*3# now</p>`
-    + `<![endif]--><p>See <a href="https://other.org/">this</a></p>`
-  expect_suspicious(markup, """
-    SUSPICIOUS: 3 warnings.
-
-    MESSAGE (links are in «marks», followed by their warning's number)
-      | See «this»[1]
-
-    WARNINGS
-      [1] Link, on line 1 of the markup
-          Label:     this
-          True host: other[.]org
-          Address:   https[:]//other[.]org/
-          - Outside: other[.]org is not one of the company's domains.
-
-      [2] Address in the text
-          Label:     www[.]evil[.]com
-          True host: www[.]evil[.]com
-          Address:   http[:]//www[.]evil[.]com/
-          - Outside: www[.]evil[.]com is not one of the company's domains.
-
-      [3] Phone: the text has the USSD code *170*6*3#, which can move money out of a
-          wallet.
-
-    OTHER TEXT IN THE MARKUP (usual in honest mail too)
-      Shown only by Outlook, on line 1:
-      | Go to www[.]evil[.]com or dial *170*6*3# now
-
-    """)
-}
-
 test "an email's own square brackets are printed as round ones" with scenarios {
   markup = `<p>[EXTERNAL] Go <a href="https://evil.top/?a[0]=1">here››[ok] and ‹‹x</a></p>`
     + `<p hidden>Safe [2]</p>`

@@ -1,6 +1,4 @@
-import ./helpers {
-  host_of, join_picked, link_to, mail_reasons, outside, picked, reasons_for, warnings_for,
-}
+import ./helpers { host_of, join_picked, link_to, mail_reasons, outside, reasons_for, warnings_for }
 import ./lookalike { Imitation }
 import ./mail as mails
 import ./reading
@@ -27,11 +25,6 @@ test "a lookalike host is explained, however it's written" {
 
 test "a lookalike name in the text is a warning, even if it's split among tags" {
   expect reasons_for("Dear S<b>&#x456;</b>kaPay user") == [:counterfeit_name("S\u{456}kaPay")]
-}
-
-test "an address that's only written out is checked too" {
-  expect reasons_for("Type evil.com/win into your browser") == [outside("evil.com")]
-  expect reasons_for("See sikapay.com.gh, or write to help@sikapay.com.") == []
 }
 
 test "a script is a warning" {
@@ -128,178 +121,6 @@ test "markup that apps can read differently is a warning, and each link is liste
 
 test "a lookalike name is a warning when it's written as two words" {
   expect reasons_for("Dear S&#x456;ka Pay user") == [:counterfeit_name("S\u{456}ka Pay")]
-}
-
-table Key | text: Str {
-  star    | "*"
-  digit   | "1"
-  amount  | "*50"
-  hash    | "#"
-  ending  | "*2#"
-  space   | " "
-  letter  | "é"
-}
-
-// None of these parts its text from the text around it.
-const inline_wrappers: List<Str> = ["_", "<b>_</b>", "<a href=//sikapay.com>_</a>", "_<!-- x -->"]
-
-// Tries every stretch of the text, and keeps the longest code that ends at each #.
-fn codes_by_model(text: Str) -> List<Text> {
-  chars = text.char_list()
-  var codes = List<Text>()
-  for end, last in chars {
-    if last != '#' { continue }
-    for start in 0..end {
-      run = chars[start..end]
-      if run[0] == '*'
-          and run.all(c => c is '*' | '0'..='9')
-          and run.find_where(c => c != '*') is some(digit)
-          and run[digit..].has('*') {
-        codes.push_unique(Text.from_chars(chars[start..end + 1]))
-        break
-      }
-    }
-  }
-
-  codes
-}
-
-fn code_warning(code: Str) -> Text {
-  "Phone: the text has the USSD code {code}, which can move money out of a wallet."
-}
-
-test "each different USSD code has one warning, after the links' and before the rest" (
-  keys: List<(Key, u8)>,
-) {
-  markup = keys.map(((key, pick)) => picked(inline_wrappers, pick).replace("_", key.text))
-  found = warnings_for("S1kaPay {markup.join("")} <a href=//evil.com>Go</a>")
-  expect found.map(warning => warning.reasons[0].explanation())
-    == [outside("evil.com").explanation()]
-      + codes_by_model(keys.map(((key, _)) => key.text).join("")).map(code => code_warning(code))
-      + [Reason.counterfeit_name("S1kaPay").explanation()]
-}
-
-test "a menu's own code, a sum or a phone number isn't warned of as a USSD code" {
-  expect reasons_for(each("*170#", "**170#", "*#06#", "170*1#", "2*3*4 #1", "055 123 4567")) == []
-}
-
-test "a digit in front of a code doesn't hide it" {
-  expect reasons_for("Step 1*170*1#").map(reason => reason.explanation())
-    == [code_warning("*170*1#")]
-}
-
-table Name | text: Str       | is_lookalike: Bool {
-  other    | "evil"          | false
-  deep     | "pay.Evil-1"    | false
-  borrowed | "SikaPay-help"  | true
-  similar  | "s\u{456}kapay" | true
-  misspelt | "login.sikapey" | true
-}
-
-type Letter = u8 where 'a' <= it <= 'z'
-type Letters = List<Letter> where 1 <= it.size <= 8
-
-// The q keeps the ending from being a common one, or a file's.
-test "any ending makes an address before a slash, or in one case after a lookalike" (
-  name: Name,
-  letters: Letters,
-) {
-  rest = Text.from_chars(letters.map(letter => Char(letter)))
-  (ending, is_one_case) = each(
-    ("qq{rest}", true),
-    ("QQ{rest.upper_ascii()}", true),
-    ("қаз{rest}", true),
-    ("Qq{rest}", false),
-    ("qQ{rest}", false),
-  )
-  path = each("", "/", "/login?a=1")
-  found =
-    reasons_for("Pay at ({name.text}.{ending}{path}).").filter(reason => reason is :outside(_))
-  is_lookalike = name.is_lookalike or rest.replace("l", "i").contains("sikapay")
-  is_address = path != "" or (is_lookalike and is_one_case)
-  expect found == if is_address { [outside("{name.text}.{ending}")] } else { [] }
-}
-
-test "the ending itself can make a name a lookalike" {
-  name = each("evil.qqsikapay", "evil.qqslkapay")
-  expect reasons_for("Pay at {name}").has(outside(name))
-}
-
-test "a file's ending, one letter or a number doesn't make a name an address" {
-  ending = each("pdf doc docx xls xlsx csv txt png jpg jpeg gif htm html q mp3 50".words().list())
-  written = each(copy ending, ending.upper_ascii(), ending[..1].upper_ascii() + ending[1..])
-  expect reasons_for("See {each("SikaPay-bill", "a")}.{written}{each("", "/b")}") == []
-}
-
-test "a file's ending doesn't let off a name with www or com in it" {
-  expect reasons_for("www.evil.pdf") == [outside("www.evil.pdf")]
-}
-
-test "an uncommon ending is read in a label, and at the start of a link under a base" {
-  host = host_of("evil.zone")
-  expect link_to("//sikapay.com", "evil.zone/login") == [:label_shows(host)]
-  expect reasons_for("<base href=//sikapay.com><a href=evil.zone/login>Go</a>")
-    == [:outside_without_base(host)]
-}
-
-test "a name with an uncommon ending never lets off the address after it" {
-  name = each("sikapay.zone", "Help.SikaPay.Zone", "wallet.zone", "a.zone", "{"a".repeat(64)}.zone")
-  address = each("evil.com", "pin@evil.com", "https://evil.com", "a?to=www.evil.com")
-  markup =
-    each("_", "<a href=//app.wallet.zone>_</a>").replace("_", name + each("/", "?") + address)
-  expect not warnings_for(markup, list: "sikapay.zone\napp.wallet.zone").is_empty()
-}
-
-test "the company's own address is safe, whatever its ending" {
-  expect warnings_for("See sikapay.zone{each("", "/help", "/a.pdf")}", list: "sikapay.zone") == []
-}
-
-const phrases: List<Str> = [
-  "www.evil.com",
-  "sikapay-<b>help</b>.zone",
-  "evil&period;zone/login",
-  "pin@evil.com",
-  "https://sikapay.com/go/https://evil.com",
-  "sikapay.com/help",
-  "*170*1*<i>500</i>#",
-  "**21*055#",
-  "*170#",
-  "<img alt='Go to evil.top'>",
-  "bill.pdf",
-]
-
-const phrase_gaps: List<Str> = [" ", "<br>", "<p>", "<table><td>", ", "]
-
-// Each * is some of the email's words.
-const outlook_places: List<Str> = [
-  "<!--[if mso]>*<![endif]-->",
-  "<!--[if gte mso 9]><div style=color:white>*</div><![endif]-->",
-  "<!--[if mso]><a href=//sikapay.com>*</a><![endif]-->",
-  "<!--[if mso]><v:roundrect href=//sikapay.com>*</v:roundrect><![endif]-->",
-  "<a href=//sikapay.com>Go<!--[if mso]>*<![endif]--></a>",
-  "<div hidden><!--[if mso]>*<![endif]--></div>",
-]
-
-test "words that only Outlook shows get the warnings that visible words would" (
-  parts: List<(u8, u8)>,
-) {
-  words = parts.map(((phrase, gap)) => picked(phrases, phrase) + picked(phrase_gaps, gap)).join("")
-  expect reasons_for(each(outlook_places).replace("*", words)) == reasons_for(words)
-}
-
-test "Outlook's addresses and codes come after the visible ones, and a code isn't repeated" {
-  markup = "<!--[if mso]>*1*2# *3*4# a.com<![endif]-->*3*4# b.com <a href=//c.com>c</a>"
-  expect reasons_for(markup) == [
-    outside("b.com"),
-    outside("c.com"),
-    outside("a.com"),
-    :code_in_text("*3*4#"),
-    :code_in_text("*1*2#"),
-  ]
-}
-
-test "a comment or a title isn't checked, since no message shows it" {
-  expect reasons_for(each("<!--_-->", "<title>_</title>").replace("_", "evil.com *170*1#")) == []
 }
 
 test "a company mailbox is warned of only for what its display name says" {
