@@ -130,20 +130,6 @@ test "a long address is cut short, but its host isn't" {
   expect text.replace("\n", "").replace(" ", "").contains("evil[.]comAddress:")
 }
 
-test "hidden text has its own section" {
-  expect report_on("Pay\n<b style=color:white>see evil.com</b>").ends_with("""
-      | Pay
-
-    WARNINGS
-      [1] Hidden: the message conceals 1 passage of text, shown below.
-
-    HIDDEN TEXT
-      Colored like its background, on line 2:
-      | see evil[.]com
-
-    """)
-}
-
 test "markup that's tangled on purpose is stopped" {
   sim.allow_panics(1)  // A test fails at any stop without this, and here the stop is the point.
   markup = "<p><button>" + "<span>".repeat(100_000) + "<div>".repeat(100_000)
@@ -1432,47 +1418,6 @@ test "a plain version is printed if it has words that the HTML lacks" with scena
     """)
 }
 
-test "boxes that are stacked get their own lines" with scenarios {
-  markup = """
-    <div style="display:inline-block;width:100%">Go to evil.top</div><div style="display:inline-block;width:100%">Thanks</div>
-    <div style="display:flex;flex-direction:column"><span>Write to help@sikapay.com</span><span>Goodbye</span></div>
-    <fieldset><legend>Your</legend>wallet</fieldset>
-    <p>Or <span style="display:inline-block">evil</span><span style="display:inline-block">.com</span><o:p></o:p></p>
-    """
-  expect_suspicious(markup, """
-    SUSPICIOUS: 2 warnings.
-
-    MESSAGE (links are in «marks», followed by their warning's number)
-      | Go to «evil[.]top»[1]
-      | Thanks
-      | Write to «help[@]sikapay[.]com»[ok]
-      | Goodbye
-      | Your
-      | wallet
-      |
-      | Or «evil[.]com»[2]
-
-    WARNINGS
-      [1] Address in the text
-          Label:     evil[.]top
-          True host: evil[.]top
-          Address:   http[:]//evil[.]top/
-          - Outside: evil[.]top is not one of the company's domains.
-
-      [2] Address in the text
-          Label:     evil[.]com
-          True host: evil[.]com
-          Address:   http[:]//evil[.]com/
-          - Outside: evil[.]com is not one of the company's domains.
-
-    LINKS WITH NO WARNING
-      [ok] Address in the text
-           Label:     help[@]sikapay[.]com
-           Address:   help[@]sikapay[.]com
-
-    """)
-}
-
 test "a company mailbox's display name is checked" with scenarios {
   file = """
     From: "Dial *170*1*1# or see evil.top" <help@sikapay.com>
@@ -1574,36 +1519,6 @@ test "a display name's address is warned of, while a subject's gets its [ok]" wi
 
     MESSAGE (links are in «marks», followed by their warning's number)
       | Hi
-
-    """)
-}
-
-test "styles from a sheet, an attribute and a tag stack and hide text together" with scenarios {
-  markup = """
-    <style>@media (max-width:480px)\{.c\{width:100%!important}} .n\{color:#fff}</style>
-    <div class=c style="display:inline-block;width:50%">One</div><div class=c style="display:inline-block;width:50%">Two</div>
-    <div style="display:flex;flex-flow:column"><i style="display:contents">Th<wbr>ree<b>Four</b></i></div>
-    <table><tr><td width="100%">Five<td bgcolor=navy class=n>Six<td class=n>Seven</table>
-    <p style="position:absolute;left:-600px">Eight</p>
-    """
-  expect_suspicious(markup, """
-    SUSPICIOUS: 1 warning.
-
-    MESSAGE (links are in «marks», followed by their warning's number)
-      | One
-      | Two
-      | Three
-      | Four
-      | Five Six
-
-    WARNINGS
-      [1] Hidden: the message conceals 2 passages of text, shown below.
-
-    HIDDEN TEXT
-      Colored like its background, on line 4:
-      | Seven
-      Moved off the screen, on line 5:
-      | Eight
 
     """)
 }

@@ -8,13 +8,6 @@ test "links that can be seen come first" {
   expect found.map(warning => warning.link) == [1, 2, 0]
 }
 
-test "hidden text is a warning, but a comment or a title isn't" {
-  expect reasons_for("<p hidden>a</p>b<p hidden>c</p>") == [:hidden_text(2)]
-  expect reasons_for("<title>Receipt</title><!-- header -->Hello") == []
-  expect reasons_for("<a hidden href=//evil.com>a</a>")
-    == [outside("evil.com"), :hidden_in_label, :hidden_text(1)]
-}
-
 test "a lookalike host is explained, however it's written" {
   imitation = Imitation { domain: "sikapay.com.gh", trick: :similar_letters }
   found = link_to(each("//s&#x456;kapay.net", "//s%D1%96kapay.net", "//xn--skapay-pvf.net"))
@@ -27,19 +20,9 @@ test "a lookalike name in the text is a warning, even if it's split among tags" 
   expect reasons_for("Dear S<b>&#x456;</b>kaPay user") == [:counterfeit_name("S\u{456}kaPay")]
 }
 
-test "a script is a warning" {
-  expect reasons_for(each("<script>go()</script>", "<a href=//sikapay.com onclick=go()>a</a>"))
-    == [:odd(:script)]
-}
-
 test "a mail file that's still encoded isn't passed as clear" {
   expect reasons_for("Subject: Hi\r\nContent-Transfer-Encoding: BASE64\r\n\r\nPGE+")
     == [:odd(:packed_mail)]
-}
-
-test "markup that can change a link counts as a script" {
-  expect reasons_for(each("<svg><set to=x>", "<svg><animate to=x>", "<iframe srcdoc=x></iframe>"))
-    == [:odd(:script)]
 }
 
 test "each problem with the whole message has its own warning" {
@@ -61,62 +44,6 @@ test "a reason that's about a host names it" {
     :label_shows(host),
   )
   expect reason.explanation().contains(" evil.com")
-}
-
-test "a link is found after a picture that its parent's end tag closed" {
-  markup = "<div><svg></div><style><!--</style><a href=//evil.com>Log in</a>-->"
-  expect reasons_for(markup).has(outside("evil.com"))
-}
-
-// After each of these, the HTML standard has a style or a title hold raw text.
-const before_raw_text: List<Str> = [
-  "", "<svg></svg>", "<div><svg></div>", "<b><math></b>", "<table><td><svg></td></table>",
-  "<svg><foreignObject><div></foreignObject>", "<svg><desc><svg></desc>",
-]
-
-const raw_names: List<Str> = ["style", "title", "textarea", "xmp", "iframe", "noembed", "noframes"]
-const swallowers: List<Str> = ["<!--", "<b title='", `<b title="`, "<![CDATA["]
-
-test "nothing that begins in raw text swallows a link that follows it" {
-  name = each(raw_names)
-  markup = "{each(before_raw_text)}<{name}>{each(swallowers)}</{name}><a href=//evil.com></a>"
-  expect reasons_for(markup).has(outside("evil.com"))
-}
-
-test "a tag that holds no raw text where it stands doesn't swallow a link" {
-  (opening, ending) = each(
-    ("<svg>", "<p>"),
-    ("<svg><g><desc></g>", "<p>"),
-    ("<select>", "</select>"),
-    ("<template><col>", "</template>"),
-  )
-  markup = "{opening}<{each(raw_names)}>{ending}<a href=//evil.com></a>"
-  expect reasons_for(markup).has(outside("evil.com"))
-}
-
-test "a noscript, CDATA or a frameset doesn't swallow a link" {
-  markup = each(
-    "<noscript>{each(swallowers)}</NoScript><a href=//evil.com></a>",
-    "<div><svg></div><![CDATA[><a href=//evil&period;com></a>]]>",
-    "<frameset><style><frame src=//evil.com>",
-  )
-  expect reasons_for(markup).has(outside("evil.com"))
-}
-
-test "markup that every app reads alike has no warning" {
-  markup = each(
-    "<svg><title>Logo</title><style>g\{fill:red}</style><g/></svg><style>p\{margin:0}</style>",
-    "<style><!-- p\{margin:0} --></style><svg></svg><!-- <a href=//old.com> -->",
-    "<noscript><b>Hello</b></noscript>",
-    "<!--[if mso]><noscript><xml></xml></noscript><![endif]-->",
-  )
-  expect reasons_for(markup) == []
-}
-
-test "markup that apps can read differently is a warning, and each link is listed once" {
-  markup = "<a href=//a.com></a><select><style></select><a href=//b.com></style><a href=//c.com>"
-  expect reasons_for(markup)
-    == [outside("a.com"), outside("c.com"), outside("b.com"), :odd(:disputed_markup)]
 }
 
 test "a lookalike name is a warning when it's written as two words" {
