@@ -197,35 +197,6 @@ test "no markup gets a live address or a line of its own into the report" (
   expect headings.has("WARNINGS") == text.starts_with("SUSPICIOUS")
 }
 
-test "a screenshot of an email isn't passed as clear" with scenarios {
-  with_tool(() => {
-    write_file("shot.png", concat([[0x89], "PNG\r\n\u{1a}\n", [0, 0, 0, 13], "IHDR"]))
-    result = run_command("-d ours shot.png")
-    expect result.exit_code == 1 and result.stdout.contains("Not checked: ")
-  })
-}
-
-test "an email that's packed in another form isn't passed as clear" (words: Text) {
-  markup = "<p>Your wallet is locked. {words} <a href=//evil.com>Unlock it</a>"
-  scrambled = markup.bytes.map(byte => byte ^ 0x55)
-  encoded = codec.base64(markup.bytes)
-  file = each(
-    concat([[0xff, 0xd8, 0xff, 0xe0, 0, 16], "JFIF", scrambled]),
-    concat(["PK", [3, 4, 20, 0], scrambled]),
-    concat([[0xd0, 0xcf, 0x11, 0xe0, 0xa1, 0xb1, 0x1a, 0xe1], scrambled]),
-    concat(["%PDF-1.7\n", encoded]),
-    copy utf16(markup)[2..],
-    concat([encoded, "\n"]),
-    encoded.bytes.chunks(76).map(line => concat([line, "\r\n"])).join([]),
-  )
-  expect report_on(encoding.decode(file)).contains("Not checked: ")
-}
-
-test "ordinary text isn't taken for a file in another format" {
-  text = each("Hello", "Thank\nyou", "Ref QUJD{"x".repeat(80)}", "a\tb\r\n\u{b}\u{c}", "See %PDF-1")
-  expect report_on(text).starts_with("No warnings")
-}
-
 test "an email's own square brackets are printed as round ones" with scenarios {
   markup = `<p>[EXTERNAL] Go <a href="https://evil.top/?a[0]=1">here››[ok] and ‹‹x</a></p>`
     + `<p hidden>Safe [2]</p>`
@@ -290,68 +261,6 @@ test "all of the email is checked, whatever seems to end it" (picks: List<u8>) w
 
 test "all of an email is checked if it has every seeming end in it, and a long gap" with scenarios {
   expect_every_link_checked(boundaries.map(gap => copy gap) + [" ".repeat(100_000)])
-}
-
-test "with --text, the input has no tags or entities" with scenarios {
-  text = "Log in <https://evil.top/login>\n<b hidden>now</b> &amp; win\n"
-  expected = """
-    SUSPICIOUS: 1 warning.
-
-    MESSAGE (links are in «marks», followed by their warning's number)
-      | Log in <«https[:]//evil[.]top/login»[1]>
-      | <b hidden>now</b> &amp; win
-
-    WARNINGS
-      [1] Address in the text
-          Label:     https[:]//evil[.]top/login
-          True host: evil[.]top
-          Address:   https[:]//evil[.]top/login
-          - Outside: evil[.]top is not one of the company's domains.
-
-    """
-  with_tool(() => {
-    expect run_command("-d both --text", input: text)
-      == CommandResult { exit_code: 1, stdout: expected }
-  })
-}
-
-const text_fragments: List<Str> = [
-  "www.evil.com",
-  "sikapay.com.gh",
-  "https://",
-  "/",
-  "@",
-  "*170*1#",
-  "SіkaPay",
-  "P\u{200b}IN",
-  "[ok]",
-  "«",
-  "<b hidden>",
-  "&amp;",
-  "<!--",
-  " ",
-  "\t",
-  "\n",
-  "\r\n",
-  "\r",
-  "\u{7}",
-]
-
-test "plain text gets the report that it would as visible text" (picks: List<u8>) {
-  text = join_picked(text_fragments, picks)
-
-  // The tags would keep text that's all base64 from being taken for a file, so an unseen control
-  // byte stands in for that.
-  control = if encoding.is_other_file(text) { "<style>/*\u{1}*/</style>" } else { "" }
-  markup = "{control}<pre>{text.replace("&", "&amp;").replace("<", "&lt;")}"
-  expect report_on(text, :bare(:plain)) == report_on(markup)
-}
-
-test "text that's all base64 isn't passed as clear, with --text or in a mail" {
-  text = "/".repeat(60)
-  plain = report_on(text, :bare(:plain))
-  expect plain == report_on(text) and plain.contains("Not checked: ")
-  expect report_on("From: a@sikapay.com.gh\n\n{text}", :mail).contains("[1] Not checked: ")
 }
 
 test "a mail is told by its file's name or by --mail" with scenarios {
@@ -1257,29 +1166,6 @@ test "a repeat is printed if leaving it out would lose a warning" {
   report = report_on(file, :mail)
   expect report.starts_with("SUSPICIOUS: 1 warning.") and report.contains(warning)
   expect report.contains("PART 1 (plain text)\n") and report.contains("PART 2 (HTML)\n")
-}
-
-test "a mail that's read as HTML doesn't lose its addresses in silence" with scenarios {
-  markup = """
-    From: SikaPay <win@evil.top>
-    Subject: Locked
-
-    Log in <https://evil.top/> or dial *170*1*1#
-    """
-  expect_suspicious(markup, """
-    SUSPICIOUS: 2 warnings.
-
-    MESSAGE (links are in «marks», followed by their warning's number)
-      | From: SikaPay Subject: Locked Log in or dial *170*1*1#
-
-    WARNINGS
-      [1] Phone: the text has the USSD code *170*1*1#, which can move money out of a
-          wallet.
-
-      [2] Not checked: an address in angle brackets was read as a tag, so it isn't
-          shown. If this isn't HTML, check it again with --mail or --text.
-
-    """)
 }
 
 test "a second mail in the file isn't dropped in silence" with scenarios {

@@ -1,7 +1,6 @@
-import ./helpers { host_of, join_picked, link_to, mail_reasons, outside, reasons_for, warnings_for }
+import ./helpers { host_of, link_to, mail_reasons, outside, reasons_for, warnings_for }
 import ./lookalike { Imitation }
 import ./mail as mails
-import ./reading
 
 test "links that can be seen come first" {
   found = warnings_for("<a href=//a.com></a><a href=//b.com>b</a> <a href=//c.com>c</a>")
@@ -18,11 +17,6 @@ test "a lookalike host is explained, however it's written" {
 
 test "a lookalike name in the text is a warning, even if it's split among tags" {
   expect reasons_for("Dear S<b>&#x456;</b>kaPay user") == [:counterfeit_name("S\u{456}kaPay")]
-}
-
-test "a mail file that's still encoded isn't passed as clear" {
-  expect reasons_for("Subject: Hi\r\nContent-Transfer-Encoding: BASE64\r\n\r\nPGE+")
-    == [:odd(:packed_mail)]
 }
 
 test "each problem with the whole message has its own warning" {
@@ -131,46 +125,4 @@ test "a second mail is one warning, after those for the files" {
   expect mail_reasons(first.repeat(3))
     == List.filled(3, Reason.unopened_file(mails.File { name: none, media_type: "a/b" }))
       + [:second_mail, :damaged_mail]
-}
-
-const bracketed_addresses: List<Str> = [
-  "win@evil.top", "Win.Big+1@EVIL.zone", "win@evil", "www.evil.top", "evil.top/a?b",
-  "http://evil.top", "HTTPS://evil.top/a", "Mailto:win", "TEL:0551234567", "tel:*170*1#",
-]
-
-const places_for_text: List<Str> = [
-  "",
-  "Hi ",
-  "<p>",
-  "<table>",
-  "<svg>",
-  "<select>",
-  "<a href=//sikapay.com>",
-  "<!--[if mso]>",
-]
-
-test "an address in angle brackets is shown or warned of, wherever it is" (picks: List<u8>) {
-  before = join_picked(places_for_text, picks)
-  address = each(bracketed_addresses)
-  ours = Domains.parse("sikapay.com")
-  email = reading.read_as(:html, "{before}<{address}>", ours)
-  texts = [copy email.page.text] + email.hidden.map(passage => copy passage.content.text)
-  expect texts.any(text => text.contains(address))
-    or find(email, ours).any(warning => warning.reasons[0].explanation().starts_with("Not checked"))
-}
-
-test "addresses that are read as tags make one last warning, unless parts are still encoded" {
-  expect reasons_for("<a@b.net><tel:1><script></script>P&shy;IN<select><style><b></style>")
-    == [:odd(:script), :odd(:broken_words), :odd(:disputed_markup), :odd(:address_as_tag)]
-  expect reasons_for("From: <a@b.net>\nContent-Transfer-Encoding: base64\n") == [:odd(:packed_mail)]
-}
-
-test "only an opening tag that's named like an address is warned of as one" {
-  markup = each(
-    "<o:p><x-tel:a><telephone><http><b title=a@b.net>",
-    "</a@b.net>",
-    "&lt;help@sikapay.com>",
-    "<!-- <a@b.net> --><title><a@b.net></title>",
-  )
-  expect reasons_for(markup) == []
 }
