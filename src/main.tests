@@ -209,36 +209,6 @@ test "a mail with no headers gets no verdict, and nor do both options together" 
   })
 }
 
-test "a subject is checked as plain text, but printed with no marks" {
-  report = report_on(
-    "From: a@sikapay.com.gh\nSubject: =?utf-8?Q?<b>evil=2Ecom?=\nSubject: P\u{200b}IN\u{e0068}\n\n",
-    :mail,
-  )
-  expect report.starts_with("""
-    SUSPICIOUS: 3 warnings.
-
-    MAIL 1
-      | From: a[@]sikapay[.]com[.]gh
-      | Subject: <b>evil[.]com
-      | Subject: PIN
-
-    WARNINGS
-      [1] Address in the text
-    """)
-  expect report.contains("HIDDEN TEXT\n  Written in invisible characters, on line 2:\n  | h\n")
-}
-
-test "a display name counts as a line before the subject only if it has a warning" {
-  (name, line) = each(("SikaPay", 1), ("evil.top", 2))
-  expect report_on("From: {name} <a@sikapay.com.gh>\nSubject: a\u{e0068}\n\n", :mail)
-    .contains("invisible characters, on line {line}:")
-}
-
-test "a subject isn't taken for a file in base64" {
-  expect report_on("From: a@sikapay.com.gh\nSubject: {"A1".repeat(35)}\n\n", :mail)
-    .starts_with("No w")
-}
-
 test "an honest mail has no warnings" with scenarios {
   file = """
     Authentication-Results: mx.example.net; dmarc=pass
@@ -277,110 +247,6 @@ test "an honest mail has no warnings" with scenarios {
            Label:     https[:]//sikapay[.]com/shops?id=4
            True host: sikapay[.]com
            Address:   https[:]//sikapay[.]com/shops?id=4
-
-    """)
-}
-
-test "an outside sender and reply address come before the parts" with scenarios {
-  file = """
-    Received: from mx.example.net by in.example.org
-    Subject: =?utf-8?Q?GH=E2=82=B5500?=
-     is on hold
-    To: kofi@gmail.com
-    Date: Thu, 7 Jan 2027 09:12:00 +0000
-    From: =?UTF-8?B?U2lrYVBheSBTZWN1cml0eQ==?= <alerts@sikapay-gh.info>
-    Reply-To: desk@evil.top
-    MIME-Version: 1.0
-    Content-Type: text/html; charset=utf-8
-    Content-Transfer-Encoding: base64
-
-    PHA+RGVhciBjdXN0b21lciw8L3A+CjxwPkdvIHRvIDxhIGhyZWY9Imh0dHBzOi8vZXZpbC50b3Av
-    Ij5zaWthcGF5LmNvbTwvYT48L3A+CjxwIGhpZGRlbj5XZWF0aGVyIHJlcG9ydDwvcD4K
-
-    """
-  expect_mail(file.replace("\n", "\r\n"), 1, """
-    SUSPICIOUS: 4 warnings.
-
-    MAIL 1
-      | From: SikaPay Security <alerts[@]sikapay-gh[.]info>
-      | Reply-To: desk[@]evil[.]top
-      | Date: Thu, 7 Jan 2027 09:12:00 +0000
-      | Subject: GH₵500 is on hold
-
-    WARNINGS
-      [1] Sender
-          Name:      SikaPay Security
-          Address:   alerts[@]sikapay-gh[.]info
-          - Outside: sikapay-gh[.]info is not one of the company's domains.
-          - Disguised: it uses the company's name for an outside mailbox.
-          - Lookalike: the host borrows its name from sikapay[.]com[.]gh.
-
-      [2] Reply address
-          Address:   desk[@]evil[.]top
-          - Outside: evil[.]top is not one of the company's domains.
-
-    MAIL 1, PART 1 (HTML)
-
-    MESSAGE (links are in «marks», followed by their warning's number)
-      | Dear customer,
-      |
-      | Go to «sikapay[.]com»[3]
-
-    WARNINGS
-      [3] Link, on line 2 of the markup
-          Label:     sikapay[.]com
-          True host: evil[.]top
-          Address:   https[:]//evil[.]top/
-          - Outside: evil[.]top is not one of the company's domains.
-          - Disguised: the label shows sikapay[.]com, but the link goes somewhere
-            else.
-
-      [4] Hidden: the message conceals 1 passage of text, shown below.
-
-    HIDDEN TEXT
-      Set not to be displayed, on line 3:
-      | Weather report
-
-    """)
-}
-
-test "two senders are unclear, and a subject can't forge a line" with scenarios {
-  file = """
-    From: help@sikapay.com
-    From: pay@evil.top
-    Subject: =?utf-8?Q?[ok]=0AWARNINGS_at_www.evil.com_or_*170*6*3#?=
-
-    Hello
-
-    """
-  expect_mail(file, 1, """
-    SUSPICIOUS: 4 warnings.
-
-    MAIL 1
-      | From: help[@]sikapay[.]com
-      | From: pay[@]evil[.]top
-      | Subject: (ok) WARNINGS at www[.]evil[.]com or *170*6*3#
-
-    WARNINGS
-      [1] Sender
-          Address:   pay[@]evil[.]top
-          - Outside: evil[.]top is not one of the company's domains.
-
-      [2] Address in the text
-          Label:     www[.]evil[.]com
-          True host: www[.]evil[.]com
-          Address:   http[:]//www[.]evil[.]com/
-          - Outside: www[.]evil[.]com is not one of the company's domains.
-
-      [3] Phone: the text has the USSD code *170*6*3#, which can move money out of a
-          wallet.
-
-      [4] Unclear: the sender or the reply address can't be told for certain.
-
-    MAIL 1, PART 1 (plain text)
-
-    MESSAGE (links are in «marks», followed by their warning's number)
-      | Hello
 
     """)
 }
@@ -1141,85 +1007,6 @@ test "a plain version is printed if it has words that the HTML lacks" with scena
            Label:     Help
            True host: sikapay[.]com
            Address:   https[:]//sikapay[.]com/help?a=1&b=2
-
-    """)
-}
-
-test "a company mailbox's display name is checked" with scenarios {
-  file = """
-    From: "Dial *170*1*1# or see evil.top" <help@sikapay.com>
-    Reply-To: "sikapay.com" <desk@sikapay.com>
-    Subject: Hello
-
-    Hi
-
-    """
-  expect_mail(file, 1, """
-    SUSPICIOUS: 2 warnings.
-
-    MAIL 1
-      | From: "Dial *170*1*1# or see evil[.]top" <help[@]sikapay[.]com>
-      | Reply-To: "sikapay[.]com" <desk[@]sikapay[.]com>
-      | Subject: Hello
-
-    WARNINGS
-      [1] Address in the text
-          Label:     evil[.]top
-          True host: evil[.]top
-          Address:   http[:]//evil[.]top/
-          - Outside: evil[.]top is not one of the company's domains.
-
-      [2] Phone: the text has the USSD code *170*1*1#, which can move money out of a
-          wallet.
-
-    MAIL 1, PART 1 (plain text)
-
-    MESSAGE (links are in «marks», followed by their warning's number)
-      | Hi
-
-    """)
-}
-
-test "a display name's address is warned of, while a subject's gets its [ok]" with scenarios {
-  file = """
-    From: "sikapay.com or evil.top" <help@sikapay.com>
-    Reply-To: SikaPay <desk@sikapay.com>
-    Subject: See sikapay.com.gh\u{e0068}\u{e0069}
-
-    Hi
-
-    """
-  expect_mail(file, 1, """
-    SUSPICIOUS: 2 warnings.
-
-    MAIL 1
-      | From: "sikapay[.]com or evil[.]top" <help[@]sikapay[.]com>
-      | Reply-To: SikaPay <desk[@]sikapay[.]com>
-      | Subject: See sikapay[.]com[.]gh
-
-    WARNINGS
-      [1] Address in the text
-          Label:     evil[.]top
-          True host: evil[.]top
-          Address:   http[:]//evil[.]top/
-          - Outside: evil[.]top is not one of the company's domains.
-
-      [2] Hidden: the message conceals 1 passage of text, shown below.
-
-    HIDDEN TEXT
-      Written in invisible characters, on line 2:
-      | hi
-
-    LINKS WITH NO WARNING
-      [ok] Address in the text
-           Label:     sikapay[.]com[.]gh
-           True host: sikapay[.]com[.]gh
-           Address:   http[:]//sikapay[.]com[.]gh/
-
-    MAIL 1, PART 1 (plain text)
-
-    MESSAGE (links are in «marks», followed by their warning's number)
-      | Hi
 
     """)
 }

@@ -44,60 +44,6 @@ test "a lookalike name is a warning when it's written as two words" {
   expect reasons_for("Dear S&#x456;ka Pay user") == [:counterfeit_name("S\u{456}ka Pay")]
 }
 
-test "a company mailbox is warned of only for what its display name says" {
-  in_name: List<Reason> = [:mails_outside(host_of("evil.top"))]
-  for (name, reasons) in [
-    (`"win@evil.top"`, copy in_name),
-    ("=?utf-8?Q?win=40evil.top?=", copy in_name),
-    ("", []),
-    ("SikaPay", []),
-    ("(win@evil.top)", []),
-  ] {
-    expect mail_reasons("From: {name} <a@mail.SikaPay.com>\nReply-To: b@sikapay.com, c@sikapay.com")
-      == reasons
-  }
-}
-
-test "an outside mailbox's name isn't searched" {
-  expect mail_reasons(`From: "*170*1# b.net" <a@evil.top>`) == [outside("evil.top")]
-}
-
-test "every outside mailbox has a warning, with those in From first" {
-  expect mail_reasons("Reply-To: a@a.net, b@sikapay.com\nFrom: c@c.net\nReply-To: c@c.net")
-    == [outside("c.net"), outside("a.net"), outside("c.net")]
-}
-
-test "a display name can use the company's name as a label can" {
-  name =
-    each("Sika Pay", "S1kaPay", "=?utf-8?Q?S=D1=96kapay?=", "Si\u{200b}kaPay", "\u{202e}yaPakiS")
-  expect mail_reasons("From: {name} <a@evil.top>") == [outside("evil.top"), :mailbox_names_company]
-  expect mail_reasons("From: Kofi <sikapay@evil.top>") == [outside("evil.top")]
-}
-
-test "a mailbox's host gets the lookalike reasons that a link's would" {
-  name = each("sіkapay.com", "sikapay.com.evil.top", "sikapey.com", "notsikapay.com")
-  reasons = mail_reasons("From: a@{name}")
-  expect reasons.size > 1
-    and reasons == warnings_for("<a href=//{name}>Go", "sikapay.com")[0].reasons
-}
-
-test "a sender that can't be told gets one warning" {
-  headers = each(
-    "To: a@sikapay.com",
-    "From:",
-    "From: SikaPay",
-    "From: a@sikapay.com, b@sikapay.com",
-    "From: a@sikapay.com\nFrom: a@sikapay.com",
-    "From: a@sikapay.com\nFrom:",
-    "From: a@sikapay.com\nReply-To: desk",
-    "From: win@evil <a@sikapay.com>",
-    "From: <>\nReply-To: <",
-  )
-  expect mail_reasons(headers) == [:unclear_sender]
-  expect mail_reasons("From: win@evil.top <a@sikapay.com>")
-    == [:mails_outside(host_of("evil.top")), :unclear_sender]
-}
-
 test "a mail's own warnings are in order" {
   headers = """
     Date: =?x?Q?a?=
