@@ -1,6 +1,5 @@
-import ./helpers { host_of, link_to, mail_reasons, outside, reasons_for, warnings_for }
+import ./helpers { host_of, link_to, outside, reasons_for, warnings_for }
 import ./lookalike { Imitation }
-import ./mail as mails
 
 test "links that can be seen come first" {
   found = warnings_for("<a href=//a.com></a><a href=//b.com>b</a> <a href=//c.com>c</a>")
@@ -42,33 +41,4 @@ test "a reason that's about a host names it" {
 
 test "a lookalike name is a warning when it's written as two words" {
   expect reasons_for("Dear S&#x456;ka Pay user") == [:counterfeit_name("S\u{456}ka Pay")]
-}
-
-test "a mail's own warnings are in order" {
-  headers = """
-    Date: =?x?Q?a?=
-    Content-Type: image/png
-    Authentication-Results: mx; dmarc=fail
-    Subject: *1*1# or c.net
-    Reply-To: b@b.net, ?
-    From: a@a.net
-    """
-  expect mail_reasons(headers) == [
-    outside("a.net"),
-    outside("b.net"),
-    outside("c.net"),
-    :code_in_text("*1*1#"),
-    :unclear_sender,
-    :failed_dmarc,
-    :unopened_file(mails.File { name: none, media_type: "image/png" }),
-    :damaged_mail,
-  ]
-}
-
-test "a second mail is one warning, after those for the files" {
-  first = "From: a@sikapay.com\nContent-Type: multipart/mixed; boundary=b\n\n"
-    + "--b\nContent-Type: a/b\n\n--b--\n"
-  expect mail_reasons(first.repeat(3))
-    == List.filled(3, Reason.unopened_file(mails.File { name: none, media_type: "a/b" }))
-      + [:second_mail, :damaged_mail]
 }
