@@ -1,4 +1,5 @@
-// These tests run the real main on a simulated machine.
+// The command's options, input and exit codes. These tests run the real main on a simulated
+// machine, and those in features/ use the same helpers.
 import sim
 import server/scenarios { CommandResult, run_command, start_command, write_file }
 import ./helpers { company_list, picked, report_on }
@@ -80,12 +81,11 @@ test "a warning that's about no link sets the exit code too" with scenarios {
   })
 }
 
-test "links are found in files that Windows saved as UTF-16" with scenarios {
+test "a report that's lost is an error" with scenarios {
   with_tool(() => {
-    write_file("list", utf16("sikapay.com.gh\r\n"))
-    write_file("saved", utf16("<a href=//evil.com>a</a> <a href=//sikapay.com.gh>b</a>"))
-    result = run_command("-d list saved")
-    expect result.exit_code == 1 and result.stdout.contains("«a»[1] «b»[ok]")
+    process = start_command("-d ours mail")
+    process.close_output()
+    expect process.wait_for_exit(1m) == 3
   })
 }
 
@@ -108,11 +108,23 @@ test "input that can't be used never gives a verdict" with scenarios {
   })
 }
 
-test "a report that's lost is an error" with scenarios {
+test "a list with a shared ending is refused, and its line is named" with scenarios {
   with_tool(() => {
-    process = start_command("-d ours mail")
-    process.close_output()
-    expect process.wait_for_exit(1m) == 3
+    write_file("list", "sikapay.com\ncom.gh\n")
+    problem = "can't use the list of domains: line 2: anyone can register a name under that ending"
+    expect run_command("-d list", input: "<p>Hello</p>\n")
+      == CommandResult { exit_code: 2, stderr: "explain-links: {problem}\n" }
+  })
+}
+
+test "a mail with no headers gets no verdict, and nor do both options together" with scenarios {
+  with_tool(() => {
+    problem = "this isn't a whole mail file, since it doesn't begin with headers"
+    expect run_command("-d both --mail", input: "<p>Hello</p>\n")
+      == CommandResult { exit_code: 2, stderr: "explain-links: {problem}\n" }
+
+    both = run_command("-d both --mail --text", input: "From: help@sikapay.com\n\nHello")
+    expect both.exit_code == 2 and both.stdout == "" and both.stderr.contains("--mail and --text")
   })
 }
 
@@ -124,6 +136,46 @@ test "markup that's tangled on purpose is stopped" {
     reason: :cpu,
     ..,
   }
+}
+
+test "a mail is told by its file's name or by --mail" with scenarios {
+  file = "From: help@sikapay.com\nContent-Type: text/html; name=a.html\n"
+    + "Content-Transfer-Encoding: base64\n\nPGI+SGk=\n"
+  expected = """
+    No warnings. That doesn't prove who sent the message.
+
+    MAIL 1
+      | From: help[@]sikapay[.]com
+
+    MAIL 1, PART 1 (HTML)
+      | File: a[.]html
+
+    MESSAGE (links are in «marks», followed by their warning's number)
+      | Hi
+
+    """
+  with_tool(() => {
+    for name in ["a.eml", "B.eMl", "a.eml.html", "eml"] { write_file(name, file) }
+    for arguments in ["a.eml", "B.eMl", "--mail", "--mail -", "--mail a.eml.html"] {
+      expect run_command("-d both {arguments}", input: file)
+        == CommandResult { exit_code: 0, stdout: expected }
+    }
+
+    for arguments in ["-", "a.eml.html", "eml", "--text a.eml"] {
+      result = run_command("-d both {arguments}", input: file)
+      expect result.exit_code == 1 and not result.stdout.contains("MAIL 1")
+      expect result.stdout.contains("encoded. Check it again with --mail.\n")
+    }
+  })
+}
+
+test "links are found in files that Windows saved as UTF-16" with scenarios {
+  with_tool(() => {
+    write_file("list", utf16("sikapay.com.gh\r\n"))
+    write_file("saved", utf16("<a href=//evil.com>a</a> <a href=//sikapay.com.gh>b</a>"))
+    result = run_command("-d list saved")
+    expect result.exit_code == 1 and result.stdout.contains("«a»[1] «b»[ok]")
+  })
 }
 
 // Each of these might be taken for the start or the end of an email.
@@ -165,55 +217,4 @@ test "all of the email is checked, whatever seems to end it" (picks: List<u8>) w
 
 test "all of an email is checked if it has every seeming end in it, and a long gap" with scenarios {
   expect_every_link_checked(boundaries.map(gap => copy gap) + [" ".repeat(100_000)])
-}
-
-test "a mail is told by its file's name or by --mail" with scenarios {
-  file = "From: help@sikapay.com\nContent-Type: text/html; name=a.html\n"
-    + "Content-Transfer-Encoding: base64\n\nPGI+SGk=\n"
-  expected = """
-    No warnings. That doesn't prove who sent the message.
-
-    MAIL 1
-      | From: help[@]sikapay[.]com
-
-    MAIL 1, PART 1 (HTML)
-      | File: a[.]html
-
-    MESSAGE (links are in «marks», followed by their warning's number)
-      | Hi
-
-    """
-  with_tool(() => {
-    for name in ["a.eml", "B.eMl", "a.eml.html", "eml"] { write_file(name, file) }
-    for arguments in ["a.eml", "B.eMl", "--mail", "--mail -", "--mail a.eml.html"] {
-      expect run_command("-d both {arguments}", input: file)
-        == CommandResult { exit_code: 0, stdout: expected }
-    }
-
-    for arguments in ["-", "a.eml.html", "eml", "--text a.eml"] {
-      result = run_command("-d both {arguments}", input: file)
-      expect result.exit_code == 1 and not result.stdout.contains("MAIL 1")
-      expect result.stdout.contains("encoded. Check it again with --mail.\n")
-    }
-  })
-}
-
-test "a mail with no headers gets no verdict, and nor do both options together" with scenarios {
-  with_tool(() => {
-    problem = "this isn't a whole mail file, since it doesn't begin with headers"
-    expect run_command("-d both --mail", input: "<p>Hello</p>\n")
-      == CommandResult { exit_code: 2, stderr: "explain-links: {problem}\n" }
-
-    both = run_command("-d both --mail --text", input: "From: help@sikapay.com\n\nHello")
-    expect both.exit_code == 2 and both.stdout == "" and both.stderr.contains("--mail and --text")
-  })
-}
-
-test "a list with a shared ending is refused, and its line is named" with scenarios {
-  with_tool(() => {
-    write_file("list", "sikapay.com\ncom.gh\n")
-    problem = "can't use the list of domains: line 2: anyone can register a name under that ending"
-    expect run_command("-d list", input: "<p>Hello</p>\n")
-      == CommandResult { exit_code: 2, stderr: "explain-links: {problem}\n" }
-  })
 }
