@@ -14,9 +14,9 @@ A name in quotation marks is that of a known limit, under "Limits" in README.md.
 5. Hidden text is shown apart from the message, and none of the message's text is lost. The HTML
    version is always printed in full, and a repeat's words are printed there. The limits are all of
    "Hidden and missing text" and "Repeats".
-6. No part of a mail is passed over in silence: it's checked and printed, it's checked and named as a
-   repeat, or it's warned of. Every rule for bare HTML holds for each part, however it's encoded or
-   nested. The limits are "Two mails in one file" and "Parts that are taken for text".
+6. No part of a mail is passed over in silence: it's checked and printed, it's checked and named as
+   a repeat, or it's warned of. Every rule for bare HTML holds for each part, however it's encoded
+   or nested. The limits are "Two mails in one file" and "Parts that are taken for text".
 7. Warnings are numbered from 1 with no gaps, and the verdict counts exactly those that are printed.
 8. An outside web address in the visible text is never made clear by a link around it or beside it.
    The limits are "Addresses that touch a link" and "Addresses that are split or run together".
@@ -68,9 +68,9 @@ Addresses and codes in the text:
   two-letter ending, or to have www or com in it. Two letters that could begin a sentence, as in
   Ok.We, need a path too. After a name and an at sign, any ending of letters will do. Punctuation
   such as a comma or a bar separates two such addresses.
-- An uncommon ending needs two or more letters. If a name with one is malformed, or is under or above
-  a listed domain, an address later in its word is read in its place, so sikapay.zone/evil.com gets
-  a warning even if sikapay.zone is listed.
+- An uncommon ending needs two or more letters. If a name with one is malformed, or is under or
+  above a listed domain, an address later in its word is read in its place, so sikapay.zone/evil.com
+  gets a warning even if sikapay.zone is listed.
 - An address that touches a link has its own marks, with no space printed between them.
 - Each address in text that only Outlook shows is checked by itself, even inside a link. It's its
   own label, and comes after all the other links. The passage is printed with no marks.
@@ -128,14 +128,14 @@ Mails:
 
 Repeats:
 - Two parts with no letters or digits have the same words. A repeat keeps its part's number.
-- Letters and digits of any script count, and an accent or a vowel sign that's written after a letter
-  counts with it. Circled, boxed and bracketed ones such as ⓟ, ⑤, ⒜ and a flag's two letters differ
-  from the plain ones. The words in a form's field count, but not the report's own name for it, such
-  as "box".
-- A skipped piece runs from `[image:` to the next `]`, or is an address in angle brackets that begins
-  with `http:`, `https:`, `mailto:` or `tel:` and has no space or line break. Those openings have to
-  be in small letters, and `[image:` isn't among the piece's letters. One with no letters or digits
-  needs no match.
+- Letters and digits of any script count, and an accent or a vowel sign that's written after a
+  letter counts with it. Circled, boxed and bracketed ones such as ⓟ, ⑤, ⒜ and a flag's two letters
+  differ from the plain ones. The words in a form's field count, but not the report's own name for
+  it, such as "box".
+- A skipped piece runs from `[image:` to the next `]`, or is an address in angle brackets that
+  begins with `http:`, `https:`, `mailto:` or `tel:` and has no space or line break. Those openings
+  have to be in small letters, and `[image:` isn't among the piece's letters. One with no letters or
+  digits needs no match.
 - A link's address matches a skipped piece as it's printed, and as it's written unless its path has
   `..` in it, since the report drops the name before that.
 - A repeat's warned address has to match one of the HTML's whole, apart from punctuation at its end.
@@ -145,14 +145,15 @@ A mail's own warnings, in order:
    name uses the company's name as a label can, and then any Lookalike. A display name or a comment
    is never the mailbox.
 2. Those of the company mailboxes' display names and then the subjects, which are checked together
-   as lines of plain text but printed without marks. A name only counts as a line if it has a warning
-   by itself, and nothing in it gets an [ok].
+   as lines of plain text but printed without marks. A name only counts as a line if it has a
+   warning by itself, and nothing in it gets an [ok].
 3. One "Unclear" unless there's one From with one mailbox, and all of From and Reply-To can be read.
    A company mailbox also gets it if an app could read another there, as in the unquoted
    `win@evil.top <help@sikapay.com>`, or if it has an encoded word before its at sign.
 4. One "Forged" if any Authentication-Results has `dmarc=fail`, in any case.
 5. "Not checked" for each other file. Broken base64 in one isn't damage.
-6. One "Not checked" for any second mail. Its `From` can be in any case, and follow a byte order mark.
+6. One "Not checked" for any second mail. Its `From` can be in any case, and follow a byte order
+   mark.
 7. One "Unclear" for any damage, or for text in any other declared encoding or character set. All
    that can be read is still checked. These count as damage:
    - Broken base64 or quoted-printable, or bytes that aren't the UTF-8 that they're declared to be.
